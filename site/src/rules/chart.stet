@@ -1,0 +1,122 @@
+// The color chart, which converts between a pair's colors and its number.
+//
+// A bundle has one pair for each tip color with each ring color. The binders that are tied round
+// the bundles follow the same code, so the second bundle's has the colors of the second pair.
+import json { Json }
+import ./color { Color, standard_rings, standard_tips }
+
+// Larger cables gather their bundles into super-units, which this chart doesn't describe.
+pub const max_pairs = 600
+
+// A row of the color pad has room for this many.
+pub const max_colors = 8
+
+// The two colors of a pair or of a binder.
+pub data Code { tip: Color, ring: Color }
+
+// All that a splicer can see of a pair.
+pub data Marking { binder: Code, pair: Code }
+
+pub type ChartError = no_colors | too_many_colors | repeated_name | pair_count(most: Int)
+
+pub type Chart {
+  pub readonly tips: List<Color>,
+  pub readonly rings: List<Color>,
+  pub readonly pair_count: Int,
+}
+  claim 1 <= @tips.size <= max_colors and 1 <= @rings.size <= max_colors
+  claim 1 <= @pair_count <= capacity(@tips.size * @rings.size)
+  claim are_distinct(@tips) and are_distinct(@rings) and are_apart(@tips, @rings)
+
+pub Chart is Json
+
+// There are as many binder codes as there are pairs in a bundle.
+fn capacity(bundle_size: Int) -> Int { min(bundle_size * bundle_size, max_pairs) }
+
+fn are_distinct(colors: [Color]) -> Bool {
+  every later in 0..colors.size {
+    every earlier in 0..later { colors[earlier].spoken() != colors[later].spoken() }
+  }
+}
+
+// If a color were in both rows, nobody could tell whether a wire of that color is a tip or a ring.
+fn are_apart(tips: [Color], rings: [Color]) -> Bool {
+  tips.all(tip => rings.all(ring => tip.spoken() != ring.spoken()))
+}
+
+pub fn Chart.new(take tips: List<Color>, take rings: List<Color>, pair_count: Int) -> Chart {
+  if tips.is_empty() or rings.is_empty() { fail ChartError.no_colors }
+  if tips.size > max_colors or rings.size > max_colors { fail ChartError.too_many_colors }
+  if not (are_distinct(tips) and are_distinct(rings) and are_apart(tips, rings)) {
+    fail ChartError.repeated_name
+  }
+
+  most = capacity(tips.size * rings.size)
+  if not (1 <= pair_count <= most) { fail ChartError.pair_count(most) }
+  Chart { tips, rings, pair_count }
+}
+
+pub fn Chart.standard(pair_count: Int) -> Chart {
+  Chart(standard_tips, standard_rings, pair_count) catch _ { panic("no cable has that size") }
+}
+
+pub fn Chart.has_pair(self, pair: Int) -> Bool { 1 <= pair <= @pair_count }
+pub fn Chart.bundle_size(self) -> Int { @tips.size * @rings.size }
+pub fn Chart.bundle_count(self) -> Int { @bundle_of(@pair_count) }
+
+// Pairs and bundles are both numbered from 1.
+pub fn Chart.bundle_of(self, pair: Int) -> Int { (pair - 1) / @bundle_size() + 1 }
+pub fn Chart.first_pair(self, bundle: Int) -> Int { (bundle - 1) * @bundle_size() + 1 }
+pub fn Chart.last_pair(self, bundle: Int) -> Int { min(bundle * @bundle_size(), @pair_count) }
+pub fn Chart.binder(self, bundle: Int) -> Code { @code_at(bundle - 1) }
+
+fn Chart.code_at(self, position: Int) -> Code {
+  require 0 <= position < @bundle_size()
+
+  Code { tip: @tips[position / @rings.size], ring: @rings[position % @rings.size] }
+}
+
+fn Chart.position_of(self, code: Code) -> Int? {
+  row = try @tips.find(code.tip)
+  column = try @rings.find(code.ring)
+  row * @rings.size + column
+}
+
+pub fn Chart.marking_of(self, pair: Int) -> Marking {
+  require @has_pair(pair)
+
+  Marking {
+    binder: @code_at((pair - 1) / @bundle_size()),
+    pair: @code_at((pair - 1) % @bundle_size()),
+  }
+}
+
+// Returns none if no pair of this cable has those colors.
+pub fn Chart.number_of(self, marking: Marking) -> Int? {
+  bundles_before = try @position_of(marking.binder)
+  position = try @position_of(marking.pair)
+  pair = bundles_before * @bundle_size() + position + 1
+  if @has_pair(pair) { pair } else { none }
+}
+
+pub proof fn number_converts_back(chart: Chart, pair: Int) {
+  require chart.has_pair(pair)
+  claim chart.number_of(chart.marking_of(pair)) == pair
+}
+
+pub proof fn colors_convert_back(chart: Chart, marking: Marking) {
+  claim if chart.number_of(marking) is some(pair) {
+    chart.has_pair(pair) and chart.marking_of(pair) == marking
+  }
+}
+
+// The harm to rule out is that one callout sends the two technicians to different pairs.
+pub proof fn no_two_pairs_sound_alike(chart: Chart, one: Int, other: Int) {
+  require chart.has_pair(one) and chart.has_pair(other) and one != other
+  claim not (sound_alike(chart.marking_of(one).binder, chart.marking_of(other).binder)
+    and sound_alike(chart.marking_of(one).pair, chart.marking_of(other).pair))
+}
+
+spec fn sound_alike(one: Code, other: Code) -> Bool {
+  one.tip.spoken() == other.tip.spoken() and one.ring.spoken() == other.ring.spoken()
+}
