@@ -1,0 +1,27 @@
+// A short way to write wires and tap logs in tests.
+import ./survey { Entry }
+import ./wire { Wire, ring_of, tip_of, wires_of }
+
+fn number(text: Str) -> Int { text.to_int() else panic("not a pair number") }
+
+// "3t" and "3r" are one wire, "3" is both of a pair's, and "3-5" is those of three pairs.
+pub fn wires(text: Str) -> List<Wire> {
+  if text.strip_suffix("t") is some(pair) { return [tip_of(number(pair))] }
+  if text.strip_suffix("r") is some(pair) { return [ring_of(number(pair))] }
+  (first, last) = text.cut('-')
+  wires_of(number(first), number(last else first))
+}
+
+// Each word is a set of wires, which arrive in place. With ">" they arrive on the wires after it,
+// as in "3-4>4-5", or are silent, as in "7t>x".
+pub fn log_of(text: Str) -> List<Entry> {
+  var log = List<Entry>()
+  for word in text.words() {
+    (from, to) = word.cut('>')
+    for i, sent in wires(from) {
+      log.push(:tone(sent, if to == "x" { :silent } else { :heard(wires(to else from)[i]) }))
+    }
+  }
+
+  log
+}

@@ -1,0 +1,90 @@
+// What the tap log says about each wire. Only the log feeds this, so no guess can get into it.
+import json { Json }
+import ./wire { Outcome, Wire, ring_of, tip_of }
+
+// One line of the tap log. Pairs that have been respliced have to be tested afresh.
+pub type Entry = tone(sent: Wire, outcome: Outcome) | respliced(pairs: List<Int>)
+pub Entry is Json
+
+pub table Status | label: Str {
+  good           | "good"
+  faulty         | "faulty"
+  half           | "half tested"
+  untested       | "untested"
+}
+
+// `outcomes` has the latest outcome of each tested wire. `intruded` has the wires on which another
+// wire's tone was heard.
+pub type Survey { outcomes: Map<Wire, Outcome>, intruded: Set<Wire> }
+  claim every wire: Wire {
+    @intruded.has(wire)
+      == (any sent, outcome in @outcomes { sent != wire and outcome == :heard(wire) })
+  }
+
+// The outcome of the last tone on a wire, unless its pair has been respliced since.
+pub spec fn last_outcome(log: [Entry], wire: Wire) -> Outcome? {
+  match try log.last() {
+    :tone(sent, outcome) if sent == wire => outcome
+    :respliced(pairs) if pairs.has(wire.pair) => none
+    else => last_outcome(log[..log.size - 1], wire)
+  }
+}
+
+pub fn Survey.of(log: [Entry]) -> Survey {
+  claim every wire: Wire { result.outcome(wire) == last_outcome(log, wire) }
+
+  var outcomes = Map<Wire, Outcome>()
+  for entry in log {
+    match entry {
+      :tone(sent, outcome) => outcomes[sent] = outcome
+      :respliced(pairs) => outcomes.retain((wire, _) => not pairs.has(wire.pair))
+    }
+  }
+
+  var intruded = Set<Wire>()
+  for sent, outcome in outcomes {
+    if outcome is :heard(arrival) and arrival != sent { intruded.add(arrival) }
+  }
+
+  Survey { outcomes, intruded }
+}
+
+pub fn Survey.outcome(self, wire: Wire) -> Outcome? { @outcomes.get(wire) }
+pub fn Survey.is_tested(self, wire: Wire) -> Bool { @outcomes.has(wire) }
+pub fn Survey.tested_count(self) -> Int { @outcomes.size }
+pub fn Survey.is_in_place(self, wire: Wire) -> Bool { @outcome(wire) == :heard(wire) }
+pub fn Survey.is_astray(self, wire: Wire) -> Bool { @is_tested(wire) and not @is_in_place(wire) }
+
+// Whether any tone has been heard on this wire at the listening end.
+pub fn Survey.is_reached(self, wire: Wire) -> Bool { @is_in_place(wire) or @intruded.has(wire) }
+
+pub fn Survey.status(self, pair: Int) -> Status {
+  (tip, ring) = (tip_of(pair), ring_of(pair))
+  if @is_astray(tip) or @is_astray(ring) { return :faulty }
+  if @intruded.has(tip) or @intruded.has(ring) { return :faulty }
+  if @is_tested(tip) and @is_tested(ring) { return :good }
+  if @is_tested(tip) or @is_tested(ring) { :half } else { :untested }
+}
+
+// Both wires last arrived in their own places, and no other pair's tone last arrived on either.
+pub spec fn has_passed(log: [Entry], pair: Int) -> Bool {
+  last_outcome(log, Wire { pair, side: :tip }) == :heard(Wire { pair, side: :tip })
+    and last_outcome(log, Wire { pair, side: :ring }) == :heard(Wire { pair, side: :ring })
+    and every sent: Wire {
+      if last_outcome(log, sent) is some(:heard(arrival)) and arrival.pair == pair {
+        sent.pair == pair
+      }
+    }
+}
+
+pub proof fn good_means_passed(log: [Entry], pair: Int) {
+  claim (Survey.of(log).status(pair) == :good) == has_passed(log, pair)
+}
+
+pub proof fn only_a_tone_tests_a_wire(log: [Entry], wire: Wire) {
+  claim if Survey.of(log).is_tested(wire) {
+    any entry in log { entry is :tone(sent, _) and sent == wire }
+  }
+
+  if not log.is_empty() { only_a_tone_tests_a_wire(log[..log.size - 1], wire) }
+}
