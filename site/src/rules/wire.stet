@@ -26,6 +26,8 @@ pub fn wire_in(slot: Int) -> Wire {
 
 // Returns both wires of each pair from `first` to `last`, in slot order.
 pub fn wires_of(first: Int, last: Int) -> List<Wire> {
+  claim every wire: Wire { result.has(wire) == (first <= wire.pair <= last) }
+
   var wires = List<Wire>()
   for pair in first..=last {
     wires.push(tip_of(pair))

@@ -1,0 +1,113 @@
+// Finds the patterns that best explain the tones that went astray.
+import ./chart { Chart }
+import ./finding { Finding }
+import ./pattern { Pattern }
+import ./survey { Survey }
+import ./wire { Wire, wires_of }
+
+pub fn diagnose(chart: Chart, survey: Survey) -> List<Finding> {
+  claim every finding in result { finding.is_true_to(survey) }
+  claim every wire: Wire {
+    if chart.has_pair(wire.pair) and survey.is_astray(wire) {
+      any finding in result { finding.explains(wire) }
+    }
+  }
+
+  astray = wires_of(1, chart.pair_count).filter(wire => survey.is_astray(wire))
+  var findings = find_patterns(astray, chart, survey).map(pattern => Finding.of(pattern, survey))
+
+  // A wire that's in no pattern is reported by itself, so a weak search can't hide a fault.
+  for at, wire in astray {
+    invariant every done in astray[..at] {
+      any finding in findings { finding.explains(done) }
+    }
+
+    if not findings.any(finding => finding.explains(wire)) {
+      findings.push(lone_fault(wire, survey))
+    }
+  }
+
+  findings.sort_by(finding => finding.pairs())
+  findings
+}
+
+fn lone_fault(wire: Wire, survey: Survey) -> Finding {
+  require survey.is_tested(wire)
+  claim result.explains(wire) and result.is_true_to(survey)
+
+  some(:heard(onto)) = survey.outcome(wire) else return Finding.of(:open(wire), survey)
+  Finding.of(:stray(wire, onto), survey)
+}
+
+fn find_patterns(astray: [Wire], chart: Chart, survey: Survey) -> List<Pattern> {
+  var patterns = crosses(chart, survey), unexplained = Set.of(astray)
+  for guess in patterns.flat_map(cross => cross.predictions()) {
+    unexplained.swap_remove(guess.sent)
+  }
+
+  for wire in astray {
+    if not unexplained.has(wire) { continue }
+    best = best_fit(candidates(wire, survey), unexplained, survey) else continue
+    for seen in best.seen { unexplained.swap_remove(seen.sent) }
+    patterns.push(best.pattern)
+  }
+
+  patterns
+}
+
+// The winner explains the most wires, and then has the fewest objections, and then comes first.
+fn best_fit(patterns: [Pattern], unexplained: Set<Wire>, survey: Survey) -> Finding? {
+  fitting =
+    patterns.map(pattern => Finding.of(pattern, survey)).filter(finding => fits(finding, survey))
+  fitting.min_by(
+    finding => (
+      -finding.seen.count(seen => unexplained.has(seen.sent)),
+      objections(finding, survey),
+    )
+  )
+}
+
+fn fits(finding: Finding, survey: Survey) -> Bool { objections(finding, survey) == 0 }
+
+// Counts the predictions that a tone has disproved, or whose place another tone has taken.
+fn objections(finding: Finding, survey: Survey) -> Int {
+  taken =
+    finding.unchecked.count(guess => guess.outcome is :heard(onto) and survey.is_reached(onto))
+  finding.contrary.size + taken
+}
+
+// Returns the patterns that could explain a wire, with the likeliest first.
+fn candidates(sent: Wire, survey: Survey) -> List<Pattern> {
+  some(:heard(onto)) = survey.outcome(sent) else return dead_runs(sent.pair, survey)
+  pair_patterns(sent, onto)
+}
+
+fn crosses(chart: Chart, survey: Survey) -> List<Pattern> {
+  var senders_to = Map<Wire, List<Wire>>(), found = List<Pattern>()
+  for sent in wires_of(1, chart.pair_count) {
+    if survey.outcome(sent) is some(:heard(onto)) { senders_to.get_or_insert(onto, []).push(sent) }
+  }
+
+  for onto, senders in senders_to {
+    if senders.size > 1 { found.push(:crossed(senders, onto)) }
+  }
+
+  found
+}
+
+fn pair_patterns(sent: Wire, onto: Wire) -> List<Pattern> {
+  if sent.pair == onto.pair { return [:reversed(sent.pair)] }
+
+  (low, high) = if sent.pair < onto.pair { (sent, onto) } else { (onto, sent) }
+  [
+    :swapped(low.pair, high.pair),
+    :split(low, high),
+    :misplaced(sent.pair, onto.pair, sent.side != onto.side),
+  ]
+}
+
+fn dead_runs(first: Int, survey: Survey) -> List<Pattern> {
+  var next = first
+  while wires_of(next, next).all(wire => survey.outcome(wire) == :silent) { next += 1 }
+  if next > first { [:dead(first, next - 1)] } else { [] }
+}

@@ -1,0 +1,47 @@
+// A pattern, weighed against the tones that have really been sent.
+import ./pattern { Pattern, Prediction }
+import ./survey { Survey }
+import ./wire { Wire }
+
+// Each of the pattern's predictions is in one of the three lists.
+pub type Finding {
+  pub readonly pattern: Pattern,
+  pub readonly seen: List<Prediction>,
+  pub readonly unchecked: List<Prediction>,
+  pub readonly contrary: List<Prediction>,
+}
+
+// A finding only counts real tones as its evidence, and leaves its other wires untested.
+pub spec fn Finding.is_true_to(self, survey: Survey) -> Bool {
+  (every seen in @seen { survey.outcome(seen.sent) == seen.outcome })
+    and every guess in @unchecked { not survey.is_tested(guess.sent) }
+}
+
+pub fn Finding.of(take pattern: Pattern, survey: Survey) -> Finding {
+  claim result.is_true_to(survey)
+  claim result.is_confirmed() == pattern.predictions().all(guess => survey.is_tested(guess.sent))
+
+  predictions = pattern.predictions()
+  Finding {
+    pattern,
+    seen: predictions.filter(guess => survey.outcome(guess.sent) == guess.outcome),
+    unchecked: predictions.filter(guess => not survey.is_tested(guess.sent)),
+    contrary: predictions.filter(
+      guess => survey.outcome(guess.sent) is some(real) and real != guess.outcome
+    ),
+  }
+}
+
+pub fn Finding.is_confirmed(self) -> Bool { @unchecked.is_empty() }
+pub fn Finding.explains(self, wire: Wire) -> Bool { @seen.any(seen => seen.sent == wire) }
+
+// Returns the pairs that the pattern touches at either end of the splice, in order.
+pub fn Finding.pairs(self) -> List<Int> {
+  var pairs = Set<Int>()
+  for guess in @pattern.predictions() {
+    pairs.add(guess.sent.pair)
+    if guess.outcome is :heard(arrival) { pairs.add(arrival.pair) }
+  }
+
+  pairs.keys().sorted()
+}
