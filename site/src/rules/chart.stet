@@ -17,6 +17,11 @@ pub data Code { tip: Color, ring: Color }
 // All that a splicer can see of a pair.
 pub data Marking { binder: Code, pair: Code }
 
+// Pairs and bundles are both numbered from 1. `first` and `last` are the numbers of pairs.
+pub data Bundle { key number: Int, binder: Code, first: Int, last: Int }
+
+pub fn Bundle.size(self) -> Int { @last - @first + 1 }
+
 pub type ChartError = no_colors | too_many_colors | repeated_name | pair_count(most: Int)
 
 pub type Chart {
@@ -62,13 +67,21 @@ pub fn Chart.standard(pair_count: Int) -> Chart {
 
 pub fn Chart.has_pair(self, pair: Int) -> Bool { 1 <= pair <= @pair_count }
 pub fn Chart.bundle_size(self) -> Int { @tips.size * @rings.size }
-pub fn Chart.bundle_count(self) -> Int { @bundle_of(@pair_count) }
 
-// Pairs and bundles are both numbered from 1.
-pub fn Chart.bundle_of(self, pair: Int) -> Int { (pair - 1) / @bundle_size() + 1 }
-pub fn Chart.first_pair(self, bundle: Int) -> Int { (bundle - 1) * @bundle_size() + 1 }
-pub fn Chart.last_pair(self, bundle: Int) -> Int { min(bundle * @bundle_size(), @pair_count) }
-pub fn Chart.binder(self, bundle: Int) -> Code { @code_at(bundle - 1) }
+pub fn Chart.bundle_of(self, pair: Int) -> Bundle { @bundle_at((pair - 1) / @bundle_size()) }
+
+pub fn Chart.bundles(self) -> List<Bundle> {
+  List.filled_by(@pair_count.ceil_div(@bundle_size()), position => @bundle_at(position))
+}
+
+fn Chart.bundle_at(self, position: Int) -> Bundle {
+  Bundle {
+    number: position + 1,
+    binder: @code_at(position),
+    first: position * @bundle_size() + 1,
+    last: min((position + 1) * @bundle_size(), @pair_count),
+  }
+}
 
 fn Chart.code_at(self, position: Int) -> Code {
   require 0 <= position < @bundle_size()

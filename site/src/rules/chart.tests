@@ -15,8 +15,8 @@ test "the standard chart is the 25-pair color code" {
 
 test "the last bundle may be short" {
   chart = Chart.standard(56)
-  expect (chart.bundle_count(), chart.first_pair(3), chart.last_pair(3)) == (3, 51, 56)
-  expect (chart.bundle_of(25), chart.bundle_of(26)) == (1, 2)
+  expect chart.bundles().map(bundle => (bundle.first, bundle.last)) == [(1, 25), (26, 50), (51, 56)]
+  expect (chart.bundle_of(25).number, chart.bundle_of(26).number) == (1, 2)
   expect chart.number_of(Chart.standard(75).marking_of(57)) is none
 }
 

@@ -1,9 +1,16 @@
 // Finds the patterns that best explain the tones that went astray.
 import ./chart { Chart }
 import ./finding { Finding }
-import ./pattern { Pattern }
+import ./pattern { Displaced, Pattern, Prediction }
+import ./run { Run, Shift }
 import ./survey { Survey }
 import ./wire { Wire, wires_of }
+
+// The widest explanations are tried first, so that a swapped bundle isn't taken for 25 swaps.
+type Scale = bundle | run | pair
+
+// A wire that's in its proper place counts this many times against a wide pattern.
+const in_place_weight = 4
 
 pub fn diagnose(chart: Chart, survey: Survey) -> List<Finding> {
   claim every finding in result { finding.is_true_to(survey) }
@@ -45,11 +52,13 @@ fn find_patterns(astray: [Wire], chart: Chart, survey: Survey) -> List<Pattern> 
     unexplained.swap_remove(guess.sent)
   }
 
-  for wire in astray {
-    if not unexplained.has(wire) { continue }
-    best = best_fit(candidates(wire, survey), unexplained, survey) else continue
-    for seen in best.seen { unexplained.swap_remove(seen.sent) }
-    patterns.push(best.pattern)
+  for scale in Scale.all {
+    for wire in astray {
+      if not unexplained.has(wire) { continue }
+      best = best_fit(candidates(scale, wire, chart, survey), unexplained, survey) else continue
+      for seen in best.seen { unexplained.swap_remove(seen.sent) }
+      patterns.push(best.pattern)
+    }
   }
 
   patterns
@@ -67,19 +76,48 @@ fn best_fit(patterns: [Pattern], unexplained: Set<Wire>, survey: Survey) -> Find
   )
 }
 
-fn fits(finding: Finding, survey: Survey) -> Bool { objections(finding, survey) == 0 }
+fn fits(finding: Finding, survey: Survey) -> Bool {
+  objections(finding, survey) < if finding.pattern.is_wide() { finding.seen.size } else { 1 }
+}
 
-// Counts the predictions that a tone has disproved, or whose place another tone has taken.
+// Weighs the predictions that a tone has disproved, or whose place another tone has taken.
 fn objections(finding: Finding, survey: Survey) -> Int {
-  taken =
-    finding.unchecked.count(guess => guess.outcome is :heard(onto) and survey.is_reached(onto))
-  finding.contrary.size + taken
+  (finding.contrary + finding.unchecked).sum(guess => weight_against(guess, survey))
+}
+
+fn weight_against(guess: Prediction, survey: Survey) -> Int {
+  if survey.is_in_place(guess.sent) { return in_place_weight }
+  match guess.outcome {
+    :heard(onto) if survey.is_in_place(onto) => in_place_weight
+    :heard(onto) if survey.is_reached(onto) => 1
+    else => if survey.is_tested(guess.sent) { 1 } else { 0 }
+  }
 }
 
 // Returns the patterns that could explain a wire, with the likeliest first.
-fn candidates(sent: Wire, survey: Survey) -> List<Pattern> {
-  some(:heard(onto)) = survey.outcome(sent) else return dead_runs(sent.pair, survey)
-  pair_patterns(sent, onto)
+fn candidates(scale: Scale, sent: Wire, chart: Chart, survey: Survey) -> List<Pattern> {
+  match (scale, survey.arrival(sent)) {
+    (:bundle, some(onto)) => bundle_patterns(sent, onto, chart)
+    (:run, some(onto)) => run_patterns(sent, onto, chart, survey)
+    (:pair, some(onto)) => pair_patterns(sent, onto)
+    (:pair, none) => dead_runs(sent.pair, survey)
+    (_, none) => []
+  }
+}
+
+fn bundle_patterns(sent: Wire, onto: Wire, chart: Chart) -> List<Pattern> {
+  (from, to) = (chart.bundle_of(sent.pair), chart.bundle_of(onto.pair))
+  has_same_colors = sent.side == onto.side and sent.pair - from.first == onto.pair - to.first
+  if not has_same_colors or min(from.size(), to.size()) == 1 { return [] }
+
+  (low, high) = if from.number < to.number { (from, to) } else { (to, from) }
+  [:bundles_swapped(low, high), :bundle_misplaced(from, to)]
+}
+
+fn run_patterns(sent: Wire, onto: Wire, chart: Chart, survey: Survey) -> List<Pattern> {
+  shift = Shift.all.first_where(shift => shift.target(sent) == onto) else return []
+  run = Run.starting_at(sent, shift, chart, survey) else return []
+  Displaced.all.map(displaced => Pattern.shifted(run, displaced))
 }
 
 fn crosses(chart: Chart, survey: Survey) -> List<Pattern> {

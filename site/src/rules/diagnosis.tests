@@ -1,3 +1,4 @@
+import ./chart { Bundle }
 import ./shorthand { log_of }
 import ./wire { ring_of, tip_of }
 
@@ -37,4 +38,52 @@ test "silent pairs are gathered into runs, but never across an untested wire" {
 
 test "two tones on one wire are a cross" {
   expect found("3 9r>3t") == [(:crossed([tip_of(3), ring_of(9)], tip_of(3)), 0)]
+}
+
+fn pairs_run(first: Int, last: Int, shift: Shift) -> Run {
+  Run { first: tip_of(first), last: ring_of(last), shift }
+}
+
+fn bundle(number: Int) -> Bundle { Chart.standard(100).bundles()[number - 1] }
+
+test "a run is shifted by a pair, and the pair that it displaces wraps round or is silent" {
+  expect found("8-12>9-13") == [(:shifted(pairs_run(8, 12, :pair_up), :unknown), 0)]
+  expect found("8-12>9-13 13>x") == [(:shifted(pairs_run(8, 12, :pair_up), :silent), 0)]
+  expect found("9-13>8-12 8>13") == [(:shifted(pairs_run(9, 13, :pair_down), :wrapped), 0)]
+}
+
+test "a run is shifted by a single wire" {
+  run = Run { first: ring_of(3), last: ring_of(4), shift: :wire_up }
+  expect found("3t 3r>4t 4t>4r 4r>5t 5t>3r") == [(:shifted(run, :wrapped), 0)]
+}
+
+test "a run is suspected across untested wires, but not across a good one" {
+  expect found("8>9 12t>13t") == [(:shifted(pairs_run(8, 12, :pair_up), :unknown), 7)]
+  expect found("8>9 12t>13t 10t") == [(:swapped(8, 9), 2), (:swapped(12, 13), 3)]
+}
+
+test "neighboring swaps and reversals aren't taken for runs" {
+  expect found("3>4 4>3 5>6 6>5") == [(:swapped(3, 4), 0), (:swapped(5, 6), 0)]
+  expect found("3t>3r 4t>4r") == [(:reversed(3), 1), (:reversed(4), 1)]
+}
+
+test "the same colors in another bundle suggest that the bundles are swapped" {
+  expect found("30t>55t") == [(:bundles_swapped(bundle(2), bundle(3)), 99)]
+  expect found("26-50>51-75 51-75>26-50") == [(:bundles_swapped(bundle(2), bundle(3)), 0)]
+  expect found("30>55 55>30 31t") == [(:swapped(30, 55), 0)]
+}
+
+test "three bundles can be joined in a circle" {
+  expect found("1-25>26-50 26-50>51-75 51-75>1-25") == [
+    (:bundle_misplaced(bundle(1), bundle(2)), 0),
+    (:bundle_misplaced(bundle(3), bundle(1)), 0),
+    (:bundle_misplaced(bundle(2), bundle(3)), 0),
+  ]
+}
+
+test "a small fault inside a wide one is reported as well" {
+  expect found("26-50>51-75 51-75>26-50 30r>x")
+    == [(:bundles_swapped(bundle(2), bundle(3)), 0), (:open(ring_of(30)), 0)]
+  expect found("8-12>9-13 10t>11r 10r>11t")
+    == [(:shifted(pairs_run(8, 12, :pair_up), :unknown), 0), (:misplaced(10, 11, true), 0)]
 }

@@ -1,6 +1,7 @@
 // The ways in which a splice goes wrong, and what each would do to the tones.
-import ./chart { Chart }
-import ./wire { Outcome, Wire, ring_of, tip_of, wire_in, wires_of }
+import ./chart { Bundle }
+import ./run { Run }
+import ./wire { Outcome, Wire, ring_of, tip_of, wires_of }
 
 pub type Pattern =
   | reversed(pair: Int)
@@ -11,6 +12,12 @@ pub type Pattern =
   | crossed(senders: List<Wire>, onto: Wire)
   | open(sent: Wire)
   | dead(first: Int, last: Int)
+  | shifted(run: Run, displaced: Displaced)
+  | bundles_swapped(one: Bundle, other: Bundle)
+  | bundle_misplaced(bundle: Bundle, onto: Bundle)
+
+// What became of the wires that a run pushed out of their place.
+pub type Displaced = unknown | wrapped | silent
 
 pub data Prediction { sent: Wire, outcome: Outcome }
 
@@ -24,6 +31,29 @@ fn moved(first: Int, last: Int, onto: Int) -> List<Prediction> {
 
 fn turned_over(pair: Int, onto: Int) -> List<Prediction> {
   [lands(tip_of(pair), ring_of(onto)), lands(ring_of(pair), tip_of(onto))]
+}
+
+// The last bundle may be short, and then only that many pairs can be joined to it.
+fn bundle_moved(bundle: Bundle, onto: Bundle) -> List<Prediction> {
+  moved(bundle.first, bundle.first + min(bundle.size(), onto.size()) - 1, onto.first)
+}
+
+fn run_moved(run: Run, displaced: Displaced) -> List<Prediction> {
+  var predictions = run.wires().map(sent => lands(sent, run.shift.target(sent)))
+  for i, sent in run.displaced() {
+    match displaced {
+      :unknown => {}
+      :wrapped => predictions.push(lands(sent, run.vacated()[i]))
+      :silent => predictions.push(dies(sent))
+    }
+  }
+
+  predictions
+}
+
+// A wide pattern takes in enough pairs that it may have smaller faults inside it.
+pub fn Pattern.is_wide(self) -> Bool {
+  self is :shifted(_, _) | :bundles_swapped(_, _) | :bundle_misplaced(_, _)
 }
 
 pub fn Pattern.predictions(self) -> List<Prediction> {
@@ -42,5 +72,8 @@ pub fn Pattern.predictions(self) -> List<Prediction> {
     :crossed(senders, onto) => senders.map(sent => lands(sent, onto))
     :open(sent) => [dies(sent)]
     :dead(first, last) => wires_of(first, last).map(dies)
+    :shifted(run, displaced) => run_moved(run, displaced)
+    :bundles_swapped(one, other) => bundle_moved(one, other) + bundle_moved(other, one)
+    :bundle_misplaced(bundle, onto) => bundle_moved(bundle, onto)
   }
 }

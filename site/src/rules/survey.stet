@@ -55,6 +55,11 @@ pub fn Survey.tested_count(self) -> Int { @outcomes.size }
 pub fn Survey.is_in_place(self, wire: Wire) -> Bool { @outcome(wire) == :heard(wire) }
 pub fn Survey.is_astray(self, wire: Wire) -> Bool { @is_tested(wire) and not @is_in_place(wire) }
 
+// Returns none if the wire is silent or untested.
+pub fn Survey.arrival(self, wire: Wire) -> Wire? {
+  if @outcome(wire) is some(:heard(arrival)) { arrival } else { none }
+}
+
 // Whether any tone has been heard on this wire at the listening end.
 pub fn Survey.is_reached(self, wire: Wire) -> Bool { @is_in_place(wire) or @intruded.has(wire) }
 
