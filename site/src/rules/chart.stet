@@ -67,6 +67,7 @@ pub fn Chart.standard(pair_count: Int) -> Chart {
 
 pub fn Chart.has_pair(self, pair: Int) -> Bool { 1 <= pair <= @pair_count }
 pub fn Chart.bundle_size(self) -> Int { @tips.size * @rings.size }
+pub fn Chart.has_binders(self) -> Bool { @pair_count > @bundle_size() }
 
 pub fn Chart.bundle_of(self, pair: Int) -> Bundle { @bundle_at((pair - 1) / @bundle_size()) }
 

@@ -1,4 +1,6 @@
 // A short way to write wires and tap logs in tests.
+import ./chart { Chart }
+import ./job { Job }
 import ./survey { Entry }
 import ./wire { Wire, ring_of, tip_of, wires_of }
 
@@ -24,4 +26,14 @@ pub fn log_of(text: Str) -> List<Entry> {
   }
 
   log
+}
+
+// Returns a job on a standard cable, with the log that `log_of` reads.
+pub fn job_of(pair_count: Int, taps: Str) -> Job {
+  var job = Job(Chart.standard(pair_count))
+  for entry in log_of(taps) {
+    if not job.record(entry) { panic("a tap is outside the cable") }
+  }
+
+  job
 }

@@ -1,0 +1,56 @@
+import ./chart { ChartError }
+import ./color { standard_rings, standard_tips }
+import ./shorthand { job_of, log_of }
+
+fn orange_first(pair_count: Int) -> Chart {
+  var rings = standard_rings
+  rings.swap(0, 1)
+  Chart(standard_tips, rings, pair_count)
+}
+
+test "a tone outside the cable is refused" {
+  var job = job_of(25, "")
+  expect not job.record(log_of(each("26t", "25t>26t", "0r>x"))[0])
+}
+
+test "a pair serves one line" {
+  var job = job_of(25, "")
+  expect job.add_line(4, "Mill")
+  expect not job.add_line(each(4, 26), "School")
+}
+
+test "the log follows its colors when the chart is put in another order" {
+  var job = job_of(50, "1t>3r 27r>x")
+  job.set_chart(orange_first(50))
+  expect job.log == log_of("27t>28r 1r>x")
+}
+
+test "a cable of one bundle can be reordered, though that changes its binder's code" {
+  var job = job_of(25, "1 8")
+  job.set_chart(orange_first(25))
+  expect job.log == log_of("2 8")
+}
+
+test "a chart can't leave out a pair that's logged or in service" {
+  var job = job_of(50, "3t>30t")
+  expect job.set_chart(Chart.standard(25)) fails Stranded.logged(30)
+  expect job.add_line(40, "Mill")
+  expect job.set_chart(Chart.standard(30)) fails Stranded.in_service(40)
+}
+
+test "a renamed color keeps its wires" {
+  var job = job_of(25, "5")
+  slate = standard_rings[4]
+  expect job.redefine_color(slate, Color { ..slate, name: "red" }) fails ChartError.repeated_name
+  job.redefine_color(slate, Color { ..slate, name: "Gray" })
+  expect job.chart.marking_of(5).pair.ring.name == "Gray" and job.log == log_of("5")
+}
+
+test "a job reads back as it was saved, unless it's been damaged" {
+  var job = job_of(50, "1 2t>x 3>30")
+  expect job.add_line(4, "Mill") and job.record(:respliced([3, 30]))
+  saved = json.encode(job)
+  expect json.try_decode<Job>(saved) == job
+  expect json.try_decode<Job>(saved.replace(`"pair_count":50`, `"pair_count":25`)) is none
+  expect json.try_decode<Job>(saved.replace("Orange", "Blue")) is none
+}
