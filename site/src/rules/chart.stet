@@ -21,6 +21,7 @@ pub data Marking { binder: Code, pair: Code }
 pub data Bundle { key number: Int, binder: Code, first: Int, last: Int }
 
 pub fn Bundle.size(self) -> Int { @last - @first + 1 }
+pub fn Bundle.has_pair(self, pair: Int) -> Bool { @first <= pair <= @last }
 
 pub type ChartError = no_colors | too_many_colors | repeated_name | pair_count(most: Int)
 

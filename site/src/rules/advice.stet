@@ -1,0 +1,126 @@
+// Chooses the wire that's most worth testing next.
+import ./chart { Bundle, Chart }
+import ./finding { Finding }
+import ./job { Job }
+import ./pattern { Pattern }
+import ./survey { Survey }
+import ./wire { Wire, tip_of, wire_in, wires_of }
+
+// The reasons are in order of urgency.
+pub type Reason =
+  | recheck(onto: Wire)
+  | finish_pair
+  | confirm(pattern: Pattern)
+  | find_run_end
+  | spot_check(pattern: Pattern)
+  | in_service(subscriber: Text)
+  | respliced
+  | new_bundle
+  | next_in_order
+  | only_suspected
+
+pub data Advice { wire: Wire, reason: Reason }
+
+// The advice keeps to the bundle `stay_in` for as long as that has something to test.
+pub fn advise(job: Job, survey: Survey, findings: [Finding], stay_in: Bundle? = none) -> Advice? {
+  claim if result is some(advice) {
+    job.chart.has_pair(advice.wire.pair)
+      and (advice.reason is :recheck(_) or not survey.is_tested(advice.wire))
+  }
+
+  claim if result is none {
+    every wire: Wire {
+      if job.chart.has_pair(wire.pair) { survey.is_tested(wire) }
+    }
+  }
+
+  untested = wires_of(1, job.chart.pair_count).filter(wire => not survey.is_tested(wire))
+  useful = proposals(job, survey, findings).filter(advice => is_useful(advice, job.chart, survey))
+  choices = useful + for_each(untested, :only_suspected)
+  nearby =
+    choices.find_where(advice => stay_in is some(bundle) and bundle.has_pair(advice.wire.pair))
+  choices.get(nearby else 0)
+}
+
+fn is_useful(advice: Advice, chart: Chart, survey: Survey) -> Bool {
+  chart.has_pair(advice.wire.pair)
+    and (advice.reason is :recheck(_) or not survey.is_tested(advice.wire))
+}
+
+fn for_each(wires: [Wire], reason: Reason) -> List<Advice> {
+  wires.map(wire => Advice { wire, reason })
+}
+
+fn proposals(job: Job, survey: Survey, findings: [Finding]) -> List<Advice> {
+  var proposed = findings.flat_map(finding => rechecks(finding, job))
+  if job.log.last() is some(:tone(sent, _)) { proposed += for_each([sent.mate()], :finish_pair) }
+  proposed += findings.flat_map(finding => follow_ups(finding, job.chart, survey))
+  proposed + routine_tests(job, survey, findings)
+}
+
+// Two tones on one wire are often a slip of the finger, so each is sent a second time.
+fn rechecks(finding: Finding, job: Job) -> List<Advice> {
+  :crossed(senders, onto) = finding.pattern else return []
+  heard_once =
+    senders.filter(sent => job.log.count(entry => entry == :tone(sent, :heard(onto))) < 2)
+  for_each(heard_once.sorted_by(sent => sent == onto), :recheck(onto))
+}
+
+fn follow_ups(finding: Finding, chart: Chart, survey: Survey) -> List<Advice> {
+  pattern = finding.pattern
+  if pattern is :shifted(run, _) {
+    middle = tip_of((run.first.pair + run.last.pair) / 2)
+    ends = halfway_out(run.last, 1, chart, survey) + halfway_out(run.first, -1, chart, survey)
+    return for_each(ends, :find_run_end) + for_each([middle], :spot_check(pattern))
+  }
+
+  if pattern.is_wide() { return for_each(samples(pattern), :spot_check(pattern)) }
+  for_each(finding.unchecked.map(guess => guess.sent), :confirm(pattern))
+}
+
+// Returns the tips of four pairs, from one end of a pattern to the other.
+fn samples(pattern: Pattern) -> List<Wire> {
+  pairs = pattern.predictions().map(guess => guess.sent.pair)
+  List.filled_by(4, third => tip_of(pairs[(pairs.size - 1) * third / 3]))
+}
+
+// Halves the untested stretch of a bundle that lies beyond one end of a run.
+fn halfway_out(end: Wire, direction: Int, chart: Chart, survey: Survey) -> List<Wire> {
+  bundle = chart.bundle_of(end.pair)
+  var beyond = List<Wire>(), next = wire_in(end.slot() + direction)
+  while bundle.has_pair(next.pair) and not survey.is_tested(next) {
+    beyond.push(next)
+    next = wire_in(next.slot() + direction)
+  }
+
+  middle = beyond.get(beyond.size / 2) else return []
+  wires_of(middle.pair, middle.pair)
+}
+
+// The rest of a suspected pattern is left for last, since it'll have to be tested again anyway once
+// it's been respliced.
+fn routine_tests(job: Job, survey: Survey, findings: [Finding]) -> List<Advice> {
+  var proposed = List<Advice>()
+  for pair, subscriber in job.lines {
+    proposed += for_each(wires_of(pair, pair), :in_service(subscriber))
+  }
+
+  proposed.sort_by(advice => advice.wire.pair)
+
+  for entry in reverse job.log {
+    if entry is :respliced(pairs) {
+      proposed += for_each(pairs.flat_map(pair => wires_of(pair, pair)), :respliced)
+    }
+  }
+
+  for bundle in job.chart.bundles() {
+    is_new = not wires_of(bundle.first, bundle.last).any(wire => survey.is_tested(wire))
+    if is_new and job.chart.has_binders() {
+      proposed += for_each([tip_of(bundle.first)], :new_bundle)
+    }
+  }
+
+  proposed += for_each(wires_of(1, job.chart.pair_count), :next_in_order)
+  suspected = Set.of(findings.flat_map(finding => finding.unchecked.map(guess => guess.sent)))
+  proposed.filter(advice => not suspected.has(advice.wire))
+}

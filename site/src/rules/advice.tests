@@ -1,0 +1,73 @@
+import ./diagnosis { diagnose }
+import ./shorthand { job_of }
+import ./wire { Outcome, ring_of }
+
+fn next(job: Job, stay_in: Bundle? = none) -> (Wire, Reason)? {
+  survey = Survey.of(job.log)
+  advice = try advise(job, survey, diagnose(job.chart, survey), stay_in: stay_in)
+  (advice.wire, advice.reason)
+}
+
+test "a pair is finished, each bundle is tried, and then the rest go in order" {
+  expect next(job_of(50, "")) == (tip_of(1), :new_bundle)
+  expect next(job_of(50, "9r")) == (tip_of(9), :finish_pair)
+  expect next(job_of(50, "1")) == (tip_of(26), :new_bundle)
+  expect next(job_of(50, "1 26")) == (tip_of(2), :next_in_order)
+  expect next(job_of(50, "1-50")) is none
+}
+
+test "the advice can keep to one bundle until it's done" {
+  second = Chart.standard(50).bundle_of(26)
+  expect next(job_of(50, "26"), stay_in: second) == (tip_of(27), :next_in_order)
+  expect next(job_of(50, "26-50"), stay_in: second) == (tip_of(1), :new_bundle)
+}
+
+test "lines in service come first, and then respliced pairs" {
+  var job = job_of(50, "9>x")
+  expect job.record(:respliced([9]))
+  expect next(job) == (tip_of(9), :respliced)
+  expect job.add_line(40, "Mill")
+  expect next(job) == (tip_of(40), :in_service("Mill"))
+}
+
+test "a suspected swap is tested from its other pair" {
+  expect next(job_of(25, "3>9")) == (tip_of(9), :confirm(:swapped(3, 9)))
+}
+
+test "the end of a run is found by halving" {
+  expect next(job_of(25, "1-7 8-9>9-10")) == (tip_of(18), :find_run_end)
+  expect next(job_of(25, "1-7 8-9>9-10 18")) == (tip_of(14), :find_run_end)
+  expect next(job_of(25, "1-7 8-9>9-10 18 14>15")) == (tip_of(16), :find_run_end)
+}
+
+test "swapped bundles are sampled, and their other wires are left for last" {
+  expect next(job_of(75, "26>51")) is some((Wire { pair: 42, .. }, :spot_check(_)))
+  sampled = "26>51 42>67 59>34 75>50"
+  expect next(job_of(75, sampled)) == (tip_of(1), :new_bundle)
+  expect next(job_of(75, "{sampled} 1-25")) == (tip_of(27), :only_suspected)
+}
+
+test "each tone of a cross is sent once more, and no more than that" {
+  expect next(job_of(25, "1 2t>1t")) == (tip_of(2), :recheck(tip_of(1)))
+  expect next(job_of(25, "1 2t>1t 2t>1t")) == (tip_of(1), :recheck(tip_of(1)))
+  expect next(job_of(25, "1 2t>1t 2t>1t 1t")) == (ring_of(2), :next_in_order)
+}
+
+type Slot = Int where 0 <= it < 60
+
+test "following the advice tests every wire and then stops, however the cable is wired" (
+  miswired: Map<Slot, Slot?>,
+) {
+  var job = job_of(30, "")
+  while next(job) is some((sent, _)) {
+    outcome: Outcome = match miswired.get(sent.slot()) {
+      none => :heard(sent)
+      some(none) => :silent
+      some(some(slot)) => :heard(wire_in(slot))
+    }
+
+    expect job.record(:tone(sent, outcome)) and job.log.size <= 120
+  }
+
+  expect Survey.of(job.log).tested_count() == 60
+}
