@@ -1,0 +1,14 @@
+import ./shorthand { job_of }
+
+test "a spare has passed on both wires, and serves nobody" {
+  var job = job_of(25, "1-3 4t 5t 5r>x 6 7t>6t")
+  expect job.add_line(2, "Mill")
+  expect good_spares(job) == [1, 3]
+}
+
+test "each line that's out is offered its own spare, from its own bundle first" {
+  var job = job_of(50, "10 20 26 22-25>x")
+  for pair in [1, 22, 23, 24, 25] { expect job.add_line(pair, "Farm") }
+  expect transfers(job).map(transfer => (transfer.pair, transfer.spare else 0))
+    == [(22, 20), (23, 10), (24, 26), (25, 0)]
+}
