@@ -4,6 +4,7 @@
 // the bundles follow the same code, so the second bundle's has the colors of the second pair.
 import json { Json }
 import ./color { Color, standard_rings, standard_tips }
+import ./wire { Wire, ring_of, tip_of }
 
 // Larger cables gather their bundles into super-units, which this chart doesn't describe.
 pub const max_pairs = 600
@@ -16,6 +17,9 @@ pub data Code { tip: Color, ring: Color }
 
 // All that a splicer can see of a pair.
 pub data Marking { binder: Code, pair: Code }
+
+// A wire has its own color for a body, and its mate's for a stripe.
+pub data Insulation { body: Color, stripe: Color }
 
 // Pairs and bundles are both numbered from 1. `first` and `last` are the numbers of pairs.
 pub data Bundle { key number: Int, binder: Code, first: Int, last: Int }
@@ -112,6 +116,31 @@ pub fn Chart.number_of(self, marking: Marking) -> Int? {
   position = try @position_of(marking.pair)
   pair = bundles_before * @bundle_size() + position + 1
   if @has_pair(pair) { pair } else { none }
+}
+
+pub fn Chart.insulation_of(self, wire: Wire) -> Insulation {
+  code = @marking_of(wire.pair).pair
+  match wire.side {
+    :tip => Insulation { body: code.tip, stripe: code.ring }
+    :ring => Insulation { body: code.ring, stripe: code.tip }
+  }
+}
+
+// Returns none if there's no such wire under that binder.
+pub fn Chart.wire_with(self, binder: Code, insulation: Insulation) -> Wire? {
+  Insulation { body, stripe } = insulation
+  if @tips.has(body) {
+    tip_of(try @number_of(Marking { binder, pair: Code { tip: body, ring: stripe } }))
+  } else {
+    ring_of(try @number_of(Marking { binder, pair: Code { tip: stripe, ring: body } }))
+  }
+}
+
+pub proof fn wire_converts_back(chart: Chart, wire: Wire) {
+  require chart.has_pair(wire.pair)
+  claim chart.wire_with(chart.bundle_of(wire.pair).binder, chart.insulation_of(wire)) == wire
+
+  number_converts_back(chart, wire.pair)
 }
 
 pub proof fn number_converts_back(chart: Chart, pair: Int) {

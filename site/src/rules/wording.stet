@@ -1,0 +1,147 @@
+// Puts colors, findings and advice into a splicer's words.
+import ./advice { Reason }
+import ./chart { Bundle, Chart, Code }
+import ./finding { Finding }
+import ./pattern { Displaced, Pattern }
+import ./run { Run }
+import ./survey { Entry }
+import ./wire { Wire }
+
+pub fn code_name(code: Code) -> Text { "{code.tip.name}–{code.ring.name}" }
+
+// Writes rising numbers with their runs joined, as in "1–3, 7".
+pub fn ranges(numbers: [Int]) -> Text {
+  var parts = List<Text>(), start = 0
+  for i, number in numbers {
+    if numbers.get(i + 1) == number + 1 { continue }
+    parts.push(if start == i { "{number}" } else { "{numbers[start]}–{number}" })
+    start = i + 1
+  }
+
+  parts.join(", ")
+}
+
+pub fn pair_list(pairs: [Int]) -> Text {
+  if pairs.size == 1 { "pair {pairs[0]}" } else { "pairs {ranges(pairs)}" }
+}
+
+pub fn title(pattern: Pattern) -> Text {
+  match pattern {
+    :reversed(pair) => "Pair {pair} reversed"
+    :swapped(one, other) => "Pairs {one} and {other} swapped"
+    :split(one, other) => "Pairs {one.pair} and {other.pair} split"
+    :misplaced(pair, onto, false) => "Pair {pair} joined to pair {onto}"
+    :misplaced(pair, onto, true) => "Pair {pair} joined to pair {onto}, reversed"
+    :stray(sent, onto) => "Wire {sent.label()} joined to {onto.label()}"
+    :crossed(_, onto) => "Tones crossed on {onto.label()}"
+    :open(sent) => "Wire {sent.label()} silent"
+    :dead(first, last) if first == last => "Pair {first} silent"
+    :dead(first, last) => "Pairs {first}–{last} silent"
+    :shifted(run, _) if run.first.pair == run.last.pair =>
+      "Pair {run.first.pair} shifted {run.shift.label}"
+    :shifted(run, _) => "Pairs {run.first.pair}–{run.last.pair} shifted {run.shift.label}"
+    :bundles_swapped(one, other) => "Bundles {one.number} and {other.number} swapped"
+    :bundle_misplaced(bundle, onto) => "Bundle {bundle.number} joined to bundle {onto.number}"
+  }
+}
+
+// Says what's wrong in the splice, by color, and how to put it right.
+pub fn remedy(pattern: Pattern, chart: Chart) -> Text {
+  match pattern {
+    :reversed(pair) =>
+      "Exchange the tip and ring of {pair_name(pair, chart)} on one side of the splice."
+    :swapped(one, other) =>
+      "Exchange {pair_name(one, chart)} with {pair_name(other, chart)} on one side of the splice."
+    :split(one, other) =>
+      "Exchange {wire_name(one, chart)} with {wire_name(other, chart)} on one side of the splice."
+    :misplaced(pair, onto, _) => rejoin(pair_name(pair, chart), pair_name(onto, chart))
+    :stray(sent, onto) => rejoin(wire_name(sent, chart), wire_name(onto, chart))
+    :crossed(senders, onto) =>
+      "The tones from {labels(senders)} arrive on {wire_name(onto, chart)}. "
+        + "Look for bare wires that touch, or two in one connector."
+    :open(sent) =>
+      "Remake the joint of {wire_name(sent, chart)}, and look for a break near the cut."
+    :dead(first, last) if first == last => "Remake both joints of {pair_name(first, chart)}."
+    :dead(first, last) =>
+      "Remake every joint from {pair_name(first, chart)} to {pair_name(last, chart)}."
+    :shifted(run, displaced) =>
+      "Move each joint from {wire_name(run.first, chart)} to {wire_name(run.last, chart)} "
+        + "back onto its own colors. {displaced_remedy(run, displaced)}"
+    :bundles_swapped(one, other) =>
+      "Exchange {bundle_name(one)} with {bundle_name(other)} on one side of the splice."
+    :bundle_misplaced(bundle, onto) => rejoin(bundle_name(bundle), bundle_name(onto))
+  }
+}
+
+fn rejoin(sent: Str, onto: Str) -> Text {
+  "Cut the sending side's {sent} from the listening side's {onto}, and join it color to color."
+}
+
+fn displaced_remedy(run: Run, displaced: Displaced) -> Text {
+  wires = labels(run.displaced())
+  match displaced {
+    :unknown => "Then check {wires}, whose place the run took."
+    :wrapped => "Then bring {wires} back from {labels(run.vacated())}."
+    :silent => "Then join {wires}, which the run left silent."
+  }
+}
+
+fn labels(wires: [Wire]) -> Text { wires.map(wire => wire.label()).join(" and ") }
+
+fn bundle_name(bundle: Bundle) -> Text {
+  "bundle {bundle.number} ({code_name(bundle.binder)} binder)"
+}
+
+fn pair_name(pair: Int, chart: Chart) -> Text {
+  "pair {pair} ({code_name(chart.marking_of(pair).pair)}{in_bundle(pair, chart)})"
+}
+
+fn wire_name(wire: Wire, chart: Chart) -> Text {
+  "{wire.label()} ({wire_colors(wire, chart)}{in_bundle(wire.pair, chart)})"
+}
+
+pub fn wire_colors(wire: Wire, chart: Chart) -> Text {
+  insulation = chart.insulation_of(wire)
+  "{insulation.body.name}, {insulation.stripe.name} stripe"
+}
+
+fn in_bundle(pair: Int, chart: Chart) -> Text {
+  if chart.has_binders() { ", bundle {chart.bundle_of(pair).number}" } else { "" }
+}
+
+// Says how much of a finding has been heard, and how much is only suspected.
+pub fn evidence(finding: Finding) -> Text {
+  var parts: List<Text> = ["Shown by {finding.seen.size.with_noun("wire", "wires")}"]
+  if not finding.is_confirmed() { parts.push("{finding.unchecked.size} more still untested") }
+  if not finding.contrary.is_empty() {
+    pairs = Set.of(finding.contrary.map(guess => guess.sent.pair)).keys().sorted()
+    parts.push("doesn't hold for {pair_list(pairs)}")
+  }
+
+  "{parts.join("; ")}."
+}
+
+pub fn reason(why: Reason) -> Text {
+  match why {
+    :recheck(onto) =>
+      "More than one tone arrived on {onto.label()}. Send this one again, in case of a slip."
+    :finish_pair => "Its mate was just tested, and a pair needs both wires."
+    :confirm(pattern) => "{title(pattern)}? This wire helps to settle it."
+    :find_run_end => "A run looks shifted. This wire halves the search for its end."
+    :spot_check(pattern) => "{title(pattern)}? This is a spot check."
+    :in_service(subscriber) => "This pair serves {subscriber}, so it goes before the spares."
+    :respliced => "This pair was respliced, and has to pass again."
+    :new_bundle => "One tone in each bundle finds a misjoined group early."
+    :next_in_order => "It's next in order."
+    :only_suspected => "Only the wires of suspected faults are left. Test them, or resplice first."
+  }
+}
+
+pub fn entry(logged: Entry) -> Text {
+  match logged {
+    :tone(sent, :heard(onto)) if onto == sent => "{sent.label()} arrived in place"
+    :tone(sent, :heard(onto)) => "{sent.label()} arrived on {onto.label()}"
+    :tone(sent, :silent) => "{sent.label()} was silent"
+    :respliced(pairs) => "Respliced {pair_list(pairs)}"
+  }
+}

@@ -1,0 +1,44 @@
+import ./diagnosis { diagnose }
+import ./shorthand { log_of }
+import ./survey { Survey }
+
+// Returns the title, the remedy and the evidence of the first finding.
+fn words_for(pair_count: Int, taps: Str) -> List<Text> {
+  chart = Chart.standard(pair_count)
+  finding = diagnose(chart, Survey.of(log_of(taps)))[0]
+  [title(finding.pattern), remedy(finding.pattern, chart), evidence(finding)]
+}
+
+expect ranges([]) == ""
+expect ranges([1, 2, 3, 7, 9, 10]) == "1–3, 7, 9–10"
+
+test "a split names the two wires to exchange" {
+  expect words_for(25, "3t 3r>4t") == [
+    "Pairs 3 and 4 split",
+    "Exchange 3 ring (Green, White stripe) with 4 tip (White, Brown stripe) on one side of the splice.",
+    "Shown by 2 wires; 2 more still untested.",
+  ]
+}
+
+test "a run says what became of the pair that it displaced" {
+  expect words_for(50, "28-30>27-29 27>30") == [
+    "Pairs 28–30 shifted down by one pair",
+    "Move each joint from 28 tip (White, Green stripe, bundle 2) to 30 ring (Slate, White stripe, "
+      + "bundle 2) back onto its own colors. Then bring 27 tip and 27 ring back from 30 tip and 30 ring.",
+    "Shown by 8 wires.",
+  ]
+}
+
+test "a wide pattern names the pairs that it doesn't hold for" {
+  expect words_for(50, "1-9>26-34 4r>x") == [
+    "Bundles 1 and 2 swapped",
+    "Exchange bundle 1 (White–Blue binder) with bundle 2 (White–Orange binder) on one side of the splice.",
+    "Shown by 17 wires; 82 more still untested; doesn't hold for pair 4.",
+  ]
+}
+
+test "a fault that goes one way says which side is which" {
+  expect words_for(25, "3>9 9>x")[1]
+    == "Cut the sending side's pair 3 (White–Green) from the "
+      + "listening side's pair 9 (Red–Brown), and join it color to color."
+}
