@@ -1,0 +1,18 @@
+.app { --gutter: max(0.75rem, 50vw - 44rem, 1.5vw); }
+main { padding: 1rem var(--gutter) 2rem; }
+
+/* The bar is edged with the five ring colors. */
+.masthead {
+  display: flex;
+  flex-wrap: wrap;
+  align-items: center;
+  gap: 0.25rem 1.5rem;
+  padding: 0.5rem var(--gutter);
+  border-bottom: 4px solid;
+  border-image: linear-gradient(90deg, #1f6fd6 20%, #f58220 0 40%, #1f9d4d 0 60%, #86522b 0 80%, #8793a0 0) 1;
+  background: var(--sheath);
+  color: var(--foreground);
+}
+
+h1 { display: flex; align-items: center; gap: 0.5rem; margin: 0; font-size: 1.1rem; }
+h1 :global(svg) { color: var(--tone); }

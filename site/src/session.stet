@@ -1,0 +1,81 @@
+// The job that's open, all that follows from it, and the ways to change it.
+import storage
+import extra/undo
+import ./rules/advice { advise }
+import ./rules/chart { Chart, Code }
+import ./rules/color { Color }
+import ./rules/diagnosis { diagnose }
+import ./rules/job { Job }
+import ./rules/survey { Survey }
+import ./rules/wire { Outcome, Wire }
+
+// Nobody can move a tone this fast, so a second tap within this time is a bounce of the finger.
+const bounce_time = 350ms
+
+live saved = storage.slot("job", Job(Chart.standard(50)), on.outside_change: start_afresh())
+var history = undo.History<Job>.new(max_steps: 200)
+
+// A wire that was picked by hand, in place of the suggested one.
+var chosen: Wire? = none
+
+// What's been tapped so far of the wire that the tone arrived on.
+pub var tapped_binder: Code? = none
+pub var tapped_body: Color? = none
+
+pub live job = @saved.value
+pub live chart = @job.chart
+pub live survey = Survey.of(@job.log)
+pub live findings = diagnose(@chart, @survey)
+pub live advice = advise(@job, @survey, @findings)
+pub live can_undo = @history.can_undo()
+
+// The wire that the tone is on. It's none once there's nothing left to test.
+pub live toned: Wire? = if @chosen is some(wire) and @chart.has_pair(wire.pair) {
+  wire
+} else {
+  @advice?.wire
+}
+
+fn start_afresh() {
+  @history.clear()
+  choose(none)
+}
+
+// Makes a change as one step that can be undone.
+pub fn change<E>(make_change: pure fn(edit Job) fails E) fails E {
+  before = copy @job
+  @saved.change(make_change)
+  if @job == before { return }
+  @history.record(before)
+  choose(none)
+}
+
+// Undoing a tap calls its wire out again.
+pub fn undo_change() {
+  var earlier = copy @job
+  if not @history.undo(edit earlier) { return }
+  choose(if @job.log.get(earlier.log.size) is some(:tone(sent, _)) { sent } else { none })
+  @saved.set(earlier)
+}
+
+// Calls out a wire, or with none the suggested one, and clears the pad for it.
+pub fn choose(wire: Wire?) {
+  @chosen = wire
+  @tapped_binder = none
+  @tapped_body = none
+}
+
+pub fn tap_binder(binder: Code) { @tapped_binder = binder }
+
+pub fn tap_body(color: Color) {
+  @tapped_body = if @tapped_body == color { none } else { color }
+}
+
+// The callout moves on at once, so a double tap would otherwise pass a wire that nobody has tested.
+pub action record(outcome: Outcome) {
+  skip if running
+
+  sent = copy (@toned else return)
+  change(it => _ = it.record(:tone(sent, outcome)))
+  await sleep(bounce_time)
+}

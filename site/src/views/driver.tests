@@ -1,0 +1,22 @@
+// Steps that the page tests share.
+import json
+import test_tabs { BrowserTab, css, open_blank_tab, wait }
+import ../rules/job { Job }
+
+pub fn open_job(job: Job) -> BrowserTab {
+  tab = open_blank_tab()
+  tab.visit("/")
+  tab.store(:local, "job", json.encode(job))
+  tab
+}
+
+// Presses each button, with the pause that a person would leave.
+pub fn tap(tab: BrowserTab, labels: [Str]) {
+  for label in labels {
+    tab.click(label)
+    wait(1s)
+  }
+}
+
+// Returns the text of every element that matches, joined with " | ".
+pub fn read_all(tab: BrowserTab, selector: Str) -> Text { tab.texts(css(selector)).join(" | ") }
