@@ -5,11 +5,19 @@
 :root {
   --radius: 8px;
   --panel-radius: 14px;
-  --sheath: light-dark(#22272c, #262c32);
+  --ground: #f1ede5;
+  --sheath: #22272c;
   --tone: #ffc53d;
+  --rim: #0005;
 }
 
-body { background: light-dark(#f1ede5, #121110); }
+@media screen {
+  html, body { background: var(--ground); }
+}
+
+@media screen and (prefers-color-scheme: dark) {
+  :root { --ground: #100f0e; --rim: #fff6; }
+}
 
 .panel {
   display: grid;

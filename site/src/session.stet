@@ -36,6 +36,8 @@ pub live toned: Wire? = if @chosen is some(wire) and @chart.has_pair(wire.pair) 
   @advice?.wire
 }
 
+pub live shown_bundle = @chart.bundle_of(@toned?.pair else 1)
+
 fn start_afresh() {
   @history.clear()
   choose(none)

@@ -1,7 +1,7 @@
 span {
   display: block;
   flex: none;
-  box-shadow: 0 0 0 1px light-dark(#0005, #fff6);
+  box-shadow: 0 0 0 1px var(--rim);
   forced-color-adjust: none;
   print-color-adjust: exact;
 }

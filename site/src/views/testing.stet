@@ -4,6 +4,7 @@ import ../rules/wording
 import ../session
 import ./callout { Callout }
 import ./pad { Pad }
+import ./splice { Splice }
 
 pub view Testing() {
   <div class="bench">
@@ -19,6 +20,7 @@ pub view Testing() {
       }
       <LastTap/>
     </div>
+    <Splice bundle={session.shown_bundle}/>
   </div>
 }
 
