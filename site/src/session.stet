@@ -2,7 +2,7 @@
 import storage
 import extra/undo
 import ./rules/advice { advise }
-import ./rules/chart { Chart, Code }
+import ./rules/chart { Bundle, Chart, Code }
 import ./rules/color { Color }
 import ./rules/diagnosis { diagnose }
 import ./rules/job { Job }
@@ -22,11 +22,24 @@ var chosen: Wire? = none
 pub var tapped_binder: Code? = none
 pub var tapped_body: Color? = none
 
+// A pair whose bundle has been opened for a look, while the tone may be in another.
+var opened_pair: Int? = none
+pub var stays_in_bundle = false
+
 pub live job = @saved.value
 pub live chart = @job.chart
 pub live survey = Survey.of(@job.log)
 pub live findings = diagnose(@chart, @survey)
-pub live advice = advise(@job, @survey, @findings)
+
+live last_bundle: Bundle? = if @job.log.last() is some(:tone(sent, _)) {
+  @chart.bundle_of(sent.pair)
+} else {
+  none
+}
+
+pub live advice =
+  advise(@job, @survey, @findings, stay_in: if @stays_in_bundle { @last_bundle } else { none })
+
 pub live can_undo = @history.can_undo()
 
 // The wire that the tone is on. It's none once there's nothing left to test.
@@ -36,7 +49,8 @@ pub live toned: Wire? = if @chosen is some(wire) and @chart.has_pair(wire.pair) 
   @advice?.wire
 }
 
-pub live shown_bundle = @chart.bundle_of(@toned?.pair else 1)
+pub live shown_bundle =
+  @chart.bundle_of(@opened_pair else @toned?.pair else @last_bundle?.first else 1)
 
 fn start_afresh() {
   @history.clear()
@@ -63,10 +77,17 @@ pub fn undo_change() {
 // Calls out a wire, or with none the suggested one, and clears the pad for it.
 pub fn choose(wire: Wire?) {
   @chosen = wire
+  @opened_pair = none
   @tapped_binder = none
   @tapped_body = none
 }
 
+pub fn open_bundle_of(pair: Int) {
+  @opened_pair = pair
+  Window.scroll_into_view("splice")
+}
+
+pub fn stay_in_bundle(stays: Bool) { @stays_in_bundle = stays }
 pub fn tap_binder(binder: Code) { @tapped_binder = binder }
 
 pub fn tap_body(color: Color) {

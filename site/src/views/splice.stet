@@ -8,7 +8,7 @@ import ./insulation { Ribbon }
 import ./strands { Strands }
 
 pub view Splice(bundle: Bundle) {
-  <section class="splice dark">
+  <section class="splice dark" id="splice">
     <header>
       <h2 class="eyebrow"><Icon name={icons.shuffle}/>"Inside the splice"</h2>
       if session.chart.has_binders() {

@@ -2,7 +2,12 @@
 .bench > div { display: grid; grid-template-columns: minmax(0, 1fr); gap: 0.6rem; }
 
 @media (width >= 48rem) {
-  .bench { grid-template-columns: 24rem minmax(0, 1fr); }
+  .bench { grid-template-columns: 24rem minmax(0, 1fr); grid-template-rows: auto 1fr; }
+  .bench > :global(.splice) { grid-area: 1 / 2 / 3; }
+}
+
+@media (width >= 72rem) {
+  .bench { grid-template-columns: 24rem minmax(0, 1fr) 20rem; }
 }
 
 .last-tap { display: flex; align-items: center; justify-content: space-between; gap: 1rem; }

@@ -3,6 +3,8 @@ import icons { Icon }
 import ../rules/wording
 import ../session
 import ./callout { Callout }
+import ./findings { Findings }
+import ./overview { Overview }
 import ./pad { Pad }
 import ./splice { Splice }
 
@@ -21,6 +23,10 @@ pub view Testing() {
       <LastTap/>
     </div>
     <Splice bundle={session.shown_bundle}/>
+    <div class="summary">
+      <Overview/>
+      <Findings/>
+    </div>
   </div>
 }
 

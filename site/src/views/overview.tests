@@ -1,0 +1,38 @@
+import test_tabs
+import ../rules/shorthand { job_of }
+import ./driver { open_job, read_all, tap }
+
+with test_tabs
+
+test "the overview counts wires and pairs" {
+  tab = open_job(job_of(50, "1-4 5t 26r 7>9 10t>x"))
+  expect read_all(tab, ".progress") == "13 of 100 wires tested"
+  expect read_all(tab, ".tally li") == "4 good | 3 faulty | 2 half tested | 41 untested"
+  expect read_all(tab, ".dots .faulty") == "7 | 9 | 10"
+  expect read_all(tab, ".dots .half") == "5 | 26"
+  expect read_all(tab, ".finding strong") == "Pairs 7 and 9 swapped | Wire 10 tip silent"
+  expect read_all(tab, ".finding .badge") == "Suspected | Confirmed"
+}
+
+test "suspecting a whole bundle tests none of its other wires" {
+  tab = open_job(job_of(50, ""))
+  tap(tab, ["Bundle 2, White–Orange", "Same colors"])
+  expect read_all(tab, ".finding > *")
+    == "Bundles 1 and 2 swapped | Suspected | Shown by 1 wire; 99 more still untested."
+  expect read_all(tab, ".progress") == "1 of 100 wires tested"
+}
+
+test "opening a bundle leaves the callout alone, and the next tap goes back to the tone" {
+  tab = open_job(job_of(50, ""))
+  tap(tab, ["Open bundle 2"])
+  expect read_all(tab, ".called-wire, .shown-bundle") == "Pair 1 tip | Bundle 2, White–Orange"
+  tap(tab, ["Same colors"])
+  expect read_all(tab, ".called-wire, .shown-bundle") == "Pair 1 ring | Bundle 1, White–Blue"
+}
+
+test "the suggestions can keep to the bundle that was last tested" {
+  tab = open_job(job_of(75, "30"))
+  expect read_all(tab, ".called-wire") == "Pair 1 tip"
+  tap(tab, ["Finish one bundle at a time"])
+  expect read_all(tab, ".called-wire") == "Pair 26 tip"
+}
