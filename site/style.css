@@ -42,3 +42,14 @@
   letter-spacing: 0.08em;
   text-transform: uppercase;
 }
+
+/* A panel that's read from top to bottom. */
+.sheet { max-width: 60rem; margin-inline: auto; padding: clamp(1rem, 3vw, 2rem); overflow-wrap: anywhere; }
+.sheet + .sheet { margin-top: 1rem; }
+.sheet > header { display: flex; flex-wrap: wrap; align-items: start; justify-content: space-between; gap: 0.75rem; }
+.sheet h2 { font-size: 1.35rem; }
+
+@media print {
+  .screen-only { display: none !important; }
+  .sheet { display: block; padding: 0; border: 0; }
+}

@@ -16,3 +16,22 @@ main { padding: 1rem var(--gutter) 2rem; }
 
 h1 { display: flex; align-items: center; gap: 0.5rem; margin: 0; font-size: 1.1rem; }
 h1 :global(svg) { color: var(--tone); }
+
+.screens { margin: 0; border: 0; box-shadow: none; }
+.tools { display: flex; align-items: center; gap: 0.4rem; min-height: 2.25rem; margin-inline-start: auto; }
+
+.count {
+  margin-inline-start: 0.3rem;
+  padding-inline: 0.4rem;
+  border-radius: 1rem;
+  background: var(--tone);
+  color: #000;
+  font-size: 0.75rem;
+  font-weight: 700;
+}
+
+@media (width < 48rem) {
+  .masthead { gap: 0 0.5rem; padding-block: 0.25rem; }
+  .screens { order: 1; width: 100%; justify-content: space-between; }
+  main { padding-top: 0.6rem; }
+}

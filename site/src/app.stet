@@ -1,11 +1,56 @@
 import icons { Icon }
+import widgets/dialog
+import widgets/tabs
+import widgets/toasts
+import ./session
+import ./views/repairs { Repairs }
 import ./views/testing { Testing }
+import ./views/undo_button { UndoButton }
+
+table Screen | label: Str {
+  testing    | "Test"
+  repairs    | "Repairs"
+}
+
+var screen = Screen.testing
 
 view Page() {
   <div class="app">
-    <header class="masthead dark">
-      <h1><Icon name={icons.cable}/>"Cable Pair Callout"</h1>
-    </header>
-    <main><Testing/></main>
+    <Masthead/>
+    <main>
+      <tabs.Panel id="screens">
+        match @screen {
+          :testing => <Testing on.show_repairs={@screen = :repairs}/>
+          :repairs => <Repairs/>
+        }
+      </tabs.Panel>
+    </main>
+    <dialog.ConfirmDialog/>
+    <toasts.ToastList/>
   </div>
+}
+
+view Masthead() {
+  <header class="masthead dark screen-only">
+    <h1><Icon name={icons.cable}/>"Cable Pair Callout"</h1>
+    <tabs.Tabs
+      id="screens"
+      class="screens"
+      aria-label="Screens"
+      items={Screen.all}
+      selected={@screen}
+      on.select={@screen = value}
+    >
+      view label(item) {
+        {item.label}
+        if item == :repairs and not session.findings.is_empty() {
+          <span class="count" aria-hidden="true">"{session.findings.size}"</span>
+        }
+      }
+    </tabs.Tabs>
+    <div class="tools">
+      // The test screen has its own, next to the pad.
+      if @screen != :testing { <UndoButton/> }
+    </div>
+  </header>
 }

@@ -1,5 +1,6 @@
 // The screen that the technicians work from.
 import icons { Icon }
+import ../rules/report { summary }
 import ../rules/wording
 import ../session
 import ./callout { Callout }
@@ -7,8 +8,9 @@ import ./findings { Findings }
 import ./overview { Overview }
 import ./pad { Pad }
 import ./splice { Splice }
+import ./undo_button { UndoButton }
 
-pub view Testing() {
+pub view Testing(on.show_repairs) {
   <div class="bench">
     <div class="controls">
       if session.toned is some(sent) {
@@ -18,6 +20,8 @@ pub view Testing() {
         <section class="panel finished">
           <Icon name={icons.clipboard_check}/>
           <h2>"Every wire has been tested"</h2>
+          <p>{summary(session.job, session.survey)}</p>
+          <button class="primary" on.click={on.show_repairs()}>"See the repair list"</button>
         </section>
       }
       <LastTap/>
@@ -39,8 +43,6 @@ view LastTap() {
         "Nothing is logged yet."
       }
     </p>
-    <button disabled={not session.can_undo} on.click={session.undo_change()}>
-      <Icon name={icons.undo_2}/>"Undo"
-    </button>
+    <UndoButton/>
   </div>
 }

@@ -1,0 +1,106 @@
+// The repair list, as a sheet to work from or to print.
+import browser
+import icons { Icon }
+import widgets/dialog
+import widgets/toasts
+import ../rules/report { Repair, Report }
+import ../rules/wording { code_name, evidence, pair_list }
+import ../session
+import ./findings { Certainty }
+import ./insulation { Ribbon }
+
+action copy_text(text: Text) {
+  skip if running
+
+  if await Clipboard.write(text) {
+    toasts.show("The repair list is copied.", kind: :success)
+  } else {
+    toasts.show("This browser wouldn't copy it. Try Download.", kind: :error)
+  }
+}
+
+action resplice(pairs: List<Int>) {
+  skip if running
+
+  detail = "The earlier tones on those wires stop counting, and each has to be tested again."
+  if await dialog.confirm(
+    "Have you respliced {pair_list(pairs)}?",
+    detail: detail,
+    accept: "Yes, respliced",
+  ) {
+    session.change(it => _ = it.record(:respliced(pairs)))
+  }
+}
+
+pub view Repairs() {
+  live report = Report.of(session.job, session.findings)
+
+  <article class="panel sheet">
+    <header>
+      <hgroup><h2>{@report.heading}</h2><p>{@report.summary}</p></hgroup>
+      <div class="row screen-only">
+        <button on.click={copy_text(@report.text())}><Icon name={icons.copy_icon}/>"Copy"</button>
+        <button on.click={Files.download(File([@report.text()], "repair-list.txt"))}>
+          <Icon name={icons.download}/>"Download"
+        </button>
+        <button on.click={Window.print()}><Icon name={icons.printer}/>"Print"</button>
+      </div>
+    </header>
+    <h3 class="eyebrow">"Repairs"</h3>
+    if @report.repairs.is_empty() { <p class="muted">"No faults have been found."</p> }
+    <ol tabindex="-1">
+      for i, repair in @report.repairs key i { <RepairRow repair={repair}/> }
+    </ol>
+    if not @report.outages.is_empty() {
+      <h3 class="eyebrow">"Lines out"</h3>
+      <ul class="outages">
+        for outage in @report.outages { <li>{outage}</li> }
+      </ul>
+    }
+    <h3 class="eyebrow">"Good spares"</h3>
+    <Spares spares={@report.spares}/>
+    if not @report.unfinished.is_empty() {
+      <h3 class="eyebrow">"Not fully tested"</h3>
+      <p class="unfinished">"Don't rely on {pair_list(@report.unfinished)}."</p>
+    }
+  </article>
+}
+
+view RepairRow(repair: Repair) {
+  <li class="repair">
+    <div>
+      <h4><span>{repair.title}</span><Certainty finding={repair.finding}/></h4>
+      <p>{repair.remedy}</p>
+      <small>
+        {evidence(repair.finding)}
+        if not repair.affects.is_empty() { " Affects {repair.affects.join(", ")}." }
+      </small>
+    </div>
+    <button
+      class="screen-only"
+      aria-label="Mark respliced: {repair.title}"
+      on.click={resplice(repair.finding.pairs())}
+    >
+      <Icon name={icons.wrench}/>"Mark respliced"
+    </button>
+  </li>
+}
+
+view Spares(spares: [Int]) {
+  if spares.is_empty() {
+    <p class="muted">"None. A spare is listed once both its wires have arrived in place."</p>
+  }
+  for bundle in session.chart.bundles() {
+    pairs = spares.filter(pair => bundle.has_pair(pair))
+    if pairs.is_empty() { continue }
+    if session.chart.has_binders() {
+      <h4>"Bundle {bundle.number}, {code_name(bundle.binder)} binder"</h4>
+    }
+    <ul class="spares">
+      for pair in pairs {
+        code = session.chart.marking_of(pair).pair
+        <li><b>"{pair} "</b><Ribbon code={code}/>{code_name(code)}</li>
+      }
+    </ul>
+  }
+}

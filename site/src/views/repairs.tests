@@ -1,0 +1,59 @@
+import test_tabs { BrowserTab, css }
+import ../rules/shorthand { job_of }
+import ./driver { open_job, read_all, tap }
+
+with test_tabs
+
+fn open_list() -> BrowserTab {
+  var job = job_of(50, "1-2 3>4 4>3 9t>9r 31")
+  _ = job.add_line(2, "School")
+  _ = job.add_line(9, "Mill")
+  tab = open_job(job)
+  tab.click("Repairs")
+  tab
+}
+
+test "the sheet lists the repairs, the lines that are out, the spares and what's untested" {
+  tab = open_list()
+  expect read_all(tab, ".count, hgroup p") == "2 | 3 of 50 pairs good, with 11 of 100 wires tested."
+  expect read_all(tab, ".repair h4 span")
+    == "Pair 9 reversed | Suspected | Pairs 3 and 4 swapped | Confirmed"
+  expect tab.texts(css(".repair small"))
+    == ["Shown by 1 wire; 1 more still untested. Affects Mill (pair 9).", "Shown by 4 wires."]
+  expect read_all(tab, ".outages li") == "Mill, on pair 9, could move to spare pair 1."
+  expect read_all(tab, ".spares li") == "1 White–Blue | 31 Red–Blue"
+  expect read_all(tab, ".unfinished") == "Don't rely on pairs 5–30, 32–50."
+}
+
+test "an untested cable has no repairs, and no spares either" {
+  tab = open_job(job_of(25, ""))
+  tab.click("Repairs")
+  expect tab.is_visible("No faults have been found.") and read_all(tab, ".spares li") == ""
+  expect read_all(tab, ".unfinished") == "Don't rely on pairs 1–25."
+}
+
+test "respliced pairs aren't spares until they've passed again" {
+  tab = open_list()
+  tap(tab, ["Mark respliced: Pairs 3 and 4 swapped", "Cancel"])
+  expect tab.count(css(".repair")) == 2
+  tap(tab, ["Mark respliced: Pairs 3 and 4 swapped", "Yes, respliced"])
+  expect tab.count(css(".repair")) == 1 and read_all(tab, ".spares b") == "1 | 31"
+  tap(tab, ["Test", "Red", "Brown stripe", "Same colors", "Same colors", "Repairs"])
+  expect read_all(tab, ".spares b") == "1 | 3 | 31"
+}
+
+test "the list can be copied and downloaded" {
+  tab = open_list()
+  tap(tab, ["Copy", "Download"])
+  copied = tab.copied() else panic("nothing was copied")
+  expect copied.contains("GOOD SPARES: pairs 1, 31\n")
+  expect tab.downloads().map(file => (file.name, file.text())) == [("repair-list.txt", copied)]
+}
+
+test "the last tap leads to the repair list" {
+  tab = open_job(job_of(2, "1 2t"))
+  tap(tab, ["Silent"])
+  expect read_all(tab, ".finished p") == "1 of 2 pairs good, with 4 of 4 wires tested."
+  tap(tab, ["See the repair list"])
+  expect read_all(tab, ".repair h4 span") == "Wire 2 ring silent | Confirmed"
+}
