@@ -53,3 +53,8 @@
   .screen-only { display: none !important; }
   .sheet { display: block; padding: 0; border: 0; }
 }
+
+.inline-form { display: flex; flex-flow: row wrap; align-items: end; gap: 0.5rem; max-width: none; }
+.inline-form > label { flex: 1 1 8rem; min-width: 0; }
+.inline-form > button { align-self: end; }
+.inline-form > .alert { width: 100%; }

@@ -3,6 +3,7 @@ import widgets/dialog
 import widgets/tabs
 import widgets/toasts
 import ./session
+import ./views/cable { Cable }
 import ./views/repairs { Repairs }
 import ./views/testing { Testing }
 import ./views/undo_button { UndoButton }
@@ -10,6 +11,7 @@ import ./views/undo_button { UndoButton }
 table Screen | label: Str {
   testing    | "Test"
   repairs    | "Repairs"
+  cable      | "Cable"
 }
 
 var screen = Screen.testing
@@ -22,6 +24,7 @@ view Page() {
         match @screen {
           :testing => <Testing on.show_repairs={@screen = :repairs}/>
           :repairs => <Repairs/>
+          :cable => <Cable/>
         }
       </tabs.Panel>
     </main>

@@ -8,6 +8,7 @@ import ./rules/diagnosis { diagnose }
 import ./rules/job { Job }
 import ./rules/survey { Survey }
 import ./rules/wire { Outcome, Wire }
+import ./rules/wording
 
 // Nobody can move a tone this fast, so a second tap within this time is a bounce of the finger.
 const bounce_time = 350ms
@@ -71,6 +72,9 @@ pub fn undo_change() {
   var earlier = copy @job
   if not @history.undo(edit earlier) { return }
   choose(if @job.log.get(earlier.log.size) is some(:tone(sent, _)) { sent } else { none })
+
+  // The name only comes back if it's been cleared, since typing it isn't one of the steps.
+  if not @job.name.is_empty() { earlier.name = @job.name }
   @saved.set(earlier)
 }
 
@@ -101,4 +105,14 @@ pub action record(outcome: Outcome) {
   sent = copy (@toned else return)
   change(it => _ = it.record(:tone(sent, outcome)))
   await sleep(bounce_time)
+}
+
+// Typing the name isn't a step for Undo, or each letter would be one.
+pub fn rename(name: Str) { @saved.change(it => it.name = name) }
+
+// Returns the reason if the chart is refused.
+pub fn set_chart(tips: [Color], rings: [Color], pair_count: Int) -> Text? {
+  proposed = Chart(tips, rings, pair_count) catch error { return wording.chart_error(error) }
+  change(it => it.set_chart(proposed)) catch stranded { return wording.stranded(stranded) }
+  none
 }

@@ -1,7 +1,8 @@
 // Puts colors, findings and advice into a splicer's words.
 import ./advice { Reason }
-import ./chart { Bundle, Chart, Code }
+import ./chart { Bundle, Chart, ChartError, Code, max_colors }
 import ./finding { Finding }
+import ./job { Stranded }
 import ./pattern { Displaced, Pattern }
 import ./run { Run }
 import ./survey { Entry }
@@ -143,5 +144,22 @@ pub fn entry(logged: Entry) -> Text {
     :tone(sent, :heard(onto)) => "{sent.label()} arrived on {onto.label()}"
     :tone(sent, :silent) => "{sent.label()} was silent"
     :respliced(pairs) => "Respliced {pair_list(pairs)}"
+  }
+}
+
+pub fn chart_error(error: ChartError) -> Text {
+  match error {
+    :no_colors => "A chart needs at least one tip color and one ring color."
+    :too_many_colors => "A chart has room for {max_colors} tip colors and {max_colors} ring colors."
+    :repeated_name => "Another color has that name, so two wires would be called out alike."
+    :pair_count(most) => "Those colors can number a cable of 1 to {most} pairs."
+  }
+}
+
+pub fn stranded(error: Stranded) -> Text {
+  match error {
+    :logged(pair) =>
+      "Pair {pair} is in the tap log, and its colors would no longer be in the cable."
+    :in_service(pair) => "Pair {pair} is in service, and would no longer be in the cable."
   }
 }

@@ -1,0 +1,57 @@
+// The cable's name and size, and the way to start on another.
+import widgets/dialog
+import ../rules/job { Job }
+import ../session
+import ./lines { Lines }
+
+action start_new_cable() {
+  skip if running
+
+  detail = "This clears the name, the lines and the tap log. The size and the color chart stay."
+  if await dialog.confirm(
+    "Start a new cable?",
+    detail: detail,
+    accept: "Clear this one",
+    is_destructive: true,
+  ) {
+    session.change(it => it = Job(it.chart))
+  }
+}
+
+pub view Cable() {
+  <section class="panel sheet">
+    <header>
+      <hgroup><h2>"This cable"</h2><p>"Everything is saved in this browser as you go."</p></hgroup>
+      <button on.click={start_new_cable()}>"Start a new cable"</button>
+    </header>
+    <div class="columns">
+      <label>
+        "Name or place"
+        <input
+          placeholder="Creek Road, pole 40"
+          value={session.job.name}
+          on.input={session.rename(value)}
+        />
+      </label>
+      <SizeForm key={session.chart.pair_count}/>
+    </div>
+  </section>
+  <Lines/>
+}
+
+view SizeForm() {
+  var typed = "{session.chart.pair_count}"
+  var refusal: Text? = none
+
+  // Returns the reason if the size is refused.
+  fn resize() -> Text? {
+    count = @typed.trim().to_int() else return "Give the number of pairs in digits."
+    session.set_chart(session.chart.tips, session.chart.rings, count)
+  }
+
+  <form class="inline-form" on.submit={@refusal = resize()}>
+    <label>"Pairs in the cable" <input inputmode="numeric" value={edit @typed}/></label>
+    <button disabled={@typed == "{session.chart.pair_count}"}>"Set size"</button>
+    if @refusal is some(refusal) { <p class="alert danger" role="alert">{refusal}</p> }
+  </form>
+}

@@ -1,0 +1,94 @@
+// The pairs that are in service, and who is on each.
+import fields
+import icons { Icon }
+import extra/data_table
+import ../rules/survey { Status }
+import ../session
+
+data LineRow { subscriber: Text, pair: Int, status: Status }
+pub LineRow is fields.Fields
+
+const columns = [
+  data_table.column("subscriber", "Serves", cell_class: "wrap"),
+  data_table.column("status", "Status"),
+  data_table.column("pair", "Pair"),
+  data_table.actions_column("Remove"),
+]
+
+pub view Lines() {
+  live rows = session.job.lines.map((pair, subscriber) => LineRow {
+    subscriber,
+    pair,
+    status: session.survey.status(pair),
+  })
+
+  live table =
+    data_table.table(@rows, row => "{row.pair}", columns, default_sort: "pair", is_paged: false)
+
+  <section class="panel sheet">
+    <hgroup>
+      <h2>"Lines in service"</h2>
+      <p>"These pairs are tested before the others, and are never listed as spares."</p>
+    </hgroup>
+    <LineForm/>
+    <data_table.Table
+      table={@table}
+      label="Lines"
+      cell={LineCell}
+      empty="No lines yet, so every good pair counts as a spare."
+      style.max-height="70vh"
+    />
+  </section>
+}
+
+view LineCell(row: LineRow, field: Text) {
+  match field {
+    "subscriber" => "{row.subscriber}"
+    "pair" => "{row.pair}"
+    "status" => <span
+      class="badge"
+      class.success={row.status == :good}
+      class.danger={row.status == :faulty}
+    >
+      {row.status.label}
+    </span>
+    else => <button
+      class="icon ghost"
+      aria-label="Remove the line on pair {row.pair}"
+      on.click={session.change(it => it.remove_line(row.pair))}
+    >
+      <Icon name={icons.trash_2}/>
+    </button>
+  }
+}
+
+view LineForm() {
+  var typed_pair = ""
+  var subscriber = ""
+  var refusal: Text? = none
+
+  // Returns the reason if the line is refused.
+  fn add_line() -> Text? {
+    out_of_range = "Give a pair from 1 to {session.chart.pair_count}."
+    pair = @typed_pair.trim().to_int() else return out_of_range
+    if not session.chart.has_pair(pair) { return out_of_range }
+    if session.job.lines.get(pair) is some(other) { return "Pair {pair} already serves {other}." }
+
+    name: Text = @subscriber.trim()
+    session.change(it => _ = it.add_line(pair, name))
+    (@typed_pair, @subscriber) = ("", "")
+    Window.focus("line-pair")
+    none
+  }
+
+  <form class="inline-form" on.submit={@refusal = add_line()}>
+    <label>
+      "Pair number" <input id="line-pair" inputmode="numeric" value={edit @typed_pair}/>
+    </label>
+    <label>"Who it serves" <input value={edit @subscriber}/></label>
+    <button class="primary" disabled={@typed_pair.is_blank() or @subscriber.is_blank()}>
+      "Add line"
+    </button>
+    if @refusal is some(refusal) { <p class="alert danger" role="alert">{refusal}</p> }
+  </form>
+}
