@@ -4,6 +4,7 @@ import widgets/tabs
 import widgets/toasts
 import ./session
 import ./views/cable { Cable }
+import ./views/lookup { Lookup }
 import ./views/repairs { Repairs }
 import ./views/testing { Testing }
 import ./views/undo_button { UndoButton }
@@ -12,6 +13,7 @@ table Screen | label: Str {
   testing    | "Test"
   repairs    | "Repairs"
   cable      | "Cable"
+  colors     | "Colors"
 }
 
 var screen = Screen.testing
@@ -25,6 +27,7 @@ view Page() {
           :testing => <Testing on.show_repairs={@screen = :repairs}/>
           :repairs => <Repairs/>
           :cable => <Cable/>
+          :colors => <Lookup/>
         }
       </tabs.Panel>
     </main>
