@@ -4,6 +4,7 @@ import widgets/tabs
 import widgets/toasts
 import ./session
 import ./views/cable { Cable }
+import ./views/chart_editor { ChartEditor }
 import ./views/lookup { Lookup }
 import ./views/repairs { Repairs }
 import ./views/testing { Testing }
@@ -27,7 +28,10 @@ view Page() {
           :testing => <Testing on.show_repairs={@screen = :repairs}/>
           :repairs => <Repairs/>
           :cable => <Cable/>
-          :colors => <Lookup/>
+          :colors => {
+            <Lookup/>
+            <ChartEditor/>
+          }
         }
       </tabs.Panel>
     </main>

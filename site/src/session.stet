@@ -7,7 +7,7 @@ import ./rules/color { Color }
 import ./rules/diagnosis { diagnose }
 import ./rules/job { Job }
 import ./rules/survey { Survey }
-import ./rules/wire { Outcome, Wire }
+import ./rules/wire { Outcome, Side, Wire }
 import ./rules/wording
 
 // Nobody can move a tone this fast, so a second tap within this time is a bounce of the finger.
@@ -110,9 +110,21 @@ pub action record(outcome: Outcome) {
 // Typing the name isn't a step for Undo, or each letter would be one.
 pub fn rename(name: Str) { @saved.change(it => it.name = name) }
 
-// Returns the reason if the chart is refused.
+// This and the other changes to the chart return the reason if they're refused.
 pub fn set_chart(tips: [Color], rings: [Color], pair_count: Int) -> Text? {
   proposed = Chart(tips, rings, pair_count) catch error { return wording.chart_error(error) }
   change(it => it.set_chart(proposed)) catch stranded { return wording.stranded(stranded) }
+  none
+}
+
+pub fn set_colors(side: Side, colors: [Color]) -> Text? {
+  match side {
+    :tip => set_chart(colors, @chart.rings, @chart.pair_count)
+    :ring => set_chart(@chart.tips, colors, @chart.pair_count)
+  }
+}
+
+pub fn redefine_color(before: Color, after: Color) -> Text? {
+  change(it => it.redefine_color(before, after)) catch error { return wording.chart_error(error) }
   none
 }

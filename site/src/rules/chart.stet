@@ -4,7 +4,7 @@
 // the bundles follow the same code, so the second bundle's has the colors of the second pair.
 import json { Json }
 import ./color { Color, standard_rings, standard_tips }
-import ./wire { Wire, ring_of, tip_of }
+import ./wire { Side, Wire, ring_of, tip_of }
 
 // Larger cables gather their bundles into super-units, which this chart doesn't describe.
 pub const max_pairs = 600
@@ -68,6 +68,10 @@ pub fn Chart.new(take tips: List<Color>, take rings: List<Color>, pair_count: In
 
 pub fn Chart.standard(pair_count: Int) -> Chart {
   Chart(standard_tips, standard_rings, pair_count) catch _ { panic("no cable has that size") }
+}
+
+pub fn Chart.colors(self, side: Side) -> List<Color> {
+  if side == :tip { @tips } else { @rings }
 }
 
 pub fn Chart.has_pair(self, pair: Int) -> Bool { 1 <= pair <= @pair_count }

@@ -1,0 +1,53 @@
+import test_tabs { BrowserTab, css }
+import ../rules/shorthand { job_of }
+import ./driver { open_job, read_all, tap }
+
+with test_tabs
+
+fn open_editor(taps: Str) -> BrowserTab {
+  tab = open_job(job_of(25, taps))
+  tab.click("Colors")
+  tab
+}
+
+fn save_color(tab: BrowserTab, button: Str, name: Str) {
+  tab.click(button)
+  tab.type("Name", name)
+  tab.click("Save")
+}
+
+test "a renamed color is called out by its new name" {
+  tab = open_editor("5t")
+  save_color(tab, "Edit Slate", "Gray")
+  tab.click("Test")
+  expect read_all(tab, ".called > *") == "Pair 5 ring | Gray, White stripe"
+}
+
+test "a blank or repeated name is refused" {
+  tab = open_editor("")
+  save_color(tab, "Edit Slate", " red")
+  expect read_all(tab, ".alert").starts_with("Another color has that name")
+  tab.click("Cancel")
+  save_color(tab, "Add a tip color", " ")
+  expect read_all(tab, ".alert") == "Give the color a name to call out."
+}
+
+test "a good pair keeps its colors when another color is added or moved" {
+  tab = open_editor("6")
+  save_color(tab, "Add a ring color", "Rose")
+  tab.click("Repairs")
+  expect read_all(tab, ".spares li") == "7 Red–Blue"
+  tab.click("Colors")
+  tab.drag(css(".color b", text: "Blue"), css(".color b", text: "Green"))
+  tab.click("Repairs")
+  expect read_all(tab, ".spares li") == "9 Red–Blue"
+}
+
+test "a color can be removed, unless it's in the log" {
+  tab = open_editor("6")
+  tap(tab, ["Edit Red", "Remove"])
+  expect read_all(tab, ".alert").starts_with("Pair 6 is in the tap log")
+  tap(tab, ["Cancel", "Edit Violet", "Remove"])
+  tab.type("Pair number", "21")
+  expect read_all(tab, ".answer") == "Pair 21 is White–Blue, under the White–Orange binder."
+}
