@@ -7,6 +7,7 @@ import ./views/cable { Cable }
 import ./views/chart_editor { ChartEditor }
 import ./views/lookup { Lookup }
 import ./views/repairs { Repairs }
+import ./views/tap_log { TapLog }
 import ./views/testing { Testing }
 import ./views/undo_button { UndoButton }
 
@@ -15,6 +16,7 @@ table Screen | label: Str {
   repairs    | "Repairs"
   cable      | "Cable"
   colors     | "Colors"
+  log        | "Log"
 }
 
 var screen = Screen.testing
@@ -32,6 +34,7 @@ view Page() {
             <Lookup/>
             <ChartEditor/>
           }
+          :log => <TapLog/>
         }
       </tabs.Panel>
     </main>
