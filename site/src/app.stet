@@ -21,6 +21,11 @@ table Screen | label: Str {
 
 var screen = Screen.testing
 
+fn start_practice() {
+  session.start_practice()
+  @screen = :testing
+}
+
 view Page() {
   <div class="app">
     <Masthead/>
@@ -32,7 +37,7 @@ view Page() {
           :cable => <Cable/>
           :colors => {
             <Lookup/>
-            <ChartEditor/>
+            if not session.is_practice { <ChartEditor/> }
           }
           :log => <TapLog/>
         }
@@ -64,6 +69,11 @@ view Masthead() {
     <div class="tools">
       // The test screen has its own, next to the pad.
       if @screen != :testing { <UndoButton/> }
+      if session.is_practice {
+        <button class="practicing" on.click={session.end_practice()}>"End practice"</button>
+      } else {
+        <button on.click={start_practice()}>"Practice"</button>
+      }
     </div>
   </header>
 }

@@ -6,6 +6,7 @@ import ./rules/chart { Bundle, Chart, Code }
 import ./rules/color { Color }
 import ./rules/diagnosis { diagnose }
 import ./rules/job { Job }
+import ./rules/practice { Practice, new_job, probe }
 import ./rules/survey { Survey }
 import ./rules/wire { Outcome, Side, Wire }
 import ./rules/wording
@@ -14,6 +15,10 @@ import ./rules/wording
 const bounce_time = 350ms
 
 live saved = storage.slot("job", Job(Chart.standard(50)), on.outside_change: start_afresh())
+
+// While there's a practice cable, it stands in for the saved one, in this tab alone.
+live drill = storage.slot<Practice?>("practice", none, area: :session)
+
 var history = undo.History<Job>.new(max_steps: 200)
 
 // A wire that was picked by hand, in place of the suggested one.
@@ -27,7 +32,8 @@ pub var tapped_body: Color? = none
 var opened_pair: Int? = none
 pub var stays_in_bundle = false
 
-pub live job = @saved.value
+pub live is_practice = @drill.value is not none
+pub live job = @drill.value?.job else @saved.value
 pub live chart = @job.chart
 pub live survey = Survey.of(@job.log)
 pub live findings = diagnose(@chart, @survey)
@@ -53,6 +59,31 @@ pub live toned: Wire? = if @chosen is some(wire) and @chart.has_pair(wire.pair) 
 pub live shown_bundle =
   @chart.bundle_of(@opened_pair else @toned?.pair else @last_bundle?.first else 1)
 
+pub live practice_outcome: Outcome? = if @drill.value is some(made_up) and @toned is some(sent) {
+  probe(made_up.seed, @job.log, sent)
+} else {
+  none
+}
+
+pub fn start_practice() {
+  seed = u32(Random.below(1_000_000))
+  @drill.set(Practice { seed, job: new_job(seed) })
+  start_afresh()
+}
+
+pub fn end_practice() {
+  @drill.set(none)
+  start_afresh()
+}
+
+fn save<E>(make_change: pure fn(edit Job) fails E) fails E {
+  if @is_practice {
+    @drill.change(it => if edit it is some(made_up) { make_change(edit made_up.job) })
+  } else {
+    @saved.change(make_change)
+  }
+}
+
 fn start_afresh() {
   @history.clear()
   choose(none)
@@ -61,7 +92,7 @@ fn start_afresh() {
 // Makes a change as one step that can be undone.
 pub fn change<E>(make_change: pure fn(edit Job) fails E) fails E {
   before = copy @job
-  @saved.change(make_change)
+  save(make_change)
   if @job == before { return }
   @history.record(before)
   choose(none)
@@ -75,7 +106,7 @@ pub fn undo_change() {
 
   // The name only comes back if it's been cleared, since typing it isn't one of the steps.
   if not @job.name.is_empty() { earlier.name = @job.name }
-  @saved.set(earlier)
+  save(it => it = copy earlier)
 }
 
 // Calls out a wire, or with none the suggested one, and clears the pad for it.
@@ -108,7 +139,7 @@ pub action record(outcome: Outcome) {
 }
 
 // Typing the name isn't a step for Undo, or each letter would be one.
-pub fn rename(name: Str) { @saved.change(it => it.name = name) }
+pub fn rename(name: Str) { save(it => it.name = name) }
 
 // This and the other changes to the chart return the reason if they're refused.
 pub fn set_chart(tips: [Color], rings: [Color], pair_count: Int) -> Text? {

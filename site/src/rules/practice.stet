@@ -1,4 +1,5 @@
 // A made-up cable with hidden faults, for trying the page without a second technician.
+import json { Json }
 import random
 import ./chart { Chart }
 import ./job { Job }
@@ -12,6 +13,9 @@ const cable = Chart.standard(100)
 const subscribers: List<Text> = [
   "Halvorsen dairy", "Grain elevator", "Okafor farm", "Fire hall", "Prairie school", "Pump station",
 ]
+
+// The seed decides where the faults are.
+pub data Practice is Json { seed: u32, job: Job }
 
 // Returns one fault of each of the main kinds. No two of them touch the same pair.
 pub fn hidden_faults(seed: u32) -> List<Pattern> {

@@ -19,6 +19,20 @@ action start_new_cable() {
 }
 
 pub view Cable() {
+  if session.is_practice {
+    <section class="panel sheet">
+      <h2>"A practice cable"</h2>
+      <p>
+        "It has 100 pairs and six hidden faults. End the practice to set your own cable's size and colors."
+      </p>
+    </section>
+  } else {
+    <Details/>
+  }
+  <Lines/>
+}
+
+view Details() {
   <section class="panel sheet">
     <header>
       <hgroup><h2>"This cable"</h2><p>"Everything is saved in this browser as you go."</p></hgroup>
@@ -36,7 +50,6 @@ pub view Cable() {
       <SizeForm key={session.chart.pair_count}/>
     </div>
   </section>
-  <Lines/>
 }
 
 view SizeForm() {

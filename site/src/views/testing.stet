@@ -7,6 +7,7 @@ import ./callout { Callout }
 import ./findings { Findings }
 import ./overview { Overview }
 import ./pad { Pad }
+import ./probe { Probe }
 import ./splice { Splice }
 import ./undo_button { UndoButton }
 
@@ -15,6 +16,7 @@ pub view Testing(on.show_repairs) {
     <div class="controls">
       if session.toned is some(sent) {
         <Callout sent={sent}/>
+        if session.practice_outcome is some(outcome) { <Probe outcome={outcome}/> }
         <Pad sent={sent}/>
       } else {
         <section class="panel finished">

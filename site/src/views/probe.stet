@@ -1,0 +1,51 @@
+// On the practice cable, this stands in for the listening technician's probe.
+import icons { Icon }
+import ../rules/wire { Outcome }
+import ../rules/wording { code_name, wire_colors }
+import ../session
+import ./insulation { Ribbon, WirePicture }
+
+const time_per_tap = 500ms
+
+pub view Probe(outcome: Outcome) {
+  var is_playing = false
+  live is_all_found = session.advice?.reason == :only_suspected
+
+  // It pauses once every fault has been found, which is when a splicer would turn to the repairs.
+  task play {
+    run while @is_playing
+
+    loop {
+      was_all_found = @is_all_found
+      session.record(session.practice_outcome else return)
+      if @is_all_found and not was_all_found { @is_playing = false }
+      await sleep(time_per_tap)
+    }
+  }
+
+  <section class="panel probe">
+    <header>
+      <h2 class="eyebrow"><Icon name={icons.radio}/>"Your probe hears"</h2>
+      <button class="small" on.click={@is_playing = not @is_playing}>
+        if @is_playing {
+          <Icon name={icons.pause}/>"Pause"
+        } else {
+          <Icon name={icons.play}/>"Tap for me"
+        }
+      </button>
+    </header>
+    <div class="heard" aria-live="polite" aria-atomic="true">
+      match outcome {
+        :silent => <p>"Nothing, on any wire."</p>
+        :heard(onto) => {
+          binder = session.chart.bundle_of(onto.pair).binder
+          <p><Ribbon code={binder}/>"{code_name(binder)} binder"</p>
+          <p>
+            <WirePicture insulation={session.chart.insulation_of(onto)}/>
+            {wire_colors(onto, session.chart)}
+          </p>
+        }
+      }
+    </div>
+  </section>
+}
