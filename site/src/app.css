@@ -20,6 +20,8 @@ h1 :global(svg) { color: var(--tone); }
 .screens { margin: 0; border: 0; box-shadow: none; }
 .tools { display: flex; align-items: center; gap: 0.4rem; min-height: 2.25rem; margin-inline-start: auto; }
 
+.practicing { background: var(--tone); color: #000; }
+
 .count {
   margin-inline-start: 0.3rem;
   padding-inline: 0.4rem;

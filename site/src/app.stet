@@ -1,10 +1,12 @@
 import icons { Icon }
 import widgets/dialog
+import widgets/shortcuts { Command }
 import widgets/tabs
 import widgets/toasts
 import ./session
 import ./views/cable { Cable }
 import ./views/chart_editor { ChartEditor }
+import ./views/help { Steps }
 import ./views/lookup { Lookup }
 import ./views/repairs { Repairs }
 import ./views/tap_log { TapLog }
@@ -19,7 +21,33 @@ table Screen | label: Str {
   log        | "Log"
 }
 
+type Shortcut = same_colors | silent | undo | help
+
+const commands: List<Command<Shortcut>> = [
+  Command { id: :same_colors, label: "Same colors", keys: "g" },
+  Command { id: :silent, label: "Silent", keys: "s" },
+  Command { id: :undo, label: "Undo", keys: "mod+z" },
+  Command { id: :help, label: "Help", keys: "?" },
+]
+
 var screen = Screen.testing
+var shows_help = false
+var listener = shortcuts.Listener()
+
+fn press(key: KeyEvent) {
+  // A key that's held down, even Enter on a button, mustn't pass one wire after another.
+  if key.repeat {
+    if key.key == "Enter" { key.prevent_default() }
+    return
+  }
+
+  match @listener.press(key, commands) else return {
+    :same_colors => if @screen == :testing { session.record_same_colors() }
+    :silent => if @screen == :testing { session.record(:silent) }
+    :undo => session.undo_change()
+    :help => @shows_help = true
+  }
+}
 
 fn start_practice() {
   session.start_practice()
@@ -27,7 +55,7 @@ fn start_practice() {
 }
 
 view Page() {
-  <div class="app">
+  <div class="app" on.keydown={press(event)}>
     <Masthead/>
     <main>
       <tabs.Panel id="screens">
@@ -43,6 +71,7 @@ view Page() {
         }
       </tabs.Panel>
     </main>
+    if @shows_help { <Help/> }
     <dialog.ConfirmDialog/>
     <toasts.ToastList/>
   </div>
@@ -74,6 +103,23 @@ view Masthead() {
       } else {
         <button on.click={start_practice()}>"Practice"</button>
       }
+      <button class="icon ghost" aria-label="Help" on.click={@shows_help = true}>
+        <Icon name={icons.circle_question_mark}/>
+      </button>
     </div>
   </header>
+}
+
+view Help() {
+  <dialog.Dialog aria-label="How it works" on.close={@shows_help = false}>
+    <div class="stack">
+      <h2>"How it works"</h2>
+      <p>
+        "A pair is two wires, its tip and its ring. It's good once both have arrived in their own places."
+      </p>
+      <Steps/>
+      <shortcuts.Sheet commands={commands}/>
+      <button on.click={@shows_help = false}>"Close"</button>
+    </div>
+  </dialog.Dialog>
 }

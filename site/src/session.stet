@@ -25,7 +25,7 @@ var history = undo.History<Job>.new(max_steps: 200)
 var chosen: Wire? = none
 
 // What's been tapped so far of the wire that the tone arrived on.
-pub var tapped_binder: Code? = none
+var tapped_binder: Code? = none
 pub var tapped_body: Color? = none
 
 // A pair whose bundle has been opened for a look, while the tone may be in another.
@@ -54,6 +54,16 @@ pub live toned: Wire? = if @chosen is some(wire) and @chart.has_pair(wire.pair) 
   wire
 } else {
   @advice?.wire
+}
+
+// The binder that the listening technician is under, and the wire there that looks like the toned
+// one.
+pub live binder = @tapped_binder else @chart.bundle_of(@toned?.pair else 1).binder
+
+pub live same_colors: Wire? = if @toned is some(sent) {
+  @chart.wire_with(@binder, @chart.insulation_of(sent))
+} else {
+  none
 }
 
 pub live shown_bundle =
@@ -123,7 +133,7 @@ pub fn open_bundle_of(pair: Int) {
 }
 
 pub fn stay_in_bundle(stays: Bool) { @stays_in_bundle = stays }
-pub fn tap_binder(binder: Code) { @tapped_binder = binder }
+pub fn tap_binder(code: Code) { @tapped_binder = code }
 
 pub fn tap_body(color: Color) {
   @tapped_body = if @tapped_body == color { none } else { color }
@@ -137,6 +147,8 @@ pub action record(outcome: Outcome) {
   change(it => _ = it.record(:tone(sent, outcome)))
   await sleep(bounce_time)
 }
+
+pub fn record_same_colors() { record(:heard(@same_colors else return)) }
 
 // Typing the name isn't a step for Undo, or each letter would be one.
 pub fn rename(name: Str) { save(it => it.name = name) }

@@ -8,22 +8,19 @@ import ../session
 import ./insulation { Ribbon, Swatch, WirePicture }
 
 pub view Pad(sent: Wire) {
-  live binder = session.tapped_binder else session.chart.bundle_of(sent.pair).binder
-  live same_colors = session.chart.wire_with(@binder, session.chart.insulation_of(sent))
-
   <section class="pad panel">
     <h2 class="eyebrow"><Icon name={icons.ear}/>"Where did it arrive?"</h2>
-    if session.chart.has_binders() { <Binders binder={@binder}/> }
+    if session.chart.has_binders() { <Binders binder={session.binder}/> }
     <div class="quick">
       <button
         class="primary"
         aria-label="Same colors"
-        disabled={@same_colors is none}
-        on.click={session.record(:heard(@same_colors else return))}
+        disabled={session.same_colors is none}
+        on.click={session.record_same_colors()}
       >
         <span><Icon name={icons.check}/>"Same colors"</span>
         <small>
-          match @same_colors {
+          match session.same_colors {
             some(wire) if wire == sent => "in its proper place"
             some(wire) => "but on {wire.label()}"
             none => "aren't in that bundle"
@@ -42,7 +39,7 @@ pub view Pad(sent: Wire) {
     </div>
     <div class="stripes" role="group" aria-label="Stripe color" tabindex="-1">
       if session.tapped_body is some(body) {
-        <Stripes binder={@binder} body={body}/>
+        <Stripes binder={session.binder} body={body}/>
       } else {
         <p>"…and then its stripe, which is its mate's color."</p>
       }

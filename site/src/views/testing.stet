@@ -5,6 +5,7 @@ import ../rules/wording
 import ../session
 import ./callout { Callout }
 import ./findings { Findings }
+import ./help { Welcome }
 import ./overview { Overview }
 import ./pad { Pad }
 import ./probe { Probe }
@@ -30,8 +31,10 @@ pub view Testing(on.show_repairs) {
     </div>
     <Splice bundle={session.shown_bundle}/>
     <div class="summary">
+      is_fresh = session.job.log.is_empty() and not session.is_practice
+      if is_fresh { <Welcome/> }
       <Overview/>
-      <Findings/>
+      if not is_fresh { <Findings/> }
     </div>
   </div>
 }
