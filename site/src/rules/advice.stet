@@ -3,6 +3,7 @@ import ./chart { Bundle, Chart }
 import ./finding { Finding }
 import ./job { Job }
 import ./pattern { Pattern }
+import ./run { Shift }
 import ./survey { Survey }
 import ./wire { Wire, tip_of, wire_in, wires_of }
 
@@ -11,6 +12,7 @@ pub type Reason =
   | recheck(onto: Wire)
   | finish_pair
   | confirm(pattern: Pattern)
+  | trace(pattern: Pattern)
   | find_run_end
   | spot_check(pattern: Pattern)
   | in_service(subscriber: Text)
@@ -68,14 +70,25 @@ fn rechecks(finding: Finding, job: Job) -> List<Advice> {
 
 fn follow_ups(finding: Finding, chart: Chart, survey: Survey) -> List<Advice> {
   pattern = finding.pattern
-  if pattern is :shifted(run, _) {
-    middle = tip_of((run.first.pair + run.last.pair) / 2)
-    ends = halfway_out(run.last, 1, chart, survey) + halfway_out(run.first, -1, chart, survey)
-    return for_each(ends, :find_run_end) + for_each([middle], :spot_check(pattern))
+  match pattern {
+    :shifted(run, _) => {
+      middle = tip_of((run.first.pair + run.last.pair) / 2)
+      ends = halfway_out(run.last, 1, chart, survey) + halfway_out(run.first, -1, chart, survey)
+      for_each(ends, :find_run_end) + for_each([middle], :spot_check(pattern))
+    }
+    :bundles_swapped(_, _) | :bundle_misplaced(_, _) =>
+      for_each(samples(pattern), :spot_check(pattern))
+    :misplaced(pair, onto, _) => for_each(leads(tip_of(pair), tip_of(onto)), :trace(pattern))
+    :stray(sent, onto) => for_each(leads(sent, onto), :trace(pattern))
+    else => for_each(finding.unchecked.map(guess => guess.sent), :confirm(pattern))
   }
+}
 
-  if pattern.is_wide() { return for_each(samples(pattern), :spot_check(pattern)) }
-  for_each(finding.unchecked.map(guess => guess.sent), :confirm(pattern))
+// Returns the wire whose place was taken, and the one that would come next if this is part of a
+// run.
+fn leads(sent: Wire, onto: Wire) -> List<Wire> {
+  shift = Shift.between(sent, onto) else return [onto]
+  [onto, wire_in(sent.slot() - shift.slots)]
 }
 
 // Returns the tips of four pairs, from one end of a pattern to the other.

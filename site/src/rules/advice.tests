@@ -34,6 +34,11 @@ test "a suspected swap is tested from its other pair" {
   expect next(job_of(25, "3>9")) == (tip_of(9), :confirm(:swapped(3, 9)))
 }
 
+test "a pair on its neighbor that isn't a swap may be the start of a run" {
+  expect next(job_of(25, "9>8 8>x")) == (tip_of(10), :trace(:misplaced(9, 8, false)))
+  expect next(job_of(25, "25>24 24>x")) == (tip_of(1), :next_in_order)
+}
+
 test "the end of a run is found by halving" {
   expect next(job_of(25, "1-7 8-9>9-10")) == (tip_of(18), :find_run_end)
   expect next(job_of(25, "1-7 8-9>9-10 18")) == (tip_of(14), :find_run_end)

@@ -115,7 +115,7 @@ fn bundle_patterns(sent: Wire, onto: Wire, chart: Chart) -> List<Pattern> {
 }
 
 fn run_patterns(sent: Wire, onto: Wire, chart: Chart, survey: Survey) -> List<Pattern> {
-  shift = Shift.all.first_where(shift => shift.target(sent) == onto) else return []
+  shift = Shift.between(sent, onto) else return []
   run = Run.starting_at(sent, shift, chart, survey) else return []
   Displaced.all.map(displaced => Pattern.shifted(run, displaced))
 }

@@ -87,7 +87,9 @@ fn renumber_wire(wire: Wire, from: Chart, to: Chart) -> Wire {
 }
 
 fn renumber(pair: Int, from: Chart, to: Chart) -> Int {
-  claim if succeeds { to.has_pair(result) }
+  claim if succeeds {
+    to.has_pair(result) and to.marking_of(result).pair == from.marking_of(pair).pair
+  }
 
   marking = from.marking_of(pair)
 

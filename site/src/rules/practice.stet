@@ -8,7 +8,7 @@ import ./run { Run }
 import ./survey { Entry }
 import ./wire { Outcome, Wire, ring_of, tip_of }
 
-const cable = Chart.standard(100)
+fn cable() -> Chart { Chart.standard(100) }
 
 const subscribers: List<Text> = [
   "Halvorsen dairy", "Grain elevator", "Okafor farm", "Fire hall", "Prairie school", "Pump station",
@@ -35,13 +35,13 @@ pub fn hidden_faults(seed: u32) -> List<Pattern> {
     :open(ring_of(14 + rng.below(4))),
     :swapped(swap, swap + 2),
     :shifted(run, if rng.below(2) == 0 { :wrapped } else { :silent }),
-    :bundles_swapped(cable.bundle_of(51), cable.bundle_of(76)),
+    :bundles_swapped(cable().bundle_of(51), cable().bundle_of(76)),
   ]
 }
 
 // Each fault has put someone out of service.
 pub fn new_job(seed: u32) -> Job {
-  var job = Job(cable)
+  var job = Job(cable())
   job.name = "County Road 12"
   for i, fault in hidden_faults(seed) {
     _ = job.add_line(fault.predictions()[0].sent.pair, subscribers[i])

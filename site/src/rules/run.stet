@@ -16,6 +16,10 @@ pub data Run { first: Wire, last: Wire, shift: Shift }
 fn Shift.is_by_pairs(self) -> Bool { @slots.abs() == 2 }
 pub fn Shift.target(self, wire: Wire) -> Wire { wire_in(wire.slot() + @slots) }
 
+pub fn Shift.between(sent: Wire, onto: Wire) -> Shift? {
+  Shift.all.first_where(shift => shift.target(sent) == onto)
+}
+
 // Returns the wires that move together with this one: itself, or its whole pair.
 fn Shift.unit(self, wire: Wire) -> List<Wire> {
   if @is_by_pairs() { wires_of(wire.pair, wire.pair) } else { [wire] }

@@ -128,13 +128,15 @@ pub fn reason(why: Reason) -> Text {
       "More than one tone arrived on {onto.label()}. Send this one again, in case of a slip."
     :finish_pair => "Its mate was just tested, and a pair needs both wires."
     :confirm(pattern) => "{title(pattern)}? This wire helps to settle it."
+    :trace(pattern) => "{title(pattern)}. This wire shows whether the fault goes further."
     :find_run_end => "A run looks shifted. This wire halves the search for its end."
     :spot_check(pattern) => "{title(pattern)}? This is a spot check."
     :in_service(subscriber) => "This pair serves {subscriber}, so it goes before the spares."
     :respliced => "This pair was respliced, and has to pass again."
     :new_bundle => "One tone in each bundle finds a misjoined group early."
     :next_in_order => "It's next in order."
-    :only_suspected => "Only the wires of suspected faults are left. Test them, or resplice first."
+    :only_suspected =>
+      "Only the wires of suspected faults are left here. Test them, or resplice first."
   }
 }
 

@@ -18,9 +18,11 @@ pub view Probe(outcome: Outcome) {
     loop {
       was_all_found = @is_all_found
       session.record(session.practice_outcome else return)
-      if @is_all_found and not was_all_found { @is_playing = false }
       await sleep(time_per_tap)
+      if @is_all_found and not was_all_found { break }
     }
+
+    @is_playing = false
   }
 
   <section class="panel probe">

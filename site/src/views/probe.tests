@@ -28,5 +28,5 @@ test "the page can tap by itself, and pauses when it has found all six faults" {
   tap(tab, ["Practice", "Tap for me"])
   wait(2m)
   expect tab.count(css(".finding")) == 6 and tab.is_visible("Tap for me")
-  expect read_all(tab, ".reason").starts_with("Only the wires of suspected faults are left.")
+  expect read_all(tab, ".reason").starts_with("Only the wires of suspected faults are left here.")
 }
