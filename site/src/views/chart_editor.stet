@@ -2,20 +2,34 @@
 import icons { Icon }
 import extra/sortable { Sortable }
 import widgets/toasts
-import ../rules/color { Color }
+import ../rules/color { Color, standard_rings, standard_tips }
 import ../rules/wire { Side }
 import ../session
 import ./color_dialog { ColorDialog }
 import ./insulation { Swatch }
 
+fn tell(refusal: Text?) {
+  toasts.show(refusal else return, kind: :error, duration: 10s)
+}
+
 pub view ChartEditor() {
+  live is_standard = session.chart.tips == standard_tips and session.chart.rings == standard_rings
+
   <section class="panel sheet">
-    <hgroup>
-      <h2>"Edit the chart"</h2>
-      <p>
-        "Drag the colors into this cable's order. Tones that are already logged stay with their colors, and take the new numbers."
-      </p>
-    </hgroup>
+    <header>
+      <hgroup>
+        <h2>"Edit the chart"</h2>
+        <p>
+          "Drag the colors into this cable's order. Tones that are already logged stay with their colors, and take the new numbers."
+        </p>
+      </hgroup>
+      <button
+        disabled={@is_standard}
+        on.click={tell(session.set_chart(standard_tips, standard_rings, session.chart.pair_count))}
+      >
+        "Use the standard colors"
+      </button>
+    </header>
     <div class="columns">
       <ColorRow side={:tip} title="Tip colors"/>
       <ColorRow side={:ring} title="Ring colors"/>
@@ -32,9 +46,7 @@ view ColorRow(side: Side, title: Str) {
   fn reorder(move: sortable.Move<Text>) {
     var reordered = copy @colors
     move.apply(edit reordered, color => color.name)
-    if session.set_colors(side, reordered) is some(refusal) {
-      toasts.show(refusal, kind: :error, duration: 10s)
-    }
+    tell(session.set_colors(side, reordered))
   }
 
   <div class="color-row">

@@ -51,3 +51,13 @@ test "a color can be removed, unless it's in the log" {
   tab.type("Pair number", "21")
   expect read_all(tab, ".answer") == "Pair 21 is White–Blue, under the White–Orange binder."
 }
+
+test "the standard colors come back, unless the log has a color that they lack" {
+  tab = open_editor("6")
+  save_color(tab, "Edit Slate", "Gray")
+  tab.click("Use the standard colors")
+  expect tab.texts(css(".color b")).last() == "Slate" and tab.is_disabled("Use the standard colors")
+  save_color(tab, "Edit Red", "Pink")
+  tab.click("Use the standard colors")
+  expect tab.has_text(css(".toast"), "Pair 6 is in the tap log")
+}
