@@ -44,7 +44,14 @@
 }
 
 /* A panel that's read from top to bottom. */
-.sheet { max-width: 60rem; margin-inline: auto; padding: clamp(1rem, 3vw, 2rem); overflow-wrap: anywhere; }
+.sheet {
+  max-width: 60rem;
+  margin-inline: auto;
+  padding: clamp(1rem, 3vw, 2rem);
+  background: var(--background);
+  overflow-wrap: anywhere;
+}
+
 .sheet + .sheet { margin-top: 1rem; }
 .sheet > header { display: flex; flex-wrap: wrap; align-items: start; justify-content: space-between; gap: 0.75rem; }
 .sheet h2 { font-size: 1.35rem; }
@@ -52,6 +59,7 @@
 @media print {
   .screen-only { display: none !important; }
   .sheet { display: block; padding: 0; border: 0; }
+  .sheet > * { margin-bottom: 0.5rem; }
 }
 
 .inline-form { display: flex; flex-flow: row wrap; align-items: end; gap: 0.5rem; max-width: none; }

@@ -20,6 +20,7 @@ h1 :global(svg) { color: var(--tone); }
 .screens { margin: 0; border: 0; box-shadow: none; }
 .tools { display: flex; align-items: center; gap: 0.4rem; min-height: 2.25rem; margin-inline-start: auto; }
 
+.tools :global(button:not(.ghost, .practicing)) { background: #ffffff1a; }
 .practicing { background: var(--tone); color: #000; }
 
 .count {
@@ -35,5 +36,8 @@ h1 :global(svg) { color: var(--tone); }
 @media (width < 48rem) {
   .masthead { gap: 0 0.5rem; padding-block: 0.25rem; }
   .screens { order: 1; width: 100%; justify-content: space-between; }
+  h1 { flex: 1 1 0; gap: 0.35rem; font-size: 0.9rem; line-height: 1.05; }
+  .tools { gap: 0.2rem; }
+  .tools :global(button) { padding-inline: 0.5rem; font-size: 0.8rem; }
   main { padding-top: 0.6rem; }
 }

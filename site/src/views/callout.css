@@ -11,15 +11,8 @@
 h2 { color: var(--tone); }
 p { margin: 0; }
 
-.called {
-  display: flex;
-  flex-wrap: wrap;
-  align-items: center;
-  justify-content: space-between;
-  gap: 0.5rem;
-}
-
-.called-wire { font-size: 1.9rem; font-weight: 750; line-height: 1.1; letter-spacing: -0.02em; }
+.called { display: grid; grid-template-columns: 1fr auto; align-items: center; gap: 0.5rem; }
+.called-wire { font-size: 1.75rem; font-weight: 750; line-height: 1.1; letter-spacing: -0.02em; }
 .called-bundle { display: flex; align-items: center; gap: 0.5rem; font-weight: 600; line-height: 1.15; }
 .called-bundle small { display: block; font-weight: 400; }
 
@@ -27,7 +20,7 @@ p { margin: 0; }
   --wire-thickness: 1.6rem;
   display: grid;
   gap: 0.4rem;
-  width: 100%;
+  grid-column: 1 / -1;
   font-size: 1.1rem;
   font-weight: 600;
 }

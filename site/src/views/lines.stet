@@ -28,7 +28,7 @@ pub view Lines() {
   <section class="panel sheet">
     <hgroup>
       <h2>"Lines in service"</h2>
-      <p>"These pairs are tested before the others, and are never listed as spares."</p>
+      <p>"These pairs are called out early, and are never listed as spares."</p>
     </hgroup>
     <LineForm/>
     <data_table.Table

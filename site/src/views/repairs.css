@@ -1,4 +1,4 @@
-h3 { margin-top: 1rem; padding-bottom: 0.35rem; border-bottom: 2px solid var(--foreground); }
+h3.eyebrow { margin-top: 1.25rem; padding-bottom: 0.35rem; border-bottom: 2px solid var(--foreground); }
 h4 { display: flex; flex-wrap: wrap; align-items: center; gap: 0 0.6rem; margin: 0; font-size: 1rem; }
 ol, .spares { padding: 0; list-style: none; outline: none; }
 

@@ -4,7 +4,8 @@ svg { position: absolute; width: 100%; height: 100%; }
 path { fill: none; stroke-width: 4.5px; vector-effect: non-scaling-stroke; }
 .edge { stroke: #7d858d; stroke-width: 5.7px; }
 .stripe { stroke-dasharray: 0 9 5 9; }
-.dim { opacity: 0.6; }
+.dim { opacity: 0.7; }
+.guide { stroke: #ffffff0d; stroke-width: 1px; }
 
 /* Joints that are right are drawn quietly, so that the faults stand out. */
 g.straight .body, g.straight .stripe, g.suspected .body, g.suspected .stripe { stroke: none; }

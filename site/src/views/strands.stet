@@ -26,6 +26,9 @@ pub view Strands(bundle: Bundle) {
     >
       for wire in wires_of(bundle.first, bundle.last) key wire {
         y = level(wire, bundle)
+        if not session.survey.is_tested(wire) and not session.survey.is_reached(wire) {
+          <path class="guide" d="M 18 {y} H 82"/>
+        }
         if session.toned == wire { <path class="tone" d="M 0 {y} H 40"/> }
         <Strand
           wire={wire}

@@ -11,6 +11,7 @@
 }
 
 .last-tap { display: flex; align-items: center; justify-content: space-between; gap: 1rem; }
+.last-tap :global(button) { flex: none; background: var(--card); }
 .last-tap p { margin: 0 0 0 0.25rem; color: var(--muted-foreground); }
 
 .finished { justify-items: center; padding-block: 2.5rem; text-align: center; }
