@@ -41,3 +41,5 @@ h1 :global(svg) { color: var(--tone); }
   .tools :global(button) { padding-inline: 0.5rem; font-size: 0.8rem; }
   main { padding-top: 0.6rem; }
 }
+
+main > .alert { margin-bottom: 1rem; }

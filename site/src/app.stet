@@ -1,4 +1,5 @@
 import icons { Icon }
+import site
 import widgets/dialog
 import widgets/shortcuts { Command }
 import widgets/tabs
@@ -12,6 +13,9 @@ import ./views/repairs { Repairs }
 import ./views/tap_log { TapLog }
 import ./views/testing { Testing }
 import ./views/undo_button { UndoButton }
+
+// A cut cable is seldom near a signal, so the page opens without one after its first visit.
+const config = site.Config { offline: site.Offline { files: ["icon.svg"] } }
 
 table Screen | label: Str {
   testing    | "Test"
@@ -58,6 +62,11 @@ view Page() {
   <div class="app" on.keydown={press(event)}>
     <Masthead/>
     <main>
+      if session.is_unreadable {
+        <p class="alert warning" role="alert">
+          "The cable that was saved here couldn't be read, so this is a new one."
+        </p>
+      }
       <tabs.Panel id="screens">
         match @screen {
           :testing => <Testing on.show_repairs={@screen = :repairs}/>

@@ -29,6 +29,12 @@ test "the first screen offers the practice cable" {
   expect tab.is_visible("Your probe hears")
 }
 
+test "a saved cable that's damaged is reported" {
+  tab = open_tab("/")
+  tab.store(:unsent, "job", "[1, 2")
+  expect read_all(tab, ".alert").starts_with("The cable that was saved here couldn't be read")
+}
+
 test "every screen fits a phone" {
   set_time_limit(120s)
   tab = open_job(job_of(100, "1-9 10>11 11>10 26>51"))

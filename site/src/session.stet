@@ -14,7 +14,9 @@ import ./rules/wording
 // Nobody can move a tone this fast, so a second tap within this time is a bounce of the finger.
 const bounce_time = 350ms
 
-live saved = storage.slot("job", Job(Chart.standard(50)), on.outside_change: start_afresh())
+// This area keeps the latest taps even if a phone kills its browser.
+live saved =
+  storage.slot("job", Job(Chart.standard(50)), area: :unsent, on.outside_change: start_afresh())
 
 // While there's a practice cable, it stands in for the saved one, in this tab alone.
 live drill = storage.slot<Practice?>("practice", none, area: :session)
@@ -32,6 +34,7 @@ pub var tapped_body: Color? = none
 var opened_pair: Int? = none
 pub var stays_in_bundle = false
 
+pub live is_unreadable = @saved.is_unreadable
 pub live is_practice = @drill.value is not none
 pub live job = @drill.value?.job else @saved.value
 pub live chart = @job.chart

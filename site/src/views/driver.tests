@@ -6,7 +6,7 @@ import ../rules/job { Job }
 pub fn open_job(job: Job) -> BrowserTab {
   tab = open_blank_tab()
   tab.visit("/")
-  tab.store(:local, "job", json.encode(job))
+  tab.store(:unsent, "job", json.encode(job))
   tab
 }
 

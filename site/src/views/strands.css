@@ -15,7 +15,7 @@ g.suspected .edge { stroke: var(--tone); stroke-width: 1.5px; stroke-dasharray: 
 .tone { stroke: var(--tone); stroke-width: 4px; stroke-linecap: round; stroke-dasharray: 0 10; }
 
 @media (prefers-reduced-motion: no-preference) {
-  .tone { animation: travel 0.5s linear infinite; }
+  .tone { animation: travel 0.5s linear 12; }
 }
 
 @keyframes travel {
