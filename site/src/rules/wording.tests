@@ -42,3 +42,20 @@ test "a fault that goes one way says which side is which" {
     == "Cut the sending side's pair 3 (White–Green) from the "
       + "listening side's pair 9 (Red–Brown), and join it color to color."
 }
+
+test "the other faults each have a title, and a remedy that begins at the right place" {
+  (taps, expected, beginning) = each(
+    ("3t>9r 3r>9t", "Pair 3 joined to pair 9, reversed", "Cut the sending side's pair 3 "),
+    ("3t>9r 3r>20t", "Wire 3 tip joined to 9 ring", "Cut the sending side's 3 tip "),
+    ("3 9r>3t", "Tones crossed on 3 tip", "The tones from 3 tip and 9 ring arrive on 3 tip "),
+    ("5>x", "Pair 5 silent", "Remake both joints of pair 5 "),
+    (
+      "5-7>x",
+      "Pairs 5–7 silent",
+      "Remake every joint from pair 5 (White–Slate, bundle 1) to pair 7 ",
+    ),
+    ("1-3>26-28 26-28>51-53", "Bundle 1 joined to bundle 2", "Cut the sending side's bundle 1 "),
+  )
+  words = words_for(75, taps)
+  expect words[0] == expected and words[1].starts_with(beginning)
+}

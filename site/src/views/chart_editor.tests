@@ -23,6 +23,14 @@ test "a renamed color is called out by its new name" {
   expect read_all(tab, ".called > *") == "Pair 5 ring | Gray, White stripe"
 }
 
+test "a new shade is drawn in the callout" {
+  tab = open_editor("")
+  tab.click("Edit White")
+  tab.type("Shade", "#102030")
+  tap(tab, ["Save", "Test"])
+  expect tab.count(css(".callout .wire[style*='background-color: rgb(16, 32, 48)']")) == 1
+}
+
 test "a blank or repeated name is refused" {
   tab = open_editor("")
   save_color(tab, "Edit Slate", " red")

@@ -1,4 +1,4 @@
-import test_tabs
+import test_tabs { css }
 import ../rules/shorthand { job_of }
 import ./driver { open_job, read_all, tap }
 
@@ -35,4 +35,10 @@ test "the suggestions can keep to the bundle that was last tested" {
   expect read_all(tab, ".called-wire") == "Pair 1 tip"
   tap(tab, ["Finish one bundle at a time"])
   expect read_all(tab, ".called-wire") == "Pair 26 tip"
+}
+
+test "a finding opens its bundle" {
+  tab = open_job(job_of(75, "60>x"))
+  tab.click(css(".finding"))
+  expect read_all(tab, ".shown-bundle") == "Bundle 3, White–Green"
 }

@@ -20,6 +20,9 @@ test "the sheet lists the repairs, the lines that are out, the spares and what's
     == "Pair 9 reversed | Suspected | Pairs 3 and 4 swapped | Confirmed"
   expect tab.texts(css(".repair small"))
     == ["Shown by 1 wire; 1 more still untested. Affects Mill (pair 9).", "Shown by 4 wires."]
+  expect tab.texts(css(".repair p"))[1]
+    == "Exchange pair 3 (White–Green, bundle 1) with "
+      + "pair 4 (White–Brown, bundle 1) on one side of the splice."
   expect read_all(tab, ".outages li") == "Mill, on pair 9, could move to spare pair 1."
   expect read_all(tab, ".spares li") == "1 White–Blue | 31 Red–Blue"
   expect read_all(tab, ".unfinished") == "Don't rely on pairs 5–30, 32–50."

@@ -34,3 +34,9 @@ test "any wire can be picked for one test, and then the suggestions go on" {
   tap(tab, ["Go to the suggested 3 tip"])
   expect tab.is_visible("Pair 3 tip")
 }
+
+test "a joint has the colors of the wire that the tone was sent on" {
+  tab = open_job(job_of(25, "1r>9t"))
+  expect tab.attribute(css("g.joint:not(.suspected) .body"), "stroke") == "rgb(31, 111, 214)"
+  expect tab.attribute(css("g.joint:not(.suspected) .stripe"), "stroke") == "rgb(246, 244, 238)"
+}
