@@ -27,6 +27,9 @@ pub data Bundle { key number: Int, binder: Code, first: Int, last: Int }
 pub fn Bundle.size(self) -> Int { @last - @first + 1 }
 pub fn Bundle.has_pair(self, pair: Int) -> Bool { @first <= pair <= @last }
 
+// The last bundle may be short, and then only that many pairs can be joined to it.
+pub fn Bundle.last_joined_to(self, other: Bundle) -> Int { @first + min(@size(), other.size()) - 1 }
+
 pub type ChartError = no_colors | too_many_colors | repeated_name | pair_count(most: Int)
 
 pub type Chart {

@@ -33,9 +33,8 @@ fn turned_over(pair: Int, onto: Int) -> List<Prediction> {
   [lands(tip_of(pair), ring_of(onto)), lands(ring_of(pair), tip_of(onto))]
 }
 
-// The last bundle may be short, and then only that many pairs can be joined to it.
 fn bundle_moved(bundle: Bundle, onto: Bundle) -> List<Prediction> {
-  moved(bundle.first, bundle.first + min(bundle.size(), onto.size()) - 1, onto.first)
+  moved(bundle.first, bundle.last_joined_to(onto), onto.first)
 }
 
 fn run_moved(run: Run, displaced: Displaced) -> List<Prediction> {

@@ -1,6 +1,6 @@
 import ./diagnosis { diagnose }
 import ./shorthand { job_of }
-import ./wire { wire_in }
+import ./tangle { Start, Stretch, tangled_job }
 
 test "the list puts people's lines first, and keeps untested pairs out of the spares" {
   var job = job_of(12, "1-3 4t>4r 6 8t 8r>x 9t 12")
@@ -28,29 +28,11 @@ test "the list puts people's lines first, and keeps untested pairs out of the sp
     """
 }
 
-// Some wires in a row, which all arrive the same distance from home. Past either end, they're
-// silent.
-data Stretch { first: u8, length: u8, distance: i8 }
-  where first < 60 and length < 20 and -3 <= distance <= 3
-
-test "any mix of overlapping faults gives repairs that can be logged" (stretches: List<Stretch>) {
-  var job = job_of(30, "")
-  for stretch in stretches {
-    // The longest distance stands for a whole bundle.
-    distance = if stretch.distance.abs() == 3 {
-      Int(stretch.distance) / 3 * 50
-    } else {
-      Int(stretch.distance)
-    }
-
-    for slot in Int(stretch.first)..=min(Int(stretch.first) + stretch.length, 59) {
-      onto = wire_in(slot + distance)
-      expect job.record(
-        :tone(wire_in(slot), if job.chart.has_pair(onto.pair) { :heard(onto) } else { :silent })
-      )
-    }
-  }
-
+test "any mix of overlapping faults gives repairs that can be logged" (
+  start: Start,
+  stretches: List<Stretch>,
+) {
+  var job = tangled_job(start, stretches)
   for item in Report.of(job, diagnose(job.chart, Survey.of(job.log))).repairs {
     expect not item.finding.seen.is_empty() and job.record(:respliced(item.finding.pairs()))
   }

@@ -41,7 +41,11 @@ pub fn title(pattern: Pattern) -> Text {
     :shifted(run, _) if run.first.pair == run.last.pair =>
       "Pair {run.first.pair} shifted {run.shift.label}"
     :shifted(run, _) => "Pairs {run.first.pair}–{run.last.pair} shifted {run.shift.label}"
+    :bundles_swapped(one, other) if one.size() != other.size() =>
+      "Pairs {joined_range(one, other)} and {joined_range(other, one)} swapped"
     :bundles_swapped(one, other) => "Bundles {one.number} and {other.number} swapped"
+    :bundle_misplaced(bundle, onto) if bundle.size() != onto.size() =>
+      "Pairs {joined_range(bundle, onto)} joined to pairs {joined_range(onto, bundle)}"
     :bundle_misplaced(bundle, onto) => "Bundle {bundle.number} joined to bundle {onto.number}"
   }
 }
@@ -69,13 +73,17 @@ pub fn remedy(pattern: Pattern, chart: Chart) -> Text {
       "Move each joint from {wire_name(run.first, chart)} to {wire_name(run.last, chart)} "
         + "back onto its own colors. {displaced_remedy(run, displaced)}"
     :bundles_swapped(one, other) =>
-      "Exchange {bundle_name(one)} with {bundle_name(other)} on one side of the splice."
-    :bundle_misplaced(bundle, onto) => rejoin(bundle_name(bundle), bundle_name(onto))
+      "Exchange {joined_part(one, other)} with {joined_part(other, one)} on one side of the splice."
+    :bundle_misplaced(bundle, onto) => rejoin(
+      joined_part(bundle, onto),
+      joined_part(onto, bundle),
+      pronoun: if bundle.size() > onto.size() { "them" } else { "it" },
+    )
   }
 }
 
-fn rejoin(sent: Str, onto: Str) -> Text {
-  "Cut the sending side's {sent} from the listening side's {onto}, and join it color to color."
+fn rejoin(sent: Str, onto: Str, pronoun: Str = "it") -> Text {
+  "Cut the sending side's {sent} from the listening side's {onto}, and join {pronoun} color to color."
 }
 
 fn displaced_remedy(run: Run, displaced: Displaced) -> Text {
@@ -89,8 +97,18 @@ fn displaced_remedy(run: Run, displaced: Displaced) -> Text {
 
 fn labels(wires: [Wire]) -> Text { wires.map(wire => wire.label()).join(" and ") }
 
-fn bundle_name(bundle: Bundle) -> Text {
-  "bundle {bundle.number} ({code_name(bundle.binder)} binder)"
+// A short bundle is joined to only part of a full one, and the rest of that may be good.
+fn joined_part(bundle: Bundle, other: Bundle) -> Text {
+  whole = "bundle {bundle.number} ({code_name(bundle.binder)} binder)"
+  if bundle.size() > other.size() {
+    "pairs {joined_range(bundle, other)} of {whole}"
+  } else {
+    whole
+  }
+}
+
+fn joined_range(bundle: Bundle, other: Bundle) -> Text {
+  "{bundle.first}–{bundle.last_joined_to(other)}"
 }
 
 fn pair_name(pair: Int, chart: Chart) -> Text {

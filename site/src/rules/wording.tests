@@ -1,6 +1,7 @@
 import ./diagnosis { diagnose }
 import ./shorthand { log_of }
 import ./survey { Survey }
+import ./tangle { Start, Stretch, tangled_job }
 
 // Returns the title, the remedy and the evidence of the first finding.
 fn words_for(pair_count: Int, taps: Str) -> List<Text> {
@@ -58,4 +59,64 @@ test "the other faults each have a title, and a remedy that begins at the right 
   )
   words = words_for(75, taps)
   expect words[0] == expected and words[1].starts_with(beginning)
+}
+
+test "a remedy names only as much of a full bundle as was joined to a short one" {
+  expect words_for(30, "1-5>26-30 26-30>1-5 {each("6-25", "6-25>x", "")}") == [
+    "Pairs 1–5 and 26–30 swapped",
+    "Exchange pairs 1–5 of bundle 1 (White–Blue binder) with bundle 2 (White–Orange binder) on one side of the splice.",
+    "Shown by 20 wires.",
+  ]
+
+  expect words_for(30, "1-5>26-30 26-30>x 6-25")[..2] == [
+    "Pairs 1–5 joined to pairs 26–30",
+    "Cut the sending side's pairs 1–5 of bundle 1 (White–Blue binder) from the "
+      + "listening side's bundle 2 (White–Orange binder), and join them color to color.",
+  ]
+
+  expect words_for(30, "26-30>1-5 3-5>x 6-25")[..2] == [
+    "Pairs 26–30 joined to pairs 1–5",
+    "Cut the sending side's bundle 2 (White–Orange binder) from the "
+      + "listening side's pairs 1–5 of bundle 1 (White–Blue binder), and join it color to color.",
+  ]
+}
+
+// Reads a remedy as a splicer would, and returns the pairs that it says to work on.
+fn pairs_named(text: Str, pair_count: Int) -> List<Int> {
+  // What's in parentheses only helps to find a wire.
+  plain = text.split('(').list().map(part => part.cut(')').1 else part).join("")
+  words = plain.replace(",", "").replace(".", "").words().list().map(word => Text(word))
+  var named = List<Int>()
+  for i, word in words {
+    (from, to) = word.cut_text("–")
+    number = from.to_int() else continue
+    is_end_of_stretch = named.size == 1 and plain.contains("joint from")
+    (first, last) = if words[i - 1] == "bundle" {
+      if words[i - 2] == "of" { continue }
+      (number * 25 - 24, min(number * 25, pair_count))
+    } else if is_end_of_stretch {
+      (named[0], number)
+    } else {
+      (number, to?.to_int() else number)
+    }
+
+    for pair in first..=last { named.push(pair) }
+  }
+
+  Set.of(named).keys().sorted()
+}
+
+expect pairs_named("Exchange pairs 1–2 of bundle 1 (a) with bundle 2 (b).", 27) == [1, 2, 26, 27]
+
+expect pairs_named("Move each joint from 3 tip (bundle 1) to 5 ring. Then join 9 tip.", 27)
+  == [3, 4, 5, 9]
+
+test "a remedy's words name just the pairs that get marked as respliced" (
+  start: Start,
+  stretches: List<Stretch>,
+) {
+  job = tangled_job(start, stretches)
+  for finding in diagnose(job.chart, Survey.of(job.log)) {
+    expect pairs_named(remedy(finding.pattern, job.chart), start.pair_count) == finding.pairs()
+  }
 }
