@@ -12,8 +12,19 @@ type Scale = bundle | run | pair
 // A wire that's in its proper place counts this many times against a wide pattern.
 const in_place_weight = 4
 
+// The harm to rule out is that a splicer is sent to cut into a pair that works.
+spec fn leaves_good_pairs_alone(finding: Finding, survey: Survey) -> Bool {
+  every pair: Int {
+    if finding.touches(pair) { survey.status(pair) != :good }
+  }
+}
+
+spec fn is_sound(finding: Finding, survey: Survey) -> Bool {
+  finding.is_true_to(survey) and leaves_good_pairs_alone(finding, survey)
+}
+
 pub fn diagnose(chart: Chart, survey: Survey) -> List<Finding> {
-  claim every finding in result { finding.is_true_to(survey) }
+  claim every finding in result { is_sound(finding, survey) }
   claim every wire: Wire {
     if chart.has_pair(wire.pair) and survey.is_astray(wire) {
       any finding in result { finding.explains(wire) }
@@ -21,7 +32,7 @@ pub fn diagnose(chart: Chart, survey: Survey) -> List<Finding> {
   }
 
   astray = wires_of(1, chart.pair_count).filter(wire => survey.is_astray(wire))
-  var findings = find_patterns(astray, chart, survey).map(pattern => Finding.of(pattern, survey))
+  var findings = find_patterns(astray, chart, survey)
 
   // A wire that's in no pattern is reported by itself, so a weak search can't hide a fault.
   for at, wire in astray {
@@ -39,36 +50,42 @@ pub fn diagnose(chart: Chart, survey: Survey) -> List<Finding> {
 }
 
 fn lone_fault(wire: Wire, survey: Survey) -> Finding {
-  require survey.is_tested(wire)
-  claim result.explains(wire) and result.is_true_to(survey)
+  require survey.is_astray(wire)
+  claim result.explains(wire) and is_sound(result, survey)
 
   some(:heard(onto)) = survey.outcome(wire) else return Finding.of(:open(wire), survey)
   Finding.of(:stray(wire, onto), survey)
 }
 
-fn find_patterns(astray: [Wire], chart: Chart, survey: Survey) -> List<Pattern> {
-  var patterns = crosses(chart, survey), unexplained = Set.of(astray)
-  for guess in patterns.flat_map(cross => cross.predictions()) {
-    unexplained.swap_remove(guess.sent)
-  }
+fn find_patterns(astray: [Wire], chart: Chart, survey: Survey) -> List<Finding> {
+  claim every finding in result { is_sound(finding, survey) }
 
+  var findings = fitting(crosses(chart, survey), survey), unexplained = Set.of(astray)
+  for seen in findings.flat_map(cross => cross.seen) { unexplained.swap_remove(seen.sent) }
+
+  // Each wire of a bundle proposes the same patterns, and they're slow to weigh.
+  var ruled_out = Set<Pattern>()
   for scale in Scale.all {
     for wire in astray {
       if not unexplained.has(wire) { continue }
-      best = best_fit(candidates(scale, wire, chart, survey), unexplained, survey) else continue
+      proposed =
+        candidates(scale, wire, chart, survey).filter(pattern => not ruled_out.has(pattern))
+      best = best_fit(proposed, unexplained, survey) else {
+        for pattern in proposed { ruled_out.add(pattern) }
+        continue
+      }
+
       for seen in best.seen { unexplained.swap_remove(seen.sent) }
-      patterns.push(best.pattern)
+      findings.push(best)
     }
   }
 
-  patterns
+  findings
 }
 
 // The winner explains the most wires, and then has the fewest objections, and then comes first.
 fn best_fit(patterns: [Pattern], unexplained: Set<Wire>, survey: Survey) -> Finding? {
-  fitting =
-    patterns.map(pattern => Finding.of(pattern, survey)).filter(finding => fits(finding, survey))
-  fitting.min_by(
+  fitting(patterns, survey).min_by(
     finding => (
       -finding.seen.count(seen => unexplained.has(seen.sent)),
       objections(finding, survey),
@@ -76,8 +93,17 @@ fn best_fit(patterns: [Pattern], unexplained: Set<Wire>, survey: Survey) -> Find
   )
 }
 
+// Every pattern that the search proposes has to get past this check.
+fn fitting(patterns: [Pattern], survey: Survey) -> List<Finding> {
+  claim every finding in result { is_sound(finding, survey) }
+
+  patterns.map(pattern => Finding.of(pattern, survey)).filter(finding => fits(finding, survey))
+}
+
 fn fits(finding: Finding, survey: Survey) -> Bool {
-  objections(finding, survey) < if finding.pattern.is_wide() { finding.seen.size } else { 1 }
+  too_many = if finding.pattern.is_wide() { finding.seen.size } else { 1 }
+  objections(finding, survey) < too_many
+    and finding.pairs().all(pair => survey.status(pair) != :good)
 }
 
 // Weighs the predictions that a tone has disproved, or whose place another tone has taken.

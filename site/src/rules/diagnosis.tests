@@ -87,3 +87,14 @@ test "a small fault inside a wide one is reported as well" {
   expect found("8-12>9-13 10t>11r 10r>11t")
     == [(:shifted(pairs_run(8, 12, :pair_up), :unknown), 0), (:misplaced(10, 11, true), 0)]
 }
+
+test "bundles aren't exchanged whole if a pair in either is good" {
+  expect found("1-21>26-46 26-46>1-21 22-25 47-50")
+    == List.filled_by(21, i => (Pattern.swapped(i + 1, i + 26), 0))
+  expect found("1-24>26-49 26-49>1-24 {each(25, 50)}")
+    == List.filled_by(24, i => (Pattern.swapped(i + 1, i + 26), 0))
+}
+
+test "one wire that's logged in place, perhaps by a slip, doesn't break up swapped bundles" {
+  expect found("1-24>26-49 26-49>1-24 25t") == [(:bundles_swapped(bundle(1), bundle(2)), 3)]
+}

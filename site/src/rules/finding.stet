@@ -18,7 +18,12 @@ pub spec fn Finding.is_true_to(self, survey: Survey) -> Bool {
 }
 
 pub fn Finding.of(take pattern: Pattern, survey: Survey) -> Finding {
-  claim result.is_true_to(survey)
+  claim result.pattern == pattern and result.is_true_to(survey)
+  claim every guess: Prediction {
+    pattern.predictions().has(guess)
+      == (result.seen.has(guess) or result.unchecked.has(guess) or result.contrary.has(guess))
+  }
+
   claim result.is_confirmed() == pattern.predictions().all(guess => survey.is_tested(guess.sent))
 
   predictions = pattern.predictions()
@@ -35,10 +40,22 @@ pub fn Finding.of(take pattern: Pattern, survey: Survey) -> Finding {
 pub fn Finding.is_confirmed(self) -> Bool { @unchecked.is_empty() }
 pub fn Finding.explains(self, wire: Wire) -> Bool { @seen.any(seen => seen.sent == wire) }
 
-// Returns the pairs that the pattern touches at either end of the splice, in order.
+// Whether the pair is at either end of a joint that the remedy remakes.
+pub spec fn Finding.touches(self, pair: Int) -> Bool {
+  any guess in @seen + @unchecked + @contrary { guess.touches(pair) }
+}
+
+// Returns the pairs that the remedy names, in order.
 pub fn Finding.pairs(self) -> List<Int> {
+  claim every pair: Int { result.has(pair) == @touches(pair) }
+
   var pairs = Set<Int>()
-  for guess in @pattern.predictions() {
+  predictions = @seen + @unchecked + @contrary
+  for at, guess in predictions {
+    invariant every pair: Int {
+      pairs.has(pair) == (any done in predictions[..at] { done.touches(pair) })
+    }
+
     pairs.add(guess.sent.pair)
     if guess.outcome is :heard(arrival) { pairs.add(arrival.pair) }
   }

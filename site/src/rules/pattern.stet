@@ -21,6 +21,10 @@ pub type Displaced = unknown | wrapped | silent
 
 pub data Prediction { sent: Wire, outcome: Outcome }
 
+pub spec fn Prediction.touches(self, pair: Int) -> Bool {
+  @sent.pair == pair or (@outcome is :heard(onto) and onto.pair == pair)
+}
+
 fn lands(sent: Wire, onto: Wire) -> Prediction { Prediction { sent, outcome: :heard(onto) } }
 fn dies(sent: Wire) -> Prediction { Prediction { sent, outcome: :silent } }
 

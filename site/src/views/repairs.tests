@@ -60,3 +60,13 @@ test "the last tap leads to the repair list" {
   tap(tab, ["See the repair list"])
   expect read_all(tab, ".repair h4 span") == "Wire 2 ring silent | Confirmed"
 }
+
+test "the good pairs of a bundle are left out of its remedy, and out of the resplice" {
+  tab = open_job(job_of(30, "1-5>26-30 26-30>1-5 6-25"))
+  tab.click("Repairs")
+  expect read_all(tab, ".repair p").starts_with("Exchange pairs 1–5 of bundle 1 ")
+  tap(tab, ["Mark respliced: Pairs 1–5 and 26–30 swapped"])
+  expect tab.is_visible("Have you respliced pairs 1–5, 26–30?")
+  tap(tab, ["Yes, respliced"])
+  expect read_all(tab, "hgroup p") == "20 of 30 pairs good, with 40 of 60 wires tested."
+}
