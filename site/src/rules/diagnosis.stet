@@ -19,8 +19,18 @@ spec fn leaves_good_pairs_alone(finding: Finding, survey: Survey) -> Bool {
   }
 }
 
+// Some wire went wrong just as the pattern says. No tone contradicts a narrow pattern, and fewer
+// contradict a wide one than bear it out.
+spec fn is_supported(finding: Finding, survey: Survey) -> Bool {
+  (any seen in finding.seen { survey.is_astray(seen.sent) })
+    and finding.contrary.size < finding.seen.size
+    and (finding.pattern.is_wide() or finding.contrary.is_empty())
+}
+
 spec fn is_sound(finding: Finding, survey: Survey) -> Bool {
-  finding.is_true_to(survey) and leaves_good_pairs_alone(finding, survey)
+  finding.is_true_to(survey)
+    and is_supported(finding, survey)
+    and leaves_good_pairs_alone(finding, survey)
 }
 
 pub fn diagnose(chart: Chart, survey: Survey) -> List<Finding> {
@@ -103,11 +113,14 @@ fn fitting(patterns: [Pattern], survey: Survey) -> List<Finding> {
 fn fits(finding: Finding, survey: Survey) -> Bool {
   too_many = if finding.pattern.is_wide() { finding.seen.size } else { 1 }
   objections(finding, survey) < too_many
+    and finding.seen.any(seen => survey.is_astray(seen.sent))
     and finding.pairs().all(pair => survey.status(pair) != :good)
 }
 
 // Weighs the predictions that a tone has disproved, or whose place another tone has taken.
 fn objections(finding: Finding, survey: Survey) -> Int {
+  claim if finding.is_true_to(survey) { result >= finding.contrary.size }
+
   (finding.contrary + finding.unchecked).sum(guess => weight_against(guess, survey))
 }
 

@@ -14,7 +14,10 @@ pub type Finding {
 // A finding only counts real tones as its evidence, and leaves its other wires untested.
 pub spec fn Finding.is_true_to(self, survey: Survey) -> Bool {
   (every seen in @seen { survey.outcome(seen.sent) == seen.outcome })
-    and every guess in @unchecked { not survey.is_tested(guess.sent) }
+    and (every guess in @unchecked { not survey.is_tested(guess.sent) })
+    and every guess in @contrary {
+      survey.is_tested(guess.sent) and survey.outcome(guess.sent) != guess.outcome
+    }
 }
 
 pub fn Finding.of(take pattern: Pattern, survey: Survey) -> Finding {

@@ -86,6 +86,30 @@ pub proof fn good_means_passed(log: [Entry], pair: Int) {
   claim (Survey.of(log).status(pair) == :good) == has_passed(log, pair)
 }
 
+// The wire's last tone was silent, or arrived on some other wire.
+pub spec fn went_wrong(log: [Entry], wire: Wire) -> Bool {
+  last_outcome(log, wire) is some(outcome) and outcome != :heard(wire)
+}
+
+// A tone that went wrong was sent on this pair, or arrived on it.
+pub spec fn has_failed(log: [Entry], pair: Int) -> Bool {
+  any sent: Wire {
+    went_wrong(log, sent)
+      and (sent.pair == pair
+        or (last_outcome(log, sent) is some(:heard(arrival)) and arrival.pair == pair))
+  }
+}
+
+pub proof fn faulty_means_failed(log: [Entry], pair: Int) {
+  claim (Survey.of(log).status(pair) == :faulty) == has_failed(log, pair)
+}
+
+// The claims on findings and on advice are written with these two questions.
+pub proof fn wires_follow_the_log(log: [Entry], wire: Wire) {
+  claim Survey.of(log).is_astray(wire) == went_wrong(log, wire)
+  claim Survey.of(log).is_tested(wire) == (last_outcome(log, wire) is not none)
+}
+
 pub proof fn only_a_tone_tests_a_wire(log: [Entry], wire: Wire) {
   claim if Survey.of(log).is_tested(wire) {
     any entry in log { entry is :tone(sent, _) and sent == wire }
