@@ -150,6 +150,19 @@ pub proof fn wire_converts_back(chart: Chart, wire: Wire) {
   number_converts_back(chart, wire.pair)
 }
 
+// The pad never logs a wire whose binder, body or stripe differs from what was tapped.
+pub proof fn insulation_converts_back(chart: Chart, binder: Code, insulation: Insulation) {
+  claim if chart.wire_with(binder, insulation) is some(wire) {
+    chart.has_pair(wire.pair)
+      and chart.bundle_of(wire.pair).binder == binder
+      and chart.insulation_of(wire) == insulation
+  }
+
+  Insulation { body, stripe } = insulation
+  colors_convert_back(chart, Marking { binder, pair: Code { tip: body, ring: stripe } })
+  colors_convert_back(chart, Marking { binder, pair: Code { tip: stripe, ring: body } })
+}
+
 pub proof fn number_converts_back(chart: Chart, pair: Int) {
   require chart.has_pair(pair)
   claim chart.number_of(chart.marking_of(pair)) == pair

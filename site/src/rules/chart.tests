@@ -33,3 +33,13 @@ test "a chart that couldn't be read one way is refused" {
   expect Chart([], standard_rings, 25) fails ChartError.no_colors
   expect Chart(standard_tips, standard_rings, each(0, 601)) fails ChartError.pair_count(600)
 }
+
+test "a body and a stripe give a wire only if they come from different rows" {
+  chart = Chart.standard(50)
+  (white, red, blue) = (standard_tips[0], standard_tips[1], standard_rings[0])
+  binder = chart.bundle_of(26).binder
+  expect chart.wire_with(binder, Insulation { body: red, stripe: blue }) == tip_of(31)
+  expect chart.wire_with(binder, Insulation { body: blue, stripe: red }) == ring_of(31)
+  expect chart.wire_with(binder, Insulation { body: red, stripe: white }) is none
+  expect chart.wire_with(binder, Insulation { body: blue, stripe: blue }) is none
+}
