@@ -1,14 +1,30 @@
 // The good pairs that nobody is using, and the lines that could be moved onto them.
 import ./job { Job }
-import ./survey { Status, Survey, has_passed }
+import ./survey { Status, Survey, has_failed, has_passed }
 
 // A line whose pair is faulty. `spare` is none once the spares have run out.
 pub data Transfer { key pair: Int, spare: Int? }
+
+pub spec fn is_rising(pairs: [Int]) -> Bool {
+  every later in 0..pairs.size {
+    every earlier in 0..later { pairs[earlier] < pairs[later] }
+  }
+}
+
+pub spec fn is_spare(job: Job, pair: Int) -> Bool {
+  job.chart.has_pair(pair) and has_passed(job.log, pair) and not job.lines.has(pair)
+}
+
+pub spec fn is_out(job: Job, pair: Int) -> Bool {
+  job.lines.has(pair) and has_failed(job.log, pair)
+}
 
 pub fn pairs_with(status: Status, job: Job, survey: Survey) -> List<Int> {
   claim every pair: Int {
     result.has(pair) == (job.chart.has_pair(pair) and survey.status(pair) == status)
   }
+
+  claim is_rising(result)
 
   var pairs = List<Int>()
   for pair in 1..=job.chart.pair_count {
@@ -19,18 +35,38 @@ pub fn pairs_with(status: Status, job: Job, survey: Survey) -> List<Int> {
 }
 
 pub fn good_spares(job: Job) -> List<Int> {
-  claim every pair: Int {
-    result.has(pair)
-      == (job.chart.has_pair(pair) and has_passed(job.log, pair) and not job.lines.has(pair))
-  }
+  claim every pair: Int { result.has(pair) == is_spare(job, pair) }
+  claim is_rising(result)
 
   pairs_with(:good, job, Survey.of(job.log)).filter(pair => not job.lines.has(pair))
 }
 
+fn lines_out(job: Job) -> List<Int> {
+  claim every pair: Int { result.has(pair) == is_out(job, pair) }
+  claim is_rising(result)
+
+  pairs_with(:faulty, job, Survey.of(job.log)).filter(pair => job.lines.has(pair))
+}
+
 // Offers each line that's out the nearest spare that's left, from its own bundle if there is one.
 pub fn transfers(job: Job) -> List<Transfer> {
+  // Each line that's out is listed once, and no other is.
+  claim every pair: Int {
+    is_out(job, pair) == (any transfer in result { transfer.pair == pair })
+  }
+
+  claim is_rising(result.map(transfer => transfer.pair))
+
+  // A line goes without only if every spare has been offered to another.
   claim every transfer in result {
-    if transfer.spare is some(spare) { has_passed(job.log, spare) and not job.lines.has(spare) }
+    match transfer.spare {
+      some(spare) => is_spare(job, spare)
+      none => every spare: Int {
+        if is_spare(job, spare) {
+          any other in result { other.spare == spare }
+        }
+      }
+    }
   }
 
   claim every later in 0..result.size {
@@ -41,8 +77,10 @@ pub fn transfers(job: Job) -> List<Transfer> {
 
   spares = good_spares(job)
   var offered = List<Transfer>()
-  for pair in pairs_with(:faulty, job, Survey.of(job.log)) {
-    if not job.lines.has(pair) { continue }
+  out = lines_out(job)
+  for at, pair in out {
+    invariant offered.map(transfer => transfer.pair) == out[..at]
+
     bundle = job.chart.bundle_of(pair)
     left = spares.filter(spare => offered.all(transfer => transfer.spare != spare))
     offered.push(Transfer {

@@ -12,3 +12,9 @@ test "each line that's out is offered its own spare, from its own bundle first" 
   expect transfers(job).map(transfer => (transfer.pair, transfer.spare else 0))
     == [(22, 20), (23, 10), (24, 26), (25, 0)]
 }
+
+test "a line is out if another pair's tone arrives on it, but not while it's only half tested" {
+  var job = job_of(25, "1 2t 9t>3t 4")
+  for pair in [4, 3, 2] { expect job.add_line(pair, "Farm") }
+  expect transfers(job) == [Transfer { pair: 3, spare: 1 }]
+}
