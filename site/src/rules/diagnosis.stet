@@ -27,19 +27,23 @@ spec fn is_supported(finding: Finding, survey: Survey) -> Bool {
     and (finding.pattern.is_wide() or finding.contrary.is_empty())
 }
 
-spec fn is_sound(finding: Finding, survey: Survey) -> Bool {
+pub spec fn is_sound(finding: Finding, survey: Survey) -> Bool {
   finding.is_true_to(survey)
     and is_supported(finding, survey)
     and leaves_good_pairs_alone(finding, survey)
 }
 
-pub fn diagnose(chart: Chart, survey: Survey) -> List<Finding> {
-  claim every finding in result { is_sound(finding, survey) }
-  claim every wire: Wire {
+pub spec fn explains_every_fault(findings: [Finding], chart: Chart, survey: Survey) -> Bool {
+  every wire: Wire {
     if chart.has_pair(wire.pair) and survey.is_astray(wire) {
-      any finding in result { finding.explains(wire) }
+      any finding in findings { finding.explains(wire) }
     }
   }
+}
+
+pub fn diagnose(chart: Chart, survey: Survey) -> List<Finding> {
+  claim every finding in result { is_sound(finding, survey) }
+  claim explains_every_fault(result, chart, survey)
 
   astray = wires_of(1, chart.pair_count).filter(wire => survey.is_astray(wire))
   var findings = find_patterns(astray, chart, survey)

@@ -1,9 +1,10 @@
 // The repair list, which is the same on the screen, on paper and in a text file.
+import ./diagnosis { diagnose, explains_every_fault, is_sound }
 import ./finding { Finding }
 import ./job { Job }
-import ./spares { good_spares, pairs_with, transfers }
-import ./survey { Survey }
-import ./wire { wires_of }
+import ./spares { Transfer, good_spares, is_rising, pairs_with, transfers }
+import ./survey { Survey, an_outcome_needs_a_tone, has_failed, has_passed, last_outcome }
+import ./wire { Wire, ring_of, tip_of }
 import ./wording { pair_list }
 
 // `affects` names the lines in service that run through the fault.
@@ -19,20 +20,50 @@ pub data Report {
   unfinished: List<Int>,
 }
 
+spec fn is_unfinished(job: Job, pair: Int) -> Bool {
+  job.chart.has_pair(pair)
+    and (last_outcome(job.log, tip_of(pair)) is none
+      or last_outcome(job.log, ring_of(pair)) is none)
+}
+
 // The repairs that put the most people back in service come first.
 pub fn Report.of(job: Job, findings: [Finding]) -> Report {
+  claim is_permutation(result.repairs.map(item => item.finding), findings)
+  claim every item in result.repairs {
+    item.remedy == wording.remedy(item.finding.pattern, job.chart)
+  }
+
+  claim result.outages == transfers(job).map(transfer => outage(transfer, job))
   claim result.spares == good_spares(job)
+  claim every pair: Int { result.unfinished.has(pair) == is_unfinished(job, pair) }
+  claim is_rising(result.unfinished)
 
   survey = Survey.of(job.log)
-  untested = wires_of(1, job.chart.pair_count).filter(wire => not survey.is_tested(wire))
   Report {
     heading: if job.name.is_blank() { "Repair list" } else { "Repair list: {job.name}" },
     summary: summary(job, survey),
     repairs: findings.map(finding => repair(finding, job)).sorted_by(it => -it.affects.size),
-    outages: outages(job),
+    outages: transfers(job).map(transfer => outage(transfer, job)),
     spares: good_spares(job),
-    unfinished: Set.of(untested.map(wire => wire.pair)).keys(),
+    unfinished: unfinished_pairs(job, survey),
   }
+}
+
+fn unfinished_pairs(job: Job, survey: Survey) -> List<Int> {
+  claim every pair: Int {
+    result.has(pair)
+      == (job.chart.has_pair(pair)
+        and not (survey.is_tested(tip_of(pair)) and survey.is_tested(ring_of(pair))))
+  }
+
+  claim is_rising(result)
+
+  var pairs = List<Int>()
+  for pair in 1..=job.chart.pair_count {
+    if not (survey.is_tested(tip_of(pair)) and survey.is_tested(ring_of(pair))) { pairs.push(pair) }
+  }
+
+  pairs
 }
 
 pub fn summary(job: Job, survey: Survey) -> Text {
@@ -49,14 +80,13 @@ fn repair(finding: Finding, job: Job) -> Repair {
   }
 }
 
-fn outages(job: Job) -> List<Text> {
-  transfers(job).map(transfer => {
-    line = "{job.lines.get(transfer.pair) else panic("only lines are transferred")}, on pair {transfer.pair}"
-    match transfer.spare {
-      some(spare) => "{line}, could move to spare pair {spare}."
-      none => "{line}, has no good spare to move to."
-    }
-  })
+fn outage(transfer: Transfer, job: Job) -> Text {
+  subscriber = job.lines.get(transfer.pair) else panic("only lines are transferred")
+  line = "{subscriber}, on pair {transfer.pair}"
+  match transfer.spare {
+    some(spare) => "{line}, could move to spare pair {spare}."
+    none => "{line}, has no good spare to move to."
+  }
 }
 
 pub fn Report.text(self) -> Text {
@@ -77,4 +107,64 @@ pub fn Report.text(self) -> Text {
 
 fn listed(pairs: [Int]) -> Text {
   if pairs.is_empty() { "none" } else { pair_list(pairs) }
+}
+
+// The harm to rule out is that the splice is closed on a pair that hasn't passed, and that the list
+// never mentioned.
+pub proof fn list_accounts_for_every_pair(job: Job, pair: Int) {
+  require job.chart.has_pair(pair)
+
+  claim if Survey.of(job.log) returns survey {
+    if diagnose(job.chart, survey) returns findings {
+      if Report.of(job, findings) returns report { report.accounts_for(pair, job) }
+    }
+  }
+
+  if Survey.of(job.log) returns survey {
+    if diagnose(job.chart, survey) returns findings {
+      findings_touch_the_failed_pairs(job, survey, findings, pair)
+      if Report.of(job, findings) returns report {
+        repairs_touch_the_same_pairs(report.repairs, findings, pair)
+        passed_unless_failed_or_unfinished(job, pair)
+      }
+    }
+  }
+}
+
+spec fn Report.accounts_for(self, pair: Int, job: Job) -> Bool {
+  is_in_a_repair = any item in @repairs { item.finding.touches(pair) }
+  if has_passed(job.log, pair) {
+    not is_in_a_repair and not @unfinished.has(pair)
+  } else if has_failed(job.log, pair) {
+    is_in_a_repair
+  } else {
+    @unfinished.has(pair)
+  }
+}
+
+proof fn passed_unless_failed_or_unfinished(job: Job, pair: Int) {
+  require job.chart.has_pair(pair)
+  claim has_passed(job.log, pair) == not (has_failed(job.log, pair) or is_unfinished(job, pair))
+}
+
+proof fn repairs_touch_the_same_pairs(repairs: [Repair], findings: [Finding], pair: Int) {
+  require is_permutation(repairs.map(item => item.finding), findings)
+  claim (any item in repairs { item.finding.touches(pair) })
+    == (any finding in findings { finding.touches(pair) })
+}
+
+proof fn findings_touch_the_failed_pairs(job: Job, survey: Survey, findings: [Finding], pair: Int) {
+  require every wire: Wire { survey.outcome(wire) == last_outcome(job.log, wire) }
+  require every finding in findings { is_sound(finding, survey) }
+  require explains_every_fault(findings, job.chart, survey)
+
+  spec is_touched = any finding in findings { finding.touches(pair) }
+  claim if has_failed(job.log, pair) { is_touched }
+  claim if has_passed(job.log, pair) { not is_touched }
+
+  prove every wire: Wire {
+    if survey.is_tested(wire) { job.chart.has_pair(wire.pair) }
+  } by {
+    an_outcome_needs_a_tone(job.log, wire)
+  }
 }

@@ -39,3 +39,40 @@ test "any mix of overlapping faults gives repairs that can be logged" (
 
   expect pairs_with(:faulty, job, Survey.of(job.log)) == []
 }
+
+test "a line is told that there's no spare once the last has been offered" {
+  var job = job_of(5, "1 2-3>x")
+  expect job.add_line(3, "School") and job.add_line(2, "Mill")
+  expect Report.of(job, []).outages == [
+    "Mill, on pair 2, could move to spare pair 1.",
+    "School, on pair 3, has no good spare to move to.",
+  ]
+}
+
+// Reads the pairs on a line such as "GOOD SPARES: pairs 1–3, 7".
+fn pairs_under(heading: Str, text: Str) -> List<Int> {
+  line = text.lines().first_where(it => it.starts_with(heading)) else panic("no such heading")
+  var pairs = List<Int>()
+  for word in line.replace(",", "").words() {
+    (from, to) = word.cut_text("–")
+    first = from.to_int() else continue
+    for pair in first..=(to?.to_int() else first) { pairs.push(pair) }
+  }
+
+  pairs
+}
+
+test "the text has all that the list has" (start: Start, stretches: List<Stretch>) {
+  var job = tangled_job(start, stretches)
+  for pair in [1, 7, 26] { expect job.add_line(pair, "Farm") }
+  report = Report.of(job, diagnose(job.chart, Survey.of(job.log)))
+  text = report.text()
+  for i, item in report.repairs {
+    expect text.contains("\n{i + 1}. {item.title} (") and text.contains(item.remedy)
+  }
+
+  expect text.lines().filter(line => line.starts_with("Farm")).join("\n")
+    == report.outages.join("\n")
+  expect pairs_under("GOOD SPARES", text) == report.spares
+  expect pairs_under("NOT FULLY TESTED", text) == report.unfinished
+}

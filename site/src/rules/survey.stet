@@ -117,3 +117,9 @@ pub proof fn only_a_tone_tests_a_wire(log: [Entry], wire: Wire) {
 
   if not log.is_empty() { only_a_tone_tests_a_wire(log[..log.size - 1], wire) }
 }
+
+pub proof fn an_outcome_needs_a_tone(log: [Entry], wire: Wire) {
+  claim if last_outcome(log, wire) is some(outcome) { log.has(:tone(wire, outcome)) }
+
+  if not log.is_empty() { an_outcome_needs_a_tone(log[..log.size - 1], wire) }
+}
