@@ -1,12 +1,9 @@
 // Everything that's saved about one cable.
 import json { Json }
-import ./chart { Chart, Marking }
+import ./chart { Chart }
 import ./color { Color }
+import ./renumbering { Renumbering, Stranded }
 import ./survey { Entry }
-import ./wire { Wire }
-
-// A change of chart would have left this pair outside the cable.
-pub type Stranded = logged(pair: Int) | in_service(pair: Int)
 
 // `lines` says who is served by each pair that's in service.
 pub type Job {
@@ -51,16 +48,18 @@ pub fn Job.add_line(edit self, pair: Int, subscriber: Str) -> Bool {
 
 pub fn Job.remove_line(edit self, pair: Int) { _ = @lines.swap_remove(pair) }
 
-// The technicians saw colors and not numbers, so the log is renumbered to follow its colors.
-// Otherwise, putting the chart in another order would pass wires that nobody has tested.
+// Logged tones stay with their colors, and lines in service stay with their numbers.
 pub fn Job.set_chart(edit self, take chart: Chart) {
+  spec change = Renumbering { from: old @chart, to: old chart }
   claim if fails { identical(self, old self) }
+  claim if succeeds { @chart == old chart and change.is_same_log(old @log, @log) }
+  claim identical(@lines, old @lines)
 
   for pair, _ in @lines {
     if not chart.has_pair(pair) { fail Stranded.in_service(pair) }
   }
 
-  @log = @log.map(entry => renumber_entry(entry, @chart, chart))
+  @log = Renumbering { from: copy @chart, to: chart }.log(@log)
   @chart = chart
 }
 
@@ -69,31 +68,4 @@ pub fn Job.redefine_color(edit self, before: Color, after: Color) {
   tips = @chart.tips.map(color => if color == before { after } else { color })
   rings = @chart.rings.map(color => if color == before { after } else { color })
   @chart = Chart(tips, rings, @chart.pair_count)
-}
-
-fn renumber_entry(entry: Entry, from: Chart, to: Chart) -> Entry {
-  claim if succeeds { is_within(result, to) }
-
-  match entry {
-    :tone(sent, :heard(arrival)) =>
-      :tone(renumber_wire(sent, from, to), :heard(renumber_wire(arrival, from, to)))
-    :tone(sent, :silent) => :tone(renumber_wire(sent, from, to), :silent)
-    :respliced(pairs) => :respliced(pairs.map(pair => renumber(pair, from, to)).sorted())
-  }
-}
-
-fn renumber_wire(wire: Wire, from: Chart, to: Chart) -> Wire {
-  Wire { ..wire, pair: renumber(wire.pair, from, to) }
-}
-
-fn renumber(pair: Int, from: Chart, to: Chart) -> Int {
-  claim if succeeds {
-    to.has_pair(result) and to.marking_of(result).pair == from.marking_of(pair).pair
-  }
-
-  marking = from.marking_of(pair)
-
-  // A cable of one bundle has no binder to go by.
-  binder = if from.has_binders() { marking.binder } else { to.marking_of(1).binder }
-  to.number_of(Marking { ..marking, binder }) else fail Stranded.logged(pair)
 }

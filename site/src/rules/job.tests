@@ -31,6 +31,18 @@ test "a cable of one bundle can be reordered, though that changes its binder's c
   expect job.log == log_of("2 8")
 }
 
+test "a resplice follows its colors too, so the tones before it stay forgotten" {
+  var job = job_of(50, "1-2")
+  expect job.record(:respliced([1]))
+  job.set_chart(orange_first(50))
+  expect job.log == log_of("27 26") + [Entry.respliced([27])]
+}
+
+test "a tone isn't moved under another binder when its own bundle goes" {
+  var job = job_of(50, "3")
+  expect job.set_chart(orange_first(25)) fails Stranded.logged(3)
+}
+
 test "a chart can't leave out a pair that's logged or in service" {
   var job = job_of(50, "3t>30t")
   expect job.set_chart(Chart.standard(25)) fails Stranded.logged(30)

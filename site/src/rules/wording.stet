@@ -2,8 +2,8 @@
 import ./advice { Reason }
 import ./chart { Bundle, Chart, ChartError, Code, max_colors }
 import ./finding { Finding }
-import ./job { Stranded }
 import ./pattern { Displaced, Pattern }
+import ./renumbering { Stranded }
 import ./run { Run }
 import ./survey { Entry }
 import ./wire { Wire }
