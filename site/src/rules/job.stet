@@ -53,7 +53,12 @@ pub fn Job.set_chart(edit self, take chart: Chart) {
   spec change = Renumbering { from: old @chart, to: old chart }
   claim if fails { identical(self, old self) }
   claim if succeeds { @chart == old chart and change.is_same_log(old @log, @log) }
+  claim if succeeds { change.keeps_results(old @log, @log) }
   claim identical(@lines, old @lines)
+  claim if fails {
+    (any pair, _ in @lines { not change.to.has_pair(pair) })
+      or any entry in @log { change.strands(entry) }
+  }
 
   for pair, _ in @lines {
     if not chart.has_pair(pair) { fail Stranded.in_service(pair) }

@@ -3,8 +3,8 @@
 // The technicians saw colors and not numbers, so the log is renumbered to follow its colors.
 // Otherwise, putting the chart in another order would pass wires that nobody has tested.
 import ./chart { Chart, Marking, colors_convert_back, number_converts_back }
-import ./survey { Entry, has_passed, last_outcome }
-import ./wire { Outcome, Wire }
+import ./survey { Entry, an_outcome_needs_a_tone, has_passed, last_outcome }
+import ./wire { Outcome, Wire, ring_of, tip_of }
 
 // A change of chart would have left this pair outside the cable.
 pub type Stranded = logged(pair: Int) | in_service(pair: Int)
@@ -12,13 +12,18 @@ pub type Stranded = logged(pair: Int) | in_service(pair: Int)
 pub data Renumbering { from: Chart, to: Chart }
 
 pub fn Renumbering.log(self, log: [Entry]) -> List<Entry> {
-  claim if succeeds { @is_same_log(log, result) }
+  claim if succeeds { @is_same_log(log, result) and @keeps_results(log, result) }
+  claim if fails {
+    any entry in log { @strands(entry) }
+  }
 
-  log.map(entry => @entry(entry))
+  renumbered = log.map(entry => @entry(entry))
+  proof same_log_keeps_results(self, log, renumbered)
+  renumbered
 }
 
 fn Renumbering.entry(self, entry: Entry) -> Entry {
-  claim if succeeds { @is_same_entry(entry, result) }
+  claim if succeeds { @is_same_entry(entry, result) } else { @strands(entry) }
 
   match entry {
     :tone(sent, :heard(arrival)) => :tone(@wire(sent), :heard(@wire(arrival)))
@@ -30,11 +35,7 @@ fn Renumbering.entry(self, entry: Entry) -> Entry {
 fn Renumbering.wire(self, wire: Wire) -> Wire { Wire { ..wire, pair: @pair(wire.pair) } }
 
 fn Renumbering.pair(self, pair: Int) -> Int {
-  claim if succeeds {
-    @is_same_pair(pair, result)
-  } else {
-    every other: Int { not @is_same_pair(pair, other) }
-  }
+  claim if succeeds { @is_same_pair(pair, result) } else { @leaves_out(pair) }
 
   marking = @from.marking_of(pair)
 
@@ -88,6 +89,18 @@ pub spec fn Renumbering.is_same_log(self, was: [Entry], now: [Entry]) -> Bool {
   was.size == now.size and every i in 0..was.size { @is_same_entry(was[i], now[i]) }
 }
 
+spec fn Renumbering.leaves_out(self, pair: Int) -> Bool {
+  every now: Int { not @is_same_pair(pair, now) }
+}
+
+pub spec fn Renumbering.strands(self, entry: Entry) -> Bool {
+  match entry {
+    :tone(sent, :heard(arrival)) => @leaves_out(sent.pair) or @leaves_out(arrival.pair)
+    :tone(sent, :silent) => @leaves_out(sent.pair)
+    :respliced(pairs) => any pair in pairs { @leaves_out(pair) }
+  }
+}
+
 // No two pairs get one number, and no pair gets two.
 pub proof fn is_one_to_one(
   change: Renumbering,
@@ -105,5 +118,130 @@ pub proof fn is_one_to_one(
     number_converts_back(change.from, other_was)
     number_converts_back(change.to, now)
     number_converts_back(change.to, other_now)
+  }
+}
+
+// The harm to rule out is that a wire counts as tested, or a pair as good, on another's tones.
+pub spec fn Renumbering.keeps_results(self, before: [Entry], after: [Entry]) -> Bool {
+  (every now: Wire {
+    (last_outcome(after, now) is not none) == (any was: Wire {
+      @is_same_wire(was, now) and last_outcome(before, was) is not none
+    })
+  })
+    and every now: Int {
+      has_passed(after, now)
+        == (any was: Int { @is_same_pair(was, now) and has_passed(before, was) })
+    }
+}
+
+pub proof fn same_log_keeps_results(change: Renumbering, before: [Entry], after: [Entry]) {
+  require change.is_same_log(before, after)
+  claim change.keeps_results(before, after)
+
+  prove every was: Wire {
+    every now: Wire {
+      if change.is_same_wire(was, now) {
+        change.is_same_outcome(last_outcome(before, was), last_outcome(after, now))
+      }
+    }
+  } by {
+    outcome_is_kept(change, before, after, was, now)
+  }
+
+  prove every now: Wire {
+    if last_outcome(after, now) is not none {
+      any was: Wire { change.is_same_wire(was, now) }
+    }
+  } by {
+    tested_wire_has_a_match(change, before, after, now)
+  }
+
+  prove every was: Int {
+    every now: Int {
+      if change.is_same_pair(was, now) { has_passed(before, was) == has_passed(after, now) }
+    }
+  } by {
+    if change.is_same_pair(was, now) { pass_is_kept(change, before, after, was, now) }
+  }
+}
+
+proof fn outcome_is_kept(
+  change: Renumbering,
+  before: [Entry],
+  after: [Entry],
+  was: Wire,
+  now: Wire,
+) {
+  require change.is_same_log(before, after)
+  claim if change.is_same_wire(was, now) {
+    change.is_same_outcome(last_outcome(before, was), last_outcome(after, now))
+  }
+
+  if not before.is_empty() {
+    outcome_is_kept(change, before[..before.size - 1], after[..after.size - 1], was, now)
+    match_is_unique(change, was.pair, now.pair)
+  }
+}
+
+proof fn match_is_unique(change: Renumbering, was: Int, now: Int) {
+  claim every one: Int {
+    every other: Int {
+      if change.is_same_pair(was, now) and change.is_same_pair(one, other) {
+        (was == one) == (now == other)
+      }
+    }
+  }
+
+  prove every one: Int {
+    every other: Int {
+      if change.is_same_pair(was, now) and change.is_same_pair(one, other) {
+        (was == one) == (now == other)
+      }
+    }
+  } by {
+    is_one_to_one(change, was, now, one, other)
+  }
+}
+
+proof fn tested_wire_has_a_match(change: Renumbering, before: [Entry], after: [Entry], wire: Wire) {
+  require change.is_same_log(before, after)
+  claim if last_outcome(before, wire) is not none {
+    any now: Wire { change.is_same_wire(wire, now) }
+  }
+
+  claim if last_outcome(after, wire) is not none {
+    any was: Wire { change.is_same_wire(was, wire) }
+  }
+
+  an_outcome_needs_a_tone(before, wire)
+  an_outcome_needs_a_tone(after, wire)
+}
+
+proof fn pass_is_kept(change: Renumbering, before: [Entry], after: [Entry], was: Int, now: Int) {
+  require change.is_same_log(before, after) and change.is_same_pair(was, now)
+  claim has_passed(before, was) == has_passed(after, now)
+
+  match_is_unique(change, was, now)
+  outcome_is_kept(change, before, after, tip_of(was), tip_of(now))
+  outcome_is_kept(change, before, after, ring_of(was), ring_of(now))
+  prove every one: Wire {
+    every other: Wire {
+      if change.is_same_wire(one, other) {
+        change.is_same_outcome(last_outcome(before, one), last_outcome(after, other))
+      }
+    }
+  } by {
+    outcome_is_kept(change, before, after, one, other)
+  }
+
+  prove every wire: Wire {
+    (if last_outcome(before, wire) is not none {
+      any other: Wire { change.is_same_wire(wire, other) }
+    })
+      and (if last_outcome(after, wire) is not none {
+        any one: Wire { change.is_same_wire(one, wire) }
+      })
+  } by {
+    tested_wire_has_a_match(change, before, after, wire)
   }
 }
