@@ -4,6 +4,9 @@ import widgets/dialog
 import widgets/shortcuts { Command }
 import widgets/tabs
 import widgets/toasts
+import ./rules/job { Job }
+import ./views/pad
+import ./views/probe
 import ./session
 import ./views/cable { Cable }
 import ./views/chart_editor { ChartEditor }
@@ -16,6 +19,24 @@ import ./views/undo_button { UndoButton }
 
 // A cut cable is seldom near a signal, so the page opens without one after its first visit.
 const config = site.Config { offline: site.Offline { files: ["icon.svg"] } }
+
+// Only a tap adds a tone: on the pad, by its keys, or by "Tap for me" on the practice cable.
+claim never uses Job.record except [Job.record_tone, Job.record_resplice]
+claim never uses Job.record_tone except [session.record]
+claim never uses session.record except [pad.Pad, press, probe.Probe]
+
+// Job's claims say that no other method changes the log.
+claim never uses Job.record_resplice except [session.mark_respliced]
+claim never uses Job.set_chart except [session.set_chart]
+
+// Nothing goes around those methods, to replace the job or to save another.
+claim never uses Job.new except [session.first_job, session.clear_job, session.start_practice]
+claim never uses session.save except [session.change, session.undo_change, session.rename]
+claim never uses Storage.set except [session.save, session.start_practice, session.end_practice]
+
+// Pairs are marked as respliced, and the job is cleared, only after a yes.
+claim before session.mark_respliced(_) { dialog.confirm returned true }
+claim before session.clear_job() { dialog.confirm returned true }
 
 table Screen | label: Str {
   testing    | "Test"

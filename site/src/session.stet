@@ -14,9 +14,10 @@ import ./rules/wording
 // Nobody can move a tone this fast, so a second tap within this time is a bounce of the finger.
 const bounce_time = 350ms
 
+fn first_job() -> Job { Job(Chart.standard(50)) }
+
 // This area keeps the latest taps even if a phone kills its browser.
-live saved =
-  storage.slot("job", Job(Chart.standard(50)), area: :unsent, on.outside_change: start_afresh())
+live saved = storage.slot("job", first_job(), area: :unsent, on.outside_change: start_afresh())
 
 // While there's a practice cable, it stands in for the saved one, in this tab alone.
 live drill = storage.slot<Practice?>("practice", none, area: :session)
@@ -103,7 +104,7 @@ fn start_afresh() {
 }
 
 // Makes a change as one step that can be undone.
-pub fn change<E>(make_change: pure fn(edit Job) fails E) fails E {
+fn change<E>(make_change: pure fn(edit Job) fails E) fails E {
   before = copy @job
   save(make_change)
   if @job == before { return }
@@ -147,11 +148,16 @@ pub action record(outcome: Outcome) {
   skip if running
 
   sent = copy (@toned else return)
-  change(it => _ = it.record(:tone(sent, outcome)))
+  change(it => it.record_tone(sent, outcome))
   await sleep(bounce_time)
 }
 
 pub fn record_same_colors() { record(:heard(@same_colors else return)) }
+
+pub fn mark_respliced(pairs: [Int]) { change(it => it.record_resplice(pairs)) }
+pub fn add_line(pair: Int, subscriber: Str) { change(it => _ = it.add_line(pair, subscriber)) }
+pub fn remove_line(pair: Int) { change(it => it.remove_line(pair)) }
+pub fn clear_job() { change(it => it = Job(it.chart)) }
 
 // Typing the name isn't a step for Undo, or each letter would be one.
 pub fn rename(name: Str) { save(it => it.name = name) }

@@ -3,7 +3,8 @@ import json { Json }
 import ./chart { Chart }
 import ./color { Color }
 import ./renumbering { Renumbering, Stranded }
-import ./survey { Entry }
+import ./survey { Entry, last_outcome }
+import ./wire { Outcome, Wire }
 
 // `lines` says who is served by each pair that's in service.
 pub type Job {
@@ -14,6 +15,9 @@ pub type Job {
 }
   claim every entry in @log { is_within(entry, @chart) }
   claim every pair, _ in @lines { @chart.has_pair(pair) }
+  claim every method except [record, record_tone, record_resplice, set_chart] { @log == old @log }
+  claim every method except [set_chart, redefine_color] { @chart == old @chart }
+  claim every method except [add_line, remove_line] { identical(@lines, old @lines) }
 
 pub Job is Json
 
@@ -25,7 +29,11 @@ fn is_within(entry: Entry, chart: Chart) -> Bool {
   }
 }
 
-pub fn Job.new(take chart: Chart) -> Job { Job { chart } }
+pub fn Job.new(take chart: Chart) -> Job {
+  claim result.log.is_empty()
+
+  Job { chart }
+}
 
 // Returns false if the entry names a pair that the cable doesn't have.
 pub fn Job.record(edit self, take entry: Entry) -> Bool {
@@ -35,6 +43,26 @@ pub fn Job.record(edit self, take entry: Entry) -> Bool {
   if not is_within(entry, @chart) { return false }
   @log.push(entry)
   true
+}
+
+pub fn Job.record_tone(edit self, sent: Wire, outcome: Outcome) {
+  spec entry = Entry.tone(sent, outcome)
+  claim @log == if is_within(entry, @chart) { old @log + [entry] } else { old @log }
+
+  _ = @record(:tone(sent, outcome))
+}
+
+pub fn Job.record_resplice(edit self, pairs: [Int]) {
+  spec is_accepted = every pair in pairs { old @chart.has_pair(pair) }
+  claim @log == if is_accepted { old @log + [Entry.respliced(pairs)] } else { old @log }
+
+  // None of those pairs stays good on its old tones, and no other wire's tone is lost.
+  claim every wire: Wire {
+    last_outcome(@log, wire)
+      == if is_accepted and pairs.has(wire.pair) { none } else { last_outcome(old @log, wire) }
+  }
+
+  _ = @record(:respliced(pairs))
 }
 
 // Returns false if there's no such pair, or it already serves someone.
@@ -54,7 +82,6 @@ pub fn Job.set_chart(edit self, take chart: Chart) {
   claim if fails { identical(self, old self) }
   claim if succeeds { @chart == old chart and change.is_same_log(old @log, @log) }
   claim if succeeds { change.keeps_results(old @log, @log) }
-  claim identical(@lines, old @lines)
   claim if fails {
     (any pair, _ in @lines { not change.to.has_pair(pair) })
       or any entry in @log { change.strands(entry) }
@@ -70,7 +97,21 @@ pub fn Job.set_chart(edit self, take chart: Chart) {
 
 // Gives a color a new name or shade. Its wires are the same ones, so they keep their numbers.
 pub fn Job.redefine_color(edit self, before: Color, after: Color) {
+  claim if fails { identical(self, old self) }
+  claim @chart.pair_count == old @chart.pair_count
+  claim if succeeds {
+    is_redefined(old @chart.tips, @chart.tips, before, after)
+      and is_redefined(old @chart.rings, @chart.rings, before, after)
+  }
+
   tips = @chart.tips.map(color => if color == before { after } else { color })
   rings = @chart.rings.map(color => if color == before { after } else { color })
   @chart = Chart(tips, rings, @chart.pair_count)
+}
+
+// The color keeps its place in the row, and so does every other.
+spec fn is_redefined(was: [Color], now: [Color], before: Color, after: Color) -> Bool {
+  was.size == now.size and every i in 0..was.size {
+    now[i] == if was[i] == before { after } else { was[i] }
+  }
 }

@@ -1,6 +1,5 @@
 // The cable's name and size, and the way to start on another.
 import widgets/dialog
-import ../rules/job { Job }
 import ../session
 import ./lines { Lines }
 
@@ -14,7 +13,7 @@ action start_new_cable() {
     accept: "Clear this one",
     is_destructive: true,
   ) {
-    session.change(it => it = Job(it.chart))
+    session.clear_job()
   }
 }
 

@@ -55,7 +55,7 @@ view LineCell(row: LineRow, field: Text) {
     else => <button
       class="icon ghost"
       aria-label="Remove the line on pair {row.pair}"
-      on.click={session.change(it => it.remove_line(row.pair))}
+      on.click={session.remove_line(row.pair)}
     >
       <Icon name={icons.trash_2}/>
     </button>
@@ -75,7 +75,7 @@ view LineForm() {
     if session.job.lines.get(pair) is some(other) { return "Pair {pair} already serves {other}." }
 
     name: Text = @subscriber.trim()
-    session.change(it => _ = it.add_line(pair, name))
+    session.add_line(pair, name)
     (@typed_pair, @subscriber) = ("", "")
     Window.focus("line-pair")
     none

@@ -28,7 +28,7 @@ action resplice(pairs: List<Int>) {
     detail: detail,
     accept: "Yes, respliced",
   ) {
-    session.change(it => _ = it.record(:respliced(pairs)))
+    session.mark_respliced(pairs)
   }
 }
 
