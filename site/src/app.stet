@@ -35,7 +35,7 @@ claim never uses session.save except [session.change, session.undo_change, sessi
 claim never uses Storage.set except [session.save, session.start_practice, session.end_practice]
 
 // Pairs are marked as respliced, and the job is cleared, only after a yes.
-claim before session.mark_respliced(_) { dialog.confirm returned true }
+claim before session.mark_respliced(_, _) { dialog.confirm returned true }
 claim before session.clear_job() { dialog.confirm returned true }
 
 table Screen | label: Str {

@@ -1,6 +1,7 @@
 // The job that's open, all that follows from it, and the ways to change it.
 import storage
 import extra/undo
+import widgets/toasts
 import ./rules/advice { advise }
 import ./rules/chart { Bundle, Chart, Code }
 import ./rules/color { Color }
@@ -105,6 +106,8 @@ fn start_afresh() {
 
 // Makes a change as one step that can be undone.
 fn change<E>(make_change: pure fn(edit Job) fails E) fails E {
+  // Another tab may have saved a moment ago, and Undo mustn't go back past that.
+  @saved.read_again()
   before = copy @job
   save(make_change)
   if @job == before { return }
@@ -114,6 +117,7 @@ fn change<E>(make_change: pure fn(edit Job) fails E) fails E {
 
 // Undoing a tap calls its wire out again.
 pub fn undo_change() {
+  @saved.read_again()
   var earlier = copy @job
   if not @history.undo(edit earlier) { return }
   choose(if @job.log.get(earlier.log.size) is some(:tone(sent, _)) { sent } else { none })
@@ -148,13 +152,24 @@ pub action record(outcome: Outcome) {
   skip if running
 
   sent = copy (@toned else return)
-  change(it => it.record_tone(sent, outcome))
+  shown = copy @chart
+  change(it => it.record_tone(sent, outcome, shown))
+  warn_if_outdated(shown)
   await sleep(bounce_time)
 }
 
 pub fn record_same_colors() { record(:heard(@same_colors else return)) }
 
-pub fn mark_respliced(pairs: [Int]) { change(it => it.record_resplice(pairs)) }
+pub fn mark_respliced(pairs: [Int], shown: Chart) {
+  change(it => it.record_resplice(pairs, shown))
+  warn_if_outdated(shown)
+}
+
+fn warn_if_outdated(shown: Chart) {
+  if shown == @chart { return }
+  toasts.show("That wasn't logged, since another tab has changed the chart.", kind: :error)
+}
+
 pub fn add_line(pair: Int, subscriber: Str) { change(it => _ = it.add_line(pair, subscriber)) }
 pub fn remove_line(pair: Int) { change(it => it.remove_line(pair)) }
 pub fn clear_job() { change(it => it = Job(it.chart)) }

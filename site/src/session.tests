@@ -1,6 +1,6 @@
 import json
 import test_tabs { BrowserTab, css }
-import ./rules/shorthand { job_of, log_of }
+import ./rules/shorthand { job_of, log_of, orange_first }
 import ./rules/survey { Entry }
 import ./views/driver { open_job, tap }
 
@@ -50,4 +50,44 @@ test "Undo brings back the very log that was there before each step" {
   expect saved_log(tab) == log_of("{taps} 9t>x")
   tap(tab, ["Undo"])
   expect saved_log(tab) == log_of(taps)
+}
+
+fn reorder_in_another_tab(tab: BrowserTab, take theirs: Job, is_heard: Bool) {
+  theirs.set_chart(orange_first(25))
+  tab.store(:unsent, "job", json.encode(theirs), is_heard: is_heard)
+}
+
+test "a tap isn't logged by a number that another tab has just given to other colors" {
+  tab = open_job(job_of(25, "2t 1t"))
+  expect tab.is_visible("Pair 1 ring")
+  reorder_in_another_tab(tab, job_of(25, "2t 1t"), false)
+  tap(tab, ["Same colors"])
+  expect saved_log(tab) == log_of("1t 2t")
+  expect tab.has_text(css(".toast"), "That wasn't logged")
+}
+
+test "nor is a resplice, if the chart changes while its question is open" {
+  tab = open_job(job_of(25, "1>x 2"))
+  tap(tab, ["Repairs", "Mark respliced: Pair 1 silent"])
+  reorder_in_another_tab(tab, job_of(25, "1>x 2"), each(true, false))
+  tap(tab, ["Yes, respliced"])
+  expect saved_log(tab) == log_of("2>x 1")
+  expect tab.has_text(css(".toast"), "That wasn't logged")
+}
+
+test "Undo doesn't erase a tap that another tab saved just before this one's" {
+  tab = open_job(job_of(25, "5 1t"))
+  tab.store(:unsent, "job", json.encode(job_of(25, "5 1t 5t>x")), is_heard: false)
+  tap(tab, ["Same colors"])
+  expect saved_log(tab) == log_of("5 1t 5t>x 1r")
+  tab.press("ctrl+z")
+  expect saved_log(tab) == log_of("5 1t 5t>x")
+}
+
+test "nor one that another tab saved just before the Undo" {
+  tab = open_job(job_of(25, "5 1t"))
+  tap(tab, ["Same colors"])
+  tab.store(:unsent, "job", json.encode(job_of(25, "5 1 5t>x")), is_heard: false)
+  tap(tab, ["Undo"])
+  expect saved_log(tab) == log_of("5 1 5t>x")
 }

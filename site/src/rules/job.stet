@@ -45,15 +45,18 @@ pub fn Job.record(edit self, take entry: Entry) -> Bool {
   true
 }
 
-pub fn Job.record_tone(edit self, sent: Wire, outcome: Outcome) {
+// `shown` is the chart that the technician was looking at. If another tab has changed it since, the
+// numbers may stand for other colors, so this and `record_resplice` log nothing.
+pub fn Job.record_tone(edit self, sent: Wire, outcome: Outcome, shown: Chart) {
   spec entry = Entry.tone(sent, outcome)
-  claim @log == if is_within(entry, @chart) { old @log + [entry] } else { old @log }
+  claim @log
+    == if shown == @chart and is_within(entry, @chart) { old @log + [entry] } else { old @log }
 
-  _ = @record(:tone(sent, outcome))
+  if shown == @chart { _ = @record(:tone(sent, outcome)) }
 }
 
-pub fn Job.record_resplice(edit self, pairs: [Int]) {
-  spec is_accepted = every pair in pairs { old @chart.has_pair(pair) }
+pub fn Job.record_resplice(edit self, pairs: [Int], shown: Chart) {
+  spec is_accepted = shown == old @chart and every pair in pairs { old @chart.has_pair(pair) }
   claim @log == if is_accepted { old @log + [Entry.respliced(pairs)] } else { old @log }
 
   // None of those pairs stays good on its old tones, and no other wire's tone is lost.
@@ -62,7 +65,7 @@ pub fn Job.record_resplice(edit self, pairs: [Int]) {
       == if is_accepted and pairs.has(wire.pair) { none } else { last_outcome(old @log, wire) }
   }
 
-  _ = @record(:respliced(pairs))
+  if shown == @chart { _ = @record(:respliced(pairs)) }
 }
 
 // Returns false if there's no such pair, or it already serves someone.

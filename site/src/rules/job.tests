@@ -1,12 +1,6 @@
 import ./chart { ChartError }
-import ./color { standard_rings, standard_tips }
-import ./shorthand { job_of, log_of }
-
-fn orange_first(pair_count: Int) -> Chart {
-  var rings = standard_rings
-  rings.swap(0, 1)
-  Chart(standard_tips, rings, pair_count)
-}
+import ./color { standard_rings }
+import ./shorthand { job_of, log_of, orange_first }
 
 test "a tone outside the cable is refused" {
   var job = job_of(25, "")

@@ -1,5 +1,6 @@
 // A short way to write wires and tap logs in tests.
 import ./chart { Chart }
+import ./color { standard_rings, standard_tips }
 import ./job { Job }
 import ./survey { Entry }
 import ./wire { Wire, ring_of, tip_of, wires_of }
@@ -36,4 +37,11 @@ pub fn job_of(pair_count: Int, taps: Str) -> Job {
   }
 
   job
+}
+
+// The standard chart, with its first two ring colors exchanged.
+pub fn orange_first(pair_count: Int) -> Chart {
+  var rings = standard_rings
+  rings.swap(0, 1)
+  Chart(standard_tips, rings, pair_count)
 }

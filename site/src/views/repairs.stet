@@ -22,13 +22,14 @@ action copy_text(text: Text) {
 action resplice(pairs: List<Int>) {
   skip if running
 
+  shown = copy session.chart
   detail = "The earlier tones on those wires stop counting, and each has to be tested again."
   if await dialog.confirm(
     "Have you respliced {pair_list(pairs)}?",
     detail: detail,
     accept: "Yes, respliced",
   ) {
-    session.mark_respliced(pairs)
+    session.mark_respliced(pairs, shown)
   }
 }
 
