@@ -160,6 +160,8 @@ pub proof fn insulation_converts_back(chart: Chart, binder: Code, insulation: In
 
   Insulation { body, stripe } = insulation
   colors_convert_back(chart, Marking { binder, pair: Code { tip: body, ring: stripe } })
+
+  // A ring has the same two colors the other way round.
   colors_convert_back(chart, Marking { binder, pair: Code { tip: stripe, ring: body } })
 }
 

@@ -212,9 +212,6 @@ proof fn tested_wire_has_a_match(change: Renumbering, before: [Entry], after: [E
   claim if last_outcome(after, wire) is not none {
     any was: Wire { change.is_same_wire(was, wire) }
   }
-
-  an_outcome_needs_a_tone(before, wire)
-  an_outcome_needs_a_tone(after, wire)
 }
 
 proof fn pass_is_kept(change: Renumbering, before: [Entry], after: [Entry], was: Int, now: Int) {
@@ -224,15 +221,6 @@ proof fn pass_is_kept(change: Renumbering, before: [Entry], after: [Entry], was:
   match_is_unique(change, was, now)
   outcome_is_kept(change, before, after, tip_of(was), tip_of(now))
   outcome_is_kept(change, before, after, ring_of(was), ring_of(now))
-  prove every one: Wire {
-    every other: Wire {
-      if change.is_same_wire(one, other) {
-        change.is_same_outcome(last_outcome(before, one), last_outcome(after, other))
-      }
-    }
-  } by {
-    outcome_is_kept(change, before, after, one, other)
-  }
 
   prove every wire: Wire {
     (if last_outcome(before, wire) is not none {

@@ -125,7 +125,6 @@ pub proof fn list_accounts_for_every_pair(job: Job, pair: Int) {
       findings_touch_the_failed_pairs(job, survey, findings, pair)
       if Report.of(job, findings) returns report {
         repairs_touch_the_same_pairs(report.repairs, findings, pair)
-        passed_unless_failed_or_unfinished(job, pair)
       }
     }
   }
@@ -140,11 +139,6 @@ spec fn Report.accounts_for(self, pair: Int, job: Job) -> Bool {
   } else {
     @unfinished.has(pair)
   }
-}
-
-proof fn passed_unless_failed_or_unfinished(job: Job, pair: Int) {
-  require job.chart.has_pair(pair)
-  claim has_passed(job.log, pair) == not (has_failed(job.log, pair) or is_unfinished(job, pair))
 }
 
 proof fn repairs_touch_the_same_pairs(repairs: [Repair], findings: [Finding], pair: Int) {
