@@ -31,38 +31,68 @@ has no server. It keeps one cable in the browser, and opens offline after the fi
 
 ## The rules, and what's proved
 
-The rules are in site/src/rules, which has no state or views. Each proof is about calls that return.
+The rules are in site/src/rules, which has no state or views. Each proof is about calls that return,
+so none rules out a panic.
 
 **Color and bundle convert to exactly one pair number and back** (chart.stet). For every chart that
 can be made, it's proved that a number's colors give that number, that colors which give a number
 are that number's colors, and that no two pairs have the same color names. It's also proved that a
-wire's binder, body and stripe give that wire.
+wire's binder, body and stripe give that wire, and that colors which give a wire are that wire's.
+That the pad passes on the colors that were tapped is only tested.
 
 **A pair is called good only after both wires arrive in their proper places** (survey.stet). It's
 proved that a pair is good exactly when the latest tone on each of its wires arrived in place, it
-hasn't been respliced since, and no other wire's latest tone arrived on it.
+hasn't been respliced since, and no other wire's latest tone arrived on it. It's faulty exactly when
+one of its wires was silent or went astray, or such a tone arrived on it.
 
 **A suspected pattern never marks untested wires as tested** (survey.stet, finding.stet). It's proved
 that a wire is tested only if the log has a tone on it, that a finding's evidence is all real tones,
 and that a finding is confirmed exactly when every wire of its pattern has been tested.
 
+**Only a tap adds a tone to the log** (job.stet, and the top of site/src/app.stet). It's proved that
+logging a tone or a resplice adds just that entry, that a resplice makes just its own pairs untested,
+and that no other method of a job changes the log, apart from renumbering it for a new chart. The
+compiler checks that only the pad, its keys and "Tap for me" can log a tone, and that nothing saves
+around the session. It's proved that a resplice, and clearing the cable, each come after a yes.
+These are only tested: that a tap logs the wire that was called out, that "Tap for me" keeps to the
+practice cable, that the session's other edits save the log as it was, and that Undo, which replaces
+the whole job, puts back the right one.
+
+**A change of chart can't make an untested pair good** (renumbering.stet, job.stet). It's proved
+that every entry of the log keeps its colors and its binder, that no two pairs get one number, and
+that just the same wires are tested, and the same pairs good, as before. A cable of one bundle has no
+binder, so its pairs stay in the first bundle. A valid chart is refused only if it would leave out a
+pair that's logged or in service, and then nothing changes. Renaming a color changes no number.
+
+**A finding is backed by a fault, and its remedy leaves good pairs alone** (diagnosis.stet). It's
+proved that every wire that was silent or went astray is in some finding, and that every finding has
+such a wire. No tone contradicts a finding, unless it's a run or a bundle, where fewer do than bear
+it out. No good pair is at either end of a finding's joints, or among the pairs that it marks as
+respliced. Which pattern is chosen, which joints a pattern stands for, and that its remedy's words
+name just those pairs, are only tested.
+
+**The repair list accounts for every pair** (report.stet). It's proved that it has each finding once,
+with that finding's remedy, and that "Not fully tested" is exactly the pairs with an untested wire.
+Every faulty pair is in a repair, every other pair that isn't good is under "Not fully tested", and
+no good pair is in either. Turning the list into text, or into the sheet, is only tested.
+
+**A line that's out is offered a good spare while one is left** (spares.stet). It's proved that the
+spares are exactly the good pairs that aren't in service, and that each line on a faulty pair is
+listed once, and no other. It's only offered one of those spares, none is offered twice, and it goes
+without only if all have been offered to others. Which spare it gets is only tested.
+
 These are proved too:
 
-- Every wire that was silent or went astray is in some finding (diagnosis.stet).
-- The spares are exactly the good pairs that aren't in service. A line that's out is only offered one
-  of those, and no spare is offered twice (spares.stet).
 - There's a suggestion as long as any wire is untested. It's always an untested wire of the cable,
   unless it asks for a recheck (advice.stet).
-- The log never names a pair outside the cable, and renumbering a pair for a new chart keeps its tip
-  and ring colors (job.stet).
+- The log never names a pair outside the cable (job.stet). For a saved cable, that and the chart's
+  rules are checked at run time, as it's read.
 
-These are only tested:
+These are only tested too:
 
-- Which pattern is chosen to explain a fault, which wires it covers, and the words of its remedy.
-- The order of the suggestions, that following them comes to an end, and which spare is offered.
-- That a change of chart renumbers the whole log, and follows the binders.
-- All that the page does and shows: that a tap logs the wire that was called out, the drawings, the
-  counts, the lists, Undo and saving.
+- The order of the suggestions, and that following them comes to an end.
+- All that the page shows, such as the drawings, the counts and the lists.
+- Saving, and working in two tabs.
 
 Opening offline was checked once by hand. Printing hasn't been checked.
 
@@ -72,10 +102,15 @@ Opening offline was checked once by hand. Printing hasn't been checked.
   tones arrive on one wire, each is called out once more, in case of a slip.
 - A run may be shifted by a pair or by a single wire. Its ends are found by halving, and a misjoined
   bundle is spot checked. Their other wires stay suspected, and are called out last.
+- Two bundles aren't called misjoined if any of the pairs involved is good. The pairs that went astray
+  are then listed as smaller faults. Where a short bundle was joined to a full one, the remedy names
+  only as many pairs as the short one has.
 - A second tap within 350 ms is ignored, so that a double tap can't pass the next wire.
 - When colors are moved, added or removed, logged tones stay with their colors, and lines in service
   stay with their numbers. A change that would leave either outside the cable is refused. A color
   that's renamed keeps its wires.
+- A tap or a resplice isn't logged if another tab changed the chart while it was being made, and the
+  page says so.
 - No two colors may share a name, even in different rows or capitals.
 - Undo goes back 200 changes, but not past a reload, another tab's change, or the start or end of a
   practice. A practice stays in its own tab, and is thrown away when it ends.
