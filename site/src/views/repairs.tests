@@ -70,3 +70,19 @@ test "the good pairs of a bundle are left out of its remedy, and out of the resp
   tap(tab, ["Yes, respliced"])
   expect read_all(tab, "hgroup p") == "20 of 30 pairs good, with 40 of 60 wires tested."
 }
+
+test "marking a silent wire doesn't make a spare of the pair that its mate is crossed with" {
+  tab = open_job(job_of(25, "1 3 9r>3t 9t>x"))
+  tap(tab, ["Repairs", "Mark respliced: Wire 9 tip silent", "Yes, respliced"])
+  expect read_all(tab, ".spares b") == "1"
+}
+
+test "the question names every repair that a yes takes off the list" {
+  tab = open_job(job_of(100, "1-25>26-50 26-50>51-75 51-75>1-25 80>x"))
+  tap(tab, ["Repairs", "Mark respliced: Bundle 1 joined to bundle 2"])
+  question = read_all(tab, "dialog")
+  tap(tab, ["Yes, respliced"])
+  expect read_all(tab, ".repair h4 span") == "Pair 80 silent | Confirmed"
+  expect question.contains("Have you respliced pairs 1–75?")
+  expect question.contains("Bundle 3 joined to bundle 1; Bundle 2 joined to bundle 3.")
+}
