@@ -2,15 +2,13 @@ import json
 import test_tabs { BrowserTab, css }
 import ./rules/shorthand { job_of, log_of, orange_first }
 import ./rules/survey { Entry }
-import ./views/driver { open_job, tap }
+import ./views/driver { open_job, saved_job, tap }
 
 with test_tabs
 
 const taps = "1 2t 3>4 4>3 9r>x"
 
-fn saved_log(tab: BrowserTab) -> List<Entry> {
-  json.decode<Job>(tab.stored(:unsent, "job") else panic("nothing is saved")).log
-}
+fn saved_log(tab: BrowserTab) -> List<Entry> { saved_job(tab).log }
 
 test "editing the name, the lines, the size or a color leaves the log as it was" {
   tab = open_job(job_of(50, taps))

@@ -3,7 +3,7 @@ import json { Json }
 import ./chart { Chart }
 import ./color { Color }
 import ./renumbering { Renumbering, Stranded }
-import ./survey { Entry, last_outcome }
+import ./survey { Entry, has_failed, has_passed, last_outcome }
 import ./wire { Outcome, Wire }
 
 // `lines` says who is served by each pair that's in service.
@@ -63,6 +63,14 @@ pub fn Job.record_resplice(edit self, pairs: [Int], shown: Chart) {
   claim every wire: Wire {
     last_outcome(@log, wire)
       == if is_accepted and pairs.has(wire.pair) { none } else { last_outcome(old @log, wire) }
+  }
+
+  // The harm to rule out is that work on these pairs clears another, which nobody has mended.
+  claim every pair: Int {
+    if not pairs.has(pair) {
+      has_passed(@log, pair) == has_passed(old @log, pair)
+        and has_failed(@log, pair) == has_failed(old @log, pair)
+    }
   }
 
   if shown == @chart { _ = @record(:respliced(pairs)) }

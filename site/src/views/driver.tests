@@ -10,6 +10,10 @@ pub fn open_job(job: Job) -> BrowserTab {
   tab
 }
 
+pub fn saved_job(tab: BrowserTab) -> Job {
+  json.decode<Job>(tab.stored(:unsent, "job") else panic("nothing is saved"))
+}
+
 // Presses each button, with the pause that a person would leave.
 pub fn tap(tab: BrowserTab, labels: [Str]) {
   for label in labels {
