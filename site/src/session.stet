@@ -8,7 +8,7 @@ import ./rules/color { Color }
 import ./rules/diagnosis { diagnose }
 import ./rules/job { Job }
 import ./rules/practice { Practice, new_job, probe }
-import ./rules/survey { Survey }
+import ./rules/survey { Entry, Survey }
 import ./rules/wire { Outcome, Side, Wire }
 import ./rules/wording
 
@@ -154,7 +154,7 @@ pub action record(outcome: Outcome) {
   sent = copy (@toned else return)
   shown = copy @chart
   change(it => it.record_tone(sent, outcome, shown))
-  warn_if_outdated(shown)
+  if shown != @chart { warn_of_other_tab() }
   await sleep(bounce_time)
 }
 
@@ -162,12 +162,11 @@ pub fn record_same_colors() { record(:heard(@same_colors else return)) }
 
 pub fn mark_respliced(pairs: [Int], shown: Chart) {
   change(it => it.record_resplice(pairs, shown))
-  warn_if_outdated(shown)
+  if @job.log.last() != Entry.respliced(pairs) { warn_of_other_tab() }
 }
 
-fn warn_if_outdated(shown: Chart) {
-  if shown == @chart { return }
-  toasts.show("That wasn't logged, since another tab has changed the chart.", kind: :error)
+fn warn_of_other_tab() {
+  toasts.show("That wasn't logged, since another tab has changed the cable.", kind: :error)
 }
 
 pub fn add_line(pair: Int, subscriber: Str) { change(it => _ = it.add_line(pair, subscriber)) }

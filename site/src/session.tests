@@ -73,6 +73,15 @@ test "nor is a resplice, if the chart changes while its question is open" {
   expect tab.has_text(css(".toast"), "That wasn't logged")
 }
 
+test "nor if another tab has just heard one of its wires on a further pair" {
+  tab = open_job(job_of(25, "3 9t>x"))
+  tap(tab, ["Repairs", "Mark respliced: Wire 9 tip silent"])
+  tab.store(:unsent, "job", json.encode(job_of(25, "3 9t>x 9r>3t")), is_heard: each(true, false))
+  tap(tab, ["Yes, respliced"])
+  expect saved_log(tab) == log_of("3 9t>x 9r>3t")
+  expect tab.has_text(css(".toast"), "That wasn't logged")
+}
+
 test "Undo doesn't erase a tap that another tab saved just before this one's" {
   tab = open_job(job_of(25, "5 1t"))
   tab.store(:unsent, "job", json.encode(job_of(25, "5 1t 5t>x")), is_heard: false)

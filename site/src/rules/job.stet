@@ -3,8 +3,8 @@ import json { Json }
 import ./chart { Chart }
 import ./color { Color }
 import ./renumbering { Renumbering, Stranded }
-import ./survey { Entry, has_failed, has_passed, last_outcome }
-import ./wire { Outcome, Wire }
+import ./survey { Entry, Survey, has_failed, has_passed, last_outcome }
+import ./wire { Outcome, Wire, ring_of, tip_of }
 
 // `lines` says who is served by each pair that's in service.
 pub type Job {
@@ -55,8 +55,27 @@ pub fn Job.record_tone(edit self, sent: Wire, outcome: Outcome, shown: Chart) {
   if shown == @chart { _ = @record(:tone(sent, outcome)) }
 }
 
+// Whether every tone that was sent on these pairs, and heard, arrived on one of them.
+fn is_self_contained(pairs: [Int], log: [Entry]) -> Bool {
+  claim result == every sent: Wire {
+    if pairs.has(sent.pair) and last_outcome(log, sent) is some(:heard(onto)) {
+      pairs.has(onto.pair)
+    }
+  }
+
+  survey = Survey.of(log)
+  pairs.all(
+    pair => [tip_of(pair), ring_of(pair)].all(
+      sent => pairs.has(survey.arrival(sent)?.pair else pair)
+    )
+  )
+}
+
+// Logs nothing if that would forget a tone which shows a fault on some other pair.
 pub fn Job.record_resplice(edit self, pairs: [Int], shown: Chart) {
-  spec is_accepted = shown == old @chart and every pair in pairs { old @chart.has_pair(pair) }
+  spec is_accepted = shown == old @chart
+    and is_self_contained(pairs, old @log)
+    and every pair in pairs { old @chart.has_pair(pair) }
   claim @log == if is_accepted { old @log + [Entry.respliced(pairs)] } else { old @log }
 
   // None of those pairs stays good on its old tones, and no other wire's tone is lost.
@@ -73,7 +92,7 @@ pub fn Job.record_resplice(edit self, pairs: [Int], shown: Chart) {
     }
   }
 
-  if shown == @chart { _ = @record(:respliced(pairs)) }
+  if shown == @chart and is_self_contained(pairs, @log) { _ = @record(:respliced(pairs)) }
 }
 
 // Returns false if there's no such pair, or it already serves someone.

@@ -3,8 +3,10 @@ import browser
 import icons { Icon }
 import widgets/dialog
 import widgets/toasts
+import ../rules/finding { Finding }
 import ../rules/report { Repair, Report }
-import ../rules/wording { code_name, evidence, pair_list }
+import ../rules/resplice { Resplice }
+import ../rules/wording { code_name, evidence, pair_list, title }
 import ../session
 import ./findings { Certainty }
 import ./insulation { Ribbon }
@@ -19,11 +21,17 @@ action copy_text(text: Text) {
   }
 }
 
-action resplice(pairs: List<Int>) {
+action ask_if_respliced(marked: Finding) {
   skip if running
 
   shown = copy session.chart
-  detail = "The earlier tones on those wires stop counting, and each has to be tested again."
+  Resplice { pairs, findings } = Resplice.of(marked, session.findings)
+  others = findings.filter(finding => finding != marked).map(finding => title(finding.pattern))
+  var detail = "The earlier tones on those wires stop counting, and each has to be tested again."
+  if not others.is_empty() {
+    detail = "Repairs that share a pair are marked together, so this also covers: {others.join("; ")}. {detail}"
+  }
+
   if await dialog.confirm(
     "Have you respliced {pair_list(pairs)}?",
     detail: detail,
@@ -80,7 +88,7 @@ view RepairRow(repair: Repair) {
     <button
       class="screen-only"
       aria-label="Mark respliced: {repair.title}"
-      on.click={resplice(repair.finding.pairs())}
+      on.click={ask_if_respliced(repair.finding)}
     >
       <Icon name={icons.wrench}/>"Mark respliced"
     </button>

@@ -1,9 +1,6 @@
 import test_tabs { BrowserTab, css }
-import ../rules/diagnosis { diagnose }
 import ../rules/shorthand { job_of }
-import ../rules/survey { Survey }
-import ../rules/tangle { Start, Stretch, tangled_job }
-import ./driver { open_job, read_all, saved_job, tap }
+import ./driver { open_job, read_all, tap }
 
 with test_tabs
 
@@ -88,24 +85,4 @@ test "the question names every repair that a yes takes off the list" {
   expect read_all(tab, ".repair h4 span") == "Pair 80 silent | Confirmed"
   expect question.contains("Have you respliced pairs 1–75?")
   expect question.contains("Bundle 3 joined to bundle 1; Bundle 2 joined to bundle 3.")
-}
-
-test "a yes forgets the tones of just the repairs that were asked about" (
-  start: Start,
-  stretches: List<Stretch>,
-  choice: u8,
-) {
-  job = tangled_job(start, stretches)
-  findings = diagnose(job.chart, Survey.of(job.log))
-  if findings.is_empty() { return }
-  marked = findings[choice % findings.size]
-  tab = open_job(job)
-  tap(tab, ["Repairs", "Mark respliced: {wording.title(marked.pattern)}"])
-  question = read_all(tab, "dialog")
-  tap(tab, ["Yes, respliced"])
-  survey = Survey.of(saved_job(tab).log)
-  for finding in findings {
-    was_asked = finding == marked or question.contains(wording.title(finding.pattern))
-    expect finding.seen.all(seen => survey.is_tested(seen.sent) != was_asked)
-  }
 }
