@@ -69,3 +69,12 @@ test "undoing an earlier change keeps the name" {
   tab.click("Undo")
   expect tab.value("Name or place") == "Creek Road" and read_all(tab, "td .badge") == ""
 }
+
+test "undoing a new cable brings the old one back under its own name" {
+  tab = open_cable("1-3")
+  tab.type("Name or place", "Creek Road")
+  tap(tab, ["Start a new cable", "Clear this one"])
+  tab.type("Name or place", "Hill Road")
+  tap(tab, ["Undo", "Repairs"])
+  expect read_all(tab, "h2, .spares b") == "Repair list: Creek Road | 1 | 2 | 3"
+}
