@@ -1,6 +1,6 @@
 import test_tabs { BrowserTab }
 import ../rules/shorthand { job_of }
-import ./driver { open_job, read_all, tap }
+import ./driver { open_job, read_all, saved_job, tap }
 
 with test_tabs
 
@@ -77,4 +77,30 @@ test "undoing a new cable brings the old one back under its own name" {
   tab.type("Name or place", "Hill Road")
   tap(tab, ["Undo", "Repairs"])
   expect read_all(tab, "h2, .spares b") == "Repair list: Creek Road | 1 | 2 | 3"
+}
+
+test "whatever is undone, each cable has the last name that it was given" {
+  tab = open_cable("1")
+
+  // There's a name for each cable so far, and the last is that of the open one.
+  var names: List<Text> = [""], steps = List<Bool>()
+  for round in 1..=2 {
+    add_line(tab, "{round}", "Mill")
+    steps.push(false)
+    if each(true, false) {
+      tap(tab, ["Start a new cable", "Clear this one"])
+      steps.push(true)
+      names.push("")
+    }
+
+    name: Text = if each(true, false) { "Road {round}" } else { "" }
+    tab.type("Name or place", name)
+    names[names.size - 1] = name
+  }
+
+  for was_new_cable in reverse steps {
+    tab.click("Undo")
+    if was_new_cable { _ = names.pop() }
+    expect saved_job(tab).name == names.last()
+  }
 }
