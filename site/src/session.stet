@@ -23,7 +23,10 @@ live saved = storage.slot("job", first_job(), area: :unsent, on.outside_change: 
 // While there's a practice cable, it stands in for the saved one, in this tab alone.
 live drill = storage.slot<Practice?>("practice", none, area: :session)
 
-var history = undo.History<Job>.new(max_steps: 200)
+// The job as it was before one change, and whether that change was to start a new cable.
+type Step { before: Job, is_new_cable: Bool = false }
+
+var history = undo.History<Step>.new(max_steps: 200)
 
 // A wire that was picked by hand, in place of the suggested one.
 var chosen: Wire? = none
@@ -105,25 +108,26 @@ fn start_afresh() {
 }
 
 // Makes a change as one step that can be undone.
-fn change<E>(make_change: pure fn(edit Job) fails E) fails E {
+fn change<E>(make_change: pure fn(edit Job) fails E, is_new_cable: Bool = false) fails E {
   // Another tab may have saved a moment ago, and Undo mustn't go back past that.
   @saved.read_again()
   before = copy @job
   save(make_change)
   if @job == before { return }
-  @history.record(before)
+  @history.record(Step { before, is_new_cable })
   choose(none)
 }
 
 // Undoing a tap calls its wire out again.
 pub fn undo_change() {
   @saved.read_again()
-  var earlier = copy @job
-  if not @history.undo(edit earlier) { return }
+  var step = Step { before: @job }
+  if not @history.undo(edit step) { return }
+  var earlier = copy step.before
   choose(if @job.log.get(earlier.log.size) is some(:tone(sent, _)) { sent } else { none })
 
-  // The name only comes back if it's been cleared, since typing it isn't one of the steps.
-  if not @job.name.is_empty() { earlier.name = @job.name }
+  // Typing the name isn't one of the steps, so the same cable keeps its latest name.
+  if not step.is_new_cable { earlier.name = @job.name }
   save(it => it = copy earlier)
 }
 
@@ -171,7 +175,7 @@ fn warn_of_other_tab() {
 
 pub fn add_line(pair: Int, subscriber: Str) { change(it => _ = it.add_line(pair, subscriber)) }
 pub fn remove_line(pair: Int) { change(it => it.remove_line(pair)) }
-pub fn clear_job() { change(it => it = Job(it.chart)) }
+pub fn clear_job() { change(it => it = Job(it.chart), is_new_cable: true) }
 
 // Typing the name isn't a step for Undo, or each letter would be one.
 pub fn rename(name: Str) { save(it => it.name = name) }
