@@ -1,5 +1,5 @@
 import json
-import test_tabs { BrowserTab, css }
+import test_tabs { BrowserTab, css, open_tab }
 import ./rules/shorthand { job_of, log_of, orange_first }
 import ./rules/survey { Entry }
 import ./views/driver { open_job, saved_job, tap }
@@ -97,4 +97,44 @@ test "nor one that another tab saved just before the Undo" {
   tab.store(:unsent, "job", json.encode(job_of(25, "5 1 5t>x")), is_heard: false)
   tap(tab, ["Undo"])
   expect saved_log(tab) == log_of("5 1 5t>x")
+}
+
+test "setting the size doesn't put back the colors that another tab has just reordered" {
+  tab = open_job(job_of(25, "1"))
+  tab.click("Cable")
+  reorder_in_another_tab(tab, job_of(25, "1"), false)
+  tab.type("Pairs in the cable", "20")
+  tab.click("Set size")
+  expect saved_job(tab).chart == orange_first(25)
+}
+
+test "a line stays in the form if another tab has just given its pair to someone else" {
+  var theirs = job_of(25, "")
+  tab = open_job(theirs)
+  tab.click("Cable")
+  expect theirs.add_line(4, "School")
+  tab.store(:unsent, "job", json.encode(theirs), is_heard: false)
+  tab.type("Pair number", "4")
+  tab.type("Who it serves", "Mill")
+  tab.click("Add line")
+  expect tab.value("Who it serves") == "Mill" and saved_job(tab) == theirs
+}
+
+test "a tap isn't logged on the new cable that another tab has just started" {
+  tab = open_job(job_of(25, "1-7"))
+  tab.store(:unsent, "job", json.encode(job_of(25, "8r")), is_heard: false)
+  tap(tab, ["Same colors"])
+  expect saved_log(tab) == log_of("8r")
+}
+
+test "the dialog says so if another tab has changed the color that it's editing" {
+  (tab, other) = (open_tab("/"), open_tab("/"))
+  tap(tab, ["Colors", "Edit Blue"])
+  tap(other, ["Colors", "Edit Blue"])
+  other.type("Shade", "#000080")
+  tap(other, ["Save"])
+  tab.type("Name", "Navy")
+  tap(tab, [each("Save", "Remove")])
+  expect tab.texts(css(".alert"))
+    == ["Another tab has changed this color. Cancel, and edit it again."]
 }
