@@ -138,3 +138,33 @@ test "the dialog says so if another tab has changed the color that it's editing"
   expect tab.texts(css(".alert"))
     == ["Another tab has changed this color. Cancel, and edit it again."]
 }
+
+table Edit  | screen: Str | typing: List<(Text, Text)>    | buttons: List<Text> {
+  tone      | "Test"      | []                            | ["Silent"]
+  resplice  | "Repairs"   | []                            | ["Mark respliced: Pair 3 silent", "Yes, respliced"]
+  name      | "Cable"     | [("Name or place", "X")]      | []
+  size      | "Cable"     | [("Pairs in the cable", "9")] | ["Set size"]
+  new_line  | "Cable"     | [("Pair number", "5"), ("Who it serves", "X")] | ["Add line"]
+  old_line  | "Cable"     | []                            | ["Remove the line on pair 4"]
+  new_cable | "Cable"     | []                            | ["Start a new cable", "Clear this one"]
+  color     | "Colors"    | []                            | ["Edit Violet", "Remove"]
+}
+
+test "no edit is made to a cable that another tab has changed, other than by logging" {
+  set_time_limit(120s)
+  var ours = job_of(25, "3>x"), reordered = job_of(25, "3>x"), cleared = job_of(25, "9 8")
+  expect ours.add_line(4, "Mill") and reordered.add_line(4, "Mill") and cleared.add_line(4, "Mill")
+  reordered.set_chart(orange_first(25))
+  theirs = each(reordered, cleared, job_of(25, "3>x"))
+  tab = open_job(ours)
+  for attempt in Edit.all {
+    tab.store(:unsent, "job", json.encode(ours))
+    tab.reload()
+    tab.click(attempt.screen)
+    tab.store(:unsent, "job", json.encode(theirs), is_heard: false)
+    for (field, text) in attempt.typing { tab.type(field, text) }
+    for button in attempt.buttons { tab.click(button) }
+    expect (attempt, saved_job(tab)) == (attempt, theirs)
+    expect (attempt, tab.has_text(css(".toast"), "another tab has changed")) == (attempt, true)
+  }
+}
