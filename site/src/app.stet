@@ -36,7 +36,7 @@ claim never uses Storage.set except [session.save, session.start_practice, sessi
 
 // Pairs are marked as respliced, and the job is cleared, only after a yes.
 claim before session.mark_respliced(_, _) { dialog.confirm returned true }
-claim before session.clear_job() { dialog.confirm returned true }
+claim before session.clear_job(_) { dialog.confirm returned true }
 
 table Screen | label: Str {
   testing    | "Test"

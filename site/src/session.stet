@@ -6,7 +6,7 @@ import ./rules/advice { advise }
 import ./rules/chart { Bundle, Chart, Code }
 import ./rules/color { Color }
 import ./rules/diagnosis { diagnose }
-import ./rules/job { Job }
+import ./rules/job { Job, change_unless_outdated }
 import ./rules/practice { Practice, new_job, probe }
 import ./rules/survey { Entry, Survey }
 import ./rules/wire { Outcome, Side, Wire }
@@ -94,12 +94,20 @@ pub fn end_practice() {
   start_afresh()
 }
 
-fn save<E>(make_change: pure fn(edit Job) fails E) fails E {
+// Returns false, and says why, if another tab has left `shown` out of date.
+fn save<E>(take shown: Job, make_change: pure fn(edit Job) fails E) -> ignorable Bool fails E {
   if @is_practice {
     @drill.change(it => if edit it is some(made_up) { make_change(edit made_up.job) })
-  } else {
-    @saved.change(make_change)
+    return true
   }
+
+  is_saved = @saved.change(it => change_unless_outdated(edit it, shown, make_change))
+  if not is_saved { warn_of_other_tab() }
+  is_saved
+}
+
+fn warn_of_other_tab() {
+  toasts.show("That wasn't saved, since another tab has changed the cable.", kind: :error)
 }
 
 fn start_afresh() {
@@ -108,14 +116,21 @@ fn start_afresh() {
 }
 
 // Makes a change as one step that can be undone.
-fn change<E>(make_change: pure fn(edit Job) fails E, is_new_cable: Bool = false) fails E {
+fn change<E>(
+  take shown: Job,
+  make_change: pure fn(edit Job) fails E,
+  is_new_cable: Bool = false,
+) -> ignorable Bool fails E {
   // Another tab may have saved a moment ago, and Undo mustn't go back past that.
   @saved.read_again()
   before = copy @job
-  save(make_change)
-  if @job == before { return }
-  @history.record(Step { before, is_new_cable })
-  choose(none)
+  if not save(shown, make_change) { return false }
+  if @job != before {
+    @history.record(Step { before, is_new_cable })
+    choose(none)
+  }
+
+  true
 }
 
 // Undoing a tap calls its wire out again.
@@ -128,7 +143,7 @@ pub fn undo_change() {
 
   // Typing the name isn't one of the steps, so the same cable keeps its latest name.
   if not step.is_new_cable { earlier.name = @job.name }
-  save(it => it = copy earlier)
+  save(@job, it => it = copy earlier)
 }
 
 // Calls out a wire, or with none the suggested one, and clears the pad for it.
@@ -156,34 +171,33 @@ pub action record(outcome: Outcome) {
   skip if running
 
   sent = copy (@toned else return)
-  shown = copy @chart
-  change(it => it.record_tone(sent, outcome, shown))
-  if shown != @chart { warn_of_other_tab() }
+  change(@job, it => it.record_tone(sent, outcome))
   await sleep(bounce_time)
 }
 
 pub fn record_same_colors() { record(:heard(@same_colors else return)) }
 
-pub fn mark_respliced(pairs: [Int], shown: Chart) {
-  change(it => it.record_resplice(pairs, shown))
+pub fn mark_respliced(pairs: [Int], shown: Job) {
+  if not change(shown, it => it.record_resplice(pairs)) { return }
+
+  // Another tab may have heard one of these wires on a further pair.
   if @job.log.last() != Entry.respliced(pairs) { warn_of_other_tab() }
 }
 
-fn warn_of_other_tab() {
-  toasts.show("That wasn't logged, since another tab has changed the cable.", kind: :error)
+pub fn add_line(pair: Int, subscriber: Str) -> Bool {
+  change(@job, it => _ = it.add_line(pair, subscriber))
 }
 
-pub fn add_line(pair: Int, subscriber: Str) { change(it => _ = it.add_line(pair, subscriber)) }
-pub fn remove_line(pair: Int) { change(it => it.remove_line(pair)) }
-pub fn clear_job() { change(it => it = Job(it.chart), is_new_cable: true) }
+pub fn remove_line(pair: Int) { change(@job, it => it.remove_line(pair)) }
+pub fn clear_job(shown: Job) { change(shown, it => it = Job(it.chart), is_new_cable: true) }
 
 // Typing the name isn't a step for Undo, or each letter would be one.
-pub fn rename(name: Str) { save(it => it.name = name) }
+pub fn rename(name: Str) { save(@job, it => it.name = name) }
 
 // This and the other changes to the chart return the reason if they're refused.
 pub fn set_chart(tips: [Color], rings: [Color], pair_count: Int) -> Text? {
   proposed = Chart(tips, rings, pair_count) catch error { return wording.chart_error(error) }
-  change(it => it.set_chart(proposed)) catch stranded { return wording.stranded(stranded) }
+  change(@job, it => it.set_chart(proposed)) catch stranded { return wording.stranded(stranded) }
   none
 }
 
@@ -195,6 +209,9 @@ pub fn set_colors(side: Side, colors: [Color]) -> Text? {
 }
 
 pub fn redefine_color(before: Color, after: Color) -> Text? {
-  change(it => it.redefine_color(before, after)) catch error { return wording.chart_error(error) }
+  change(@job, it => it.redefine_color(before, after)) catch error {
+    return wording.chart_error(error)
+  }
+
   none
 }

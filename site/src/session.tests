@@ -61,7 +61,7 @@ test "a tap isn't logged by a number that another tab has just given to other co
   reorder_in_another_tab(tab, job_of(25, "2t 1t"), false)
   tap(tab, ["Same colors"])
   expect saved_log(tab) == log_of("1t 2t")
-  expect tab.has_text(css(".toast"), "That wasn't logged")
+  expect tab.has_text(css(".toast"), "That wasn't saved")
 }
 
 test "nor is a resplice, if the chart changes while its question is open" {
@@ -70,7 +70,7 @@ test "nor is a resplice, if the chart changes while its question is open" {
   reorder_in_another_tab(tab, job_of(25, "1>x 2"), each(true, false))
   tap(tab, ["Yes, respliced"])
   expect saved_log(tab) == log_of("2>x 1")
-  expect tab.has_text(css(".toast"), "That wasn't logged")
+  expect tab.has_text(css(".toast"), "That wasn't saved")
 }
 
 test "nor if another tab has just heard one of its wires on a further pair" {
@@ -79,7 +79,7 @@ test "nor if another tab has just heard one of its wires on a further pair" {
   tab.store(:unsent, "job", json.encode(job_of(25, "3 9t>x 9r>3t")), is_heard: each(true, false))
   tap(tab, ["Yes, respliced"])
   expect saved_log(tab) == log_of("3 9t>x 9r>3t")
-  expect tab.has_text(css(".toast"), "That wasn't logged")
+  expect tab.has_text(css(".toast"), "That wasn't saved")
 }
 
 test "Undo doesn't erase a tap that another tab saved just before this one's" {

@@ -45,14 +45,34 @@ pub fn Job.record(edit self, take entry: Entry) -> Bool {
   true
 }
 
-// `shown` is the chart that the technician was looking at. If another tab has changed it since, the
-// numbers may stand for other colors, so this and `record_resplice` log nothing.
-pub fn Job.record_tone(edit self, sent: Wire, outcome: Outcome, shown: Chart) {
-  spec entry = Entry.tone(sent, outcome)
-  claim @log
-    == if shown == @chart and is_within(entry, @chart) { old @log + [entry] } else { old @log }
+// `shown` is the job that the technician was looking at. If another tab has since done more than
+// add to its log, the numbers may stand for other colors, or for another cable. This then returns
+// false.
+pub fn change_unless_outdated<E>(
+  edit job: Job,
+  shown: Job,
+  make_change: pure fn(edit Job) fails E,
+) -> Bool fails E {
+  claim if succeeds { result == (old job).continues(shown) }
+  claim if not (old job).continues(shown) { identical(job, old job) }
 
-  if shown == @chart { _ = @record(:tone(sent, outcome)) }
+  if not job.continues(shown) { return false }
+  make_change(edit job)
+  true
+}
+
+fn Job.continues(self, earlier: Job) -> Bool {
+  @chart == earlier.chart
+    and @lines == earlier.lines
+    and earlier.log.size <= @log.size
+    and @log[..earlier.log.size] == earlier.log
+}
+
+pub fn Job.record_tone(edit self, sent: Wire, outcome: Outcome) {
+  spec entry = Entry.tone(sent, outcome)
+  claim @log == if is_within(entry, @chart) { old @log + [entry] } else { old @log }
+
+  _ = @record(:tone(sent, outcome))
 }
 
 // Whether every tone that was sent on these pairs, and heard, arrived on one of them.
@@ -72,9 +92,8 @@ fn is_self_contained(pairs: [Int], log: [Entry]) -> Bool {
 }
 
 // Logs nothing if that would forget a tone which shows a fault on some other pair.
-pub fn Job.record_resplice(edit self, pairs: [Int], shown: Chart) {
-  spec is_accepted = shown == old @chart
-    and is_self_contained(pairs, old @log)
+pub fn Job.record_resplice(edit self, pairs: [Int]) {
+  spec is_accepted = is_self_contained(pairs, old @log)
     and every pair in pairs { old @chart.has_pair(pair) }
   claim @log == if is_accepted { old @log + [Entry.respliced(pairs)] } else { old @log }
 
@@ -92,7 +111,7 @@ pub fn Job.record_resplice(edit self, pairs: [Int], shown: Chart) {
     }
   }
 
-  if shown == @chart and is_self_contained(pairs, @log) { _ = @record(:respliced(pairs)) }
+  if is_self_contained(pairs, @log) { _ = @record(:respliced(pairs)) }
 }
 
 // Returns false if there's no such pair, or it already serves someone.

@@ -6,6 +6,7 @@ import ./lines { Lines }
 action start_new_cable() {
   skip if running
 
+  shown = copy session.job
   detail = "This clears the name, the lines and the tap log. The size and the color chart stay."
   if await dialog.confirm(
     "Start a new cable?",
@@ -13,7 +14,7 @@ action start_new_cable() {
     accept: "Clear this one",
     is_destructive: true,
   ) {
-    session.clear_job()
+    session.clear_job(shown)
   }
 }
 

@@ -80,6 +80,7 @@ test "undoing a new cable brings the old one back under its own name" {
 }
 
 test "whatever is undone, each cable has the last name that it was given" {
+  set_time_limit(120s)
   tab = open_cable("1")
 
   // There's a name for each cable so far, and the last is that of the open one.

@@ -5,13 +5,17 @@ import ../rules/color { Color, Shade }
 import ../rules/wire { Side }
 import ../session
 
+const changed_elsewhere = "Another tab has changed this color. Cancel, and edit it again."
+
 pub view ColorDialog(side: Side, original: Color?, on.close) {
   var name: Text = original?.name else ""
   var shade: Text = original?.shade.hex() else "#e86aa6"
   var refusal: Text? = none
+  live is_gone = original is some(color) and not session.chart.colors(side).has(color)
 
   // Returns the reason if the color is refused.
   fn save() -> Text? {
+    if @is_gone { return changed_elsewhere }
     color = Color {
       name: unicode.trim(@name),
       shade: Shade.parse(@shade) else return "Choose a shade.",
@@ -23,6 +27,7 @@ pub view ColorDialog(side: Side, original: Color?, on.close) {
   }
 
   fn remove() -> Text? {
+    if @is_gone { return changed_elsewhere }
     session.set_colors(side, session.chart.colors(side).filter(color => color != original))
   }
 

@@ -75,7 +75,7 @@ view LineForm() {
     if session.job.lines.get(pair) is some(other) { return "Pair {pair} already serves {other}." }
 
     name: Text = @subscriber.trim()
-    session.add_line(pair, name)
+    if not session.add_line(pair, name) { return "That line wasn't added." }
     (@typed_pair, @subscriber) = ("", "")
     Window.focus("line-pair")
     none

@@ -24,7 +24,7 @@ action copy_text(text: Text) {
 action ask_if_respliced(marked: Finding) {
   skip if running
 
-  shown = copy session.chart
+  shown = copy session.job
   Resplice { pairs, findings } = Resplice.of(marked, session.findings)
   others = findings.filter(finding => finding != marked).map(finding => title(finding.pattern))
   var detail = "The earlier tones on those wires stop counting, and each has to be tested again."
