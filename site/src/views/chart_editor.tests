@@ -69,3 +69,13 @@ test "the standard colors come back, unless the log has a color that they lack" 
   tab.click("Use the standard colors")
   expect tab.has_text(css(".toast"), "Pair 6 is in the tap log")
 }
+
+test "the standard colors come back after a logged color was only given a new shade" {
+  tab = open_editor("1")
+  tab.click("Edit White")
+  tab.type("Shade", "#ffffff")
+  tap(tab, ["Save", "Use the standard colors"])
+  expect read_all(tab, ".toast") == "" and tab.is_disabled("Use the standard colors")
+  tab.click("Repairs")
+  expect read_all(tab, ".spares li") == "1 White–Blue"
+}
