@@ -183,6 +183,6 @@ pub proof fn no_two_pairs_sound_alike(chart: Chart, one: Int, other: Int) {
     and sound_alike(chart.marking_of(one).pair, chart.marking_of(other).pair))
 }
 
-spec fn sound_alike(one: Code, other: Code) -> Bool {
+pub spec fn sound_alike(one: Code, other: Code) -> Bool {
   one.tip.spoken() == other.tip.spoken() and one.ring.spoken() == other.ring.spoken()
 }

@@ -2,7 +2,7 @@
 //
 // The technicians saw colors and not numbers, so the log is renumbered to follow its colors.
 // Otherwise, putting the chart in another order would pass wires that nobody has tested.
-import ./chart { Chart, Marking, colors_convert_back, number_converts_back }
+import ./chart { Chart, Marking, no_two_pairs_sound_alike, sound_alike }
 import ./survey { Entry, an_outcome_needs_a_tone, has_passed, last_outcome }
 import ./wire { Outcome, Wire, ring_of, tip_of }
 
@@ -44,15 +44,15 @@ fn Renumbering.pair(self, pair: Int) -> Int {
   @to.number_of(Marking { ..marking, binder }) else fail Stranded.logged(pair)
 }
 
-// The two numbers stand for the same colors under the same binder. If the cable was one bundle,
-// that's the first bundle now.
+// The two numbers stand for the same colors under the same binder, however they're drawn. If the
+// cable was one bundle, that's the first bundle now.
 pub spec fn Renumbering.is_same_pair(self, was: Int, now: Int) -> Bool {
   opaque
   @from.has_pair(was)
     and @to.has_pair(now)
-    and @to.marking_of(now).pair == @from.marking_of(was).pair
+    and sound_alike(@to.marking_of(now).pair, @from.marking_of(was).pair)
     and if @from.has_binders() {
-      @to.marking_of(now).binder == @from.marking_of(was).binder
+      sound_alike(@to.marking_of(now).binder, @from.marking_of(was).binder)
     } else {
       now <= @to.bundle_size()
     }
@@ -114,10 +114,8 @@ pub proof fn is_one_to_one(
   }
 
   if change.is_same_pair(was, now) and change.is_same_pair(other_was, other_now) {
-    number_converts_back(change.from, was)
-    number_converts_back(change.from, other_was)
-    number_converts_back(change.to, now)
-    number_converts_back(change.to, other_now)
+    if was != other_was { no_two_pairs_sound_alike(change.from, was, other_was) }
+    if now != other_now { no_two_pairs_sound_alike(change.to, now, other_now) }
   }
 }
 
