@@ -125,6 +125,46 @@ pub fn Chart.number_of(self, marking: Marking) -> Int? {
   if @has_pair(pair) { pair } else { none }
 }
 
+// This is for colors from another chart, which may draw them in other shades.
+pub fn Chart.number_named(self, marking: Marking) -> Int? {
+  claim if result is some(pair) {
+    @is_named(pair, marking)
+  } else {
+    every pair: Int { not @is_named(pair, marking) }
+  }
+
+  own = Marking { binder: try @code_named(marking.binder), pair: try @code_named(marking.pair) }
+  proof colors_convert_back(self, own)
+  prove every pair: Int {
+    if @is_named(pair, marking) { @number_of(own) == pair }
+  } by {
+    if @is_named(pair, marking) {
+      number_converts_back(self, pair)
+      prove identical(own.binder, @marking_of(pair).binder)
+      prove identical(own.pair, @marking_of(pair).pair)
+    }
+  }
+
+  @number_of(own)
+}
+
+fn Chart.code_named(self, code: Code) -> Code? {
+  claim every position in 0..@bundle_size() {
+    if sound_alike(@code_at(position), code) { identical(result, some(@code_at(position))) }
+  }
+
+  Code {
+    tip: try @tips.first_where(tip => tip.spoken() == code.tip.spoken()),
+    ring: try @rings.first_where(ring => ring.spoken() == code.ring.spoken()),
+  }
+}
+
+spec fn Chart.is_named(self, pair: Int, marking: Marking) -> Bool {
+  @has_pair(pair)
+    and sound_alike(@marking_of(pair).binder, marking.binder)
+    and sound_alike(@marking_of(pair).pair, marking.pair)
+}
+
 pub fn Chart.insulation_of(self, wire: Wire) -> Insulation {
   code = @marking_of(wire.pair).pair
   match wire.side {

@@ -41,7 +41,7 @@ fn Renumbering.pair(self, pair: Int) -> Int {
 
   // A cable of one bundle has no binder to go by.
   binder = if @from.has_binders() { marking.binder } else { @to.marking_of(1).binder }
-  @to.number_of(Marking { ..marking, binder }) else fail Stranded.logged(pair)
+  @to.number_named(Marking { ..marking, binder }) else fail Stranded.logged(pair)
 }
 
 // The two numbers stand for the same colors under the same binder, however they're drawn. If the
