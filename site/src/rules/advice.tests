@@ -1,5 +1,6 @@
 import ./diagnosis { diagnose }
-import ./shorthand { job_of }
+import ./shorthand { job_of, log_of }
+import ./survey { Entry }
 import ./wire { Outcome, ring_of }
 
 fn next(job: Job, stay_in: Bundle? = none) -> (Wire, Reason)? {
@@ -56,6 +57,12 @@ test "each tone of a cross is sent once more, and no more than that" {
   expect next(job_of(25, "1 2t>1t")) == (tip_of(2), :recheck(tip_of(1)))
   expect next(job_of(25, "1 2t>1t 2t>1t")) == (tip_of(1), :recheck(tip_of(1)))
   expect next(job_of(25, "1 2t>1t 2t>1t 1t")) == (ring_of(2), :next_in_order)
+}
+
+test "a tone from before a resplice doesn't stand in for that recheck" {
+  var job = job_of(25, "1t 1r>x")
+  for entry in [Entry.respliced([1])] + log_of("1 2t>1t 2t>1t") { expect job.record(entry) }
+  expect next(job) == (tip_of(1), :recheck(tip_of(1)))
 }
 
 type Slot = Int where 0 <= it < 60
