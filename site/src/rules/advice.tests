@@ -67,10 +67,9 @@ test "a tone from before a resplice doesn't stand in for that recheck" {
 
 type Slot = Int where 0 <= it < 60
 
-test "following the advice tests every wire and then stops, however the cable is wired" (
-  miswired: Map<Slot, Slot?>,
-) {
-  var job = job_of(30, "")
+// Follows the advice on 30 pairs until it stops, and returns the wires that it called out.
+fn follow_advice(edit job: Job, miswired: Map<Slot, Slot?>) -> List<Wire> {
+  var called = List<Wire>()
   while next(job) is some((sent, _)) {
     outcome: Outcome = match miswired.get(sent.slot()) {
       none => :heard(sent)
@@ -78,8 +77,35 @@ test "following the advice tests every wire and then stops, however the cable is
       some(some(slot)) => :heard(wire_in(slot))
     }
 
-    expect job.record(:tone(sent, outcome)) and job.log.size <= 120
+    called.push(sent)
+    expect job.record(:tone(sent, outcome)) and called.size <= 120
   }
 
+  called
+}
+
+test "following the advice tests every wire and then stops, however the cable is wired" (
+  miswired: Map<Slot, Slot?>,
+) {
+  var job = job_of(30, "")
+  _ = follow_advice(edit job, miswired)
   expect Survey.of(job.log).tested_count() == 60
+}
+
+test "after each resplice, a wire is called out twice if it's in a cross, and otherwise once" (
+  miswired: Map<Slot, Slot?>,
+) {
+  var job = job_of(30, "")
+  wires = wires_of(1, 30)
+  for _ in 0..2 {
+    called = follow_advice(edit job, miswired)
+    survey = Survey.of(job.log)
+    for sent in wires {
+      is_crossed = survey.arrival(sent) is some(onto)
+        and wires.any(other => other != sent and survey.arrival(other) == onto)
+      expect called.count(wire => wire == sent) == if is_crossed { 2 } else { 1 }
+    }
+
+    expect job.record(:respliced(List.filled_by(30, i => i + 1)))
+  }
 }
