@@ -4,7 +4,7 @@ import ./finding { Finding }
 import ./job { Job }
 import ./pattern { Pattern }
 import ./run { Shift }
-import ./survey { Survey }
+import ./survey { Entry, Survey }
 import ./wire { Wire, tip_of, wire_in, wires_of }
 
 // The reasons are in order of urgency.
@@ -63,9 +63,14 @@ fn proposals(job: Job, survey: Survey, findings: [Finding]) -> List<Advice> {
 // Two tones on one wire are often a slip of the finger, so each is sent a second time.
 fn rechecks(finding: Finding, job: Job) -> List<Advice> {
   :crossed(senders, onto) = finding.pattern else return []
-  heard_once =
-    senders.filter(sent => job.log.count(entry => entry == :tone(sent, :heard(onto))) < 2)
+  heard_once = senders.filter(sent => times_heard(sent, onto, job.log) < 2)
   for_each(heard_once.sorted_by(sent => sent == onto), :recheck(onto))
+}
+
+// Tones from before the pair's last resplice were sent through another joint, and don't count.
+fn times_heard(sent: Wire, onto: Wire, log: [Entry]) -> Int {
+  resplice = log.find_last_where(entry => entry is :respliced(pairs) and pairs.has(sent.pair))
+  log[(resplice else 0)..].count(entry => entry == :tone(sent, :heard(onto)))
 }
 
 fn follow_ups(finding: Finding, chart: Chart, survey: Survey) -> List<Advice> {

@@ -1,6 +1,5 @@
 import ./diagnosis { diagnose }
 import ./shorthand { job_of, log_of }
-import ./survey { Entry }
 import ./wire { Outcome, ring_of }
 
 fn next(job: Job, stay_in: Bundle? = none) -> (Wire, Reason)? {
