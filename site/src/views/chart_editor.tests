@@ -79,3 +79,10 @@ test "the standard colors come back after a logged color was only given a new sh
   tab.click("Repairs")
   expect read_all(tab, ".spares li") == "1 White–Blue"
 }
+
+test "a name that differs from another only in its spaces is refused" {
+  tab = open_editor("")
+  save_color(tab, "Edit Blue", "Sky Blue")
+  save_color(tab, "Edit Green", each("Sky  Blue", "Sky\u{a0}Blue"))
+  expect read_all(tab, ".alert").starts_with("Another color has that name")
+}
