@@ -17,7 +17,7 @@ pub view ColorDialog(side: Side, original: Color?, on.close) {
   fn save() -> Text? {
     if @is_gone { return changed_elsewhere }
     color = Color {
-      name: unicode.trim(@name),
+      name: unicode.words(@name).join(" "),
       shade: Shade.parse(@shade) else return "Choose a shade.",
     }
 
