@@ -58,6 +58,10 @@ fn are_apart(tips: [Color], rings: [Color]) -> Bool {
 }
 
 pub fn Chart.new(take tips: List<Color>, take rings: List<Color>, pair_count: Int) -> Chart {
+  claim if succeeds {
+    result.tips == old tips and result.rings == old rings and result.pair_count == pair_count
+  }
+
   if tips.is_empty() or rings.is_empty() { fail ChartError.no_colors }
   if tips.size > max_colors or rings.size > max_colors { fail ChartError.too_many_colors }
   if not (are_distinct(tips) and are_distinct(rings) and are_apart(tips, rings)) {

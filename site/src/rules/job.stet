@@ -116,14 +116,29 @@ pub fn Job.record_resplice(edit self, pairs: [Int]) {
 
 // Returns false if there's no such pair, or it already serves someone.
 pub fn Job.add_line(edit self, pair: Int, subscriber: Str) -> Bool {
+  claim result == (@chart.has_pair(pair) and not (old @lines).has(pair))
   claim every used, served in old @lines { @lines.get(used) == served }
+  claim every other: Int {
+    if result and other == pair {
+      @lines.get(other) == subscriber
+    } else {
+      @lines.has(other) == (old @lines).has(other)
+    }
+  }
 
   if not @chart.has_pair(pair) or @lines.has(pair) { return false }
   @lines[pair] = subscriber
   true
 }
 
-pub fn Job.remove_line(edit self, pair: Int) { _ = @lines.swap_remove(pair) }
+pub fn Job.remove_line(edit self, pair: Int) {
+  // A line that was lost would have its pair offered as a spare.
+  claim every other: Int {
+    @lines.get(other) == if other == pair { none } else { (old @lines).get(other) }
+  }
+
+  _ = @lines.swap_remove(pair)
+}
 
 // Logged tones stay with their colors, and lines in service stay with their numbers.
 pub fn Job.set_chart(edit self, take chart: Chart) {

@@ -12,6 +12,14 @@ pub fn joints(bundle: Bundle, chart: Chart, survey: Survey, findings: [Finding])
     survey.outcome(joint.sent) == if joint.is_tested { some(joint.outcome) } else { none }
   }
 
+  // No tone that was sent from this bundle, or heard in it, is left out.
+  claim every sent in wires_of(1, chart.pair_count) {
+    if (bundle.has_pair(sent.pair) and survey.is_tested(sent))
+        or (survey.arrival(sent) is some(onto) and bundle.has_pair(onto.pair)) {
+      any joint in result { joint.sent == sent }
+    }
+  }
+
   guesses =
     Map.of(findings.flat_map(finding => finding.unchecked), guess => (guess.sent, guess.outcome))
   var found = List<Joint>()
