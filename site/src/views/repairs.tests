@@ -86,3 +86,12 @@ test "the question names every repair that a yes takes off the list" {
   expect question.contains("Have you respliced pairs 1–75?")
   expect question.contains("Bundle 3 joined to bundle 1; Bundle 2 joined to bundle 3.")
 }
+
+test "the printed sheet has all of the list, and no buttons" {
+  tab = open_list()
+  listed = read_all(tab, "article :is(h2, h3, h4, p, small, ul li)")
+  expect tab.is_visible("Print") and listed.contains("Pairs 3 and 4 swapped")
+  tab.set_printing(true)
+  expect read_all(tab, "article :is(h2, h3, h4, p, small, ul li)") == listed
+  expect tab.texts(css("button")) == []
+}
