@@ -27,7 +27,18 @@ has no server. It keeps one cable in the browser, and opens offline after the fi
   code, and that a bundle has one pair for each tip color with each ring color. It can't describe
   12- and 13-pair units, or the super-units of a cable over 600 pairs.
 - **Can one tone be heard on several wires?** The brief has one arrival or silence, so a short
-  between wires shows only if two tones are logged on the same wire.
+  between wires shows only if two tones are logged on the same wire. If the listener stops at the
+  expected wire each time, a shorted pair is called good.
+- **Should a logged color take another color's name?** A renamed color keeps its tones, which suits
+  Slate and Gray. But if Blue and Orange trade names, by way of a third, a good White–Blue pair is
+  listed as a good White–Orange one. Renaming could be refused once a color is in the log.
+- **Should a cable of one bundle remember its binder?** It doesn't. So if 50 pairs are cut to 25, put
+  in another order and set back to 50, the good pairs are in the first bundle, which may now have
+  another binder. That last step could be refused, or ask for the binder.
+- **Is a group always a whole bundle?** The page assumes so. Five pairs of one tip color, or part of a
+  bundle, are listed as single swaps, and a run of rings without their tips as single wires.
+- **Should Undo say what it undid, or have a Redo?** It has neither, so away from the Test screen it
+  can take back a tap unnoticed.
 
 ## The rules, and what's proved
 
@@ -50,19 +61,27 @@ that a wire is tested only if the log has a tone on it, that a finding's evidenc
 and that a finding is confirmed exactly when every wire of its pattern has been tested.
 
 **Only a tap adds a tone to the log** (job.stet, and the top of site/src/app.stet). It's proved that
-logging a tone or a resplice adds just that entry, that a resplice makes just its own pairs untested,
-and that no other method of a job changes the log, apart from renumbering it for a new chart. The
-compiler checks that only the pad, its keys and "Tap for me" can log a tone, and that nothing saves
-around the session. It's proved that a resplice, and clearing the cable, each come after a yes.
+logging a tone or a resplice adds just that entry, and that no other method of a job changes the
+log, apart from renumbering it for a new chart. The compiler checks that only the pad, its keys and
+"Tap for me" can log a tone, and that nothing saves around the session. It's proved that a resplice,
+and clearing the cable, each come after a yes.
 These are only tested: that a tap logs the wire that was called out, that "Tap for me" keeps to the
 practice cable, that the session's other edits save the log as it was, and that Undo, which replaces
 the whole job, puts back the right one.
 
-**A change of chart can't make an untested pair good** (renumbering.stet, job.stet). It's proved
-that every entry of the log keeps its colors and its binder, that no two pairs get one number, and
-that just the same wires are tested, and the same pairs good, as before. A cable of one bundle has no
-binder, so its pairs stay in the first bundle. A valid chart is refused only if it would leave out a
-pair that's logged or in service, and then nothing changes. Renaming a color changes no number.
+**Marking a repair doesn't hide another fault** (job.stet, resplice.stet). It's proved that a resplice
+makes just its own pairs untested, and leaves every other pair as good or as faulty as it was. It's
+also proved that marking a repair takes in either all of another's pairs, or none. That it takes in
+only repairs that are linked by shared pairs, that the question names them, and that a yes is then
+logged, are only tested.
+
+**Moving, adding or removing a color can't make an untested pair good** (renumbering.stet, job.stet).
+For one such change, or one change of size, it's proved that every entry of the log keeps the names of
+its colors and its binder, that no two pairs get one number, and that just the same wires are tested,
+and the same pairs good, as before. A cable of one bundle has no binder, so its pairs stay in the
+first bundle. A valid chart is refused only if it would leave out a pair that's logged or in service,
+and then nothing changes. Of renaming a color, it's only proved that no number changes. The open
+questions say what these two exceptions permit.
 
 **A finding is backed by a fault, and its remedy leaves good pairs alone** (diagnosis.stet). It's
 proved that every wire that was silent or went astray is in some finding, and that every finding has
@@ -87,14 +106,18 @@ These are proved too:
   unless it asks for a recheck (advice.stet).
 - The log never names a pair outside the cable (job.stet). For a saved cable, that and the chart's
   rules are checked at run time, as it's read.
+- Adding or removing a line changes that line alone (job.stet).
+- The check for an outdated edit passes just when the chart and the lines are those that were shown,
+  and the log has only grown. Otherwise the job stays as it is (job.stet). That each edit goes through
+  this check, with the job that was on the screen, is only tested.
 
 These are only tested too:
 
 - The order of the suggestions, and that following them comes to an end.
 - All that the page shows, such as the drawings, the counts and the lists.
-- Saving, and working in two tabs.
+- Saving, working in two tabs, and that the print styles keep all of the list.
 
-Opening offline was checked once by hand. Printing hasn't been checked.
+Opening offline and printing to a PDF were checked by hand, in Chromium.
 
 ## Other rules that you'd notice
 
@@ -105,15 +128,18 @@ Opening offline was checked once by hand. Printing hasn't been checked.
 - Two bundles aren't called misjoined if any of the pairs involved is good. The pairs that went astray
   are then listed as smaller faults. Where a short bundle was joined to a full one, the remedy names
   only as many pairs as the short one has.
+- Repairs that share a pair are marked as respliced together, and the question names them all.
 - A second tap within 350 ms is ignored, so that a double tap can't pass the next wire.
 - When colors are moved, added or removed, logged tones stay with their colors, and lines in service
   stay with their numbers. A change that would leave either outside the cable is refused. A color
   that's renamed keeps its wires.
-- A tap or a resplice isn't logged if another tab changed the chart while it was being made, and the
-  page says so.
-- No two colors may share a name, even in different rows or capitals.
+- A tap or an edit isn't saved if another tab has meanwhile changed the chart or the lines, or taken
+  anything out of the log, and the page says so. Any change from another tab clears the pad, and goes
+  back to the suggested wire.
+- No two colors may share a name, even in different rows, capitals or spacing.
 - Undo goes back 200 changes, but not past a reload, another tab's change, or the start or end of a
-  practice. A practice stays in its own tab, and is thrown away when it ends.
+  practice. It leaves the name alone, unless it brings back the cable before this one.
+- A practice stays in its own tab, and is thrown away when it ends.
 
 ## Stet's parts
 
