@@ -86,3 +86,15 @@ test "a name that differs from another only in its spaces is refused" {
   save_color(tab, "Edit Green", each("Sky  Blue", "Sky\u{a0}Blue"))
   expect read_all(tab, ".alert").starts_with("Another color has that name")
 }
+
+test "two colors can't trade names, and so pass a pair that nobody has toned" {
+  tab = open_editor("1")
+  for (before, after) in [("Blue", "Pink"), ("Orange", "Blue"), ("Pink", "Orange")] {
+    if not tab.is_visible("Edit {before}") { continue }
+    save_color(tab, "Edit {before}", after)
+    if tab.is_visible("Cancel") { tab.click("Cancel") }
+  }
+
+  tab.click("Repairs")
+  expect read_all(tab, ".spares li") == "1 White–Blue"
+}
