@@ -21,6 +21,9 @@ pub fn Shade.hex(self) -> Text { "#{@red.hex(2)}{@green.hex(2)}{@blue.hex(2)}" }
 // Names that differ only in their capitals sound the same over a radio, so they share a key.
 pub fn Color.spoken(self) -> Text { unicode.name_key(@name) }
 
+// What's left of the name without its capitals and its spacing.
+pub fn Color.letters(self) -> Text { unicode.words(@spoken()).join("") }
+
 pub const standard_tips: List<Color> = [
   Color { name: "White", shade: Shade.of(0xf6f4ee) },
   Color { name: "Red", shade: Shade.of(0xd62f2f) },
@@ -39,5 +42,6 @@ pub const standard_rings: List<Color> = [
 
 expect Shade.parse("#1f6fd6") == Shade { red: 31, green: 111, blue: 214 }
 expect Shade.parse("blue") is none
+expect Color { ..standard_rings[0], name: "Sky \u{a0}BLUE" }.letters() == "skyblue"
 
 test "a shade reads back from its text" (shade: Shade) { expect Shade.parse(shade.hex()) == shade }

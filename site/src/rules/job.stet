@@ -1,6 +1,6 @@
 // Everything that's saved about one cable.
 import json { Json }
-import ./chart { Chart }
+import ./chart { Chart, Code }
 import ./color { Color }
 import ./renumbering { Renumbering, Stranded }
 import ./survey { Entry, Survey, has_failed, has_passed, last_outcome }
@@ -168,6 +168,13 @@ pub fn Job.redefine_color(edit self, before: Color, after: Color) {
       and is_redefined(old @chart.rings, @chart.rings, before, after)
   }
 
+  // The harm to rule out is that a pair's tones come to be listed under other colors' names.
+  claim every entry in @log {
+    every pair: Int {
+      if entry.names(pair) { keeps_its_names(pair, old @chart, @chart) }
+    }
+  }
+
   tips = @chart.tips.map(color => if color == before { after } else { color })
   rings = @chart.rings.map(color => if color == before { after } else { color })
   @chart = Chart(tips, rings, @chart.pair_count)
@@ -178,4 +185,14 @@ spec fn is_redefined(was: [Color], now: [Color], before: Color, after: Color) ->
   was.size == now.size and every i in 0..was.size {
     now[i] == if was[i] == before { after } else { was[i] }
   }
+}
+
+spec fn keeps_its_names(pair: Int, was: Chart, now: Chart) -> Bool {
+  (before, after) = (was.marking_of(pair), now.marking_of(pair))
+  are_spelled_alike(before.pair, after.pair)
+    and (not was.has_binders() or are_spelled_alike(before.binder, after.binder))
+}
+
+spec fn are_spelled_alike(one: Code, other: Code) -> Bool {
+  one.tip.letters() == other.tip.letters() and one.ring.letters() == other.ring.letters()
 }

@@ -6,6 +6,14 @@ import ./wire { Outcome, Wire, ring_of, tip_of }
 pub type Entry = tone(sent: Wire, outcome: Outcome) | respliced(pairs: List<Int>)
 pub Entry is Json
 
+pub spec fn Entry.names(self, pair: Int) -> Bool {
+  match self {
+    :tone(sent, :heard(arrival)) => sent.pair == pair or arrival.pair == pair
+    :tone(sent, :silent) => sent.pair == pair
+    :respliced(pairs) => pairs.has(pair)
+  }
+}
+
 pub table Status | label: Str {
   good           | "good"
   faulty         | "faulty"
