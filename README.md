@@ -29,9 +29,6 @@ has no server. It keeps one cable in the browser, and opens offline after the fi
 - **Can one tone be heard on several wires?** The brief has one arrival or silence, so a short
   between wires shows only if two tones are logged on the same wire. If the listener stops at the
   expected wire each time, a shorted pair is called good.
-- **Should a logged color take another color's name?** A renamed color keeps its tones, which suits
-  Slate and Gray. But if Blue and Orange trade names, by way of a third, a good White–Blue pair is
-  listed as a good White–Orange one. Renaming could be refused once a color is in the log.
 - **Should a cable of one bundle remember its binder?** It doesn't. So if 50 pairs are cut to 25, put
   in another order and set back to 50, the good pairs are in the first bundle, which may now have
   another binder. That last step could be refused, or ask for the binder.
@@ -80,8 +77,11 @@ For one such change, or one change of size, it's proved that every entry of the 
 its colors and its binder, that no two pairs get one number, and that just the same wires are tested,
 and the same pairs good, as before. A cable of one bundle has no binder, so its pairs stay in the
 first bundle. A valid chart is refused only if it would leave out a pair that's logged or in service,
-and then nothing changes. Of renaming a color, it's only proved that no number changes. The open
-questions say what these two exceptions permit.
+and then nothing changes. The open questions say what that first bundle permits.
+
+**Nor can renaming a color** (job.stet). It's proved that no number changes, and that every pair in
+the log keeps the names of its colors and its binder, apart from capitals and spacing. A name is
+refused on account of the log only if it's a new one, for a color on a logged pair or its binder.
 
 **A finding is backed by a fault, and its remedy leaves good pairs alone** (diagnosis.stet). It's
 proved that every wire that was silent or went astray is in some finding, and that every finding has
@@ -131,8 +131,10 @@ Opening offline and printing to a PDF were checked by hand, in Chromium.
 - Repairs that share a pair are marked as respliced together, and the question names them all.
 - A second tap within 350 ms is ignored, so that a double tap can't pass the next wire.
 - When colors are moved, added or removed, logged tones stay with their colors, and lines in service
-  stay with their numbers. A change that would leave either outside the cable is refused. A color
-  that's renamed keeps its wires.
+  stay with their numbers. A change that would leave either outside the cable is refused.
+- A color can't be renamed while it's on a pair that the log names, or on that pair's binder if there
+  are several bundles. Its shade, capitals and spacing can change, so "Skyblue" may become "Sky Blue".
+  Any other color can be renamed, and keeps its wires.
 - A tap or an edit isn't saved if another tab has meanwhile changed the chart or the lines, or taken
   anything out of the log, and the page says so. Any change from another tab clears the pad, and goes
   back to the suggested wire.

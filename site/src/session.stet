@@ -3,10 +3,10 @@ import storage
 import extra/undo
 import widgets/toasts
 import ./rules/advice { advise }
-import ./rules/chart { Bundle, Chart, Code }
+import ./rules/chart { Bundle, Chart, ChartError, Code }
 import ./rules/color { Color }
 import ./rules/diagnosis { diagnose }
-import ./rules/job { Job, change_unless_outdated }
+import ./rules/job { Job, NameInLog, change_unless_outdated }
 import ./rules/practice { Practice, new_job, probe }
 import ./rules/survey { Entry, Survey }
 import ./rules/wire { Outcome, Side, Wire }
@@ -210,7 +210,10 @@ pub fn set_colors(side: Side, colors: [Color]) -> Text? {
 
 pub fn redefine_color(before: Color, after: Color) -> Text? {
   change(@job, it => it.redefine_color(before, after)) catch error {
-    return wording.chart_error(error)
+    return match error {
+      ChartError(invalid) => wording.chart_error(invalid)
+      NameInLog(logged) => wording.name_in_log(logged, before)
+    }
   }
 
   none

@@ -22,10 +22,10 @@ test "editing the name, the lines, the size or a color leaves the log as it was"
     expect saved_log(tab) == log_of(taps)
   }
 
-  tap(tab, ["Colors", "Edit Blue"])
-  tab.type("Name", "Navy")
+  tap(tab, ["Colors", "Edit Slate"])
+  tab.type("Name", "Gray")
   tab.click("Save")
-  expect tab.is_visible("Edit Navy") and saved_log(tab) == log_of(taps)
+  expect tab.is_visible("Edit Gray") and saved_log(tab) == log_of(taps)
 }
 
 test "picking a wire, or only some of its colors, logs nothing" {
@@ -137,6 +137,15 @@ test "the dialog says so if another tab has changed the color that it's editing"
   tap(tab, [each("Save", "Remove")])
   expect tab.texts(css(".alert"))
     == ["Another tab has changed this color. Cancel, and edit it again."]
+}
+
+test "a color isn't renamed if another tab has just logged a tone on it" {
+  tab = open_job(job_of(25, ""))
+  tap(tab, ["Colors", "Edit Blue"])
+  tab.type("Name", "Navy")
+  tab.store(:unsent, "job", json.encode(job_of(25, "1")), is_heard: false)
+  tap(tab, ["Save"])
+  expect tab.has_text(css(".alert"), "Blue can't be renamed") and saved_job(tab) == job_of(25, "1")
 }
 
 table Edit  | screen: Str | typing: List<(Text, Text)>    | buttons: List<Text> {

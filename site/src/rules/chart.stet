@@ -15,6 +15,8 @@ pub const max_colors = 8
 // The two colors of a pair or of a binder.
 pub data Code { tip: Color, ring: Color }
 
+fn Code.has(self, color: Color) -> Bool { @tip == color or @ring == color }
+
 // All that a splicer can see of a pair.
 pub data Marking { binder: Code, pair: Code }
 
@@ -119,6 +121,12 @@ pub fn Chart.marking_of(self, pair: Int) -> Marking {
     binder: @code_at((pair - 1) / @bundle_size()),
     pair: @code_at((pair - 1) % @bundle_size()),
   }
+}
+
+// Whether the color is on that pair, or on its binder. A cable of one bundle has no binder.
+pub fn Chart.is_marked_with(self, pair: Int, color: Color) -> Bool {
+  marking = @marking_of(pair)
+  marking.pair.has(color) or (@has_binders() and marking.binder.has(color))
 }
 
 // Returns none if no pair of this cable has those colors.

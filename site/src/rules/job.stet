@@ -159,6 +159,9 @@ pub fn Job.set_chart(edit self, take chart: Chart) {
   @chart = chart
 }
 
+// A color can't be given a new name, since this pair or its binder was logged under the old one.
+pub data NameInLog { pair: Int }
+
 // Gives a color a new name or shade. Its wires are the same ones, so they keep their numbers.
 pub fn Job.redefine_color(edit self, before: Color, after: Color) {
   claim if fails { identical(self, old self) }
@@ -175,9 +178,49 @@ pub fn Job.redefine_color(edit self, before: Color, after: Color) {
     }
   }
 
+  claim if fails NameInLog { pair } {
+    after.letters() != before.letters()
+      and @chart.is_marked_with(pair, before)
+      and any entry in @log { entry.names(pair) }
+  }
+
   tips = @chart.tips.map(color => if color == before { after } else { color })
   rings = @chart.rings.map(color => if color == before { after } else { color })
-  @chart = Chart(tips, rings, @chart.pair_count)
+  redefined = Chart(tips, rings, @chart.pair_count)
+  if after.letters() != before.letters() {
+    if @logged_with(before) is some(pair) { fail NameInLog { pair } }
+  }
+
+  prove every entry in @log {
+    every pair: Int {
+      if entry.names(pair) { keeps_its_names(pair, @chart, redefined) }
+    }
+  } by {
+    if entry.names(pair) { names_are_kept(pair, @chart, redefined, before, after) }
+  }
+
+  @chart = redefined
+}
+
+// Returns a pair in the log that has this color, or whose binder has.
+fn Job.logged_with(self, color: Color) -> Int? {
+  claim if result is some(pair) {
+    @chart.is_marked_with(pair, color) and any entry in @log { entry.names(pair) }
+  } else {
+    every entry in @log {
+      every pair: Int {
+        if entry.names(pair) { not @chart.is_marked_with(pair, color) }
+      }
+    }
+  }
+
+  for entry in @log {
+    for pair in entry.pairs() {
+      if @chart.is_marked_with(pair, color) { return pair }
+    }
+  }
+
+  none
 }
 
 // The color keeps its place in the row, and so does every other.
@@ -195,4 +238,12 @@ spec fn keeps_its_names(pair: Int, was: Chart, now: Chart) -> Bool {
 
 spec fn are_spelled_alike(one: Code, other: Code) -> Bool {
   one.tip.letters() == other.tip.letters() and one.ring.letters() == other.ring.letters()
+}
+
+proof fn names_are_kept(pair: Int, was: Chart, now: Chart, before: Color, after: Color) {
+  require was.has_pair(pair) and now.pair_count == was.pair_count
+  require is_redefined(was.tips, now.tips, before, after)
+  require is_redefined(was.rings, now.rings, before, after)
+  require after.letters() == before.letters() or not was.is_marked_with(pair, before)
+  claim keeps_its_names(pair, was, now)
 }

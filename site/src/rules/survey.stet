@@ -14,6 +14,16 @@ pub spec fn Entry.names(self, pair: Int) -> Bool {
   }
 }
 
+pub fn Entry.pairs(self) -> List<Int> {
+  claim every pair: Int { result.has(pair) == @names(pair) }
+
+  match self {
+    :tone(sent, :heard(arrival)) => [sent.pair, arrival.pair]
+    :tone(sent, :silent) => [sent.pair]
+    :respliced(pairs) => pairs
+  }
+}
+
 pub table Status | label: Str {
   good           | "good"
   faulty         | "faulty"

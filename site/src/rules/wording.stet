@@ -1,7 +1,9 @@
 // Puts colors, findings and advice into a splicer's words.
 import ./advice { Reason }
 import ./chart { Bundle, Chart, ChartError, Code, max_colors }
+import ./color { Color }
 import ./finding { Finding }
+import ./job { NameInLog }
 import ./pattern { Displaced, Pattern }
 import ./renumbering { Stranded }
 import ./run { Run }
@@ -182,4 +184,9 @@ pub fn stranded(error: Stranded) -> Text {
       "Pair {pair} is in the tap log, and its colors would no longer be in the cable."
     :in_service(pair) => "Pair {pair} is in service, and would no longer be in the cable."
   }
+}
+
+pub fn name_in_log(error: NameInLog, color: Color) -> Text {
+  "{color.name} can't be renamed, since pair {error.pair} is in the tap log under that color. "
+    + "Its tones could then pass a pair that nobody has tested."
 }

@@ -1,6 +1,6 @@
 import test_tabs { BrowserTab, css }
 import ../rules/shorthand { job_of }
-import ./driver { open_job, read_all, tap }
+import ./driver { open_job, read_all, saved_job, tap }
 
 with test_tabs
 
@@ -17,9 +17,9 @@ fn save_color(tab: BrowserTab, button: Str, name: Str) {
 }
 
 test "a renamed color is called out by its new name" {
-  tab = open_editor("5t")
+  tab = open_editor("")
   save_color(tab, "Edit Slate", "Gray")
-  tab.click("Test")
+  tap(tab, ["Test", "Test 5 ring"])
   expect read_all(tab, ".called > *") == "Pair 5 ring | Gray, White stripe"
 }
 
@@ -65,9 +65,9 @@ test "the standard colors come back, unless the log has a color that they lack" 
   save_color(tab, "Edit Slate", "Gray")
   tab.click("Use the standard colors")
   expect tab.texts(css(".color b")).last() == "Slate" and tab.is_disabled("Use the standard colors")
-  save_color(tab, "Edit Red", "Pink")
-  tab.click("Use the standard colors")
-  expect tab.has_text(css(".toast"), "Pair 6 is in the tap log")
+  save_color(tab, "Edit Black", "Pink")
+  tap(tab, ["Test", "Test 11 tip", "Same colors", "Colors", "Use the standard colors"])
+  expect tab.has_text(css(".toast"), "Pair 11 is in the tap log")
 }
 
 test "the standard colors come back after a logged color was only given a new shade" {
@@ -97,4 +97,40 @@ test "two colors can't trade names, and so pass a pair that nobody has toned" {
 
   tab.click("Repairs")
   expect read_all(tab, ".spares li") == "1 White–Blue"
+}
+
+test "a logged color can't be renamed, but its capitals and its shade can change" {
+  tab = open_editor("1")
+  tab.click("Edit Blue")
+  tab.type("Name", "Pink")
+  tab.type("Shade", "#000080")
+  tab.click("Save")
+  expect read_all(tab, "dialog .alert")
+    == "Blue can't be renamed, since pair 1 is in the tap log under that color. "
+      + "Its tones could then pass a pair that nobody has tested."
+  expect saved_job(tab) == job_of(25, "1")
+
+  tab.type("Name", "BLUE")
+  tab.click("Save")
+  save_color(tab, "Edit Orange", "Pink")
+  expect saved_job(tab).chart.rings[..2].map(color => "{color.name} {color.shade.hex()}")
+    == ["BLUE #000080", "Pink #f58220"]
+  tab.click("Repairs")
+  expect read_all(tab, ".spares li") == "1 White–BLUE"
+}
+
+test "nor can the colors of a logged pair's binder, until a new cable is started" {
+  tab = open_job(job_of(50, "7t>13t"))
+  tab.click("Colors")
+  for name in ["Red", "Orange", "Black", "Green", "White", "Blue"] {
+    save_color(tab, "Edit {name}", "Pink")
+    expect read_all(tab, "dialog .alert").starts_with("{name} can't be renamed")
+    tab.click("Cancel")
+  }
+
+  save_color(tab, "Edit Slate", "Gray")
+  tap(tab, ["Cable", "Start a new cable", "Clear this one", "Colors"])
+  save_color(tab, "Edit Red", "Pink")
+  expect read_all(tab, ".color b")
+    == "White | Pink | Black | Yellow | Violet | Blue | Orange | Green | Brown | Gray"
 }
