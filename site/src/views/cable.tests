@@ -1,5 +1,5 @@
 import test_tabs { BrowserTab }
-import ../rules/shorthand { job_of }
+import ../rules/shorthand { job_of, orange_first }
 import ./driver { open_job, read_all, saved_job, tap }
 
 with test_tabs
@@ -104,4 +104,18 @@ test "whatever is undone, each cable has the last name that it was given" {
     if was_new_cable { _ = names.pop() }
     expect saved_job(tab).name == names.last()
   }
+}
+
+test "a good pair doesn't change its binder by way of a cable of one bundle" {
+  var job = job_of(50, "28")
+  job.set_chart(orange_first(50))
+  tab = open_job(job)
+  tab.click("Cable")
+  expect set_size(tab, "25") == ""
+  tap(tab, ["Colors", "Use the standard colors", "Cable"])
+  expect set_size(tab, "50") == ""
+  tab.reload()
+  tab.click("Repairs")
+  expect read_all(tab, "article h4") != "Bundle 1, White–Blue binder"
+  expect read_all(tab, ".spares li").ends_with("White–Green")
 }
