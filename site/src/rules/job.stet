@@ -146,6 +146,9 @@ pub fn Job.set_chart(edit self, take chart: Chart) {
   claim if fails { identical(self, old self) }
   claim if succeeds { @chart == old chart and change.is_same_log(old @log, @log) }
   claim if succeeds { change.keeps_results(old @log, @log) }
+
+  // The harm to rule out is that tones go under a binder that nobody said they were under.
+  claim if succeeds and change.to.has_binders() { change.from.has_binders() or @log.is_empty() }
   claim if fails {
     (any pair, _ in @lines { not change.to.has_pair(pair) })
       or any entry in @log { change.strands(entry) }
