@@ -29,9 +29,6 @@ has no server. It keeps one cable in the browser, and opens offline after the fi
 - **Can one tone be heard on several wires?** The brief has one arrival or silence, so a short
   between wires shows only if two tones are logged on the same wire. If the listener stops at the
   expected wire each time, a shorted pair is called good.
-- **Should a cable of one bundle remember its binder?** It doesn't. So if 50 pairs are cut to 25, put
-  in another order and set back to 50, the good pairs are in the first bundle, which may now have
-  another binder. That last step could be refused, or ask for the binder.
 - **Is a group always a whole bundle?** The page assumes so. Five pairs of one tip color, or part of a
   bundle, are listed as single swaps, and a run of rings without their tips as single wires.
 - **Should Undo say what it undid, or have a Redo?** It has neither, so away from the Test screen it
@@ -75,12 +72,17 @@ logged, are only tested.
 **Moving, adding or removing a color can't make an untested pair good** (renumbering.stet, job.stet).
 For one such change, or one change of size, it's proved that every entry of the log keeps the names of
 its colors and its binder, that no two pairs get one number, and that just the same wires are tested,
-and the same pairs good, as before. A cable of one bundle has no binder, so its pairs stay in the
-first bundle. A valid chart is refused only if it would leave out a pair that's logged or in service,
-and then nothing changes. The open questions say what that first bundle permits.
+and the same pairs good, as before. A valid chart is refused only if it would leave out a pair that's
+logged or in service, and then nothing changes.
 
-**Nor can renaming a color** (job.stet). It's proved that no number changes, and that every pair in
-the log keeps the names of its colors and its binder, apart from capitals and spacing. A name is
+**Nor can it choose a binder for you** (job.stet). It's proved that one bundle with a log becomes
+several only when a binder is given, that the whole log goes under that one, and that the lines keep
+their numbers. A binder is asked for only then, and only if nothing would be left out. It's also proved
+which binders have room for the log. That the page offers just those, and gives no binder but the one
+that you chose, is only tested.
+
+**Renaming a color can't pass another pair** (job.stet). It's proved that no number changes, and that
+every pair in the log keeps the names of its colors and its binder, apart from capitals and spacing. A name is
 refused on account of the log only if it's a new one, for a color on a logged pair or its binder.
 
 **A finding is backed by a fault, and its remedy leaves good pairs alone** (diagnosis.stet). It's
@@ -132,6 +134,9 @@ Opening offline and printing to a PDF were checked by hand, in Chromium.
 - A second tap within 350 ms is ignored, so that a double tap can't pass the next wire.
 - When colors are moved, added or removed, logged tones stay with their colors, and lines in service
   stay with their numbers. A change that would leave either outside the cable is refused.
+- A cable of one bundle has no binder. If it's to become several, and the log isn't empty, the page asks
+  which binder the tested pairs were under, and puts the whole log there. A bundle that's too short
+  for the log can't be chosen. The change and its answer are one step for Undo.
 - A color can't be renamed while it's on a pair that the log names, or on that pair's binder if there
   are several bundles. Its shade, capitals and spacing can change, so "Skyblue" may become "Sky Blue".
   Any other color can be renamed, and keeps its wires.

@@ -8,6 +8,7 @@ import ./rules/job { Job }
 import ./views/pad
 import ./views/probe
 import ./session
+import ./views/binder_dialog { BinderDialog }
 import ./views/cable { Cable }
 import ./views/chart_editor { ChartEditor }
 import ./views/help { Steps }
@@ -27,7 +28,10 @@ claim never uses session.record except [pad.Pad, press, probe.Probe]
 
 // Job's claims say that no other method changes the log.
 claim never uses Job.record_resplice except [session.mark_respliced]
-claim never uses Job.set_chart except [session.set_chart]
+claim never uses Job.set_chart except [session.set_chart, session.put_log_under]
+
+// Only the technicians' answer puts the log under a binder.
+claim never uses session.put_log_under except [BinderDialog]
 
 // Nothing goes around those methods, to replace the job or to save another.
 claim never uses Job.new except [session.first_job, session.clear_job, session.start_practice]
@@ -102,6 +106,7 @@ view Page() {
       </tabs.Panel>
     </main>
     if @shows_help { <Help/> }
+    if session.binder_question is some(question) { <BinderDialog question={question}/> }
     <dialog.ConfirmDialog/>
     <toasts.ToastList/>
   </div>

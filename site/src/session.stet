@@ -6,8 +6,9 @@ import ./rules/advice { advise }
 import ./rules/chart { Bundle, Chart, ChartError, Code }
 import ./rules/color { Color }
 import ./rules/diagnosis { diagnose }
-import ./rules/job { Job, NameInLog, change_unless_outdated }
+import ./rules/job { BinderUnknown, Job, NameInLog, change_unless_outdated }
 import ./rules/practice { Practice, new_job, probe }
+import ./rules/renumbering { Stranded }
 import ./rules/survey { Entry, Survey }
 import ./rules/wire { Outcome, Side, Wire }
 import ./rules/wording
@@ -27,6 +28,11 @@ live drill = storage.slot<Practice?>("practice", none, area: :session)
 type Step { before: Job, is_new_cable: Bool = false }
 
 var history = undo.History<Step>.new(max_steps: 200)
+
+// A change to `chart`, which waits to be told the binder that the tested pairs were under.
+pub data BinderQuestion { shown: Job, chart: Chart }
+
+pub var binder_question: BinderQuestion? = none
 
 // A wire that was picked by hand, in place of the suggested one.
 var chosen: Wire? = none
@@ -197,9 +203,33 @@ pub fn rename(name: Str) { save(@job, it => it.name = name) }
 // This and the other changes to the chart return the reason if they're refused.
 pub fn set_chart(tips: [Color], rings: [Color], pair_count: Int) -> Text? {
   proposed = Chart(tips, rings, pair_count) catch error { return wording.chart_error(error) }
-  change(@job, it => it.set_chart(proposed)) catch stranded { return wording.stranded(stranded) }
+  change(@job, it => it.set_chart(proposed)) catch error {
+    match error {
+      Stranded(stranded) => return wording.stranded(stranded)
+      BinderUnknown(_) => @binder_question = BinderQuestion { shown: @job, chart: proposed }
+    }
+
+    return none
+  }
+
   none
 }
+
+// Answers the question, and makes the change that was waiting for it.
+pub fn put_log_under(code: Code) -> Text? {
+  question = copy (@binder_question else return none)
+  change(question.shown, it => it.set_chart(question.chart, binder: code)) catch error {
+    return match error {
+      Stranded(stranded) => wording.stranded(stranded)
+      BinderUnknown(_) => panic("a binder was given")
+    }
+  }
+
+  @binder_question = none
+  none
+}
+
+pub fn cancel_binder_question() { @binder_question = none }
 
 pub fn set_colors(side: Side, colors: [Color]) -> Text? {
   match side {

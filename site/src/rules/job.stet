@@ -140,26 +140,55 @@ pub fn Job.remove_line(edit self, pair: Int) {
   _ = @lines.swap_remove(pair)
 }
 
-// Logged tones stay with their colors, and lines in service stay with their numbers.
-pub fn Job.set_chart(edit self, take chart: Chart) {
-  spec change = Renumbering { from: old @chart, to: old chart }
+// One bundle would become several, and only the technicians know which of them they tested.
+pub data BinderUnknown {}
+
+// Logged tones stay with their colors, and lines in service stay with their numbers. If the cable
+// was one bundle, `binder` is the one that its log goes under.
+pub fn Job.set_chart(edit self, take chart: Chart, binder: Code? = none) {
+  spec change = Renumbering {
+    from: old @chart,
+    to: old chart,
+    binder: binder else (old chart).marking_of(1).binder,
+  }
+
   claim if fails { identical(self, old self) }
   claim if succeeds { @chart == old chart and change.is_same_log(old @log, @log) }
   claim if succeeds { change.keeps_results(old @log, @log) }
 
   // The harm to rule out is that tones go under a binder that nobody said they were under.
-  claim if succeeds and change.to.has_binders() { change.from.has_binders() or @log.is_empty() }
-  claim if fails {
-    (any pair, _ in @lines { not change.to.has_pair(pair) })
-      or any entry in @log { change.strands(entry) }
+  spec needs_binder = change.to.has_binders() and not change.from.has_binders() and old @log != []
+  claim if succeeds and needs_binder { binder is not none }
+
+  spec is_stranded = (any pair, _ in old @lines { not change.to.has_pair(pair) })
+    or any entry in old @log { change.strands(entry) }
+  claim if fails BinderUnknown {} {
+    needs_binder and binder is none and not is_stranded
+  } else {
+    fails == is_stranded
   }
 
   for pair, _ in @lines {
     if not chart.has_pair(pair) { fail Stranded.in_service(pair) }
   }
 
-  @log = Renumbering { from: copy @chart, to: chart }.log(@log)
+  // No bundle is longer than the first, so there's nothing to ask if the log doesn't fit there.
+  tried = binder else chart.marking_of(1).binder
+  renumbered = Renumbering { from: copy @chart, to: chart, binder: tried }.log(@log)
+  is_split = chart.has_binders() and not @chart.has_binders()
+  if is_split and binder is none and not @log.is_empty() { fail BinderUnknown {} }
+
+  @log = renumbered
   @chart = chart
+}
+
+// Whether that binder's bundle, in another chart, has the colors of every pair in the log.
+pub fn Job.fits_under(self, binder: Code, chart: Chart) -> Bool {
+  spec change = Renumbering { from: @chart, to: chart, binder }
+  claim result == every entry in @log { not change.strands(entry) }
+
+  _ = Renumbering { from: @chart, to: chart, binder }.log(@log) catch _ { return false }
+  true
 }
 
 // A color can't be given a new name, since this pair or its binder was logged under the old one.

@@ -37,6 +37,18 @@ test "a tone isn't moved under another binder when its own bundle goes" {
   expect job.set_chart(orange_first(25)) fails Stranded.logged(3)
 }
 
+test "the whole log of one bundle goes under the binder that's given, if it fits there" {
+  var job = job_of(25, "1t>3r 4r>x")
+  expect job.record(:respliced([2, 5]))
+  larger = Chart.standard(54)
+  binders = larger.bundles().map(bundle => bundle.binder)
+  expect binders.map(binder => job.fits_under(binder, larger)) == [true, true, false]
+  expect job.set_chart(larger) fails BinderUnknown {}
+  expect job.set_chart(larger, binder: binders[2]) fails Stranded.logged(5)
+  job.set_chart(larger, binder: binders[1])
+  expect job.log == log_of("26t>28r 29r>x") + [Entry.respliced([27, 30])]
+}
+
 test "a chart can't leave out a pair that's logged or in service" {
   var job = job_of(50, "3t>30t")
   expect job.set_chart(Chart.standard(25)) fails Stranded.logged(30)

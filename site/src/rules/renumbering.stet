@@ -2,14 +2,15 @@
 //
 // The technicians saw colors and not numbers, so the log is renumbered to follow its colors.
 // Otherwise, putting the chart in another order would pass wires that nobody has tested.
-import ./chart { Chart, Marking, no_two_pairs_sound_alike, sound_alike }
+import ./chart { Chart, Code, Marking, no_two_pairs_sound_alike, sound_alike }
 import ./survey { Entry, an_outcome_needs_a_tone, has_passed, last_outcome }
 import ./wire { Outcome, Wire, ring_of, tip_of }
 
 // A change of chart would have left this pair outside the cable.
 pub type Stranded = logged(pair: Int) | in_service(pair: Int)
 
-pub data Renumbering { from: Chart, to: Chart }
+// A cable of one bundle has no binder to go by, so if `from` is one, its pairs go under `binder`.
+pub data Renumbering { from: Chart, to: Chart, binder: Code }
 
 pub fn Renumbering.log(self, log: [Entry]) -> List<Entry> {
   claim if succeeds { @is_same_log(log, result) and @keeps_results(log, result) }
@@ -38,14 +39,11 @@ fn Renumbering.pair(self, pair: Int) -> Int {
   claim if succeeds { @is_same_pair(pair, result) } else { @leaves_out(pair) }
 
   marking = @from.marking_of(pair)
-
-  // A cable of one bundle has no binder to go by.
-  binder = if @from.has_binders() { marking.binder } else { @to.marking_of(1).binder }
+  binder = if @from.has_binders() { marking.binder } else { @binder }
   @to.number_named(Marking { ..marking, binder }) else fail Stranded.logged(pair)
 }
 
-// The two numbers stand for the same colors under the same binder, however they're drawn. If the
-// cable was one bundle, that's the first bundle now.
+// The two numbers stand for the same colors under the same binder, however they're drawn.
 pub spec fn Renumbering.is_same_pair(self, was: Int, now: Int) -> Bool {
   opaque
   @from.has_pair(was)
@@ -54,7 +52,7 @@ pub spec fn Renumbering.is_same_pair(self, was: Int, now: Int) -> Bool {
     and if @from.has_binders() {
       sound_alike(@to.marking_of(now).binder, @from.marking_of(was).binder)
     } else {
-      now <= @to.bundle_size()
+      sound_alike(@to.marking_of(now).binder, @binder)
     }
 }
 

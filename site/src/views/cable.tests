@@ -117,5 +117,5 @@ test "a good pair doesn't change its binder by way of a cable of one bundle" {
   tab.reload()
   tab.click("Repairs")
   expect read_all(tab, "article h4") != "Bundle 1, White–Blue binder"
-  expect read_all(tab, ".spares li").ends_with("White–Green")
+  expect read_all(tab, ".spares li") == "3 White–Green"
 }

@@ -55,7 +55,7 @@ test "a color can be removed, unless it's in the log" {
   tab = open_editor("6")
   tap(tab, ["Edit Red", "Remove"])
   expect read_all(tab, ".alert").starts_with("Pair 6 is in the tap log")
-  tap(tab, ["Cancel", "Edit Violet", "Remove"])
+  tap(tab, ["Cancel", "Edit Violet", "Remove", "White–Blue", "Use this binder"])
   tab.type("Pair number", "21")
   expect read_all(tab, ".answer") == "Pair 21 is White–Blue, under the White–Orange binder."
 }

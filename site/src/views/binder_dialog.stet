@@ -1,0 +1,58 @@
+// Asks where the tested pairs were, when a cable of one bundle is about to become several.
+import widgets/dialog
+import ../rules/chart { Bundle, Code }
+import ../rules/wording { code_name }
+import ../session { BinderQuestion }
+import ./insulation { Ribbon }
+
+pub view BinderDialog(question: BinderQuestion) {
+  var chosen: Code? = none
+  var refusal: Text? = none
+
+  <dialog.AlertDialog aria-label="Binder" on.close={session.cancel_binder_question()}>
+    <form on.submit={@refusal = session.put_log_under(@chosen else return)}>
+      <h2>"Which binder were the tested pairs under?"</h2>
+      <p>
+        "The cable will have {question.chart.bundles().size} bundles. "
+        "The whole tap log goes under the binder that you choose, and keeps its colors. "
+        "Lines in service keep their numbers."
+      </p>
+      <div class="choices" role="radiogroup" aria-label="Binders">
+        for bundle in question.chart.bundles() {
+          <Choice
+            bundle={bundle}
+            has_room={question.shown.fits_under(bundle.binder, question.chart)}
+            is_chosen={@chosen == bundle.binder}
+            on.choose={@chosen = bundle.binder}
+          />
+        }
+      </div>
+      if @refusal is some(refusal) { <p class="alert danger" role="alert">{refusal}</p> }
+      <footer>
+        <button type="button" on.click={session.cancel_binder_question()}>"Cancel"</button>
+        <button class="primary" disabled={@chosen is none}>"Use this binder"</button>
+      </footer>
+    </form>
+  </dialog.AlertDialog>
+}
+
+view Choice(bundle: Bundle, has_room: Bool, is_chosen: Bool, on.choose) {
+  <label>
+    <input
+      type="radio"
+      name="binder"
+      aria-label={code_name(bundle.binder)}
+      disabled={not has_room}
+      checked={is_chosen}
+      on.change={on.choose()}
+    />
+    <Ribbon code={bundle.binder}/>
+    <span>
+      <b>{code_name(bundle.binder)}</b>
+      <small>
+        "Bundle {bundle.number}"
+        if not has_room { " is too short to hold them all" }
+      </small>
+    </span>
+  </label>
+}
