@@ -1,0 +1,95 @@
+// No series of changes to the colors or the size may pass a pair that wasn't tested.
+import ./chart { Code }
+import ./color { Color, standard_rings, standard_tips }
+import ./job { BinderUnknown, Job }
+import ./shorthand { job_of, log_of }
+import ./survey { Survey }
+
+type Name = white | red | blue | orange | pink
+type CableSize = Int where 1 <= it <= 80
+
+type Change =
+  | pass(pair: u8)
+  | resize(CableSize)
+  | swap(is_tip: Bool, at: u8)
+  | add(is_tip: Bool, name: Name)
+  | remove(is_tip: Bool, at: u8)
+  | rename(is_tip: Bool, at: u8, name: Name)
+  | standard
+
+// A pair as the technicians know it. In a cable of one bundle, they see no binder.
+data Seen { binder: Text?, colors: Text }
+
+fn said(code: Code) -> Text { "{code.tip.name} {code.ring.name}".lower_ascii() }
+
+fn seen(pair: Int, chart: Chart) -> Seen {
+  marking = chart.marking_of(pair)
+  Seen {
+    binder: if chart.has_binders() { said(marking.binder) } else { none },
+    colors: said(marking.pair),
+  }
+}
+
+fn good_pairs(job: Job) -> Set<Seen> {
+  survey = Survey.of(job.log)
+  pairs = List.filled_by(job.chart.pair_count, i => i + 1)
+  Set.of(pairs.filter(pair => survey.status(pair) == :good).map(pair => seen(pair, job.chart)))
+}
+
+// Returns none if the change doesn't give a valid chart.
+fn proposal(change: Change, chart: Chart) -> Chart? {
+  var rows = [chart.rings, chart.tips], size = chart.pair_count
+  match change {
+    :resize(pairs) => size = pairs
+    :swap(is_tip, at) => {
+      edit row = rows[Int(is_tip)]
+      row.swap(0, at % row.size)
+    }
+    :add(is_tip, name) => rows[Int(is_tip)].push(Color { ..standard_tips[0], name: name.name })
+    :remove(is_tip, at) => {
+      edit row = rows[Int(is_tip)]
+      _ = row.remove(at % row.size)
+    }
+    else => rows = [standard_rings, standard_tips]
+  }
+
+  Chart(rows[1], rows[0], size) catch _ { return none }
+}
+
+test "the good pairs are always just those that were toned, under the binder seen or given" (
+  starts_large: Bool,
+  first: u8,
+  changes: List<(Change, u8)>,
+) {
+  var job = job_of(if starts_large { 50 } else { 25 }, ""), toned = List<Seen>()
+  for (change, answer) in [(Change.pass(first), u8(0))] + changes {
+    match change {
+      :pass(number) => {
+        pair = number % job.chart.pair_count + 1
+        for entry in log_of("{pair}") { expect job.record(entry) }
+        toned.push(seen(pair, job.chart))
+      }
+      :rename(is_tip, at, name) => {
+        row = job.chart.colors(if is_tip { :tip } else { :ring })
+        color = row[at % row.size]
+        job.redefine_color(color, Color { ..color, name: name.name }) catch _ { continue }
+      }
+      else => {
+        chart = proposal(change, job.chart) else continue
+        job.set_chart(chart) catch error {
+          if error is not BinderUnknown(_) { continue }
+          offered = chart.bundles().filter(bundle => job.fits_under(bundle.binder, chart))
+          binder = offered[answer % offered.size].binder
+          job.set_chart(chart, binder: binder)
+          for edit pair in toned { pair.binder = said(binder) }
+        }
+
+        if not chart.has_binders() {
+          for edit pair in toned { pair.binder = none }
+        }
+      }
+    }
+
+    expect good_pairs(job) == Set.of(toned)
+  }
+}
