@@ -42,3 +42,10 @@ test "a finding opens its bundle" {
   tab.click(css(".finding"))
   expect read_all(tab, ".shown-bundle") == "Bundle 3, White–Green"
 }
+
+test "a run is only suspected while the callouts are still looking for its end" {
+  tab = open_job(job_of(25, "1-7 8>9 9t>10t"))
+  tap(tab, ["Slate", "Red stripe"])
+  expect read_all(tab, ".finding strong, .finding .badge")
+    == "Pairs 8–9 shifted up by one pair | Suspected"
+}
