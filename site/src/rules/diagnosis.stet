@@ -1,6 +1,6 @@
 // Finds the patterns that best explain the tones that went astray.
 import ./chart { Chart }
-import ./finding { Finding }
+import ./finding { Finding, has_known_ends }
 import ./pattern { Displaced, Pattern, Prediction }
 import ./run { Run, Shift }
 import ./survey { Survey }
@@ -44,6 +44,11 @@ pub spec fn explains_every_fault(findings: [Finding], chart: Chart, survey: Surv
 pub fn diagnose(chart: Chart, survey: Survey) -> List<Finding> {
   claim every finding in result { is_sound(finding, survey) }
   claim explains_every_fault(result, chart, survey)
+
+  // The harm to rule out is that a splicer trusts the list, and mends only part of a run.
+  claim every finding in result {
+    if finding.is_confirmed() { has_known_ends(finding.pattern, chart, survey) }
+  }
 
   astray = wires_of(1, chart.pair_count).filter(wire => survey.is_astray(wire))
   var findings = find_patterns(astray, chart, survey)

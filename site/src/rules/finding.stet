@@ -1,4 +1,5 @@
 // A pattern, weighed against the tones that have really been sent.
+import ./chart { Chart }
 import ./pattern { Pattern, Prediction }
 import ./survey { Survey }
 import ./wire { Wire }
@@ -18,6 +19,16 @@ pub spec fn Finding.is_true_to(self, survey: Survey) -> Bool {
     and every guess in @contrary {
       survey.is_tested(guess.sent) and survey.outcome(guess.sent) != guess.outcome
     }
+}
+
+// A run may go further than it's been heard, until the pair on each side of it has been tested.
+pub spec fn has_known_ends(pattern: Pattern, chart: Chart, survey: Survey) -> Bool {
+  :shifted(run, _) = pattern else return true
+  every wire: Wire {
+    if chart.has_pair(wire.pair) and run.first.pair - 1 <= wire.pair <= run.last.pair + 1 {
+      survey.is_tested(wire)
+    }
+  }
 }
 
 pub fn Finding.of(take pattern: Pattern, survey: Survey) -> Finding {
