@@ -52,7 +52,8 @@ one of its wires was silent or went astray, or such a tone arrived on it.
 
 **A suspected pattern never marks untested wires as tested** (survey.stet, finding.stet). It's proved
 that a wire is tested only if the log has a tone on it, that a finding's evidence is all real tones,
-and that a finding is confirmed exactly when every wire of its pattern has been tested.
+and that a finding is confirmed exactly when every wire of its pattern has been tested. For a shifted
+run, that takes in every wire from the pair before it to the pair after it, where the cable has those.
 
 **Only a tap adds a tone to the log** (job.stet, and the top of site/src/app.stet). It's proved that
 logging a tone or a resplice adds just that entry, and that no other method of a job changes the
@@ -127,6 +128,8 @@ Opening offline and printing to a PDF were checked by hand, in Chromium.
   tones arrive on one wire, each is called out once more, in case of a slip.
 - A run may be shifted by a pair or by a single wire. Its ends are found by halving, and a misjoined
   bundle is spot checked. Their other wires stay suspected, and are called out last.
+- A run stays Suspected until the pair on each side of it is tested too. If only the wires outside
+  the run are left, its evidence says that its ends aren't found yet.
 - Two bundles aren't called misjoined if any of the pairs involved is good. The pairs that went astray
   are then listed as smaller faults. Where a short bundle was joined to a full one, the remedy names
   only as many pairs as the short one has.

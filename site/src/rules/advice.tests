@@ -45,6 +45,21 @@ test "the end of a run is found by halving" {
   expect next(job_of(25, "1-7 8-9>9-10 18 14>15")) == (tip_of(16), :find_run_end)
 }
 
+test "following the advice, a run is never confirmed at less than its whole length" {
+  wiring = Survey.of(log_of("1-7 8-19>9-20 {each("20>8", "20>x")} 21-25"))
+  var job = job_of(25, ""), confirmed = Set<(Int, Int)>()
+  while next(job) is some((sent, _)) {
+    job.record_tone(sent, wiring.outcome(sent) else panic("every wire is wired"))
+    for finding in diagnose(job.chart, Survey.of(job.log)) {
+      if finding.pattern is :shifted(run, _) and finding.is_confirmed() {
+        confirmed.add((run.first.pair, run.last.pair))
+      }
+    }
+  }
+
+  expect confirmed.keys() == [(8, 19)]
+}
+
 test "swapped bundles are sampled, and their other wires are left for last" {
   expect next(job_of(75, "26>51")) is some((Wire { pair: 42, .. }, :spot_check(_)))
   sampled = "26>51 42>67 59>34 75>50"

@@ -27,10 +27,16 @@ spec fn is_supported(finding: Finding, survey: Survey) -> Bool {
     and (finding.pattern.is_wide() or finding.contrary.is_empty())
 }
 
-pub spec fn is_sound(finding: Finding, survey: Survey) -> Bool {
+// The harm to rule out is that a splicer trusts the list, and mends only part of a run.
+spec fn is_whole_if_confirmed(finding: Finding, chart: Chart, survey: Survey) -> Bool {
+  if finding.is_confirmed() { has_known_ends(finding.pattern, chart, survey) }
+}
+
+pub spec fn is_sound(finding: Finding, chart: Chart, survey: Survey) -> Bool {
   finding.is_true_to(survey)
     and is_supported(finding, survey)
     and leaves_good_pairs_alone(finding, survey)
+    and is_whole_if_confirmed(finding, chart, survey)
 }
 
 pub spec fn explains_every_fault(findings: [Finding], chart: Chart, survey: Survey) -> Bool {
@@ -42,13 +48,8 @@ pub spec fn explains_every_fault(findings: [Finding], chart: Chart, survey: Surv
 }
 
 pub fn diagnose(chart: Chart, survey: Survey) -> List<Finding> {
-  claim every finding in result { is_sound(finding, survey) }
+  claim every finding in result { is_sound(finding, chart, survey) }
   claim explains_every_fault(result, chart, survey)
-
-  // The harm to rule out is that a splicer trusts the list, and mends only part of a run.
-  claim every finding in result {
-    if finding.is_confirmed() { has_known_ends(finding.pattern, chart, survey) }
-  }
 
   astray = wires_of(1, chart.pair_count).filter(wire => survey.is_astray(wire))
   var findings = find_patterns(astray, chart, survey)
@@ -60,7 +61,7 @@ pub fn diagnose(chart: Chart, survey: Survey) -> List<Finding> {
     }
 
     if not findings.any(finding => finding.explains(wire)) {
-      findings.push(lone_fault(wire, survey))
+      findings.push(lone_fault(wire, chart, survey))
     }
   }
 
@@ -68,18 +69,18 @@ pub fn diagnose(chart: Chart, survey: Survey) -> List<Finding> {
   findings
 }
 
-fn lone_fault(wire: Wire, survey: Survey) -> Finding {
+fn lone_fault(wire: Wire, chart: Chart, survey: Survey) -> Finding {
   require survey.is_astray(wire)
-  claim result.explains(wire) and is_sound(result, survey)
+  claim result.explains(wire) and is_sound(result, chart, survey)
 
-  some(:heard(onto)) = survey.outcome(wire) else return Finding.of(:open(wire), survey)
-  Finding.of(:stray(wire, onto), survey)
+  some(:heard(onto)) = survey.outcome(wire) else return Finding.of(:open(wire), chart, survey)
+  Finding.of(:stray(wire, onto), chart, survey)
 }
 
 fn find_patterns(astray: [Wire], chart: Chart, survey: Survey) -> List<Finding> {
-  claim every finding in result { is_sound(finding, survey) }
+  claim every finding in result { is_sound(finding, chart, survey) }
 
-  var findings = fitting(crosses(chart, survey), survey), unexplained = Set.of(astray)
+  var findings = fitting(crosses(chart, survey), chart, survey), unexplained = Set.of(astray)
   for seen in findings.flat_map(cross => cross.seen) { unexplained.swap_remove(seen.sent) }
 
   // Each wire of a bundle proposes the same patterns, and they're slow to weigh.
@@ -89,7 +90,7 @@ fn find_patterns(astray: [Wire], chart: Chart, survey: Survey) -> List<Finding> 
       if not unexplained.has(wire) { continue }
       proposed =
         candidates(scale, wire, chart, survey).filter(pattern => not ruled_out.has(pattern))
-      best = best_fit(proposed, unexplained, survey) else {
+      best = best_fit(proposed, unexplained, chart, survey) else {
         for pattern in proposed { ruled_out.add(pattern) }
         continue
       }
@@ -103,8 +104,8 @@ fn find_patterns(astray: [Wire], chart: Chart, survey: Survey) -> List<Finding> 
 }
 
 // The winner explains the most wires, and then has the fewest objections, and then comes first.
-fn best_fit(patterns: [Pattern], unexplained: Set<Wire>, survey: Survey) -> Finding? {
-  fitting(patterns, survey).min_by(
+fn best_fit(patterns: [Pattern], unexplained: Set<Wire>, chart: Chart, survey: Survey) -> Finding? {
+  fitting(patterns, chart, survey).min_by(
     finding => (
       -finding.seen.count(seen => unexplained.has(seen.sent)),
       objections(finding, survey),
@@ -113,10 +114,12 @@ fn best_fit(patterns: [Pattern], unexplained: Set<Wire>, survey: Survey) -> Find
 }
 
 // Every pattern that the search proposes has to get past this check.
-fn fitting(patterns: [Pattern], survey: Survey) -> List<Finding> {
-  claim every finding in result { is_sound(finding, survey) }
+fn fitting(patterns: [Pattern], chart: Chart, survey: Survey) -> List<Finding> {
+  claim every finding in result { is_sound(finding, chart, survey) }
 
-  patterns.map(pattern => Finding.of(pattern, survey)).filter(finding => fits(finding, survey))
+  patterns
+    .map(pattern => Finding.of(pattern, chart, survey))
+    .filter(finding => fits(finding, survey))
 }
 
 fn fits(finding: Finding, survey: Survey) -> Bool {

@@ -149,7 +149,7 @@ proof fn repairs_touch_the_same_pairs(repairs: [Repair], findings: [Finding], pa
 
 proof fn findings_touch_the_failed_pairs(job: Job, survey: Survey, findings: [Finding], pair: Int) {
   require every wire: Wire { survey.outcome(wire) == last_outcome(job.log, wire) }
-  require every finding in findings { is_sound(finding, survey) }
+  require every finding in findings { is_sound(finding, job.chart, survey) }
   require explains_every_fault(findings, job.chart, survey)
 
   spec is_touched = any finding in findings { finding.touches(pair) }

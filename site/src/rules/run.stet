@@ -29,6 +29,8 @@ pub fn Run.wires(self) -> List<Wire> {
   List.filled_by(@last.slot() - @first.slot() + 1, i => wire_in(@first.slot() + i))
 }
 
+pub fn Run.has(self, wire: Wire) -> Bool { @first.slot() <= wire.slot() <= @last.slot() }
+
 // Returns the wires at the run's leading end, whose place it has taken.
 pub fn Run.displaced(self) -> List<Wire> {
   @shift.unit(@shift.target(if @shift.slots > 0 { @last } else { @first }))

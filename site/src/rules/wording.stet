@@ -133,7 +133,8 @@ fn in_bundle(pair: Int, chart: Chart) -> Text {
 // Says how much of a finding has been heard, and how much is only suspected.
 pub fn evidence(finding: Finding) -> Text {
   var parts: List<Text> = ["Shown by {finding.seen.size.with_noun("wire", "wires")}"]
-  if not finding.is_confirmed() { parts.push("{finding.unchecked.size} more still untested") }
+  if not finding.unchecked.is_empty() { parts.push("{finding.unchecked.size} more still untested") }
+  if finding.lacks_only_its_ends() { parts.push("its ends aren't found yet") }
   if not finding.contrary.is_empty() {
     pairs = Set.of(finding.contrary.map(guess => guess.sent.pair)).keys().sorted()
     parts.push("doesn't hold for {pair_list(pairs)}")

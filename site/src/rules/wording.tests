@@ -26,8 +26,38 @@ test "a run says what became of the pair that it displaced" {
     "Pairs 28–30 shifted down by one pair",
     "Move each joint from 28 tip (White, Green stripe, bundle 2) to 30 ring (Slate, White stripe, "
       + "bundle 2) back onto its own colors. Then bring 27 tip and 27 ring back from 30 tip and 30 ring.",
-    "Shown by 8 wires.",
+    "Shown by 8 wires; its ends aren't found yet.",
   ]
+}
+
+// Returns what the list says of the first finding on 25 pairs, apart from its remedy.
+fn verdict(taps: Str) -> Text {
+  finding = diagnose(Chart.standard(25), Survey.of(log_of(taps)))[0]
+  certainty = if finding.is_confirmed() { "Confirmed" } else { "Suspected" }
+  "{title(finding.pattern).cut_text(" shifted").0}: {certainty}. {evidence(finding)}"
+}
+
+test "a run is confirmed once the pair on each side is tested, where the cable has one" {
+  expect verdict("1-7 8-9>9-10")
+    == "Pairs 8–9: Suspected. Shown by 4 wires; its ends aren't found yet."
+  expect verdict("1-7 8-9>9-10 10>8") == "Pairs 8–9: Confirmed. Shown by 6 wires."
+  expect verdict("1-6 {each("", "7t", "7r")} 8-9>9-10 10>8")
+    == "Pairs 8–9: Suspected. Shown by 6 wires; its ends aren't found yet."
+  expect verdict("1-2>2-3 3>1") == "Pairs 1–2: Confirmed. Shown by 6 wires."
+  expect verdict("24-25>23-24 23>25") == "Pairs 24–25: Confirmed. Shown by 6 wires."
+}
+
+test "a run's ends are mentioned when only the wires outside it are left" {
+  expect verdict("8>9 10>11") == "Pairs 8–10: Suspected. Shown by 4 wires; 2 more still untested."
+  expect verdict("1-7 8-9>9-10 10t>8t")
+    == "Pairs 8–9: Suspected. Shown by 5 wires; 1 more still untested; its ends aren't found yet."
+}
+
+test "a run of single wires waits for the whole of each pair, and of the pairs beside it" {
+  run = "3r>4t 4t>4r 4r>5t 5t>3r"
+  expect verdict("2 3t {run} 5r") == "Pairs 3–4: Confirmed. Shown by 4 wires."
+  expect verdict("{each("2 5r", "2r 3t 5r", "2 3t")} {run}")
+    == "Pairs 3–4: Suspected. Shown by 4 wires; its ends aren't found yet."
 }
 
 test "a wide pattern names the pairs that it doesn't hold for" {

@@ -95,3 +95,13 @@ test "the printed sheet has all of the list, and no buttons" {
   expect read_all(tab, "article :is(h2, h3, h4, p, small, ul li)") == listed
   expect tab.texts(css("button")) == []
 }
+
+test "a run whose ends aren't found is suspected on the sheet and in the text" {
+  tab = open_job(job_of(25, "1-7 8-9>9-10"))
+  tap(tab, ["Repairs", "Copy"])
+  expect read_all(tab, ".repair :is(h4 span, small)")
+    == "Pairs 8–9 shifted up by one pair | Suspected | Shown by 4 wires; its ends aren't found yet."
+  copied = tab.copied() else panic("nothing was copied")
+  expect copied.contains("1. Pairs 8–9 shifted up by one pair (suspected)")
+  expect copied.contains("Shown by 4 wires; its ends aren't found yet.")
+}
