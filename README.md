@@ -31,8 +31,6 @@ has no server. It keeps one cable in the browser, and opens offline after the fi
   expected wire each time, a shorted pair is called good.
 - **Is a group always a whole bundle?** The page assumes so. Five pairs of one tip color, or part of a
   bundle, are listed as single swaps, and a run of rings without their tips as single wires.
-- **Should Undo say what it undid, or have a Redo?** It has neither, so away from the Test screen it
-  can take back a tap unnoticed.
 
 ## The rules, and what's proved
 
@@ -147,6 +145,7 @@ Opening offline and printing to a PDF were checked by hand, in Chromium.
   anything out of the log, and the page says so. Any change from another tab clears the pad, and goes
   back to the suggested wire.
 - No two colors may share a name, even in different rows, capitals or spacing.
+- Every Undo says what it took back, and there's no Redo.
 - Undo goes back 200 changes, but not past a reload, another tab's change, or the start or end of a
   practice. It leaves the name alone, unless it brings back the cable before this one.
 - A practice stays in its own tab, and is thrown away when it ends.

@@ -24,13 +24,14 @@ live saved = storage.slot("job", first_job(), area: :unsent, on.outside_change: 
 // While there's a practice cable, it stands in for the saved one, in this tab alone.
 live drill = storage.slot<Practice?>("practice", none, area: :session)
 
-// The job as it was before one change, and whether that change was to start a new cable.
-type Step { before: Job, is_new_cable: Bool = false }
+// The job as it was before one change, the words for that change, and whether it started a new
+// cable.
+type Step { before: Job, words: Text, is_new_cable: Bool = false }
 
 var history = undo.History<Step>.new(max_steps: 200)
 
 // A change to `chart`, which waits to be told the binder that the tested pairs were under.
-pub data BinderQuestion { shown: Job, chart: Chart }
+pub data BinderQuestion { shown: Job, chart: Chart, words: Text }
 
 pub var binder_question: BinderQuestion? = none
 
@@ -121,9 +122,10 @@ fn start_afresh() {
   choose(none)
 }
 
-// Makes a change as one step that can be undone.
+// Makes a change as one step that can be undone. Undo says what it was with `words`.
 fn change<E>(
   take shown: Job,
+  words: Str,
   make_change: pure fn(edit Job) fails E,
   is_new_cable: Bool = false,
 ) -> ignorable Bool fails E {
@@ -132,7 +134,7 @@ fn change<E>(
   before = copy @job
   if not save(shown, make_change) { return false }
   if @job != before {
-    @history.record(Step { before, is_new_cable })
+    @history.record(Step { before, words, is_new_cable })
     choose(none)
   }
 
@@ -142,14 +144,14 @@ fn change<E>(
 // Undoing a tap calls its wire out again.
 pub fn undo_change() {
   @saved.read_again()
-  var step = Step { before: @job }
+  var step = Step { before: @job, words: "" }
   if not @history.undo(edit step) { return }
   var earlier = copy step.before
   choose(if @job.log.get(earlier.log.size) is some(:tone(sent, _)) { sent } else { none })
 
   // Typing the name isn't one of the steps, so the same cable keeps its latest name.
   if not step.is_new_cable { earlier.name = @job.name }
-  save(@job, it => it = copy earlier)
+  if save(@job, it => it = copy earlier) { toasts.show("Undone: {step.words}") }
 }
 
 // Calls out a wire, or with none the suggested one, and clears the pad for it.
@@ -177,36 +179,42 @@ pub action record(outcome: Outcome) {
   skip if running
 
   sent = copy (@toned else return)
-  change(@job, it => it.record_tone(sent, outcome))
+  change(@job, wording.entry(:tone(sent, outcome)), it => it.record_tone(sent, outcome))
   await sleep(bounce_time)
 }
 
 pub fn record_same_colors() { record(:heard(@same_colors else return)) }
 
 pub fn mark_respliced(pairs: [Int], shown: Job) {
-  if not change(shown, it => it.record_resplice(pairs)) { return }
+  entry = Entry.respliced(pairs)
+  if not change(shown, wording.entry(entry), it => it.record_resplice(pairs)) { return }
 
   // Another tab may have heard one of these wires on a further pair.
-  if @job.log.last() != Entry.respliced(pairs) { warn_of_other_tab() }
+  if @job.log.last() != entry { warn_of_other_tab() }
 }
 
 pub fn add_line(pair: Int, subscriber: Str) -> Bool {
-  change(@job, it => _ = it.add_line(pair, subscriber))
+  change(@job, "Added the line on pair {pair}", it => _ = it.add_line(pair, subscriber))
 }
 
-pub fn remove_line(pair: Int) { change(@job, it => it.remove_line(pair)) }
-pub fn clear_job(shown: Job) { change(shown, it => it = Job(it.chart), is_new_cable: true) }
+pub fn remove_line(pair: Int) {
+  change(@job, "Removed the line on pair {pair}", it => it.remove_line(pair))
+}
+
+pub fn clear_job(shown: Job) {
+  change(shown, "Started a new cable", it => it = Job(it.chart), is_new_cable: true)
+}
 
 // Typing the name isn't a step for Undo, or each letter would be one.
 pub fn rename(name: Str) { save(@job, it => it.name = name) }
 
 // This and the other changes to the chart return the reason if they're refused.
-pub fn set_chart(tips: [Color], rings: [Color], pair_count: Int) -> Text? {
+pub fn set_chart(tips: [Color], rings: [Color], pair_count: Int, words: Str) -> Text? {
   proposed = Chart(tips, rings, pair_count) catch error { return wording.chart_error(error) }
-  change(@job, it => it.set_chart(proposed)) catch error {
+  change(@job, words, it => it.set_chart(proposed)) catch error {
     match error {
       Stranded(stranded) => return wording.stranded(stranded)
-      BinderUnknown(_) => @binder_question = BinderQuestion { shown: @job, chart: proposed }
+      BinderUnknown(_) => @binder_question = BinderQuestion { shown: @job, chart: proposed, words }
     }
 
     return none
@@ -218,7 +226,8 @@ pub fn set_chart(tips: [Color], rings: [Color], pair_count: Int) -> Text? {
 // Answers the question, and makes the change that was waiting for it.
 pub fn put_log_under(code: Code) -> Text? {
   question = copy (@binder_question else return none)
-  change(question.shown, it => it.set_chart(question.chart, binder: code)) catch error {
+  words = "{question.words}, with the log under the {wording.code_name(code)} binder"
+  change(question.shown, words, it => it.set_chart(question.chart, binder: code)) catch error {
     return match error {
       Stranded(stranded) => wording.stranded(stranded)
       BinderUnknown(_) => panic("a binder was given")
@@ -231,15 +240,19 @@ pub fn put_log_under(code: Code) -> Text? {
 
 pub fn cancel_binder_question() { @binder_question = none }
 
-pub fn set_colors(side: Side, colors: [Color]) -> Text? {
+pub fn set_colors(side: Side, colors: [Color], words: Str) -> Text? {
   match side {
-    :tip => set_chart(colors, @chart.rings, @chart.pair_count)
-    :ring => set_chart(@chart.tips, colors, @chart.pair_count)
+    :tip => set_chart(colors, @chart.rings, @chart.pair_count, words)
+    :ring => set_chart(@chart.tips, colors, @chart.pair_count, words)
   }
 }
 
 pub fn redefine_color(before: Color, after: Color) -> Text? {
-  change(@job, it => it.redefine_color(before, after)) catch error {
+  change(
+    @job,
+    wording.redefinition(before, after),
+    it => it.redefine_color(before, after),
+  ) catch error {
     return match error {
       ChartError(invalid) => wording.chart_error(invalid)
       NameInLog(logged) => wording.name_in_log(logged, before)

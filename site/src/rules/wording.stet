@@ -170,6 +170,12 @@ pub fn entry(logged: Entry) -> Text {
   }
 }
 
+pub fn redefinition(before: Color, after: Color) -> Text {
+  if before.name == after.name { return "Changed the shade of {before.name}" }
+  renamed = "Renamed {before.name} to {after.name}"
+  if before.shade == after.shade { renamed } else { "{renamed}, and changed its shade" }
+}
+
 pub fn chart_error(error: ChartError) -> Text {
   match error {
     :no_colors => "A chart needs at least one tip color and one ring color."

@@ -1,3 +1,4 @@
+import ./color { standard_tips }
 import ./diagnosis { diagnose }
 import ./shorthand { log_of }
 import ./survey { Survey }
@@ -12,6 +13,11 @@ fn words_for(pair_count: Int, taps: Str) -> List<Text> {
 
 expect ranges([]) == ""
 expect ranges([1, 2, 3, 7, 9, 10]) == "1–3, 7, 9–10"
+
+test "a color that's given both a name and a shade is said to have had both" {
+  gray = Color { ..standard_tips[0], name: "Gray" }
+  expect redefinition(standard_tips[1], gray) == "Renamed Red to Gray, and changed its shade"
+}
 
 test "a split names the two wires to exchange" {
   expect words_for(25, "3t 3r>4t") == [

@@ -59,7 +59,8 @@ view SizeForm() {
   // Returns the reason if the size is refused.
   fn resize() -> Text? {
     count = @typed.trim().to_int() else return "Give the number of pairs in digits."
-    reason = session.set_chart(session.chart.tips, session.chart.rings, count)
+    words = "Set the size to {count.with_noun("pair", "pairs")}"
+    reason = session.set_chart(session.chart.tips, session.chart.rings, count, words)
 
     // The question may be canceled, and the field mustn't then show a size that wasn't set.
     if session.binder_question is not none { @typed = "{session.chart.pair_count}" }

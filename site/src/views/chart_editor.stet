@@ -12,6 +12,11 @@ fn tell(refusal: Text?) {
   toasts.show(refusal else return, kind: :error, duration: 10s)
 }
 
+fn use_standard() {
+  words = "Used the standard colors"
+  tell(session.set_chart(standard_tips, standard_rings, session.chart.pair_count, words))
+}
+
 pub view ChartEditor() {
   live is_standard = session.chart.tips == standard_tips and session.chart.rings == standard_rings
 
@@ -23,12 +28,7 @@ pub view ChartEditor() {
           "Drag the colors into this cable's order. Tones that are already logged stay with their colors, and take the new numbers."
         </p>
       </hgroup>
-      <button
-        disabled={@is_standard}
-        on.click={tell(session.set_chart(standard_tips, standard_rings, session.chart.pair_count))}
-      >
-        "Use the standard colors"
-      </button>
+      <button disabled={@is_standard} on.click={use_standard()}>"Use the standard colors"</button>
     </header>
     <div class="columns">
       <ColorRow side={:tip} title="Tip colors"/>
@@ -46,7 +46,7 @@ view ColorRow(side: Side, title: Str) {
   fn reorder(move: sortable.Move<Text>) {
     var reordered = copy @colors
     move.apply(edit reordered, color => color.name)
-    tell(session.set_colors(side, reordered))
+    tell(session.set_colors(side, reordered, "Reordered the {side.name} colors"))
   }
 
   <div class="color-row">

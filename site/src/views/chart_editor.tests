@@ -49,6 +49,8 @@ test "a good pair keeps its colors when another color is added or moved" {
   tab.drag(css(".color b", text: "Blue"), css(".color b", text: "Green"))
   tab.click("Repairs")
   expect read_all(tab, ".spares li") == "9 Red–Blue"
+  tab.click("Undo")
+  expect tab.is_visible("Undone: Reordered the ring colors")
 }
 
 test "a color can be removed, unless it's in the log" {

@@ -22,13 +22,14 @@ pub view ColorDialog(side: Side, original: Color?, on.close) {
     }
 
     if color.name.is_empty() { return "Give the color a name to call out." }
-    before = original else return session.set_colors(side, session.chart.colors(side) + [color])
-    session.redefine_color(before, color)
+    if original is some(before) { return session.redefine_color(before, color) }
+    session.set_colors(side, session.chart.colors(side) + [color], "Added the color {color.name}")
   }
 
-  fn remove() -> Text? {
+  fn remove(removed: Color) -> Text? {
     if @is_gone { return changed_elsewhere }
-    session.set_colors(side, session.chart.colors(side).filter(color => color != original))
+    kept = session.chart.colors(side).filter(color => color != removed)
+    session.set_colors(side, kept, "Removed the color {removed.name}")
   }
 
   fn close_unless(reason: Text?) {
@@ -44,8 +45,10 @@ pub view ColorDialog(side: Side, original: Color?, on.close) {
       <label>"Shade" <input type="color" value={edit @shade}/></label>
       if @refusal is some(refusal) { <p class="alert danger" role="alert">{refusal}</p> }
       <footer>
-        if original is not none {
-          <button type="button" class="danger" on.click={close_unless(remove())}>"Remove"</button>
+        if original is some(color) {
+          <button type="button" class="danger" on.click={close_unless(remove(color))}>
+            "Remove"
+          </button>
         }
         <button type="button" on.click={on.close()}>"Cancel"</button>
         <button class="primary">"Save"</button>

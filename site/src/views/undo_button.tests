@@ -29,8 +29,9 @@ table Step  | opening: List<Text>                          | typing: List<(Text,
   new_cable | ["Cable", "Start a new cable"]               | []                             | ["Clear this one"]                              | "Started a new cable"
 }
 
+// Reads each toast, without the × that dismisses it.
 fn messages(tab: BrowserTab) -> List<Text> {
-  tab.texts(css(".toast")).filter(text => text.starts_with("Undone: "))
+  tab.texts(css(".toast")).map(text => text.replace(" ×", ""))
 }
 
 test "each Undo says what its own step was, and one with no step left says nothing" {
