@@ -145,7 +145,8 @@ Opening offline and printing to a PDF were checked by hand, in Chromium.
   anything out of the log, and the page says so. Any change from another tab clears the pad, and goes
   back to the suggested wire.
 - No two colors may share a name, even in different rows, capitals or spacing.
-- Every Undo says what it took back, and there's no Redo.
+- Every Undo says what it took back, and there's no Redo. On a phone's Test screen, that's under the
+  pad, beside the Undo button, until the next change.
 - Undo goes back 200 changes, but not past a reload, another tab's change, or the start or end of a
   practice. It leaves the name alone, unless it brings back the cable before this one.
 - A practice stays in its own tab, and is thrown away when it ends.
@@ -157,4 +158,5 @@ leaves these:
 
 - data_table for the color chart and the splice, which are drawings in a fixed order.
 - menus and combobox for the binder, which should be one tap with every choice in sight.
+- toasts for Undo's message on a phone's Test screen, since the pad can scroll under any corner.
 - tooltips, since the page is meant for a touch screen, and uploads, since it opens no files.

@@ -30,6 +30,9 @@ type Step { before: Job, words: Text, is_new_cable: Bool = false }
 
 var history = undo.History<Step>.new(max_steps: 200)
 
+// What the latest Undo said, until there's another change.
+pub var undone: Text? = none
+
 // A change to `chart`, which waits to be told the binder that the tested pairs were under.
 pub data BinderQuestion { shown: Job, chart: Chart, words: Text }
 
@@ -119,6 +122,7 @@ fn warn_of_other_tab() {
 
 fn start_afresh() {
   @history.clear()
+  @undone = none
   choose(none)
 }
 
@@ -135,6 +139,7 @@ fn change<E>(
   if not save(shown, make_change) { return false }
   if @job != before {
     @history.record(Step { before, words, is_new_cable })
+    @undone = none
     choose(none)
   }
 
@@ -151,7 +156,13 @@ pub fn undo_change() {
 
   // Typing the name isn't one of the steps, so the same cable keeps its latest name.
   if not step.is_new_cable { earlier.name = @job.name }
-  if save(@job, it => it = copy earlier) { toasts.show("Undone: {step.words}") }
+  if not save(@job, it => it = copy earlier) { return }
+
+  // On a phone a toast would cover the pad, so the test screen shows this in its place.
+  message = "Undone: {step.words}"
+  toasts.show(message)
+  @undone = message
+  Window.scroll_into_view("undone")
 }
 
 // Calls out a wire, or with none the suggested one, and clears the pad for it.

@@ -42,11 +42,14 @@ pub view Testing(on.show_repairs) {
 view LastTap() {
   <div class="last-tap">
     <p role="status">
-      if session.job.log.last() is some(entry) {
-        "Last: {wording.entry(entry)}"
-      } else {
-        "Nothing is logged yet."
-      }
+      if session.undone is some(message) { <strong id="undone">{message}</strong> }
+      <span>
+        if session.job.log.last() is some(entry) {
+          "Last: {wording.entry(entry)}"
+        } else {
+          "Nothing is logged yet."
+        }
+      </span>
     </p>
     <UndoButton/>
   </div>

@@ -1,6 +1,6 @@
 import test_tabs { BrowserTab, css, wait }
 import ../rules/shorthand { job_of }
-import ./driver { open_job, tap }
+import ./driver { open_job, read_all, tap }
 
 with test_tabs
 
@@ -54,4 +54,33 @@ test "each Undo says what its own step was, and one with no step left says nothi
 
   tab.press("ctrl+z")
   expect messages(tab) == []
+}
+
+// Whether the message is wholly in the window, and none is over the pad.
+fn is_clear_of_the_pad(tab: BrowserTab, message: Str, window_height: Int) -> Bool {
+  shown = tab.bounding_box(css("#undone, .toast", showing: message))
+  covers_pad =
+    messages(tab) != [] and tab.bounding_box(css(".toasts")).overlaps(tab.bounding_box(css(".pad")))
+  0.0 <= shown.y and shown.y + shown.height <= F64(window_height) and not covers_pad
+}
+
+test "on a phone, the message is in sight and doesn't cover the pad" {
+  set_time_limit(120s)
+  (width, height) = each((360, 740), (320, 520), (740, 360), (768, 360))
+  tab = open_job(job_of(2, "1t"))
+  tab.resize(width, height)
+  tap(tab, ["Silent", "Silent", "Silent"])
+
+  // The first of these brings back the pad, which pushes the Undo button down.
+  for wire in ["2 ring", "2 tip"] {
+    tab.click("Undo")
+    expect is_clear_of_the_pad(tab, "Undone: {wire} was silent", height)
+  }
+
+  tap(tab, ["Repairs", "Undo"])
+  expect messages(tab).first() == "Undone: 1 ring was silent"
+  tab.click("Test")
+  expect messages(tab) == [] or is_clear_of_the_pad(tab, "Undone: 1 ring was silent", height)
+  tab.click("Silent")
+  expect read_all(tab, ".last-tap p") == "Last: 1 ring was silent"
 }
