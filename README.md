@@ -62,6 +62,11 @@ These are only tested: that a tap logs the wire that was called out, that "Tap f
 practice cable, that the session's other edits save the log as it was, and that Undo, which replaces
 the whole job, puts back the right one.
 
+**No tap or resplice is logged on a chart other than the one shown** (job.stet, app.stet). It's proved
+that each is logged only on the chart that it's given as the one shown, and that the page logs one only
+on a job that has passed the check for an outdated edit, below. That the job it gives as shown is the
+one that was on the screen is only tested.
+
 **Marking a repair doesn't hide another fault** (job.stet, resplice.stet). It's proved that a resplice
 makes just its own pairs untested, and leaves every other pair as good or as faulty as it was. It's
 also proved that marking a repair takes in either all of another's pairs, or none. That it takes in
@@ -109,8 +114,8 @@ These are proved too:
   rules are checked at run time, as it's read.
 - Adding or removing a line changes that line alone (job.stet).
 - The check for an outdated edit passes just when the chart and the lines are those that were shown,
-  and the log has only grown. Otherwise the job stays as it is (job.stet). That each edit goes through
-  this check, with the job that was on the screen, is only tested.
+  and the log has only grown. Otherwise the job stays as it is (job.stet). That edits other than taps
+  and resplices go through this check is only tested.
 
 These are only tested too:
 

@@ -38,6 +38,14 @@ claim never uses Job.new except [session.first_job, session.clear_job, session.s
 claim never uses session.save except [session.change, session.undo_change, session.rename]
 claim never uses Storage.set except [session.save, session.start_practice, session.end_practice]
 
+// A tap or a resplice is logged only on a job that has passed the check for another tab's changes.
+claim before Job.record_tone(job, _, _, _) { was_checked(job) }
+claim before Job.record_resplice(job, _, _) { was_checked(job) }
+
+spec fn was_checked(job: Job) -> Bool {
+  any Job.continues(checked, _) returned true { identical(checked, job) }
+}
+
 // Pairs are marked as respliced, and the job is cleared, only after a yes.
 claim before session.mark_respliced(_, _) { dialog.confirm returned true }
 claim before session.clear_job(_) { dialog.confirm returned true }

@@ -106,12 +106,18 @@ pub fn end_practice() {
 
 // Returns false, and says why, if another tab has left `shown` out of date.
 fn save<E>(take shown: Job, make_change: pure fn(edit Job) fails E) -> ignorable Bool fails E {
-  if @is_practice {
-    @drill.change(it => if edit it is some(made_up) { make_change(edit made_up.job) })
-    return true
+  is_saved = if @is_practice {
+    @drill.change(it => {
+      if edit it is some(made_up) {
+        change_unless_outdated(edit made_up.job, shown, make_change)
+      } else {
+        false
+      }
+    })
+  } else {
+    @saved.change(it => change_unless_outdated(edit it, shown, make_change))
   }
 
-  is_saved = @saved.change(it => change_unless_outdated(edit it, shown, make_change))
   if not is_saved { warn_of_other_tab() }
   is_saved
 }
@@ -190,7 +196,12 @@ pub action record(outcome: Outcome) {
   skip if running
 
   sent = copy (@toned else return)
-  change(@job, wording.entry(:tone(sent, outcome)), it => it.record_tone(sent, outcome))
+  shown = copy @job
+  change(
+    shown,
+    wording.entry(:tone(sent, outcome)),
+    it => it.record_tone(sent, outcome, shown.chart),
+  )
   await sleep(bounce_time)
 }
 
@@ -198,7 +209,9 @@ pub fn record_same_colors() { record(:heard(@same_colors else return)) }
 
 pub fn mark_respliced(pairs: [Int], shown: Job) {
   entry = Entry.respliced(pairs)
-  if not change(shown, wording.entry(entry), it => it.record_resplice(pairs)) { return }
+  if not change(shown, wording.entry(entry), it => it.record_resplice(pairs, shown.chart)) {
+    return
+  }
 
   // Another tab may have heard one of these wires on a further pair.
   if @job.log.last() != entry { warn_of_other_tab() }

@@ -68,11 +68,14 @@ fn Job.continues(self, earlier: Job) -> Bool {
     and @log[..earlier.log.size] == earlier.log
 }
 
-pub fn Job.record_tone(edit self, sent: Wire, outcome: Outcome) {
+// `shown` is the chart that the technician was looking at. On another, the numbers may stand for
+// other colors, so this and `record_resplice` log nothing.
+pub fn Job.record_tone(edit self, sent: Wire, outcome: Outcome, shown: Chart) {
   spec entry = Entry.tone(sent, outcome)
-  claim @log == if is_within(entry, @chart) { old @log + [entry] } else { old @log }
+  claim @log
+    == if shown == @chart and is_within(entry, @chart) { old @log + [entry] } else { old @log }
 
-  _ = @record(:tone(sent, outcome))
+  if shown == @chart { _ = @record(:tone(sent, outcome)) }
 }
 
 // Whether every tone that was sent on these pairs, and heard, arrived on one of them.
@@ -92,8 +95,9 @@ fn is_self_contained(pairs: [Int], log: [Entry]) -> Bool {
 }
 
 // Logs nothing if that would forget a tone which shows a fault on some other pair.
-pub fn Job.record_resplice(edit self, pairs: [Int]) {
-  spec is_accepted = is_self_contained(pairs, old @log)
+pub fn Job.record_resplice(edit self, pairs: [Int], shown: Chart) {
+  spec is_accepted = shown == old @chart
+    and is_self_contained(pairs, old @log)
     and every pair in pairs { old @chart.has_pair(pair) }
   claim @log == if is_accepted { old @log + [Entry.respliced(pairs)] } else { old @log }
 
@@ -111,7 +115,7 @@ pub fn Job.record_resplice(edit self, pairs: [Int]) {
     }
   }
 
-  if is_self_contained(pairs, @log) { _ = @record(:respliced(pairs)) }
+  if shown == @chart and is_self_contained(pairs, @log) { _ = @record(:respliced(pairs)) }
 }
 
 // Returns false if there's no such pair, or it already serves someone.

@@ -7,6 +7,13 @@ test "a tone outside the cable is refused" {
   expect not job.record(log_of(each("26t", "25t>26t", "0r>x"))[0])
 }
 
+test "nothing is logged by the numbers of another chart" {
+  var job = job_of(25, "1>x")
+  job.record_tone(tip_of(2), :silent, orange_first(25))
+  job.record_resplice([1], orange_first(25))
+  expect job.log == log_of("1>x")
+}
+
 test "a pair serves one line" {
   var job = job_of(25, "")
   expect job.add_line(4, "Mill")
@@ -90,7 +97,7 @@ test "a logged color's capitals and spacing can change" {
   var job = job_of(25, "")
   saved_before = Color { ..standard_rings[0], name: "Sky  Blue" }
   job.redefine_color(standard_rings[0], saved_before)
-  job.record_tone(tip_of(1), :silent)
+  job.record_tone(tip_of(1), :silent, copy job.chart)
   name = each("Sky Blue", "SKY BLUE", "Skyblue")
   job.redefine_color(saved_before, Color { ..saved_before, name })
   expect job.chart.rings[0].name == name

@@ -26,7 +26,7 @@ test "a resplice forgets the tones of just the repairs that it takes in" (
   if findings.is_empty() { return }
   marked = findings[choice % findings.size]
   asked = Resplice.of(marked, findings)
-  job.record_resplice(asked.pairs)
+  job.record_resplice(asked.pairs, copy job.chart)
   survey = Survey.of(job.log)
   for finding in findings {
     was_asked = finding == marked or asked.findings.has(finding)
