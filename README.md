@@ -21,16 +21,15 @@ has no server. It keeps one cable in the browser, and opens offline after the fi
     stet prove          # proves the claims
     stet release        # writes the site to site/dist
 
-## Open questions
+## Limits
 
-- **Do the binders always follow the pairs' color code?** The page assumes so, as in the standard
-  code, and that a bundle has one pair for each tip color with each ring color. It can't describe
-  12- and 13-pair units, or the super-units of a cable over 600 pairs.
-- **Can one tone be heard on several wires?** The brief has one arrival or silence, so a short
-  between wires shows only if two tones are logged on the same wire. If the listener stops at the
-  expected wire each time, a shorted pair is called good.
-- **Is a group always a whole bundle?** The page assumes so. Five pairs of one tip color, or part of a
-  bundle, are listed as single swaps, and a run of rings without their tips as single wires.
+- **A tone has one arrival.** If it's heard on several wires, tap the lowest-numbered, tip before ring,
+  as the pad says. A short then shows as a cross once both wires are toned. Good means that both wires
+  arrived in place. It doesn't rule out a short or a ground, and the repair list says so.
+- **Binders follow the pairs' code,** and a bundle has one pair for each tip color with each ring
+  color. Units of 12 or 13 pairs, and cables over 600, aren't covered.
+- **A group is a whole bundle.** Smaller ones, such as five pairs of one tip color, are listed as single
+  faults, and so is a run of rings without their tips.
 
 ## The rules, and what's proved
 

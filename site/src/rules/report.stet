@@ -7,6 +7,9 @@ import ./survey { Survey, an_outcome_needs_a_tone, has_failed, has_passed, last_
 import ./wire { Wire, ring_of, tip_of }
 import ./wording { pair_list }
 
+pub const meaning_of_good =
+  "Good means that both wires arrived in place. It doesn't rule out a short or a ground."
+
 // `affects` names the lines in service that run through the fault.
 pub data Repair { finding: Finding, title: Text, remedy: Text, affects: List<Text> }
 
@@ -101,7 +104,8 @@ pub fn Report.text(self) -> Text {
   }
 
   if not @outages.is_empty() { lines += ["", "LINES OUT"] + @outages }
-  lines += ["", "GOOD SPARES: {listed(@spares)}", "NOT FULLY TESTED: {listed(@unfinished)}", ""]
+  lines += ["", "GOOD SPARES: {listed(@spares)}", meaning_of_good]
+  lines += ["NOT FULLY TESTED: {listed(@unfinished)}", ""]
   lines.join("\n")
 }
 

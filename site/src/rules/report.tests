@@ -23,6 +23,7 @@ test "the list puts people's lines first, and keeps untested pairs out of the sp
     Mill, on pair 8, could move to spare pair 6.
 
     GOOD SPARES: pairs 1, 3, 6, 12
+    Good means that both wires arrived in place. It doesn't rule out a short or a ground.
     NOT FULLY TESTED: pairs 4–5, 7, 9–11
 
     """

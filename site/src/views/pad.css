@@ -1,6 +1,7 @@
 .pad { touch-action: manipulation; }
 [role="group"] { display: grid; gap: 0.35rem; }
 h3 { margin: 0; color: var(--muted-foreground); font-size: 0.8rem; font-weight: 500; }
+.hint { margin-block: -0.35rem -0.15rem; color: var(--muted-foreground); font-size: 0.75rem; }
 
 button { height: auto; min-width: 0; }
 button[aria-pressed="true"] { border-color: var(--foreground); box-shadow: inset 0 0 0 1.5px var(--foreground); }

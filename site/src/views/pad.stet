@@ -10,6 +10,7 @@ import ./insulation { Ribbon, Swatch, WirePicture }
 pub view Pad(sent: Wire) {
   <section class="pad panel">
     <h2 class="eyebrow"><Icon name={icons.ear}/>"Where did it arrive?"</h2>
+    <p class="hint">"On several wires? Tap the lowest-numbered, tip before ring."</p>
     if session.chart.has_binders() { <Binders binder={session.binder}/> }
     <div class="quick">
       <button

@@ -4,7 +4,7 @@ import icons { Icon }
 import widgets/dialog
 import widgets/toasts
 import ../rules/finding { Finding }
-import ../rules/report { Repair, Report }
+import ../rules/report { Repair, Report, meaning_of_good }
 import ../rules/resplice { Resplice }
 import ../rules/wording { code_name, evidence, pair_list, title }
 import ../session
@@ -67,6 +67,7 @@ pub view Repairs() {
       </ul>
     }
     <h3 class="eyebrow">"Good spares"</h3>
+    <p class="muted">{meaning_of_good}</p>
     <Spares spares={@report.spares}/>
     if not @report.unfinished.is_empty() {
       <h3 class="eyebrow">"Not fully tested"</h3>

@@ -91,6 +91,7 @@ test "the printed sheet has all of the list, and no buttons" {
   tab = open_list()
   listed = read_all(tab, "article :is(h2, h3, h4, p, small, ul li)")
   expect tab.is_visible("Print") and listed.contains("Pairs 3 and 4 swapped")
+  expect listed.contains("Good spares | Good means that both wires arrived in place.")
   tab.set_printing(true)
   expect read_all(tab, "article :is(h2, h3, h4, p, small, ul li)") == listed
   expect tab.texts(css("button")) == []
@@ -104,4 +105,21 @@ test "a run whose ends aren't found is suspected on the sheet and in the text" {
   copied = tab.copied() else panic("nothing was copied")
   expect copied.contains("1. Pairs 8–9 shifted up by one pair (suspected)")
   expect copied.contains("Shown by 4 wires; its ends aren't found yet.")
+}
+
+test "a short that's tapped as the pad says is a cross, and the list says what good means" {
+  tab = open_job(job_of(6, ""))
+  expect tab.is_visible("On several wires? Tap the lowest-numbered, tip before ring.")
+  while not tab.is_visible("See the repair list") {
+    is_shorted = ["Pair 3 tip", "Pair 4 tip"].has(read_all(tab, ".called-wire"))
+    if is_shorted { tap(tab, ["White", "Green stripe"]) } else { tap(tab, ["Same colors"]) }
+  }
+
+  tap(tab, ["See the repair list", "Copy"])
+  expect read_all(tab, ".repair h4 span") == "Tones crossed on 3 tip | Confirmed"
+  expect read_all(tab, ".spares b") == "1 | 2 | 5 | 6"
+  meaning = "Good means that both wires arrived in place. It doesn't rule out a short or a ground."
+  expect read_all(tab, "article > :is(h3, p)") == "Repairs | Good spares | {meaning}"
+  copied = tab.copied() else panic("nothing was copied")
+  expect copied.contains("GOOD SPARES: pairs 1–2, 5–6\n{meaning}\n")
 }
