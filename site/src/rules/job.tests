@@ -103,6 +103,19 @@ test "a logged color's capitals and spacing can change" {
   expect job.chart.rings[0].name == name
 }
 
+test "a logged color can't take a name that another could have beside it" {
+  var job = job_of(25, "")
+  logged = Color { ..standard_rings[0], name: "Skyblue" }
+  other = Color { ..standard_rings[1], name: "Sky Blue" }
+  job.redefine_color(standard_rings[0], logged)
+  job.redefine_color(standard_rings[1], other)
+  job.record_tone(tip_of(1), :silent, copy job.chart)
+  job.redefine_color(other, Color { ..other, name: "Pink" })
+  expect job.redefine_color(logged, Color { ..logged, name: other.name }) fails NameInLog {
+    pair: 1,
+  }
+}
+
 test "a job reads back as it was saved, unless it's been damaged" {
   var job = job_of(50, "1 2t>x 3>30")
   expect job.add_line(4, "Mill") and job.record(:respliced([3, 30]))
