@@ -143,8 +143,8 @@ Opening offline and printing to a PDF were checked by hand, in Chromium.
   which binder the tested pairs were under, and puts the whole log there. A bundle that's too short
   for the log can't be chosen. The change and its answer are one step for Undo.
 - A color can't be renamed while it's on a pair that the log names, or on that pair's binder if there
-  are several bundles. Its shade, capitals and spacing can change, so "Skyblue" may become "Sky Blue".
-  Any other color can be renamed, and keeps its wires.
+  are several bundles. Its shade, capitals and spacing can change, but joining or splitting its words
+  makes a new name. Any other color can be renamed, and keeps its wires.
 - A tap or an edit isn't saved if another tab has meanwhile changed the chart or the lines, or taken
   anything out of the log, and the page says so. Any change from another tab clears the pad, and goes
   back to the suggested wire.

@@ -21,8 +21,9 @@ pub fn Shade.hex(self) -> Text { "#{@red.hex(2)}{@green.hex(2)}{@blue.hex(2)}" }
 // Names that differ only in their capitals sound the same over a radio, so they share a key.
 pub fn Color.spoken(self) -> Text { unicode.name_key(@name) }
 
-// What's left of the name without its capitals and its spacing.
-pub fn Color.letters(self) -> Text { unicode.words(@spoken()).join("") }
+// This ignores the spacing of the words too. A name that was saved long ago may have doubled
+// spaces.
+pub fn Color.words(self) -> Text { unicode.words(@spoken()).join(" ") }
 
 pub const standard_tips: List<Color> = [
   Color { name: "White", shade: Shade.of(0xf6f4ee) },
@@ -42,6 +43,6 @@ pub const standard_rings: List<Color> = [
 
 expect Shade.parse("#1f6fd6") == Shade { red: 31, green: 111, blue: 214 }
 expect Shade.parse("blue") is none
-expect Color { ..standard_rings[0], name: "Sky \u{a0}BLUE" }.letters() == "skyblue"
+expect Color { ..standard_rings[0], name: "Sky \u{a0}BLUE" }.words() == "sky blue"
 
 test "a shade reads back from its text" (shade: Shade) { expect Shade.parse(shade.hex()) == shade }

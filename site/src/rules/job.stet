@@ -215,7 +215,7 @@ pub fn Job.redefine_color(edit self, before: Color, after: Color) {
   }
 
   claim if fails NameInLog { pair } {
-    after.letters() != before.letters()
+    after.words() != before.words()
       and @chart.is_marked_with(pair, before)
       and any entry in @log { entry.names(pair) }
   }
@@ -223,7 +223,7 @@ pub fn Job.redefine_color(edit self, before: Color, after: Color) {
   tips = @chart.tips.map(color => if color == before { after } else { color })
   rings = @chart.rings.map(color => if color == before { after } else { color })
   redefined = Chart(tips, rings, @chart.pair_count)
-  if after.letters() != before.letters() {
+  if after.words() != before.words() {
     if @logged_with(before) is some(pair) { fail NameInLog { pair } }
   }
 
@@ -268,18 +268,18 @@ spec fn is_redefined(was: [Color], now: [Color], before: Color, after: Color) ->
 
 spec fn keeps_its_names(pair: Int, was: Chart, now: Chart) -> Bool {
   (before, after) = (was.marking_of(pair), now.marking_of(pair))
-  are_spelled_alike(before.pair, after.pair)
-    and (not was.has_binders() or are_spelled_alike(before.binder, after.binder))
+  have_same_words(before.pair, after.pair)
+    and (not was.has_binders() or have_same_words(before.binder, after.binder))
 }
 
-spec fn are_spelled_alike(one: Code, other: Code) -> Bool {
-  one.tip.letters() == other.tip.letters() and one.ring.letters() == other.ring.letters()
+spec fn have_same_words(one: Code, other: Code) -> Bool {
+  one.tip.words() == other.tip.words() and one.ring.words() == other.ring.words()
 }
 
 proof fn names_are_kept(pair: Int, was: Chart, now: Chart, before: Color, after: Color) {
   require was.has_pair(pair) and now.pair_count == was.pair_count
   require is_redefined(was.tips, now.tips, before, after)
   require is_redefined(was.rings, now.rings, before, after)
-  require after.letters() == before.letters() or not was.is_marked_with(pair, before)
+  require after.words() == before.words() or not was.is_marked_with(pair, before)
   claim keeps_its_names(pair, was, now)
 }

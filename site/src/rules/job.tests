@@ -98,7 +98,7 @@ test "a logged color's capitals and spacing can change" {
   saved_before = Color { ..standard_rings[0], name: "Sky  Blue" }
   job.redefine_color(standard_rings[0], saved_before)
   job.record_tone(tip_of(1), :silent, copy job.chart)
-  name = each("Sky Blue", "SKY BLUE", "Skyblue")
+  name = each("Sky Blue", "SKY BLUE", " sky   blue")
   job.redefine_color(saved_before, Color { ..saved_before, name })
   expect job.chart.rings[0].name == name
 }
