@@ -177,3 +177,33 @@ test "no edit is made to a cable that another tab has changed, other than by log
     expect (attempt, tab.has_text(css(".toast"), "another tab has changed")) == (attempt, true)
   }
 }
+
+// This is just as the page saved it while a logged color could still be renamed.
+const saved_earlier = [
+  `{"name":"Creek Road","chart":{"tips":[`,
+  `{"name":"White","shade":{"red":246,"green":244,"blue":238}},`,
+  `{"name":"Red","shade":{"red":214,"green":47,"blue":47}}],`,
+  `"rings":[{"name":"Sky  Blue","shade":{"red":31,"green":111,"blue":214}},`,
+  `{"name":"Orange","shade":{"red":245,"green":130,"blue":32}}],`,
+  `"pair_count":6},"log":[`,
+  `{"tone":[{"pair":1,"side":"tip"},{"heard":{"pair":1,"side":"tip"}}]},`,
+  `{"tone":[{"pair":1,"side":"ring"},{"heard":{"pair":1,"side":"ring"}}]},`,
+  `{"tone":[{"pair":2,"side":"tip"},{"heard":{"pair":2,"side":"tip"}}]},`,
+  `{"tone":[{"pair":2,"side":"ring"},{"heard":{"pair":2,"side":"ring"}}]},`,
+  `{"tone":[{"pair":3,"side":"tip"},{"heard":{"pair":3,"side":"tip"}}]},`,
+  `{"tone":[{"pair":3,"side":"ring"},"silent"]},`,
+  `{"tone":[{"pair":5,"side":"tip"},{"heard":{"pair":5,"side":"tip"}}]},`,
+  `{"tone":[{"pair":5,"side":"ring"},{"heard":{"pair":5,"side":"ring"}}]},`,
+  `{"respliced":[2]}],"lines":[[1,"Mill"]]}`,
+]
+
+test "a cable that an earlier version saved opens with the same pairs good" {
+  tab = open_tab("/")
+  tab.store(:unsent, "job", saved_earlier.join(""))
+  tab.reload()
+  expect tab.texts(css(".dots .good")) == ["1", "5"] and tab.texts(css(".dots .faulty")) == ["3"]
+
+  // Saving the color tidies its doubled space, which isn't a new name.
+  tap(tab, ["Colors", "Edit Sky Blue", "Save"])
+  expect saved_job(tab).chart.rings[0].name == "Sky Blue"
+}
