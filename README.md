@@ -51,6 +51,7 @@ one of its wires was silent or went astray, or such a tone arrived on it.
 that a wire is tested only if the log has a tone on it, that a finding's evidence is all real tones,
 and that a finding is confirmed exactly when every wire of its pattern has been tested. For a shifted
 run, that takes in every wire from the pair before it to the pair after it, where the cable has those.
+That the screen and the text say Confirmed or Suspected to match is only tested.
 
 **Only a tap adds a tone to the log** (job.stet, and the top of site/src/app.stet). It's proved that
 logging a tone or a resplice adds just that entry, and that no other method of a job changes the
@@ -85,8 +86,10 @@ which binders have room for the log. That the page offers just those, and gives 
 that you chose, is only tested.
 
 **Renaming a color can't pass another pair** (job.stet). It's proved that no number changes, and that
-every pair in the log keeps the names of its colors and its binder, apart from capitals and spacing. A name is
-refused on account of the log only if it's a new one, for a color on a logged pair or its binder.
+every pair in the log keeps the names of its colors and its binder. These are only tested: that just
+capitals and spacing are ignored in comparing names, and that the other colors can still be renamed.
+Each of these proofs is about one change. Whole series of changes are tested, against a plain list of
+the pairs that were toned.
 
 **A finding is backed by a fault, and its remedy leaves good pairs alone** (diagnosis.stet). It's
 proved that every wire that was silent or went astray is in some finding, and that every finding has
@@ -120,7 +123,9 @@ These are only tested too:
 
 - The order of the suggestions, and that following them comes to an end.
 - All that the page shows, such as the drawings, the counts and the lists.
-- Saving, working in two tabs, and that the print styles keep all of the list.
+- Saving, opening a cable that an earlier version saved, and working in two tabs.
+- That every Undo says what it took back, clear of the pad, and that the print styles keep all of the
+  list.
 
 Opening offline and printing to a PDF were checked by hand, in Chromium.
 

@@ -21,8 +21,7 @@ pub fn Shade.hex(self) -> Text { "#{@red.hex(2)}{@green.hex(2)}{@blue.hex(2)}" }
 // Names that differ only in their capitals sound the same over a radio, so they share a key.
 pub fn Color.spoken(self) -> Text { unicode.name_key(@name) }
 
-// This ignores the spacing of the words too. A name that was saved long ago may have doubled
-// spaces.
+// This ignores how the words are spaced too, since a saved name may have doubled spaces.
 pub fn Color.words(self) -> Text { unicode.words(@spoken()).join(" ") }
 
 pub const standard_tips: List<Color> = [
