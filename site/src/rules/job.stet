@@ -231,8 +231,6 @@ pub fn Job.redefine_color(edit self, before: Color, after: Color) {
     every pair: Int {
       if entry.names(pair) { keeps_its_names(pair, @chart, redefined) }
     }
-  } by {
-    if entry.names(pair) { names_are_kept(pair, @chart, redefined, before, after) }
   }
 
   @chart = redefined
@@ -274,12 +272,4 @@ spec fn keeps_its_names(pair: Int, was: Chart, now: Chart) -> Bool {
 
 spec fn have_same_words(one: Code, other: Code) -> Bool {
   one.tip.words() == other.tip.words() and one.ring.words() == other.ring.words()
-}
-
-proof fn names_are_kept(pair: Int, was: Chart, now: Chart, before: Color, after: Color) {
-  require was.has_pair(pair) and now.pair_count == was.pair_count
-  require is_redefined(was.tips, now.tips, before, after)
-  require is_redefined(was.rings, now.rings, before, after)
-  require after.words() == before.words() or not was.is_marked_with(pair, before)
-  claim keeps_its_names(pair, was, now)
 }
