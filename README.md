@@ -10,6 +10,8 @@ repair list with the good spares.
    binder and the colors that it arrives on, or **Same colors**, or **Silent**.
 3. Copy or print the list under **Repairs**. Mark each fault as respliced, and its wires are called
    out again.
+4. Write off the pairs that won't be mended, from their repair or under **Cable**, and **Move** their
+   lines to good spares. The list then has both, for the office.
 
 With no cable at hand, press **Practice** for one that has six hidden faults.
 
@@ -159,6 +161,33 @@ Opening offline and printing to a PDF were checked by hand, in Chromium.
 - Undo goes back 200 changes, but not past a reload, another tab's change, or the start or end of a
   practice. It leaves the name alone, unless it brings back the cable before this one.
 - A practice stays in its own tab, and is thrown away when it ends.
+
+### Writing off
+
+- Pairs are typed as in "3, 21-25", with a hyphen or an en dash, and need a reason. One mistake refuses
+  them all. A pair that's typed twice counts once. Reasons share a row if only their spacing differs.
+- A written-off pair isn't good, a spare or "Not fully tested", and its line is out. Only **Restore**, or
+  Undo, brings it back, with the status that its tones give.
+- It's never called out, but its wires can be picked by hand. Spot checks and the search for a run's end
+  go to other pairs. Its tones still count against other pairs, and a finding that needs its untested
+  wires stays Suspected.
+- It's left out of a stretch of silent pairs. Any other repair stays as it is until all of its pairs are
+  written off, and then goes. A repair's **Write off** fills in those that aren't written off yet.
+- Marking a repair as respliced also takes in a written-off pair on which one of its tones arrived,
+  since that tone is forgotten. The question names the pair, and it stays written off.
+- Write-offs and restores are in the log, so the rules above on colors, size, binders and renaming hold
+  for them too, even once the pair is restored. Neither breaks off the pair or the bundle being tested.
+
+### Moving a line
+
+- Any line can move, but only onto a pair that's a good spare when you confirm. The spare that the list
+  offers is chosen beforehand. If it offers none, you have to choose.
+- **Move all** makes every offered move, or none. A line with no offer stays where it is.
+- "Lines moved" gives a line's first and latest pairs, unless it's back on its first. Two lines with the
+  same first pair are in order of their latest.
+- Moves keep their numbers when the chart changes, and a size that would leave out a moved line's first
+  pair is refused. Removing a line forgets its move.
+- Each write-off, restore, move and Move all is one step for Undo. A new cable starts with none.
 
 ## Stet's parts
 
