@@ -207,3 +207,28 @@ test "a cable that an earlier version saved opens with the same pairs good" {
   tap(tab, ["Colors", "Edit Sky Blue", "Save"])
   expect saved_job(tab).chart.rings[0].name == "Sky Blue"
 }
+
+test "and with the list that it had before pairs could be written off" {
+  tab = open_tab("/")
+  tab.store(:unsent, "job", saved_earlier.join("").replace(`[1,"Mill"]`, `[1,"Mill"],[3,"Farm"]`))
+  tab.reload()
+  tap(tab, ["Repairs", "Copy"])
+  expect tab.copied() == """
+    Repair list: Creek Road
+    2 of 6 pairs good, with 6 of 12 wires tested.
+
+    REPAIRS
+    1. Wire 3 ring silent (confirmed)
+       Remake the joint of 3 ring (Sky  Blue, Red stripe, bundle 1), and look for a break near the cut.
+       Shown by 1 wire.
+       Affects Farm (pair 3).
+
+    LINES OUT
+    Farm, on pair 3, could move to spare pair 5.
+
+    GOOD SPARES: pair 5
+    Good means that both wires arrived in place. It doesn't rule out a short or a ground.
+    NOT FULLY TESTED: pairs 2, 4, 6
+
+    """
+}
