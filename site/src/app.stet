@@ -22,7 +22,13 @@ import ./views/undo_button { UndoButton }
 const config = site.Config { offline: site.Offline { files: ["icon.svg"] } }
 
 // Only a tap adds a tone: on the pad, by its keys, or by "Tap for me" on the practice cable.
-claim never uses Job.record except [Job.record_tone, Job.record_resplice]
+claim never uses Job.record except [
+  Job.record_tone,
+  Job.record_resplice,
+  Job.write_off,
+  Job.restore,
+]
+
 claim never uses Job.record_tone except [session.record]
 claim never uses session.record except [pad.Pad, press, probe.Probe]
 

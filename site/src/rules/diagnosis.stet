@@ -15,7 +15,7 @@ const in_place_weight = 4
 // The harm to rule out is that a splicer is sent to cut into a pair that works.
 spec fn leaves_good_pairs_alone(finding: Finding, survey: Survey) -> Bool {
   every pair: Int {
-    if finding.touches(pair) { survey.status(pair) != :good }
+    if finding.touches(pair) { survey.status_by_tones(pair) != :good }
   }
 }
 
@@ -126,7 +126,7 @@ fn fits(finding: Finding, survey: Survey) -> Bool {
   too_many = if finding.pattern.is_wide() { finding.seen.size } else { 1 }
   objections(finding, survey) < too_many
     and finding.seen.any(seen => survey.is_astray(seen.sent))
-    and finding.pairs().all(pair => survey.status(pair) != :good)
+    and finding.pairs().all(pair => survey.status_by_tones(pair) != :good)
 }
 
 // Weighs the predictions that a tone has disproved, or whose place another tone has taken.

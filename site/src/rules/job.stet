@@ -1,9 +1,12 @@
 // Everything that's saved about one cable.
 import json { Json }
+import unicode
 import ./chart { Chart, Code }
 import ./color { Color }
 import ./renumbering { Renumbering, Stranded }
-import ./survey { Entry, Survey, has_failed, has_passed, last_outcome }
+import ./survey {
+  Entry, Survey, has_failed, has_passed, stands_written_off, last_outcome, last_reason,
+}
 import ./wire { Outcome, Wire, ring_of, tip_of }
 
 // `lines` says who is served by each pair that's in service.
@@ -15,7 +18,9 @@ pub type Job {
 }
   claim every entry in @log { is_within(entry, @chart) }
   claim every pair, _ in @lines { @chart.has_pair(pair) }
-  claim every method except [record, record_tone, record_resplice, set_chart] { @log == old @log }
+  claim every method except [record, record_tone, record_resplice, write_off, restore, set_chart] {
+    @log == old @log
+  }
   claim every method except [set_chart, redefine_color] { @chart == old @chart }
   claim every method except [add_line, remove_line] { identical(@lines, old @lines) }
 
@@ -25,7 +30,8 @@ fn is_within(entry: Entry, chart: Chart) -> Bool {
   match entry {
     :tone(sent, :heard(arrival)) => chart.has_pair(sent.pair) and chart.has_pair(arrival.pair)
     :tone(sent, :silent) => chart.has_pair(sent.pair)
-    :respliced(pairs) => pairs.all(pair => chart.has_pair(pair))
+    :respliced(pairs) | :written_off(pairs, _) => pairs.all(pair => chart.has_pair(pair))
+    :restored(pair) => chart.has_pair(pair)
   }
 }
 
@@ -74,6 +80,7 @@ pub fn Job.record_tone(edit self, sent: Wire, outcome: Outcome, shown: Chart) {
   spec entry = Entry.tone(sent, outcome)
   claim @log
     == if shown == @chart and is_within(entry, @chart) { old @log + [entry] } else { old @log }
+  claim every pair: Int { last_reason(@log, pair) == last_reason(old @log, pair) }
 
   if shown == @chart { _ = @record(:tone(sent, outcome)) }
 }
@@ -100,6 +107,7 @@ pub fn Job.record_resplice(edit self, pairs: [Int], shown: Chart) {
     and is_self_contained(pairs, old @log)
     and every pair in pairs { old @chart.has_pair(pair) }
   claim @log == if is_accepted { old @log + [Entry.respliced(pairs)] } else { old @log }
+  claim every pair: Int { last_reason(@log, pair) == last_reason(old @log, pair) }
 
   // None of those pairs stays good on its old tones, and no other wire's tone is lost.
   claim every wire: Wire {
@@ -116,6 +124,42 @@ pub fn Job.record_resplice(edit self, pairs: [Int], shown: Chart) {
   }
 
   if shown == @chart and is_self_contained(pairs, @log) { _ = @record(:respliced(pairs)) }
+}
+
+pub type WriteOffError = no_reason | outside(pair: Int) | already(pair: Int)
+
+// Writes off all of the pairs, or none.
+pub fn Job.write_off(edit self, pairs: [Int], reason: Str) {
+  claim fails
+    == (unicode.trim(reason).is_empty() or any pair in pairs {
+      not @chart.has_pair(pair) or stands_written_off(old @log, pair)
+    })
+
+  claim @log == if fails { old @log } else { old @log + [Entry.written_off(pairs, reason)] }
+  claim every pair: Int {
+    last_reason(@log, pair)
+      == if succeeds and pairs.has(pair) { some(reason) } else { last_reason(old @log, pair) }
+  }
+
+  survey = Survey.of(@log)
+  for pair in pairs {
+    if not @chart.has_pair(pair) { fail WriteOffError.outside(pair) }
+    if survey.is_written_off(pair) { fail WriteOffError.already(pair) }
+  }
+
+  if unicode.trim(reason).is_empty() { fail WriteOffError.no_reason }
+  _ = @record(:written_off(pairs, reason))
+}
+
+// Logs nothing unless the pair is written off.
+pub fn Job.restore(edit self, pair: Int) {
+  claim @log
+    == if stands_written_off(old @log, pair) { old @log + [Entry.restored(pair)] } else { old @log }
+  claim every other: Int {
+    last_reason(@log, other) == if other == pair { none } else { last_reason(old @log, other) }
+  }
+
+  if Survey.of(@log).is_written_off(pair) { _ = @record(:restored(pair)) }
 }
 
 // Returns false if there's no such pair, or it already serves someone.
@@ -159,6 +203,7 @@ pub fn Job.set_chart(edit self, take chart: Chart, binder: Code? = none) {
   claim if fails { identical(self, old self) }
   claim if succeeds { @chart == old chart and change.is_same_log(old @log, @log) }
   claim if succeeds { change.keeps_results(old @log, @log) }
+  claim if succeeds { change.keeps_write_offs(old @log, @log) }
 
   // The harm to rule out is that tones go under a binder that nobody said they were under.
   spec needs_binder = change.to.has_binders() and not change.from.has_binders() and old @log != []

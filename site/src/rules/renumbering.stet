@@ -3,7 +3,9 @@
 // The technicians saw colors and not numbers, so the log is renumbered to follow its colors.
 // Otherwise, putting the chart in another order would pass wires that nobody has tested.
 import ./chart { Chart, Code, Marking, no_two_pairs_sound_alike, sound_alike }
-import ./survey { Entry, an_outcome_needs_a_tone, has_passed, last_outcome }
+import ./survey {
+  Entry, an_outcome_needs_a_tone, has_passed, stands_written_off, last_outcome, last_reason,
+}
 import ./wire { Outcome, Wire, ring_of, tip_of }
 
 // A change of chart would have left this pair outside the cable.
@@ -14,12 +16,14 @@ pub data Renumbering { from: Chart, to: Chart, binder: Code }
 
 pub fn Renumbering.log(self, log: [Entry]) -> List<Entry> {
   claim if succeeds { @is_same_log(log, result) and @keeps_results(log, result) }
+  claim if succeeds { @keeps_write_offs(log, result) }
   claim if fails {
     any entry in log { @strands(entry) }
   }
 
   renumbered = log.map(entry => @entry(entry))
   proof same_log_keeps_results(self, log, renumbered)
+  proof same_log_keeps_write_offs(self, log, renumbered)
   renumbered
 }
 
@@ -29,8 +33,20 @@ fn Renumbering.entry(self, entry: Entry) -> Entry {
   match entry {
     :tone(sent, :heard(arrival)) => :tone(@wire(sent), :heard(@wire(arrival)))
     :tone(sent, :silent) => :tone(@wire(sent), :silent)
-    :respliced(pairs) => :respliced(pairs.map(pair => @pair(pair)).sorted())
+    :respliced(pairs) => :respliced(@pairs(pairs))
+    :written_off(pairs, reason) => :written_off(@pairs(pairs), reason)
+    :restored(pair) => :restored(@pair(pair))
   }
+}
+
+fn Renumbering.pairs(self, pairs: [Int]) -> List<Int> {
+  claim if succeeds {
+    @are_same_pairs(pairs, result)
+  } else {
+    any pair in pairs { @leaves_out(pair) }
+  }
+
+  pairs.map(pair => @pair(pair)).sorted()
 }
 
 fn Renumbering.wire(self, wire: Wire) -> Wire { Wire { ..wire, pair: @pair(wire.pair) } }
@@ -72,14 +88,21 @@ spec fn Renumbering.is_same_entry(self, was: Entry, now: Entry) -> Bool {
   match (was, now) {
     (:tone(one, outcome), :tone(other, renumbered)) =>
       @is_same_wire(one, other) and @is_same_outcome(outcome, renumbered)
-    (:respliced(ones), :respliced(others)) => (every one in ones {
-      any other in others { @is_same_pair(one, other) }
-    })
-      and every other in others {
-        any one in ones { @is_same_pair(one, other) }
-      }
+    (:respliced(ones), :respliced(others)) => @are_same_pairs(ones, others)
+    (:written_off(ones, reason), :written_off(others, kept)) =>
+      @are_same_pairs(ones, others) and reason == kept
+    (:restored(one), :restored(other)) => @is_same_pair(one, other)
     else => false
   }
+}
+
+spec fn Renumbering.are_same_pairs(self, ones: [Int], others: [Int]) -> Bool {
+  (every one in ones {
+    any other in others { @is_same_pair(one, other) }
+  })
+    and every other in others {
+      any one in ones { @is_same_pair(one, other) }
+    }
 }
 
 // No entry is added, dropped or moved, and each is about the same wires as before.
@@ -95,7 +118,8 @@ pub spec fn Renumbering.strands(self, entry: Entry) -> Bool {
   match entry {
     :tone(sent, :heard(arrival)) => @leaves_out(sent.pair) or @leaves_out(arrival.pair)
     :tone(sent, :silent) => @leaves_out(sent.pair)
-    :respliced(pairs) => any pair in pairs { @leaves_out(pair) }
+    :respliced(pairs) | :written_off(pairs, _) => any pair in pairs { @leaves_out(pair) }
+    :restored(pair) => @leaves_out(pair)
   }
 }
 
@@ -228,4 +252,23 @@ proof fn pass_is_kept(change: Renumbering, before: [Entry], after: [Entry], was:
   } by {
     tested_wire_has_a_match(change, before, after, wire)
   }
+}
+
+// The harm to rule out is that a grounded pair becomes a spare, by leaving its write-off behind.
+pub spec fn Renumbering.keeps_write_offs(self, before: [Entry], after: [Entry]) -> Bool {
+  (every was: Int {
+    every now: Int {
+      if @is_same_pair(was, now) { last_reason(before, was) == last_reason(after, now) }
+    }
+  })
+    and every now: Int {
+      if stands_written_off(after, now) {
+        any was: Int { @is_same_pair(was, now) }
+      }
+    }
+}
+
+proof fn same_log_keeps_write_offs(change: Renumbering, before: [Entry], after: [Entry]) {
+  require change.is_same_log(before, after)
+  claim change.keeps_write_offs(before, after)
 }

@@ -3,7 +3,9 @@ import ./diagnosis { diagnose, explains_every_fault, is_sound }
 import ./finding { Finding }
 import ./job { Job }
 import ./spares { Transfer, good_spares, is_rising, pairs_with, transfers }
-import ./survey { Survey, an_outcome_needs_a_tone, has_failed, has_passed, last_outcome }
+import ./survey {
+  Survey, an_outcome_needs_a_tone, has_failed, has_passed, stands_written_off, last_outcome,
+}
 import ./wire { Wire, ring_of, tip_of }
 import ./wording { pair_list }
 
@@ -13,7 +15,8 @@ pub const meaning_of_good =
 // `affects` names the lines in service that run through the fault.
 pub data Repair { finding: Finding, title: Text, remedy: Text, affects: List<Text> }
 
-// `unfinished` has every pair with an untested wire, even if it's already known to be faulty.
+// `unfinished` has every pair with an untested wire, even if it's already known to be faulty,
+// unless it's written off.
 pub data Report {
   heading: Text,
   summary: Text,
@@ -25,6 +28,7 @@ pub data Report {
 
 spec fn is_unfinished(job: Job, pair: Int) -> Bool {
   job.chart.has_pair(pair)
+    and not stands_written_off(job.log, pair)
     and (last_outcome(job.log, tip_of(pair)) is none
       or last_outcome(job.log, ring_of(pair)) is none)
 }
@@ -56,6 +60,7 @@ fn unfinished_pairs(job: Job, survey: Survey) -> List<Int> {
   claim every pair: Int {
     result.has(pair)
       == (job.chart.has_pair(pair)
+        and not survey.is_written_off(pair)
         and not (survey.is_tested(tip_of(pair)) and survey.is_tested(ring_of(pair))))
   }
 
@@ -63,6 +68,7 @@ fn unfinished_pairs(job: Job, survey: Survey) -> List<Int> {
 
   var pairs = List<Int>()
   for pair in 1..=job.chart.pair_count {
+    if survey.is_written_off(pair) { continue }
     if not (survey.is_tested(tip_of(pair)) and survey.is_tested(ring_of(pair))) { pairs.push(pair) }
   }
 

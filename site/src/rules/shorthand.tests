@@ -39,6 +39,13 @@ pub fn job_of(pair_count: Int, taps: Str) -> Job {
   job
 }
 
+// Returns such a job, with some pairs then written off as "Open".
+pub fn job_without(pair_count: Int, taps: Str, written_off: [Int]) -> Job {
+  var job = job_of(pair_count, taps)
+  job.write_off(written_off, "Open") catch _ { panic("those pairs can't be written off") }
+  job
+}
+
 // The standard chart, with its first two ring colors exchanged.
 pub fn orange_first(pair_count: Int) -> Chart {
   var rings = standard_rings

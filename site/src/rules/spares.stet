@@ -1,8 +1,8 @@
 // The good pairs that nobody is using, and the lines that could be moved onto them.
 import ./job { Job }
-import ./survey { Status, Survey, has_failed, has_passed }
+import ./survey { Status, Survey, has_failed, has_passed, stands_written_off }
 
-// A line whose pair is faulty. `spare` is none once the spares have run out.
+// A line whose pair is faulty or written off. `spare` is none once the spares have run out.
 pub data Transfer { key pair: Int, spare: Int? }
 
 pub spec fn is_rising(pairs: [Int]) -> Bool {
@@ -12,11 +12,14 @@ pub spec fn is_rising(pairs: [Int]) -> Bool {
 }
 
 pub spec fn is_spare(job: Job, pair: Int) -> Bool {
-  job.chart.has_pair(pair) and has_passed(job.log, pair) and not job.lines.has(pair)
+  job.chart.has_pair(pair)
+    and has_passed(job.log, pair)
+    and not stands_written_off(job.log, pair)
+    and not job.lines.has(pair)
 }
 
 pub spec fn is_out(job: Job, pair: Int) -> Bool {
-  job.lines.has(pair) and has_failed(job.log, pair)
+  job.lines.has(pair) and (has_failed(job.log, pair) or stands_written_off(job.log, pair))
 }
 
 pub fn pairs_with(status: Status, job: Job, survey: Survey) -> List<Int> {
@@ -45,7 +48,13 @@ fn lines_out(job: Job) -> List<Int> {
   claim every pair: Int { result.has(pair) == is_out(job, pair) }
   claim is_rising(result)
 
-  pairs_with(:faulty, job, Survey.of(job.log)).filter(pair => job.lines.has(pair))
+  survey = Survey.of(job.log)
+  var pairs = List<Int>()
+  for pair in 1..=job.chart.pair_count {
+    if job.lines.has(pair) and survey.status(pair) is :faulty | :written_off { pairs.push(pair) }
+  }
+
+  pairs
 }
 
 // Offers each line that's out the nearest spare that's left, from its own bundle if there is one.

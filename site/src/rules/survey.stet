@@ -2,15 +2,22 @@
 import json { Json }
 import ./wire { Outcome, Wire, ring_of, tip_of }
 
-// One line of the tap log. Pairs that have been respliced have to be tested afresh.
-pub type Entry = tone(sent: Wire, outcome: Outcome) | respliced(pairs: List<Int>)
+// One line of the tap log. Pairs that have been respliced have to be tested afresh. Those that are
+// written off keep their tones.
+pub type Entry =
+  | tone(sent: Wire, outcome: Outcome)
+  | respliced(pairs: List<Int>)
+  | written_off(pairs: List<Int>, reason: Text)
+  | restored(pair: Int)
+
 pub Entry is Json
 
 pub spec fn Entry.names(self, pair: Int) -> Bool {
   match self {
     :tone(sent, :heard(arrival)) => sent.pair == pair or arrival.pair == pair
     :tone(sent, :silent) => sent.pair == pair
-    :respliced(pairs) => pairs.has(pair)
+    :respliced(pairs) | :written_off(pairs, _) => pairs.has(pair)
+    :restored(restored) => restored == pair
   }
 }
 
@@ -20,7 +27,8 @@ pub fn Entry.pairs(self) -> List<Int> {
   match self {
     :tone(sent, :heard(arrival)) => [sent.pair, arrival.pair]
     :tone(sent, :silent) => [sent.pair]
-    :respliced(pairs) => pairs
+    :respliced(pairs) | :written_off(pairs, _) => pairs
+    :restored(pair) => [pair]
   }
 }
 
@@ -29,11 +37,12 @@ pub table Status | label: Str {
   faulty         | "faulty"
   half           | "half tested"
   untested       | "untested"
+  written_off    | "written off"
 }
 
 // `outcomes` has the latest outcome of each tested wire. `intruded` has the wires on which another
-// wire's tone was heard.
-pub type Survey { outcomes: Map<Wire, Outcome>, intruded: Set<Wire> }
+// wire's tone was heard. `reasons` says why each written-off pair was written off.
+pub type Survey { outcomes: Map<Wire, Outcome>, intruded: Set<Wire>, reasons: Map<Int, Text> }
   claim every wire: Wire {
     @intruded.has(wire)
       == (any sent, outcome in @outcomes { sent != wire and outcome == :heard(wire) })
@@ -48,14 +57,44 @@ pub spec fn last_outcome(log: [Entry], wire: Wire) -> Outcome? {
   }
 }
 
+// The reason for which a pair was last written off, unless it's been restored since.
+pub spec fn last_reason(log: [Entry], pair: Int) -> Text? {
+  match try log.last() {
+    :written_off(pairs, reason) if pairs.has(pair) => reason
+    :restored(restored) if restored == pair => none
+    else => last_reason(log[..log.size - 1], pair)
+  }
+}
+
+pub spec fn stands_written_off(log: [Entry], pair: Int) -> Bool {
+  last_reason(log, pair) is not none
+}
+
+fn reasons_in(log: [Entry]) -> Map<Int, Text> {
+  claim every pair: Int { result.get(pair) == last_reason(log, pair) }
+
+  var reasons = Map<Int, Text>()
+  for entry in log {
+    match entry {
+      :written_off(pairs, reason) => for pair in pairs { reasons[pair] = reason }
+      :restored(pair) => _ = reasons.swap_remove(pair)
+      :tone(_, _) | :respliced(_) => {}
+    }
+  }
+
+  reasons
+}
+
 pub fn Survey.of(log: [Entry]) -> Survey {
   claim every wire: Wire { result.outcome(wire) == last_outcome(log, wire) }
+  claim every pair: Int { result.reason(pair) == last_reason(log, pair) }
 
   var outcomes = Map<Wire, Outcome>()
   for entry in log {
     match entry {
       :tone(sent, outcome) => outcomes[sent] = outcome
       :respliced(pairs) => outcomes.retain((wire, _) => not pairs.has(wire.pair))
+      :written_off(_, _) | :restored(_) => {}
     }
   }
 
@@ -64,7 +103,7 @@ pub fn Survey.of(log: [Entry]) -> Survey {
     if outcome is :heard(arrival) and arrival != sent { intruded.add(arrival) }
   }
 
-  Survey { outcomes, intruded }
+  Survey { outcomes, intruded, reasons: reasons_in(log) }
 }
 
 pub fn Survey.outcome(self, wire: Wire) -> Outcome? { @outcomes.get(wire) }
@@ -81,7 +120,15 @@ pub fn Survey.arrival(self, wire: Wire) -> Wire? {
 // Whether any tone has been heard on this wire at the listening end.
 pub fn Survey.is_reached(self, wire: Wire) -> Bool { @is_in_place(wire) or @intruded.has(wire) }
 
+pub fn Survey.reason(self, pair: Int) -> Text? { @reasons.get(pair) }
+pub fn Survey.is_written_off(self, pair: Int) -> Bool { @reasons.has(pair) }
+
 pub fn Survey.status(self, pair: Int) -> Status {
+  if @is_written_off(pair) { :written_off } else { @status_by_tones(pair) }
+}
+
+// The status that the pair has, or would have if it were restored.
+pub fn Survey.status_by_tones(self, pair: Int) -> Status {
   (tip, ring) = (tip_of(pair), ring_of(pair))
   if @is_astray(tip) or @is_astray(ring) { return :faulty }
   if @intruded.has(tip) or @intruded.has(ring) { return :faulty }
@@ -101,7 +148,9 @@ pub spec fn has_passed(log: [Entry], pair: Int) -> Bool {
 }
 
 pub proof fn good_means_passed(log: [Entry], pair: Int) {
-  claim (Survey.of(log).status(pair) == :good) == has_passed(log, pair)
+  claim (Survey.of(log).status_by_tones(pair) == :good) == has_passed(log, pair)
+  claim (Survey.of(log).status(pair) == :good)
+    == (has_passed(log, pair) and not stands_written_off(log, pair))
 }
 
 // The wire's last tone was silent, or arrived on some other wire.
@@ -119,7 +168,23 @@ pub spec fn has_failed(log: [Entry], pair: Int) -> Bool {
 }
 
 pub proof fn faulty_means_failed(log: [Entry], pair: Int) {
-  claim (Survey.of(log).status(pair) == :faulty) == has_failed(log, pair)
+  claim (Survey.of(log).status_by_tones(pair) == :faulty) == has_failed(log, pair)
+  claim (Survey.of(log).status(pair) == :faulty)
+    == (has_failed(log, pair) and not stands_written_off(log, pair))
+}
+
+pub proof fn written_off_is_shown(log: [Entry], pair: Int) {
+  claim (Survey.of(log).status(pair) == :written_off) == stands_written_off(log, pair)
+}
+
+// The harm to rule out is that giving up on one pair, or taking it back, passes or fails another.
+pub proof fn write_offs_leave_the_rest_alone(log: [Entry], entry: Entry, wire: Wire) {
+  require entry is :written_off(_, _) | :restored(_)
+
+  spec (before, after) = (Survey.of(log), Survey.of(log + [entry]))
+  claim after.outcome(wire) == before.outcome(wire)
+  claim after.status_by_tones(wire.pair) == before.status_by_tones(wire.pair)
+  claim if not entry.names(wire.pair) { after.status(wire.pair) == before.status(wire.pair) }
 }
 
 // The claims on findings and on advice are written with these two questions.

@@ -29,3 +29,17 @@ test "resplicing a pair forgets its tones and no others" {
   expect [2, 3, 4].map(pair => survey.status(pair)) == [:good, :untested, :good]
   expect survey.tested_count() == 4
 }
+
+test "a pair is written off whatever its tones, until it's restored to the status that they give" {
+  taps = each("", "3t", "3", "3>x", "9t>3t")
+  log = log_of(taps) + [Entry.written_off([3, 4], "Open")]
+  expect Survey.of(log).status(3) == :written_off
+  expect Survey.of(log + log_of("3") + [Entry.respliced([3])]).status(3) == :written_off
+
+  restored = Survey.of(log + [Entry.restored(3)])
+  expect restored.status(3) == status_of_3(taps) and restored.reason(4) == "Open"
+}
+
+test "a written-off pair's tones still count against another" {
+  expect Survey.of(log_of("3 9r>3t") + [Entry.written_off([9], "Open")]).status(3) == :faulty
+}

@@ -167,6 +167,8 @@ pub fn entry(logged: Entry) -> Text {
     :tone(sent, :heard(onto)) => "{sent.label()} arrived on {onto.label()}"
     :tone(sent, :silent) => "{sent.label()} was silent"
     :respliced(pairs) => "Respliced {pair_list(pairs)}"
+    :written_off(pairs, _) => "Wrote off {pair_list(pairs)}"
+    :restored(pair) => "Restored pair {pair}"
   }
 }
 

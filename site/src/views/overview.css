@@ -34,6 +34,7 @@ progress { width: 100%; }
 .faulty { border-radius: 2px; background: #d0342c; color: #fff; }
 .half { background: linear-gradient(#3fae6a 50%, var(--border) 0); }
 .untested { box-shadow: inset 0 0 0 1px var(--rim); color: var(--muted-foreground); }
+.written_off { border-radius: 0; background: linear-gradient(to top right, var(--border) 45%, var(--muted-foreground) 0 55%, var(--border) 0); }
 
 .tally { display: grid; grid-template-columns: 1fr 1fr; gap: 0.1rem; padding: 0; font-size: 0.85rem; }
 .tally li { display: flex; align-items: center; gap: 0.4rem; margin: 0; }

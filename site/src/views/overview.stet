@@ -20,10 +20,9 @@ pub view Overview() {
     </div>
     <ul class="tally">
       for status in Status.all {
-        <li>
-          <span class="dot {status.name}"></span>
-          "{pairs_with(status, session.job, session.survey).size} {status.label}"
-        </li>
+        count = pairs_with(status, session.job, session.survey).size
+        if status == :written_off and count == 0 { continue }
+        <li><span class="dot {status.name}"></span>"{count} {status.label}"</li>
       }
     </ul>
     if session.chart.has_binders() {

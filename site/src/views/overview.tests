@@ -1,5 +1,5 @@
 import test_tabs { css }
-import ../rules/shorthand { job_of }
+import ../rules/shorthand { job_of, job_without }
 import ./driver { open_job, read_all, tap }
 
 with test_tabs
@@ -48,4 +48,19 @@ test "a run is only suspected while the callouts are still looking for its end" 
   tap(tab, ["Slate", "Red stripe"])
   expect read_all(tab, ".finding strong, .finding .badge")
     == "Pairs 8–9 shifted up by one pair | Suspected"
+}
+
+test "a written-off pair is shown as that wherever a status is" {
+  var job = job_without(5, "1-2 3>x", [2, 3, 4])
+  expect job.add_line(2, "Mill")
+  tab = open_job(job)
+  expect read_all(tab, ".tally li")
+    == "1 good | 0 faulty | 0 half tested | 1 untested | 3 written off"
+  expect read_all(tab, ".dots .written_off") == "2 | 3 | 4"
+  expect read_all(tab, ".verdict")
+    == "1 good | 2 written off | 3 written off | 4 written off | 5 untested"
+  tab.click("Cable")
+  expect read_all(tab, "td .badge") == "written off"
+  tab.click("Repairs")
+  expect read_all(tab, ".spares b, .unfinished") == "1 | Don't rely on pair 5."
 }

@@ -26,7 +26,10 @@ pub view Splice(bundle: Bundle) {
       <ol>
         for pair in bundle.first..=bundle.last {
           status = session.survey.status(pair)
-          <li class="verdict {status.name}"><b>"{pair}"</b>" {status.name}"</li>
+          <li class="verdict {status.name}">
+            <b>"{pair}"</b>
+            if status == :half { " half" } else { " {status.label}" }
+          </li>
         }
       </ol>
     </div>

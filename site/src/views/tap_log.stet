@@ -31,6 +31,8 @@ fn row_of(number: Int, entry: Entry) -> LogRow {
     }
     :tone(sent, :silent) => LogRow { number, sent: described(sent), outcome: "Silent" }
     :respliced(pairs) => LogRow { number, sent: pair_list(pairs), outcome: "Respliced" }
+    :written_off(_, _) => LogRow { number, sent: wording.entry(entry), outcome: "Written off" }
+    :restored(_) => LogRow { number, sent: wording.entry(entry), outcome: "Restored" }
   }
 }
 

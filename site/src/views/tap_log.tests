@@ -1,5 +1,5 @@
 import test_tabs
-import ../rules/shorthand { job_of }
+import ../rules/shorthand { job_of, job_without }
 import ./driver { open_job, read_all }
 
 test "the log shows every tap, with the newest first" with test_tabs {
@@ -12,4 +12,13 @@ test "the log shows every tap, with the newest first" with test_tabs {
       + "1 tip (White, Blue stripe) | 1 tip (White, Blue stripe)"
   expect read_all(tab, "tbody tr > :nth-child(2)") == "Respliced | Astray | In place | Silent"
   expect tab.is_visible("33 tip (Red, Green stripe)")
+}
+
+test "write-offs and restores are in the log too" with test_tabs {
+  var job = job_without(25, "", [3, 21, 22, 23, 24, 25])
+  job.restore(3)
+  tab = open_job(job)
+  expect tab.is_visible("Last: Restored pair 3")
+  tab.click("Log")
+  expect read_all(tab, "tbody tr > :nth-child(1)") == "Restored pair 3 | Wrote off pairs 3, 21–25"
 }
