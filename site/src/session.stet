@@ -56,7 +56,7 @@ pub live chart = @job.chart
 pub live survey = Survey.of(@job.log)
 pub live findings = diagnose(@chart, @survey)
 
-live last_bundle: Bundle? = if @job.log.last() is some(:tone(sent, _)) {
+live last_bundle: Bundle? = if @job.last_toned() is some(sent) {
   @chart.bundle_of(sent.pair)
 } else {
   none

@@ -27,16 +27,20 @@ pub data Advice { wire: Wire, reason: Reason }
 pub fn advise(job: Job, survey: Survey, findings: [Finding], stay_in: Bundle? = none) -> Advice? {
   claim if result is some(advice) {
     job.chart.has_pair(advice.wire.pair)
+      and not survey.is_written_off(advice.wire.pair)
       and (advice.reason is :recheck(_) or not survey.is_tested(advice.wire))
   }
 
   claim if result is none {
     every wire: Wire {
-      if job.chart.has_pair(wire.pair) { survey.is_tested(wire) }
+      if job.chart.has_pair(wire.pair) {
+        survey.is_tested(wire) or survey.is_written_off(wire.pair)
+      }
     }
   }
 
-  untested = wires_of(1, job.chart.pair_count).filter(wire => not survey.is_tested(wire))
+  untested =
+    in_play(wires_of(1, job.chart.pair_count), survey).filter(wire => not survey.is_tested(wire))
   useful = proposals(job, survey, findings).filter(advice => is_useful(advice, job.chart, survey))
   choices = useful + for_each(untested, :only_suspected)
   nearby =
@@ -46,7 +50,13 @@ pub fn advise(job: Job, survey: Survey, findings: [Finding], stay_in: Bundle? = 
 
 fn is_useful(advice: Advice, chart: Chart, survey: Survey) -> Bool {
   chart.has_pair(advice.wire.pair)
+    and not survey.is_written_off(advice.wire.pair)
     and (advice.reason is :recheck(_) or not survey.is_tested(advice.wire))
+}
+
+// Leaves out the wires that are written off, so that a sample of the rest can be called out.
+fn in_play(wires: [Wire], survey: Survey) -> List<Wire> {
+  wires.filter(wire => not survey.is_written_off(wire.pair))
 }
 
 fn for_each(wires: [Wire], reason: Reason) -> List<Advice> {
@@ -55,7 +65,7 @@ fn for_each(wires: [Wire], reason: Reason) -> List<Advice> {
 
 fn proposals(job: Job, survey: Survey, findings: [Finding]) -> List<Advice> {
   var proposed = findings.flat_map(finding => rechecks(finding, job))
-  if job.log.last() is some(:tone(sent, _)) { proposed += for_each([sent.mate()], :finish_pair) }
+  if job.last_toned() is some(sent) { proposed += for_each([sent.mate()], :finish_pair) }
   proposed += findings.flat_map(finding => follow_ups(finding, job.chart, survey))
   proposed + routine_tests(job, survey, findings)
 }
@@ -77,12 +87,12 @@ fn follow_ups(finding: Finding, chart: Chart, survey: Survey) -> List<Advice> {
   pattern = finding.pattern
   match pattern {
     :shifted(run, _) => {
-      middle = tip_of((run.first.pair + run.last.pair) / 2)
+      middle = middle_tip(in_play(wires_of(run.first.pair, run.last.pair), survey))
       ends = halfway_out(run.last, 1, chart, survey) + halfway_out(run.first, -1, chart, survey)
-      for_each(ends, :find_run_end) + for_each([middle], :spot_check(pattern))
+      for_each(ends, :find_run_end) + for_each(middle, :spot_check(pattern))
     }
     :bundles_swapped(_, _) | :bundle_misplaced(_, _) =>
-      for_each(samples(pattern), :spot_check(pattern))
+      for_each(samples(pattern, survey), :spot_check(pattern))
     :misplaced(pair, onto, _) => for_each(leads(tip_of(pair), tip_of(onto)), :trace(pattern))
     :stray(sent, onto) => for_each(leads(sent, onto), :trace(pattern))
     else => for_each(finding.unchecked.map(guess => guess.sent), :confirm(pattern))
@@ -96,10 +106,15 @@ fn leads(sent: Wire, onto: Wire) -> List<Wire> {
   [onto, wire_in(sent.slot() - shift.slots)]
 }
 
+fn middle_tip(wires: [Wire]) -> List<Wire> {
+  if wires.is_empty() { [] } else { [tip_of(wires[(wires.size - 1) / 2].pair)] }
+}
+
 // Returns the tips of four pairs, from one end of a pattern to the other.
-fn samples(pattern: Pattern) -> List<Wire> {
-  pairs = pattern.predictions().map(guess => guess.sent.pair)
-  List.filled_by(4, third => tip_of(pairs[(pairs.size - 1) * third / 3]))
+fn samples(pattern: Pattern, survey: Survey) -> List<Wire> {
+  wires = in_play(pattern.predictions().map(guess => guess.sent), survey)
+  if wires.is_empty() { return [] }
+  List.filled_by(4, third => tip_of(wires[(wires.size - 1) * third / 3].pair))
 }
 
 // Halves the untested stretch of a bundle that lies beyond one end of a run.
@@ -107,7 +122,7 @@ fn halfway_out(end: Wire, direction: Int, chart: Chart, survey: Survey) -> List<
   bundle = chart.bundle_of(end.pair)
   var beyond = List<Wire>(), next = wire_in(end.slot() + direction)
   while bundle.has_pair(next.pair) and not survey.is_tested(next) {
-    beyond.push(next)
+    if not survey.is_written_off(next.pair) { beyond.push(next) }
     next = wire_in(next.slot() + direction)
   }
 
@@ -132,9 +147,10 @@ fn routine_tests(job: Job, survey: Survey, findings: [Finding]) -> List<Advice> 
   }
 
   for bundle in job.chart.bundles() {
-    is_new = not wires_of(bundle.first, bundle.last).any(wire => survey.is_tested(wire))
-    if is_new and job.chart.has_binders() {
-      proposed += for_each([tip_of(bundle.first)], :new_bundle)
+    wires = wires_of(bundle.first, bundle.last)
+    is_new = not wires.any(wire => survey.is_tested(wire))
+    if is_new and job.chart.has_binders() and in_play(wires, survey).first() is some(first) {
+      proposed += for_each([first], :new_bundle)
     }
   }
 

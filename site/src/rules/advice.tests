@@ -1,5 +1,5 @@
 import ./diagnosis { diagnose }
-import ./shorthand { job_of, log_of }
+import ./shorthand { job_of, job_without, log_of }
 import ./wire { Outcome, ring_of }
 
 fn next(job: Job, stay_in: Bundle? = none) -> (Wire, Reason)? {
@@ -121,5 +121,42 @@ test "after each resplice, a wire is called out twice if it's in a cross, and ot
     }
 
     expect job.record(:respliced(List.filled_by(30, i => i + 1)))
+  }
+}
+
+test "a written-off pair isn't called out, as a mate, a lead, a line or a recheck" {
+  expect next(job_without(25, "9r", [9])) == (tip_of(1), :next_in_order)
+  expect next(job_without(25, "3>9", [9])) == (tip_of(1), :next_in_order)
+  expect next(job_without(25, "1 2t>1t", [2])) == (tip_of(1), :recheck(tip_of(1)))
+
+  var job = job_without(2, "1", [2])
+  expect job.add_line(2, "Mill") and next(job) is none
+}
+
+test "a sample that would fall on a written-off pair is taken from another" {
+  expect next(job_without(50, "1", [26, 27])) == (tip_of(28), :new_bundle)
+  expect next(job_without(25, "1-7 8-9>9-10", [17, 18])) == (tip_of(19), :find_run_end)
+  expect next(job_without(13, "1-7 8>9 12>13 13>x", [10]))
+    is some((Wire { pair: 9, .. }, :spot_check(_)))
+  expect next(job_without(75, "26>51", [42, 59, 75])) is some((_, :spot_check(_)))
+}
+
+test "a write-off or a restore doesn't break off the pair that's being tested" {
+  var job = job_without(25, "9t", [20])
+  expect next(job) == (ring_of(9), :finish_pair)
+  job.restore(20)
+  expect next(job) == (ring_of(9), :finish_pair)
+}
+
+type Pair = Int where 1 <= it <= 30
+
+test "following the advice tests just the pairs that aren't written off" (
+  miswired: Map<Slot, Slot?>,
+  written_off: Set<Pair>,
+) {
+  var job = job_without(30, "", written_off.keys().map(pair => Int(pair)))
+  called = follow_advice(edit job, miswired)
+  for pair in 1..=30 {
+    expect wires_of(pair, pair).all(wire => called.has(wire) != written_off.has(pair))
   }
 }

@@ -126,6 +126,12 @@ pub fn Job.record_resplice(edit self, pairs: [Int], shown: Chart) {
   if shown == @chart and is_self_contained(pairs, @log) { _ = @record(:respliced(pairs)) }
 }
 
+// The wire of the latest tone, unless there's been a resplice since.
+pub fn Job.last_toned(self) -> Wire? {
+  latest = try @log.last_where(entry => entry is :tone(_, _) | :respliced(_))
+  if latest is :tone(sent, _) { sent } else { none }
+}
+
 pub type WriteOffError = no_reason | outside(pair: Int) | already(pair: Int)
 
 // Writes off all of the pairs, or none.

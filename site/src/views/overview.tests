@@ -37,6 +37,12 @@ test "the suggestions can keep to the bundle that was last tested" {
   expect read_all(tab, ".called-wire") == "Pair 26 tip"
 }
 
+test "and keep to it after a write-off" {
+  tab = open_job(job_without(75, "30", [26, 60]))
+  tap(tab, ["Finish one bundle at a time"])
+  expect read_all(tab, ".called-wire") == "Pair 27 tip"
+}
+
 test "a finding opens its bundle" {
   tab = open_job(job_of(75, "60>x"))
   tab.click(css(".finding"))

@@ -1,5 +1,5 @@
 import test_tabs { BrowserTab, css }
-import ../rules/shorthand { job_of }
+import ../rules/shorthand { job_of, job_without }
 import ./driver { open_job, read_all, tap }
 
 with test_tabs
@@ -39,4 +39,16 @@ test "a joint has the colors of the wire that the tone was sent on" {
   tab = open_job(job_of(25, "1r>9t"))
   expect tab.attribute(css("g.joint:not(.suspected) .body"), "stroke") == "rgb(31, 111, 214)"
   expect tab.attribute(css("g.joint:not(.suspected) .stripe"), "stroke") == "rgb(246, 244, 238)"
+}
+
+test "a written-off pair's wires are tested only by hand, and it stays written off" {
+  tab = open_job(job_without(2, "1", [2]))
+  for wire in ["2 tip", "2 ring"] {
+    expect read_all(tab, ".finished h2") == "Only written-off pairs are left"
+    tap(tab, ["Test {wire}", "Same colors"])
+  }
+
+  expect read_all(tab, ".finished :is(h2, p)")
+    == "Every wire has been tested | 1 of 2 pairs good, with 4 of 4 wires tested."
+  expect read_all(tab, ".verdict") == "1 good | 2 written off"
 }

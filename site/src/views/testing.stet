@@ -22,7 +22,13 @@ pub view Testing(on.show_repairs) {
       } else {
         <section class="panel finished">
           <Icon name={icons.clipboard_check}/>
-          <h2>"Every wire has been tested"</h2>
+          <h2>
+            if session.survey.tested_count() == session.chart.pair_count * 2 {
+              "Every wire has been tested"
+            } else {
+              "Only written-off pairs are left"
+            }
+          </h2>
           <p>{summary(session.job, session.survey)}</p>
           <button class="primary" on.click={on.show_repairs()}>"See the repair list"</button>
         </section>
