@@ -39,9 +39,20 @@ pub spec fn is_sound(finding: Finding, chart: Chart, survey: Survey) -> Bool {
     and is_whole_if_confirmed(finding, chart, survey)
 }
 
+// A fault needs no repair if the wire, and any that its tone arrived on, are written off.
+fn needs_repair(wire: Wire, survey: Survey) -> Bool {
+  survey.is_astray(wire)
+    and not (survey.is_written_off(wire.pair)
+      and survey.is_written_off(survey.arrival(wire)?.pair else wire.pair))
+}
+
+pub spec fn is_worth_mending(finding: Finding, survey: Survey) -> Bool {
+  any pair: Int { finding.touches(pair) and not survey.is_written_off(pair) }
+}
+
 pub spec fn explains_every_fault(findings: [Finding], chart: Chart, survey: Survey) -> Bool {
   every wire: Wire {
-    if chart.has_pair(wire.pair) and survey.is_astray(wire) {
+    if chart.has_pair(wire.pair) and needs_repair(wire, survey) {
       any finding in findings { finding.explains(wire) }
     }
   }
@@ -49,18 +60,21 @@ pub spec fn explains_every_fault(findings: [Finding], chart: Chart, survey: Surv
 
 pub fn diagnose(chart: Chart, survey: Survey) -> List<Finding> {
   claim every finding in result { is_sound(finding, chart, survey) }
+  claim every finding in result { is_worth_mending(finding, survey) }
   claim explains_every_fault(result, chart, survey)
 
   astray = wires_of(1, chart.pair_count).filter(wire => survey.is_astray(wire))
-  var findings = find_patterns(astray, chart, survey)
+  var findings = without_write_offs(find_patterns(astray, chart, survey), chart, survey)
 
   // A wire that's in no pattern is reported by itself, so a weak search can't hide a fault.
   for at, wire in astray {
     invariant every done in astray[..at] {
-      any finding in findings { finding.explains(done) }
+      if needs_repair(done, survey) {
+        any finding in findings { finding.explains(done) }
+      }
     }
 
-    if not findings.any(finding => finding.explains(wire)) {
+    if needs_repair(wire, survey) and not findings.any(finding => finding.explains(wire)) {
       findings.push(lone_fault(wire, chart, survey))
     }
   }
@@ -69,9 +83,41 @@ pub fn diagnose(chart: Chart, survey: Survey) -> List<Finding> {
   findings
 }
 
+// The search goes by the tones alone, so that writing off one pair can't reshape another's repair.
+fn without_write_offs(findings: [Finding], chart: Chart, survey: Survey) -> List<Finding> {
+  proved require every finding in findings { is_sound(finding, chart, survey) }
+  claim every finding in result {
+    is_sound(finding, chart, survey) and is_worth_mending(finding, survey)
+  }
+
+  var kept = List<Finding>()
+  for finding in findings {
+    if finding.pattern is :dead(first, last) {
+      kept += fitting(stretches_left(first, last, survey), chart, survey)
+    } else {
+      kept.push(finding)
+    }
+  }
+
+  kept.filter(finding => finding.pairs().any(pair => not survey.is_written_off(pair)))
+}
+
+// Breaks a stretch of silent pairs at those that are written off.
+fn stretches_left(first: Int, last: Int, survey: Survey) -> List<Pattern> {
+  var stretches = List<Pattern>(), start = first
+  for pair in first..=last + 1 {
+    if pair <= last and not survey.is_written_off(pair) { continue }
+    if start < pair { stretches.push(:dead(start, pair - 1)) }
+    start = pair + 1
+  }
+
+  stretches
+}
+
 fn lone_fault(wire: Wire, chart: Chart, survey: Survey) -> Finding {
-  require survey.is_astray(wire)
+  require needs_repair(wire, survey)
   claim result.explains(wire) and is_sound(result, chart, survey)
+  claim is_worth_mending(result, survey)
 
   some(:heard(onto)) = survey.outcome(wire) else return Finding.of(:open(wire), chart, survey)
   Finding.of(:stray(wire, onto), chart, survey)

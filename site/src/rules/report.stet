@@ -5,6 +5,7 @@ import ./job { Job }
 import ./spares { Transfer, good_spares, is_rising, pairs_with, transfers }
 import ./survey {
   Survey, an_outcome_needs_a_tone, has_failed, has_passed, stands_written_off, last_outcome,
+  last_reason,
 }
 import ./wire { Wire, ring_of, tip_of }
 import ./wording { pair_list }
@@ -15,6 +16,14 @@ pub const meaning_of_good =
 // `affects` names the lines in service that run through the fault.
 pub data Repair { finding: Finding, title: Text, remedy: Text, affects: List<Text> }
 
+// The pairs that were written off for one reason.
+pub data WriteOff { key reason: Text, pairs: List<Int> }
+
+pub fn WriteOff.text(self) -> Text {
+  noun = if @pairs.size == 1 { "Pair" } else { "Pairs" }
+  "{noun} {wording.ranges(@pairs)}: {@reason}"
+}
+
 // `unfinished` has every pair with an untested wire, even if it's already known to be faulty,
 // unless it's written off.
 pub data Report {
@@ -22,6 +31,7 @@ pub data Report {
   summary: Text,
   repairs: List<Repair>,
   outages: List<Text>,
+  write_offs: List<WriteOff>,
   spares: List<Int>,
   unfinished: List<Int>,
 }
@@ -33,6 +43,18 @@ spec fn is_unfinished(job: Job, pair: Int) -> Bool {
       or last_outcome(job.log, ring_of(pair)) is none)
 }
 
+// Each pair that's written off is listed under its own reason, and no other pair is listed.
+spec fn lists_write_offs(rows: [WriteOff], job: Job) -> Bool {
+  (every row in rows {
+    every pair in row.pairs { last_reason(job.log, pair) == row.reason }
+  })
+    and every pair: Int {
+      if job.chart.has_pair(pair) and stands_written_off(job.log, pair) {
+        any row in rows { row.pairs.has(pair) }
+      }
+    }
+}
+
 // The repairs that put the most people back in service come first.
 pub fn Report.of(job: Job, findings: [Finding]) -> Report {
   claim is_permutation(result.repairs.map(item => item.finding), findings)
@@ -41,6 +63,7 @@ pub fn Report.of(job: Job, findings: [Finding]) -> Report {
   }
 
   claim result.outages == transfers(job).map(transfer => outage(transfer, job))
+  claim lists_write_offs(result.write_offs, job)
   claim result.spares == good_spares(job)
   claim every pair: Int { result.unfinished.has(pair) == is_unfinished(job, pair) }
   claim is_rising(result.unfinished)
@@ -51,9 +74,23 @@ pub fn Report.of(job: Job, findings: [Finding]) -> Report {
     summary: summary(job, survey),
     repairs: findings.map(finding => repair(finding, job)).sorted_by(it => -it.affects.size),
     outages: transfers(job).map(transfer => outage(transfer, job)),
+    write_offs: write_offs(job, survey),
     spares: good_spares(job),
     unfinished: unfinished_pairs(job, survey),
   }
+}
+
+// The rows are in order of their lowest pairs.
+fn write_offs(job: Job, survey: Survey) -> List<WriteOff> {
+  proved require every pair: Int { survey.reason(pair) == last_reason(job.log, pair) }
+  claim lists_write_offs(result, job)
+
+  var pairs_by_reason = Map<Text, List<Int>>()
+  for pair in 1..=job.chart.pair_count {
+    if survey.reason(pair) is some(reason) { pairs_by_reason.get_or_insert(reason, []).push(pair) }
+  }
+
+  pairs_by_reason.map((reason, pairs) => WriteOff { reason, pairs })
 }
 
 fn unfinished_pairs(job: Job, survey: Survey) -> List<Int> {
@@ -110,6 +147,10 @@ pub fn Report.text(self) -> Text {
   }
 
   if not @outages.is_empty() { lines += ["", "LINES OUT"] + @outages }
+  if not @write_offs.is_empty() {
+    lines += ["", "WRITTEN OFF"] + @write_offs.map(row => row.text())
+  }
+
   lines += ["", "GOOD SPARES: {listed(@spares)}", meaning_of_good]
   lines += ["NOT FULLY TESTED: {listed(@unfinished)}", ""]
   lines.join("\n")
@@ -142,7 +183,12 @@ pub proof fn list_accounts_for_every_pair(job: Job, pair: Int) {
 
 spec fn Report.accounts_for(self, pair: Int, job: Job) -> Bool {
   is_in_a_repair = any item in @repairs { item.finding.touches(pair) }
-  if has_passed(job.log, pair) {
+  if stands_written_off(job.log, pair) {
+    (any row in @write_offs { row.pairs.has(pair) })
+      and not @spares.has(pair)
+      and not @unfinished.has(pair)
+      and not (has_passed(job.log, pair) and is_in_a_repair)
+  } else if has_passed(job.log, pair) {
     not is_in_a_repair and not @unfinished.has(pair)
   } else if has_failed(job.log, pair) {
     is_in_a_repair
@@ -163,7 +209,7 @@ proof fn findings_touch_the_failed_pairs(job: Job, survey: Survey, findings: [Fi
   require explains_every_fault(findings, job.chart, survey)
 
   spec is_touched = any finding in findings { finding.touches(pair) }
-  claim if has_failed(job.log, pair) { is_touched }
+  claim if has_failed(job.log, pair) and not survey.is_written_off(pair) { is_touched }
   claim if has_passed(job.log, pair) { not is_touched }
 
   prove every wire: Wire {

@@ -1,6 +1,6 @@
 import ./diagnosis { diagnose }
-import ./shorthand { job_of }
-import ./tangle { Start, Stretch, tangled_job }
+import ./shorthand { job_of, job_without }
+import ./tangle { Start, Stretch, pairs_in, tangled_job }
 
 test "the list puts people's lines first, and keeps untested pairs out of the spares" {
   var job = job_of(12, "1-3 4t>4r 6 8t 8r>x 9t 12")
@@ -76,4 +76,66 @@ test "the text has all that the list has" (start: Start, stretches: List<Stretch
     == report.outages.join("\n")
   expect pairs_under("GOOD SPARES", text) == report.spares
   expect pairs_under("NOT FULLY TESTED", text) == report.unfinished
+}
+
+fn report_on(job: Job) -> Report { Report.of(job, diagnose(job.chart, Survey.of(job.log))) }
+fn titles(job: Job) -> List<Text> { report_on(job).repairs.map(item => item.title) }
+fn written_off(job: Job) -> List<Text> { report_on(job).write_offs.map(row => row.text()) }
+
+test "a written-off pair is left out of a stretch of silent pairs, until it's restored" {
+  var job = job_without(12, "1-4 5-7>x 8-12", [6])
+  expect titles(job) == ["Pair 5 silent", "Pair 7 silent"]
+  job.write_off([5, 7], "Open")
+  expect titles(job) == [] and written_off(job) == ["Pairs 5–7: Open"]
+  job.restore(6)
+  expect titles(job) == ["Pair 6 silent"] and written_off(job) == ["Pairs 5, 7: Open"]
+}
+
+test "any other repair stays until all of its pairs are written off" {
+  expect titles(job_without(6, "3>4 4>3", [each(3, 4)])) == ["Pairs 3 and 4 swapped"]
+  expect titles(job_without(6, "3>4 4>3", [3, 4])) == []
+  expect titles(job_without(6, "3 5t>3t", [5])) == ["Tones crossed on 3 tip"]
+  expect titles(job_without(6, "3t>x", [3])) == []
+}
+
+test "a finding that needs a written-off pair's untested wires stays suspected" {
+  expect report_on(job_without(6, "3>4", [4])).text().contains("3 and 4 swapped (suspected)")
+}
+
+test "each reason has one row, in order of its lowest pair" {
+  var job = job_without(9, "", [4, 9])
+  job.write_off([3], "Short")
+  job.write_off([5], "Open")
+  job.write_off([1, 7], "Wet")
+  job.restore(1)
+  expect written_off(job) == ["Pair 3: Short", "Pairs 4–5, 9: Open", "Pair 7: Wet"]
+}
+
+// Returns the repairs that aren't silent stretches, and the pairs in those that are.
+fn apart(job: Job) -> (List<Repair>, List<Int>) {
+  repairs = report_on(job).repairs
+  stretches = repairs.filter(item => item.finding.pattern is :dead(_, _))
+  (
+    repairs.filter(item => not stretches.has(item)),
+    stretches.flat_map(item => item.finding.pairs()).sorted(),
+  )
+}
+
+test "write-offs take repairs away and shorten silent stretches, and change nothing else" (
+  start: Start,
+  stretches: List<Stretch>,
+  ranges: List<(u8, u8)>,
+) {
+  var job = tangled_job(start, stretches)
+  (others, silent) = apart(job)
+  gone = pairs_in(ranges, job)
+  job.write_off(gone, "Open")
+  expect apart(job)
+    == (
+      others.filter(item => item.finding.pairs().any(pair => not gone.has(pair))),
+      silent.filter(pair => not gone.has(pair)),
+    )
+
+  for pair in gone { job.restore(pair) }
+  expect report_on(job) == report_on(tangled_job(start, stretches))
 }

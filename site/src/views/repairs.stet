@@ -66,6 +66,12 @@ pub view Repairs() {
         for outage in @report.outages { <li>{outage}</li> }
       </ul>
     }
+    if not @report.write_offs.is_empty() {
+      <h3 class="eyebrow">"Written off"</h3>
+      <ul class="write-offs">
+        for row in @report.write_offs { <li>{row.text()}</li> }
+      </ul>
+    }
     <h3 class="eyebrow">"Good spares"</h3>
     <p class="muted">{meaning_of_good}</p>
     <Spares spares={@report.spares}/>
