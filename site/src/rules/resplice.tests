@@ -1,14 +1,15 @@
 import ./diagnosis { diagnose }
-import ./shorthand { job_of }
-import ./survey { Survey }
-import ./tangle { Start, Stretch, tangled_job }
+import ./shorthand { job_without }
+import ./survey { Entry, Survey }
+import ./tangle { Start, Stretch, pairs_in, tangled_job }
 import ./wording
 
 // Returns the pairs that marking each repair would take in.
-fn taken_in(taps: Str) -> List<Text> {
-  job = job_of(25, taps)
-  findings = diagnose(job.chart, Survey.of(job.log))
-  findings.map(finding => wording.ranges(Resplice.of(finding, findings).pairs))
+fn taken_in(taps: Str, written_off: [Int] = []) -> List<Text> {
+  job = job_without(25, taps, written_off)
+  survey = Survey.of(job.log)
+  findings = diagnose(job.chart, survey)
+  findings.map(finding => wording.ranges(Resplice.of(finding, findings, survey).pairs))
 }
 
 test "repairs go together if a chain of shared pairs links them, and otherwise alone" {
@@ -25,11 +26,34 @@ test "a resplice forgets the tones of just the repairs that it takes in" (
   findings = diagnose(job.chart, Survey.of(job.log))
   if findings.is_empty() { return }
   marked = findings[choice % findings.size]
-  asked = Resplice.of(marked, findings)
+  asked = Resplice.of(marked, findings, Survey.of(job.log))
   job.record_resplice(asked.pairs, copy job.chart)
   survey = Survey.of(job.log)
   for finding in findings {
     was_asked = finding == marked or asked.findings.has(finding)
     expect finding.seen.all(seen => survey.is_tested(seen.sent) != was_asked)
   }
+}
+
+test "a written-off pair is taken in only if a tone that would be forgotten arrived on it" {
+  expect taken_in("3>9 9>14 14>x", written_off: [9, 14]) == ["3, 9, 14"]
+  expect taken_in("3>9 9>14 14>20 20>x", written_off: [9, 14])
+    == ["3, 9, 14, 20", "14, 20", "14, 20"]
+  expect taken_in("3>9 9-12>x", written_off: [9, 10, 11, 12]) == ["3, 9"]
+}
+
+test "any repair can be marked, whatever is written off" (
+  start: Start,
+  stretches: List<Stretch>,
+  ranges: List<(u8, u8)>,
+  choice: u8,
+) {
+  var job = tangled_job(start, stretches)
+  job.write_off(pairs_in(ranges, job), "Open")
+  survey = Survey.of(job.log)
+  findings = diagnose(job.chart, survey)
+  if findings.is_empty() { return }
+  pairs = Resplice.of(findings[choice % findings.size], findings, survey).pairs
+  job.record_resplice(pairs, copy job.chart)
+  expect job.log.last() == Entry.respliced(pairs)
 }

@@ -25,11 +25,16 @@ action ask_if_respliced(marked: Finding) {
   skip if running
 
   shown = copy session.job
-  Resplice { pairs, findings } = Resplice.of(marked, session.findings)
+  Resplice { pairs, findings } = Resplice.of(marked, session.findings, session.survey)
   others = findings.filter(finding => finding != marked).map(finding => title(finding.pattern))
   var detail = "The earlier tones on those wires stop counting, and each has to be tested again."
   if not others.is_empty() {
     detail = "Repairs that share a pair are marked together, so this also covers: {others.join("; ")}. {detail}"
+  }
+
+  written_off = pairs.filter(pair => session.survey.is_written_off(pair))
+  if not written_off.is_empty() {
+    detail += " This doesn't restore {pair_list(written_off)}, which won't be called out."
   }
 
   if await dialog.confirm(

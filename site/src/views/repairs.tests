@@ -1,5 +1,5 @@
 import test_tabs { BrowserTab, css }
-import ../rules/shorthand { job_of }
+import ../rules/shorthand { job_of, job_without }
 import ./driver { open_job, read_all, tap }
 
 with test_tabs
@@ -122,4 +122,15 @@ test "a short that's tapped as the pad says is a cross, and the list says what g
   expect read_all(tab, "article > :is(h3, p)") == "Repairs | Good spares | {meaning}"
   copied = tab.copied() else panic("nothing was copied")
   expect copied.contains("GOOD SPARES: pairs 1–2, 5–6\n{meaning}\n")
+}
+
+test "a repair can be marked though it's linked to a fault among written-off pairs" {
+  tab = open_job(job_without(25, "3>9 9>14 14>x", [9, 14]))
+  tap(tab, ["Repairs", "Mark respliced: Pair 3 joined to pair 9"])
+  expect read_all(tab, "dialog :is(h2, p)")
+    == "Have you respliced pairs 3, 9, 14? | "
+      + "The earlier tones on those wires stop counting, and each has to be tested again. "
+      + "This doesn't restore pairs 9, 14, which won't be called out."
+  tap(tab, ["Yes, respliced"])
+  expect read_all(tab, ".repair, .toast, .write-offs li") == "Pairs 9, 14: Open"
 }
