@@ -34,6 +34,8 @@ claim never uses session.record except [pad.Pad, press, probe.Probe]
 
 // Job's claims say that no other method changes the log.
 claim never uses Job.record_resplice except [session.mark_respliced]
+claim never uses Job.write_off except [session.write_off]
+claim never uses Job.restore except [session.restore]
 claim never uses Job.set_chart except [session.set_chart, session.put_log_under]
 
 // Only the technicians' answer puts the log under a binder.
@@ -44,9 +46,11 @@ claim never uses Job.new except [session.first_job, session.clear_job, session.s
 claim never uses session.save except [session.change, session.undo_change, session.rename]
 claim never uses Storage.set except [session.save, session.start_practice, session.end_practice]
 
-// A tap or a resplice is logged only on a job that has passed the check for another tab's changes.
+// An entry is logged only on a job that has passed the check for another tab's changes.
 claim before Job.record_tone(job, _, _, _) { was_checked(job) }
 claim before Job.record_resplice(job, _, _) { was_checked(job) }
+claim before Job.write_off(job, _, _) { was_checked(job) }
+claim before Job.restore(job, _) { was_checked(job) }
 
 spec fn was_checked(job: Job) -> Bool {
   any Job.continues(checked, _) returned true { identical(checked, job) }

@@ -1,5 +1,6 @@
 // The job that's open, all that follows from it, and the ways to change it.
 import storage
+import unicode
 import extra/undo
 import widgets/toasts
 import ./rules/advice { advise }
@@ -10,6 +11,7 @@ import ./rules/job { BinderUnknown, Job, NameInLog, change_unless_outdated }
 import ./rules/practice { Practice, new_job, probe }
 import ./rules/renumbering { Stranded }
 import ./rules/survey { Entry, Survey }
+import ./rules/typed_pairs { read_pairs }
 import ./rules/wire { Outcome, Side, Wire }
 import ./rules/wording
 
@@ -215,6 +217,29 @@ pub fn mark_respliced(pairs: [Int], shown: Job) {
 
   // Another tab may have heard one of these wires on a further pair.
   if @job.log.last() != entry { warn_of_other_tab() }
+}
+
+// Returns the reason if the write-off is refused.
+pub fn write_off(typed_pairs: Str, typed_reason: Str, shown: Job) -> Text? {
+  pairs = read_pairs(typed_pairs, shown.chart) catch error {
+    return wording.typing_error(error, shown.chart)
+  }
+
+  reason = unicode.words(typed_reason).join(" ")
+  words = wording.entry(:written_off(pairs, reason))
+  is_saved = change(shown, words, it => it.write_off(pairs, reason)) catch error {
+    return wording.write_off_error(error, shown.chart)
+  }
+
+  if is_saved {
+    none
+  } else {
+    "Nothing was written off, since another tab has changed the cable."
+  }
+}
+
+pub fn restore(pair: Int) {
+  change(@job, wording.entry(:restored(pair)), it => it.restore(pair))
 }
 
 pub fn add_line(pair: Int, subscriber: Str) -> Bool {

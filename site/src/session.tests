@@ -155,6 +155,7 @@ table Edit  | screen: Str | typing: List<(Text, Text)>    | buttons: List<Text> 
   size      | "Cable"     | [("Pairs in the cable", "9")] | ["Set size"]
   new_line  | "Cable"     | [("Pair number", "5"), ("Who it serves", "X")] | ["Add line"]
   old_line  | "Cable"     | []                            | ["Remove the line on pair 4"]
+  write_off | "Cable"     | [("Pairs to write off", "5"), ("Reason", "X")] | ["Write off"]
   new_cable | "Cable"     | []                            | ["Start a new cable", "Clear this one"]
   color     | "Colors"    | []                            | ["Edit Violet", "Remove"]
 }

@@ -3,11 +3,12 @@ import ./advice { Reason }
 import ./chart { Bundle, Chart, ChartError, Code, max_colors }
 import ./color { Color }
 import ./finding { Finding }
-import ./job { NameInLog }
+import ./job { NameInLog, WriteOffError }
 import ./pattern { Displaced, Pattern }
 import ./renumbering { Stranded }
 import ./run { Run }
 import ./survey { Entry }
+import ./typed_pairs { TypingError }
 import ./wire { Wire }
 
 pub fn code_name(code: Code) -> Text { "{code.tip.name}–{code.ring.name}" }
@@ -198,4 +199,24 @@ pub fn stranded(error: Stranded) -> Text {
 pub fn name_in_log(error: NameInLog, color: Color) -> Text {
   "{color.name} can't be renamed, since pair {error.pair} is in the tap log under that color. "
     + "Its tones could then pass a pair that nobody has tested."
+}
+
+pub fn typing_error(error: TypingError, chart: Chart) -> Text {
+  match error {
+    :unreadable => "Give the pairs in digits, as in 3, 21-25."
+    :backward(first, last) => "The range {first}–{last} runs backward."
+    :outside(pair) => outside(pair, chart)
+  }
+}
+
+pub fn write_off_error(error: WriteOffError, chart: Chart) -> Text {
+  match error {
+    :no_reason => "Give a reason for writing off."
+    :outside(pair) => outside(pair, chart)
+    :already(pair) => "Pair {pair} is already written off."
+  }
+}
+
+fn outside(pair: Int, chart: Chart) -> Text {
+  "Pair {pair} is outside the cable, which has {chart.pair_count.with_noun("pair", "pairs")}."
 }

@@ -2,6 +2,7 @@
 import widgets/dialog
 import ../session
 import ./lines { Lines }
+import ./write_offs { WriteOffs }
 
 action start_new_cable() {
   skip if running
@@ -30,6 +31,7 @@ pub view Cable() {
     <Details/>
   }
   <Lines/>
+  <WriteOffs/>
 }
 
 view Details() {

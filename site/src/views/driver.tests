@@ -24,3 +24,12 @@ pub fn tap(tab: BrowserTab, labels: [Str]) {
 
 // Returns the text of every element that matches, joined with " | ".
 pub fn read_all(tab: BrowserTab, selector: Str) -> Text { tab.texts(css(selector)).join(" | ") }
+
+// Writes off pairs under Cable, and returns the refusal if there is one.
+pub fn write_off(tab: BrowserTab, pairs: Str, reason: Str) -> ignorable Text {
+  tab.click("Cable")
+  tab.type("Pairs to write off", pairs)
+  tab.type("Reason", reason)
+  tab.click("Write off")
+  read_all(tab, ".alert")
+}

@@ -1,0 +1,74 @@
+// The pairs that have been given up on, and the ways to write off more.
+import fields
+import extra/data_table
+import ../rules/spares { pairs_with }
+import ../session
+
+data WriteOffRow { reason: Text, pair: Int }
+pub WriteOffRow is fields.Fields
+
+const columns = [
+  data_table.column("reason", "Why", cell_class: "wrap"),
+  data_table.column("pair", "Pair"),
+  data_table.actions_column("Restore", width: 110),
+]
+
+pub view WriteOffs() {
+  live rows = pairs_with(:written_off, session.job, session.survey)
+    .filter_map(pair => some(WriteOffRow { reason: try session.survey.reason(pair), pair }))
+
+  live table =
+    data_table.table(@rows, row => "{row.pair}", columns, default_sort: "pair", is_paged: false)
+
+  <section class="panel sheet write-offs">
+    <hgroup>
+      <h2>"Written-off pairs"</h2>
+      <p>"These pairs aren't called out or offered as spares, and need no repair."</p>
+    </hgroup>
+    <WriteOffForm/>
+    <data_table.Table
+      table={@table}
+      label="Write-offs"
+      cell={WriteOffCell}
+      empty="No pair is written off."
+      style.max-height="70vh"
+    />
+  </section>
+}
+
+view WriteOffCell(row: WriteOffRow, field: Text) {
+  match field {
+    "reason" => "{row.reason}"
+    "pair" => "{row.pair}"
+    else => <button
+      class="small"
+      aria-label="Restore pair {row.pair}"
+      on.click={session.restore(row.pair)}
+    >
+      "Restore"
+    </button>
+  }
+}
+
+view WriteOffForm() {
+  var pairs = ""
+  var reason = ""
+  var refusal: Text? = none
+
+  fn write_off() {
+    @refusal = session.write_off(@pairs, @reason, copy session.job)
+    if @refusal is none { (@pairs, @reason) = ("", "") }
+  }
+
+  <form class="inline-form" on.submit={write_off()}>
+    <Fields pairs={edit @pairs} reason={edit @reason}/>
+    <button>"Write off"</button>
+    if @refusal is some(refusal) { <p class="alert danger" role="alert">{refusal}</p> }
+  </form>
+}
+
+// A phone's number pad has no comma or dash, so the pairs are typed as text.
+view Fields(edit pairs: Text, edit reason: Text) {
+  <label>"Pairs to write off" <input placeholder="3, 21-25" value={edit @pairs}/></label>
+  <label>"Reason" <input value={edit @reason}/></label>
+}
