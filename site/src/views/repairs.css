@@ -28,7 +28,7 @@ ol, .spares { padding: 0; list-style: none; outline: none; }
 
 @media screen and (width < 40rem) {
   .repair { grid-template-columns: auto minmax(0, 1fr); }
-  .repair button { grid-column: 2; justify-self: start; }
+  .repair .row { grid-column: 2; }
 }
 
 .spares { display: grid; grid-template-columns: repeat(auto-fill, minmax(9.5rem, 1fr)); gap: 0.2rem 0.4rem; }

@@ -10,6 +10,7 @@ import ../rules/wording { code_name, evidence, pair_list, title }
 import ../session
 import ./findings { Certainty }
 import ./insulation { Ribbon }
+import ./write_offs { WriteOffDialog }
 
 action copy_text(text: Text) {
   skip if running
@@ -47,6 +48,7 @@ action ask_if_respliced(marked: Finding) {
 }
 
 pub view Repairs() {
+  var writing_off: Finding? = none
   live report = Report.of(session.job, session.findings)
 
   <article class="panel sheet">
@@ -63,7 +65,9 @@ pub view Repairs() {
     <h3 class="eyebrow">"Repairs"</h3>
     if @report.repairs.is_empty() { <p class="muted">"No faults have been found."</p> }
     <ol tabindex="-1">
-      for i, repair in @report.repairs key i { <RepairRow repair={repair}/> }
+      for i, repair in @report.repairs key i {
+        <RepairRow repair={repair} on.write_off={@writing_off = repair.finding}/>
+      }
     </ol>
     if not @report.outages.is_empty() {
       <h3 class="eyebrow">"Lines out"</h3>
@@ -85,9 +89,12 @@ pub view Repairs() {
       <p class="unfinished">"Don't rely on {pair_list(@report.unfinished)}."</p>
     }
   </article>
+  if @writing_off is some(finding) {
+    <WriteOffDialog finding={finding} on.close={@writing_off = none}/>
+  }
 }
 
-view RepairRow(repair: Repair) {
+view RepairRow(repair: Repair, on.write_off) {
   <li class="repair">
     <div>
       <h4><span>{repair.title}</span><Certainty finding={repair.finding}/></h4>
@@ -97,13 +104,15 @@ view RepairRow(repair: Repair) {
         if not repair.affects.is_empty() { " Affects {repair.affects.join(", ")}." }
       </small>
     </div>
-    <button
-      class="screen-only"
-      aria-label="Mark respliced: {repair.title}"
-      on.click={ask_if_respliced(repair.finding)}
-    >
-      <Icon name={icons.wrench}/>"Mark respliced"
-    </button>
+    <div class="row screen-only">
+      <button
+        aria-label="Mark respliced: {repair.title}"
+        on.click={ask_if_respliced(repair.finding)}
+      >
+        <Icon name={icons.wrench}/>"Mark respliced"
+      </button>
+      <button aria-label="Write off: {repair.title}" on.click={on.write_off()}>"Write off"</button>
+    </div>
   </li>
 }
 

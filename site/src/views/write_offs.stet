@@ -1,7 +1,10 @@
 // The pairs that have been given up on, and the ways to write off more.
 import fields
 import extra/data_table
+import widgets/dialog
+import ../rules/finding { Finding }
 import ../rules/spares { pairs_with }
+import ../rules/wording
 import ../session
 
 data WriteOffRow { reason: Text, pair: Int }
@@ -67,8 +70,35 @@ view WriteOffForm() {
   </form>
 }
 
+// Offers those of a repair's pairs that aren't written off yet.
+pub view WriteOffDialog(finding: Finding, on.close) {
+  // The numbers stand for the colors that they had when the dialog opened.
+  var shown = copy session.job
+  var pairs =
+    wording.ranges(finding.pairs().filter(pair => not session.survey.is_written_off(pair)))
+  var reason = ""
+  var refusal: Text? = none
+
+  fn write_off() {
+    @refusal = session.write_off(@pairs, @reason, @shown)
+    if @refusal is none { on.close() }
+  }
+
+  <dialog.Dialog aria-label="Write-off" on.close={on.close()}>
+    <form on.submit={write_off()}>
+      <h2>"Write off: {wording.title(finding.pattern)}"</h2>
+      <Fields pairs={edit @pairs} reason={edit @reason} starts_at_reason={true}/>
+      if @refusal is some(refusal) { <p class="alert danger" role="alert">{refusal}</p> }
+      <footer>
+        <button type="button" on.click={on.close()}>"Cancel"</button>
+        <button class="primary">"Write off"</button>
+      </footer>
+    </form>
+  </dialog.Dialog>
+}
+
 // A phone's number pad has no comma or dash, so the pairs are typed as text.
-view Fields(edit pairs: Text, edit reason: Text) {
+view Fields(edit pairs: Text, edit reason: Text, starts_at_reason: Bool = false) {
   <label>"Pairs to write off" <input placeholder="3, 21-25" value={edit @pairs}/></label>
-  <label>"Reason" <input value={edit @reason}/></label>
+  <label>"Reason" <input autofocus={starts_at_reason} value={edit @reason}/></label>
 }

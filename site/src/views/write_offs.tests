@@ -100,3 +100,48 @@ test "a pair isn't written off twice, or restored twice, from two tabs" {
   tab.click("Restore pair 3")
   expect saved_job(tab) == theirs
 }
+
+// Writes off a repair, and returns the pairs that were filled in.
+fn write_off_repair(tab: BrowserTab, title: Str, pairs: Str) -> Text {
+  tap(tab, ["Repairs", "Write off: {title}"])
+  offered = tab.value("Pairs to write off")
+  tab.type("Pairs to write off", pairs)
+  tab.type("Reason", "Wet")
+  tab.click("Write off")
+  offered
+}
+
+test "a repair offers its pairs for writing off, and stays until the last of them goes" {
+  swap = "Pairs 3 and 4 swapped"
+  tab = open_job(job_of(6, "1-2 3>4 4>3 5-6"))
+  expect write_off_repair(tab, swap, "3") == "3–4"
+  expect listed(tab) == "{swap} | Pair 3: Wet"
+  tab.click("Test")
+  expect read_all(tab, ".dots .faulty, .finding strong") == "4 | {swap}"
+
+  expect write_off_repair(tab, swap, "4") == "4"
+  expect listed(tab) == "Pairs 3–4: Wet"
+  tab.click("Test")
+  expect read_all(tab, ".count, .finding") == ""
+
+  tap(tab, ["Undo", "Repairs", "Mark respliced: {swap}", "Yes, respliced", "Test"])
+  for wire in ["4 tip", "4 ring"] {
+    expect read_all(tab, ".called-wire") == "Pair {wire}"
+    tap(tab, ["Same colors"])
+  }
+
+  expect read_all(tab, ".finished h2, .dots .written_off") == "Only written-off pairs are left | 3"
+}
+
+test "a repair's write-off needs a reason, and the chart that it was opened on" {
+  var theirs = job_of(25, "1>x 2")
+  tab = open_job(theirs)
+  tap(tab, ["Repairs", "Write off: Pair 1 silent", "Write off"])
+  expect read_all(tab, ".alert") == "Give a reason for writing off."
+
+  theirs.set_chart(orange_first(25))
+  tab.store(:unsent, "job", json.encode(theirs), is_heard: each(true, false))
+  tab.type("Reason", "Open")
+  tab.click("Write off")
+  expect read_all(tab, ".alert").starts_with("Nothing was written off") and saved_job(tab) == theirs
+}
