@@ -4,25 +4,32 @@ import unicode
 import ./chart { Chart, Code }
 import ./color { Color }
 import ./renumbering { Renumbering, Stranded }
+import ./spares { is_spare }
 import ./survey {
-  Entry, Survey, has_failed, has_passed, stands_written_off, last_outcome, last_reason,
+  Status, Entry, Survey, has_failed, has_passed, stands_written_off, last_outcome, last_reason,
 }
 import ./wire { Outcome, Wire, ring_of, tip_of }
 
-// `lines` says who is served by each pair that's in service.
+// `lines` says who is served by each pair that's in service. For each line that's been moved,
+// `first_pairs` gives the pair that it started on, by the pair that it's on now.
 pub type Job {
   pub name: Text = "",
   pub readonly chart: Chart,
   pub readonly log: List<Entry> = [],
   pub readonly lines: Map<Int, Text> = Map(),
+  pub readonly first_pairs: Map<Int, Int> = Map(),
 }
   claim every entry in @log { is_within(entry, @chart) }
   claim every pair, _ in @lines { @chart.has_pair(pair) }
+  claim every pair, first in @first_pairs {
+    @lines.has(pair) and @chart.has_pair(first) and first != pair
+  }
   claim every method except [record, record_tone, record_resplice, write_off, restore, set_chart] {
     @log == old @log
   }
   claim every method except [set_chart, redefine_color] { @chart == old @chart }
-  claim every method except [add_line, remove_line] { identical(@lines, old @lines) }
+  claim every method except [add_line, remove_line, move_lines] { identical(@lines, old @lines) }
+  claim every method except [remove_line, move_lines] { identical(@first_pairs, old @first_pairs) }
 
 pub Job is Json
 
@@ -70,6 +77,7 @@ pub fn change_unless_outdated<E>(
 fn Job.continues(self, earlier: Job) -> Bool {
   @chart == earlier.chart
     and @lines == earlier.lines
+    and @first_pairs == earlier.first_pairs
     and earlier.log.size <= @log.size
     and @log[..earlier.log.size] == earlier.log
 }
@@ -191,13 +199,81 @@ pub fn Job.remove_line(edit self, pair: Int) {
     @lines.get(other) == if other == pair { none } else { (old @lines).get(other) }
   }
 
+  claim every other: Int {
+    @first_pairs.get(other) == if other == pair { none } else { (old @first_pairs).get(other) }
+  }
+
+  _ = @first_pairs.swap_remove(pair)
   _ = @lines.swap_remove(pair)
+}
+
+pub data Move { from: Int, to: Int }
+
+// A pair that's good and isn't a spare is in service.
+pub type MoveError = no_line(pair: Int) | not_spare(pair: Int, status: Status)
+
+pub fn Job.first_pair_of(self, pair: Int) -> Int { @first_pairs.get(pair) else pair }
+
+// Each move takes a line of its own to a good spare of its own.
+spec fn are_possible(moves: [Move], job: Job) -> Bool {
+  (every move in moves { job.lines.has(move.from) and is_spare(job, move.to) })
+    and every later in 0..moves.size {
+      every earlier in 0..later {
+        moves[earlier].from != moves[later].from and moves[earlier].to != moves[later].to
+      }
+    }
+}
+
+// Makes all of the moves, or none.
+pub fn Job.move_lines(edit self, moves: [Move]) {
+  claim succeeds == are_possible(moves, old self)
+  claim if fails { identical(self, old self) }
+  claim if succeeds {
+    every move in moves {
+      @lines.get(move.to) == (old @lines).get(move.from)
+        and not @lines.has(move.from)
+        and @first_pair_of(move.to) == (old self).first_pair_of(move.from)
+    }
+  }
+
+  // The harm to rule out is that someone loses their line, by its being dropped or written over.
+  claim @lines.size == old @lines.size
+  claim every pair: Int {
+    if every move in moves { move.from != pair and move.to != pair } {
+      @lines.get(pair) == (old @lines).get(pair)
+        and @first_pairs.get(pair) == (old @first_pairs).get(pair)
+    }
+  }
+
+  check_moves(moves, self)
+  for move in moves {
+    first = @first_pair_of(move.from)
+    _ = @first_pairs.swap_remove(move.from)
+    @lines[move.to] = @lines.swap_remove(move.from) else panic("the moves were checked")
+    if first != move.to { @first_pairs[move.to] = first }
+  }
+}
+
+fn check_moves(moves: [Move], job: Job) {
+  claim succeeds == are_possible(moves, job)
+
+  survey = Survey.of(job.log)
+  for at, move in moves {
+    if not job.lines.has(move.from) or moves[..at].any(other => other.from == move.from) {
+      fail MoveError.no_line(move.from)
+    }
+
+    is_taken = job.lines.has(move.to) or moves[..at].any(other => other.to == move.to)
+    if is_taken or not job.chart.has_pair(move.to) or survey.status(move.to) != :good {
+      fail MoveError.not_spare(move.to, survey.status(move.to))
+    }
+  }
 }
 
 // One bundle would become several, and only the technicians know which of them they tested.
 pub data BinderUnknown {}
 
-// Logged tones stay with their colors, and lines in service stay with their numbers. If the cable
+// The log stays with its colors, and lines and their moves stay with their numbers. If the cable
 // was one bundle, `binder` is the one that its log goes under.
 pub fn Job.set_chart(edit self, take chart: Chart, binder: Code? = none) {
   spec change = Renumbering {
@@ -216,6 +292,7 @@ pub fn Job.set_chart(edit self, take chart: Chart, binder: Code? = none) {
   claim if succeeds and needs_binder { binder is not none }
 
   spec is_stranded = (any pair, _ in old @lines { not change.to.has_pair(pair) })
+    or (any _, first in old @first_pairs { not change.to.has_pair(first) })
     or any entry in old @log { change.strands(entry) }
   claim if fails BinderUnknown {} {
     needs_binder and binder is none and not is_stranded
@@ -225,6 +302,10 @@ pub fn Job.set_chart(edit self, take chart: Chart, binder: Code? = none) {
 
   for pair, _ in @lines {
     if not chart.has_pair(pair) { fail Stranded.in_service(pair) }
+  }
+
+  for _, first in @first_pairs {
+    if not chart.has_pair(first) { fail Stranded.moved_from(first) }
   }
 
   // No bundle is longer than the first, so there's nothing to ask if the log doesn't fit there.

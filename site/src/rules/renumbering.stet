@@ -9,7 +9,7 @@ import ./survey {
 import ./wire { Outcome, Wire, ring_of, tip_of }
 
 // A change of chart would have left this pair outside the cable.
-pub type Stranded = logged(pair: Int) | in_service(pair: Int)
+pub type Stranded = logged(pair: Int) | in_service(pair: Int) | moved_from(pair: Int)
 
 // A cable of one bundle has no binder to go by, so if `from` is one, its pairs go under `binder`.
 pub data Renumbering { from: Chart, to: Chart, binder: Code }

@@ -1,8 +1,8 @@
 // The repair list, which is the same on the screen, on paper and in a text file.
 import ./diagnosis { diagnose, explains_every_fault, is_sound }
 import ./finding { Finding }
-import ./job { Job }
-import ./spares { Transfer, good_spares, is_rising, pairs_with, transfers }
+import ./job { Job, Move }
+import ./spares { Transfer, good_spares, is_rising, moves_made, pairs_with, transfers }
 import ./survey {
   Survey, an_outcome_needs_a_tone, has_failed, has_passed, stands_written_off, last_outcome,
   last_reason,
@@ -31,6 +31,7 @@ pub data Report {
   summary: Text,
   repairs: List<Repair>,
   outages: List<Text>,
+  moves: List<Text>,
   write_offs: List<WriteOff>,
   spares: List<Int>,
   unfinished: List<Int>,
@@ -63,6 +64,7 @@ pub fn Report.of(job: Job, findings: [Finding]) -> Report {
   }
 
   claim result.outages == transfers(job).map(transfer => outage(transfer, job))
+  claim result.moves == moves_made(job).map(move => move_row(move, job))
   claim lists_write_offs(result.write_offs, job)
   claim result.spares == good_spares(job)
   claim every pair: Int { result.unfinished.has(pair) == is_unfinished(job, pair) }
@@ -74,6 +76,7 @@ pub fn Report.of(job: Job, findings: [Finding]) -> Report {
     summary: summary(job, survey),
     repairs: findings.map(finding => repair(finding, job)).sorted_by(it => -it.affects.size),
     outages: transfers(job).map(transfer => outage(transfer, job)),
+    moves: moves_made(job).map(move => move_row(move, job)),
     write_offs: write_offs(job, survey),
     spares: good_spares(job),
     unfinished: unfinished_pairs(job, survey),
@@ -135,6 +138,11 @@ fn outage(transfer: Transfer, job: Job) -> Text {
   }
 }
 
+fn move_row(move: Move, job: Job) -> Text {
+  subscriber = job.lines.get(move.to) else panic("only lines are moved")
+  wording.line_move(subscriber, move, job.chart)
+}
+
 pub fn Report.text(self) -> Text {
   var lines: List<Text> = [@heading, @summary, "", "REPAIRS"]
   if @repairs.is_empty() { lines.push("None found.") }
@@ -147,6 +155,7 @@ pub fn Report.text(self) -> Text {
   }
 
   if not @outages.is_empty() { lines += ["", "LINES OUT"] + @outages }
+  if not @moves.is_empty() { lines += ["", "LINES MOVED"] + @moves }
   if not @write_offs.is_empty() {
     lines += ["", "WRITTEN OFF"] + @write_offs.map(row => row.text())
   }

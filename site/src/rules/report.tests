@@ -139,3 +139,26 @@ test "write-offs take repairs away and shorten silent stretches, and change noth
   for pair in gone { job.restore(pair) }
   expect report_on(job) == report_on(tangled_job(start, stretches))
 }
+
+test "moved lines are listed by their first pairs, between the lines out and the write-offs" {
+  var job = job_without(30, "1-3 26", [9])
+  for (pair, name) in [(9, "Mill"), (4, "School")] { expect job.add_line(pair, name) }
+  job.move_lines([Move { from: 9, to: 3 }, Move { from: 4, to: 26 }])
+  expect job.add_line(9, "Farm")
+  job.move_lines([Move { from: 9, to: 2 }])
+  expect job.add_line(9, "Dairy")
+  expect report_on(job).text().contains("""
+    LINES OUT
+    Dairy, on pair 9, could move to spare pair 1.
+
+    LINES MOVED
+    School: from pair 4 (White–Brown, bundle 1) to pair 26 (White–Blue, bundle 2)
+    Farm: from pair 9 (Red–Brown, bundle 1) to pair 2 (White–Orange, bundle 1)
+    Mill: from pair 9 (Red–Brown, bundle 1) to pair 3 (White–Green, bundle 1)
+
+    WRITTEN OFF
+    Pair 9: Open
+
+    GOOD SPARES: pair 1
+    """)
+}

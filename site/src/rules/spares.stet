@@ -1,5 +1,5 @@
 // The good pairs that nobody is using, and the lines that could be moved onto them.
-import ./job { Job }
+import ./job { Job, Move }
 import ./survey { Status, Survey, has_failed, has_passed, stands_written_off }
 
 // A line whose pair is faulty or written off. `spare` is none once the spares have run out.
@@ -99,4 +99,14 @@ pub fn transfers(job: Job) -> List<Transfer> {
   }
 
   offered
+}
+
+// Returns each moved line's way from its first pair to its latest, in order of first pair.
+pub fn moves_made(job: Job) -> List<Move> {
+  claim every move: Move { result.has(move) == (job.first_pairs.get(move.to) == move.from) }
+  claim result.size == job.first_pairs.size
+
+  job.first_pairs
+    .map((pair, first) => Move { from: first, to: pair })
+    .sorted_by(move => (move.from, move.to))
 }

@@ -3,7 +3,7 @@ import ./advice { Reason }
 import ./chart { Bundle, Chart, ChartError, Code, max_colors }
 import ./color { Color }
 import ./finding { Finding }
-import ./job { NameInLog, WriteOffError }
+import ./job { Move, NameInLog, WriteOffError }
 import ./pattern { Displaced, Pattern }
 import ./renumbering { Stranded }
 import ./run { Run }
@@ -173,6 +173,10 @@ pub fn entry(logged: Entry) -> Text {
   }
 }
 
+pub fn line_move(subscriber: Str, move: Move, chart: Chart) -> Text {
+  "{subscriber}: from {pair_name(move.from, chart)} to {pair_name(move.to, chart)}"
+}
+
 pub fn redefinition(before: Color, after: Color) -> Text {
   if before.name == after.name { return "Changed the shade of {before.name}" }
   renamed = "Renamed {before.name} to {after.name}"
@@ -193,6 +197,7 @@ pub fn stranded(error: Stranded) -> Text {
     :logged(pair) =>
       "Pair {pair} is in the tap log, and its colors would no longer be in the cable."
     :in_service(pair) => "Pair {pair} is in service, and would no longer be in the cable."
+    :moved_from(pair) => "A line was moved from pair {pair}, which would no longer be in the cable."
   }
 }
 

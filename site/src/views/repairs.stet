@@ -75,6 +75,12 @@ pub view Repairs() {
         for outage in @report.outages { <li>{outage}</li> }
       </ul>
     }
+    if not @report.moves.is_empty() {
+      <h3 class="eyebrow">"Lines moved"</h3>
+      <ul class="moves">
+        for i, move in @report.moves key i { <li>{move}</li> }
+      </ul>
+    }
     if not @report.write_offs.is_empty() {
       <h3 class="eyebrow">"Written off"</h3>
       <ul class="write-offs">
