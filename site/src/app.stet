@@ -13,6 +13,7 @@ import ./views/cable { Cable }
 import ./views/chart_editor { ChartEditor }
 import ./views/help { Steps }
 import ./views/lookup { Lookup }
+import ./views/moving { MoveDialog }
 import ./views/repairs { Repairs }
 import ./views/tap_log { TapLog }
 import ./views/testing { Testing }
@@ -46,11 +47,12 @@ claim never uses Job.new except [session.first_job, session.clear_job, session.s
 claim never uses session.save except [session.change, session.undo_change, session.rename]
 claim never uses Storage.set except [session.save, session.start_practice, session.end_practice]
 
-// An entry is logged only on a job that has passed the check for another tab's changes.
+// An entry is logged, or a line moved, only on a job that has passed the check for another tab's changes.
 claim before Job.record_tone(job, _, _, _) { was_checked(job) }
 claim before Job.record_resplice(job, _, _) { was_checked(job) }
 claim before Job.write_off(job, _, _) { was_checked(job) }
 claim before Job.restore(job, _) { was_checked(job) }
+claim before Job.move_lines(job, _) { was_checked(job) }
 
 spec fn was_checked(job: Job) -> Bool {
   any Job.continues(checked, _) returned true { identical(checked, job) }
@@ -125,6 +127,7 @@ view Page() {
     </main>
     if @shows_help { <Help/> }
     if session.binder_question is some(question) { <BinderDialog question={question}/> }
+    if moving.question is some(question) { <MoveDialog question={question}/> }
     <dialog.ConfirmDialog/>
     <toasts.ToastList/>
   </div>

@@ -7,7 +7,7 @@ import ./rules/advice { advise }
 import ./rules/chart { Bundle, Chart, ChartError, Code }
 import ./rules/color { Color }
 import ./rules/diagnosis { diagnose }
-import ./rules/job { BinderUnknown, Job, NameInLog, change_unless_outdated }
+import ./rules/job { BinderUnknown, Job, Move, NameInLog, change_unless_outdated }
 import ./rules/practice { Practice, new_job, probe }
 import ./rules/renumbering { Stranded }
 import ./rules/survey { Entry, Survey }
@@ -248,6 +248,12 @@ pub fn add_line(pair: Int, subscriber: Str) -> Bool {
 
 pub fn remove_line(pair: Int) {
   change(@job, "Removed the line on pair {pair}", it => it.remove_line(pair))
+}
+
+pub fn move_lines(moves: [Move], shown: Job) {
+  change(shown, wording.moved(moves, shown), it => it.move_lines(moves)) catch error {
+    toasts.show(wording.move_error(error), kind: :error, duration: 10s)
+  }
 }
 
 pub fn clear_job(shown: Job) {

@@ -212,6 +212,10 @@ pub data Move { from: Int, to: Int }
 // A pair that's good and isn't a spare is in service.
 pub type MoveError = no_line(pair: Int) | not_spare(pair: Int, status: Status)
 
+pub fn Job.subscriber_on(self, pair: Int) -> Text {
+  @lines.get(pair) else panic("that pair isn't in service")
+}
+
 pub fn Job.first_pair_of(self, pair: Int) -> Int { @first_pairs.get(pair) else pair }
 
 // Each move takes a line of its own to a good spare of its own.

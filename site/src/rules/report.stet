@@ -16,6 +16,8 @@ pub const meaning_of_good =
 // `affects` names the lines in service that run through the fault.
 pub data Repair { finding: Finding, title: Text, remedy: Text, affects: List<Text> }
 
+pub data Outage { transfer: Transfer, text: Text }
+
 // The pairs that were written off for one reason.
 pub data WriteOff { key reason: Text, pairs: List<Int> }
 
@@ -30,7 +32,7 @@ pub data Report {
   heading: Text,
   summary: Text,
   repairs: List<Repair>,
-  outages: List<Text>,
+  outages: List<Outage>,
   moves: List<Text>,
   write_offs: List<WriteOff>,
   spares: List<Int>,
@@ -129,18 +131,18 @@ fn repair(finding: Finding, job: Job) -> Repair {
   }
 }
 
-fn outage(transfer: Transfer, job: Job) -> Text {
-  subscriber = job.lines.get(transfer.pair) else panic("only lines are transferred")
-  line = "{subscriber}, on pair {transfer.pair}"
-  match transfer.spare {
+fn outage(transfer: Transfer, job: Job) -> Outage {
+  line = "{job.subscriber_on(transfer.pair)}, on pair {transfer.pair}"
+  text = match transfer.spare {
     some(spare) => "{line}, could move to spare pair {spare}."
     none => "{line}, has no good spare to move to."
   }
+
+  Outage { transfer, text }
 }
 
 fn move_row(move: Move, job: Job) -> Text {
-  subscriber = job.lines.get(move.to) else panic("only lines are moved")
-  wording.line_move(subscriber, move, job.chart)
+  wording.line_move(job.subscriber_on(move.to), move, job.chart)
 }
 
 pub fn Report.text(self) -> Text {
@@ -154,7 +156,7 @@ pub fn Report.text(self) -> Text {
     if not item.affects.is_empty() { lines.push("   Affects {item.affects.join(", ")}.") }
   }
 
-  if not @outages.is_empty() { lines += ["", "LINES OUT"] + @outages }
+  if not @outages.is_empty() { lines += ["", "LINES OUT"] + @outages.map(out => out.text) }
   if not @moves.is_empty() { lines += ["", "LINES MOVED"] + @moves }
   if not @write_offs.is_empty() {
     lines += ["", "WRITTEN OFF"] + @write_offs.map(row => row.text())

@@ -44,7 +44,7 @@ test "any mix of overlapping faults gives repairs that can be logged" (
 test "a line is told that there's no spare once the last has been offered" {
   var job = job_of(5, "1 2-3>x")
   expect job.add_line(3, "School") and job.add_line(2, "Mill")
-  expect Report.of(job, []).outages == [
+  expect Report.of(job, []).outages.map(out => out.text) == [
     "Mill, on pair 2, could move to spare pair 1.",
     "School, on pair 3, has no good spare to move to.",
   ]
@@ -73,7 +73,7 @@ test "the text has all that the list has" (start: Start, stretches: List<Stretch
   }
 
   expect text.lines().filter(line => line.starts_with("Farm")).join("\n")
-    == report.outages.join("\n")
+    == report.outages.map(out => out.text).join("\n")
   expect pairs_under("GOOD SPARES", text) == report.spares
   expect pairs_under("NOT FULLY TESTED", text) == report.unfinished
 }

@@ -3,7 +3,7 @@ import ./advice { Reason }
 import ./chart { Bundle, Chart, ChartError, Code, max_colors }
 import ./color { Color }
 import ./finding { Finding }
-import ./job { Move, NameInLog, WriteOffError }
+import ./job { Job, Move, MoveError, NameInLog, WriteOffError }
 import ./pattern { Displaced, Pattern }
 import ./renumbering { Stranded }
 import ./run { Run }
@@ -114,7 +114,7 @@ fn joined_range(bundle: Bundle, other: Bundle) -> Text {
   "{bundle.first}–{bundle.last_joined_to(other)}"
 }
 
-fn pair_name(pair: Int, chart: Chart) -> Text {
+pub fn pair_name(pair: Int, chart: Chart) -> Text {
   "pair {pair} ({code_name(chart.marking_of(pair).pair)}{in_bundle(pair, chart)})"
 }
 
@@ -177,6 +177,12 @@ pub fn line_move(subscriber: Str, move: Move, chart: Chart) -> Text {
   "{subscriber}: from {pair_name(move.from, chart)} to {pair_name(move.to, chart)}"
 }
 
+// `job` is as it was before the moves.
+pub fn moved(moves: [Move], job: Job) -> Text {
+  [move] = moves else return "Moved {moves.size} lines to spares"
+  "Moved {job.subscriber_on(move.from)} from pair {move.from} to pair {move.to}"
+}
+
 pub fn redefinition(before: Color, after: Color) -> Text {
   if before.name == after.name { return "Changed the shade of {before.name}" }
   renamed = "Renamed {before.name} to {after.name}"
@@ -224,4 +230,14 @@ pub fn write_off_error(error: WriteOffError, chart: Chart) -> Text {
 
 fn outside(pair: Int, chart: Chart) -> Text {
   "Pair {pair} is outside the cable, which has {chart.pair_count.with_noun("pair", "pairs")}."
+}
+
+pub fn move_error(error: MoveError) -> Text {
+  why = match error {
+    :no_line(pair) => "pair {pair} has no line"
+    :not_spare(pair, :good) => "pair {pair} is now in service"
+    :not_spare(pair, status) => "pair {pair} is now {status.label}, and no longer a good spare"
+  }
+
+  "Nothing was moved, since {why}."
 }

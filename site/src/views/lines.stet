@@ -2,24 +2,28 @@
 import fields
 import icons { Icon }
 import extra/data_table
+import ../rules/spares { good_spares }
 import ../rules/survey { Status }
 import ../session
+import ./moving { MoveButton }
 
-data LineRow { subscriber: Text, pair: Int, status: Status }
+data LineRow { subscriber: Text, pair: Int, status: Status, has_spares: Bool }
 pub LineRow is fields.Fields
 
 const columns = [
   data_table.column("subscriber", "Serves", cell_class: "wrap"),
   data_table.column("status", "Status"),
   data_table.column("pair", "Pair"),
-  data_table.actions_column("Remove"),
+  data_table.actions_column("Move or remove", width: 140),
 ]
 
 pub view Lines() {
+  live has_spares = not good_spares(session.job).is_empty()
   live rows = session.job.lines.map((pair, subscriber) => LineRow {
     subscriber,
     pair,
     status: session.survey.status(pair),
+    has_spares: @has_spares,
   })
 
   live table =
@@ -38,6 +42,9 @@ pub view Lines() {
       empty="No lines yet, so every good pair counts as a spare."
       style.max-height="70vh"
     />
+    if not @has_spares and not @rows.is_empty() {
+      <p class="muted">"No line can be moved until there's a good spare."</p>
+    }
   </section>
 }
 
@@ -52,13 +59,16 @@ view LineCell(row: LineRow, field: Text) {
     >
       {row.status.label}
     </span>
-    else => <button
-      class="icon ghost"
-      aria-label="Remove the line on pair {row.pair}"
-      on.click={session.remove_line(row.pair)}
-    >
-      <Icon name={icons.trash_2}/>
-    </button>
+    else => <div class="row">
+      <MoveButton pair={row.pair} subscriber={row.subscriber} has_spares={row.has_spares}/>
+      <button
+        class="icon ghost"
+        aria-label="Remove the line on pair {row.pair}"
+        on.click={session.remove_line(row.pair)}
+      >
+        <Icon name={icons.trash_2}/>
+      </button>
+    </div>
   }
 }
 

@@ -10,6 +10,7 @@ import ../rules/wording { code_name, evidence, pair_list, title }
 import ../session
 import ./findings { Certainty }
 import ./insulation { Ribbon }
+import ./moving { MoveButton }
 import ./write_offs { WriteOffDialog }
 
 action copy_text(text: Text) {
@@ -72,7 +73,17 @@ pub view Repairs() {
     if not @report.outages.is_empty() {
       <h3 class="eyebrow">"Lines out"</h3>
       <ul class="outages">
-        for outage in @report.outages { <li>{outage}</li> }
+        for outage in @report.outages key outage.transfer.pair {
+          pair = outage.transfer.pair
+          <li>
+            <p>{outage.text}</p>
+            <MoveButton
+              pair={pair}
+              subscriber={session.job.subscriber_on(pair)}
+              has_spares={not @report.spares.is_empty()}
+            />
+          </li>
+        }
       </ul>
     }
     if not @report.moves.is_empty() {

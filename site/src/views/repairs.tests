@@ -23,7 +23,7 @@ test "the sheet lists the repairs, the lines that are out, the spares and what's
   expect tab.texts(css(".repair p"))[1]
     == "Exchange pair 3 (White–Green, bundle 1) with "
       + "pair 4 (White–Brown, bundle 1) on one side of the splice."
-  expect read_all(tab, ".outages li") == "Mill, on pair 9, could move to spare pair 1."
+  expect read_all(tab, ".outages p") == "Mill, on pair 9, could move to spare pair 1."
   expect read_all(tab, ".spares li") == "1 White–Blue | 31 Red–Blue"
   expect read_all(tab, ".unfinished") == "Don't rely on pairs 5–30, 32–50."
 }
@@ -89,11 +89,11 @@ test "the question names every repair that a yes takes off the list" {
 
 test "the printed sheet has all of the list, and no buttons" {
   tab = open_list()
-  listed = read_all(tab, "article :is(h2, h3, h4, p, small, ul li)")
+  listed = read_all(tab, "article :is(h2, h3, h4, p, small, ul:not(.outages) li)")
   expect tab.is_visible("Print") and listed.contains("Pairs 3 and 4 swapped")
   expect listed.contains("Good spares | Good means that both wires arrived in place.")
   tab.set_printing(true)
-  expect read_all(tab, "article :is(h2, h3, h4, p, small, ul li)") == listed
+  expect read_all(tab, "article :is(h2, h3, h4, p, small, ul:not(.outages) li)") == listed
   expect tab.texts(css("button")) == []
 }
 

@@ -1,0 +1,96 @@
+import json
+import test_tabs { BrowserTab, css, open_tab }
+import ../rules/shorthand { job_of }
+import ./driver { open_job, read_all, saved_job, tap, write_off }
+
+with test_tabs
+
+fn open_with_lines(pair_count: Int, taps: Str, lines: [(Int, Str)]) -> BrowserTab {
+  var job = job_of(pair_count, taps)
+  for (pair, subscriber) in lines { expect job.add_line(pair, subscriber) }
+  open_job(job)
+}
+
+// Reads the lines that are out or moved, and then the spares.
+fn listed(tab: BrowserTab) -> Text {
+  tab.click("Repairs")
+  "{read_all(tab, ".outages p, .moves li")} / {read_all(tab, ".spares b")}"
+}
+
+fn move_under_cable(tab: BrowserTab, line: Str, to: Str) {
+  tap(tab, ["Cable", "Move {line}"])
+  expect tab.is_disabled("Move line")
+  tab.type("To the spare", to)
+  tab.click("Move line")
+}
+
+test "a line moves off a written-off pair, on to another, and back" {
+  tab = open_with_lines(6, "1-6", [(4, "Mill")])
+  write_off(tab, "4", "Ground")
+  write_off(tab, "3", "Short")
+  expect listed(tab) == "Mill, on pair 4, could move to spare pair 5. / 1 | 2 | 5 | 6"
+  expect read_all(tab, "hgroup p, .write-offs li")
+    == "4 of 6 pairs good, with 12 of 12 wires tested. | Pair 3: Short | Pair 4: Ground"
+
+  tab.click("Move Mill from pair 4")
+  expect tab.value("To the spare") == "5" and tab.count(css("option")) == 4
+  tab.click("Move line")
+  expect listed(tab) == "Mill: from pair 4 (White–Brown) to pair 5 (White–Slate) / 1 | 2 | 6"
+
+  move_under_cable(tab, "Mill from pair 5", "pair 1 (White–Blue)")
+  tab.reload()
+  expect listed(tab) == "Mill: from pair 4 (White–Brown) to pair 1 (White–Blue) / 2 | 5 | 6"
+
+  tap(tab, ["Cable", "Restore pair 4"])
+  move_under_cable(tab, "Mill from pair 1", "pair 4 (White–Brown)")
+  expect listed(tab) == " / 1 | 2 | 5 | 6"
+  expect read_all(tab, "h3") == "Repairs | Written off | Good spares"
+
+  tab.click("Undo")
+  expect tab.is_visible("Undone: Moved Mill from pair 1 to pair 4")
+  expect listed(tab) == "Mill: from pair 4 (White–Brown) to pair 1 (White–Blue) / 2 | 4 | 5 | 6"
+}
+
+test "with no good spare, a line can't be moved" {
+  tab = open_with_lines(6, "1 2>x 3t", [(1, "Ash"), (2, "Birch")])
+  tab.click(each("Repairs", "Cable"))
+  expect tab.is_disabled("Move Birch from pair 2")
+}
+
+test "nothing moves if another tab spoils the spare while the question is open" {
+  tab = open_with_lines(6, "1-2 3>x 4-6", [(3, "Mill")])
+  tap(tab, ["Repairs", "Move Mill from pair 3"])
+  other = open_tab("/")
+  status = each("faulty", "written off")
+  if status == "faulty" {
+    tap(other, ["Test 2 tip", "Silent"])
+  } else {
+    write_off(other, "2", "Wet")
+  }
+
+  expect tab.value("To the spare") == "2"
+  tab.click("Move line")
+  expect saved_job(tab).lines.keys() == [3]
+  expect tab.has_text(css(".toast"), "Nothing was moved, since pair 2 is now {status}")
+}
+
+test "nor if another tab has just put a line on it" {
+  tab = open_with_lines(6, "1-2 3>x", [(3, "Mill")])
+  tap(tab, ["Repairs", "Move Mill from pair 3"])
+  var theirs = saved_job(tab)
+  expect theirs.add_line(2, "School")
+  tab.store(:unsent, "job", json.encode(theirs), is_heard: each(true, false))
+  tab.click("Move line")
+  expect saved_job(tab) == theirs and tab.has_text(css(".toast"), "another tab has changed")
+}
+
+test "a size that leaves out a moved line's first pair is refused until the line is removed" {
+  tab = open_with_lines(25, "3", [(20, "Mill")])
+  move_under_cable(tab, "Mill from pair 20", "pair 3 (White–Green)")
+  tab.type("Pairs in the cable", "12")
+  tab.click("Set size")
+  expect read_all(tab, ".alert")
+    == "A line was moved from pair 20, which would no longer be in the cable."
+  tap(tab, ["Remove the line on pair 3", "Set size"])
+  expect saved_job(tab) == job_of(12, "3")
+}
