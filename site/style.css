@@ -66,3 +66,6 @@
 .inline-form > label { flex: 1 1 8rem; min-width: 0; }
 .inline-form > button { align-self: end; }
 .inline-form > .alert { width: 100%; }
+
+/* A question that names many moves has a line for each, and keeps its buttons in sight. */
+dialog.confirm p { max-height: 50dvh; overflow-y: auto; white-space: pre-line; }

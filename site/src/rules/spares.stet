@@ -110,3 +110,7 @@ pub fn moves_made(job: Job) -> List<Move> {
     .map((pair, first) => Move { from: first, to: pair })
     .sorted_by(move => (move.from, move.to))
 }
+
+pub fn offered_moves(job: Job) -> List<Move> {
+  transfers(job).filter_map(transfer => some(Move { from: transfer.pair, to: try transfer.spare }))
+}

@@ -1,14 +1,29 @@
 // Moves lines to spares, from the table of lines or from the repair list.
 import widgets/dialog
 import ../rules/job { Job, Move }
-import ../rules/spares { good_spares, transfers }
-import ../rules/wording { pair_name }
+import ../rules/spares { good_spares, offered_moves }
+import ../rules/wording { line_move, pair_name }
 import ../session
 
 // The question stays as it was asked, so that another tab can't change the spare under a finger.
 pub data MoveQuestion { shown: Job, from: Int }
 
 pub var question: MoveQuestion? = none
+
+pub action ask_to_move_all() {
+  skip if running
+
+  shown = copy session.job
+  moves = offered_moves(shown)
+  named = moves.map(move => line_move(shown.subscriber_on(move.from), move, shown.chart))
+  if await dialog.confirm(
+    "Move {moves.size.with_noun("line", "lines")}?",
+    detail: named.join("\n"),
+    accept: "Yes, move",
+  ) {
+    session.move_lines(moves, shown)
+  }
+}
 
 pub view MoveButton(pair: Int, subscriber: Str, has_spares: Bool) {
   <button
@@ -23,7 +38,7 @@ pub view MoveButton(pair: Int, subscriber: Str, has_spares: Bool) {
 
 pub view MoveDialog(question: MoveQuestion) {
   var chosen: Int? =
-    transfers(question.shown).first_where(transfer => transfer.pair == question.from)?.spare
+    offered_moves(question.shown).first_where(move => move.from == question.from)?.to
 
   fn move_line() {
     session.move_lines([Move { from: question.from, to: @chosen else return }], question.shown)

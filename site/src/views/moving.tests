@@ -94,3 +94,69 @@ test "a size that leaves out a moved line's first pair is refused until the line
   tap(tab, ["Remove the line on pair 3", "Set size"])
   expect saved_job(tab) == job_of(12, "3")
 }
+
+const three_lines: List<(Int, Str)> = [(2, "Ash"), (3, "Birch"), (5, "Cedar")]
+
+test "Move all names every offered move, and makes them as one step" {
+  tab = open_with_lines(6, "1 2-5>x 6", three_lines)
+  before = saved_job(tab)
+  ash = "Ash: from pair 2 (White–Orange) to pair 1 (White–Blue)"
+  birch = "Birch: from pair 3 (White–Green) to pair 6 (Red–Blue)"
+  tap(tab, ["Repairs", "Move all"])
+  expect read_all(tab, "dialog :is(h2, p)") == "Move 2 lines? | {ash} {birch}"
+  tap(tab, ["Cancel"])
+  expect saved_job(tab) == before
+
+  tap(tab, ["Move all", "Yes, move"])
+  expect listed(tab) == "Cedar, on pair 5, has no good spare to move to. | {ash} | {birch} / "
+  expect tab.is_disabled("Move Cedar from pair 5") and tab.is_disabled("Move all")
+  tab.click("Undo")
+  expect tab.is_visible("Undone: Moved 2 lines to spares") and saved_job(tab) == before
+}
+
+test "a line that's offered nothing can still be given another's spare" {
+  tab = open_with_lines(6, "1 2-5>x 6", three_lines)
+  move_under_cable(tab, "Cedar from pair 5", "pair 6 (Red–Blue)")
+  expect saved_job(tab).lines.get(6) == "Cedar"
+}
+
+test "Move all moves nothing if one of its spares has gone" {
+  tab = open_with_lines(6, "1 2-5>x 6", three_lines)
+  tap(tab, ["Repairs", "Move all"])
+  var theirs = saved_job(tab)
+  theirs.record_resplice([6], copy theirs.chart)
+  tab.store(:unsent, "job", json.encode(theirs), is_heard: each(true, false))
+  tap(tab, ["Yes, move"])
+  expect saved_job(tab) == theirs
+  expect tab.has_text(css(".toast"), "Nothing was moved, since pair 6 is now untested")
+}
+
+test "the printed sheet has the moves and the write-offs, and a new cable has neither" {
+  tab = open_with_lines(6, "1 2-5>x 6", three_lines)
+  write_off(tab, "2-5", "Open")
+  tap(tab, ["Repairs", "Move all", "Yes, move"])
+  on_screen = read_all(tab, ".outages p, .moves li, .write-offs li")
+  expect tab.count(css(".outages p, .moves li, .write-offs li")) == 4
+  tab.set_printing(true)
+  expect read_all(tab, ".outages p, .moves li, .write-offs li") == on_screen
+  expect tab.texts(css("button")) == []
+
+  tab.set_printing(false)
+  tap(tab, ["Cable", "Start a new cable", "Clear this one"])
+  expect saved_job(tab) == job_of(6, "")
+}
+
+test "it all works on a phone, and on the practice cable, which leaves the real one alone" {
+  set_time_limit(120s)
+  tab = open_with_lines(6, "1", [])
+  tab.resize(360, 740)
+  tap(tab, ["Practice", "Test 1 tip", "Same colors", "Same colors"])
+  write_off(tab, "2-100", "Cut dead at pole 12")
+  tab.click("Restore pair 3")
+  expect not tab.overflows_horizontally(css("html"))
+  tap(tab, ["Repairs", "Move all", "Yes, move"])
+  expect read_all(tab, ".moves li").ends_with("to pair 1 (White–Blue, bundle 1)")
+  expect read_all(tab, ".write-offs li") == "Pairs 2, 4–100: Cut dead at pole 12"
+  expect not tab.overflows_horizontally(css("html"))
+  expect saved_job(tab) == job_of(6, "1")
+}

@@ -34,6 +34,7 @@ ol, .spares { padding: 0; list-style: none; outline: none; }
 .outages { padding: 0; }
 .outages li { display: flex; align-items: center; justify-content: space-between; gap: 0.9rem; }
 .outages :global(button) { flex: none; }
+.move-all { justify-self: end; }
 
 .spares { display: grid; grid-template-columns: repeat(auto-fill, minmax(9.5rem, 1fr)); gap: 0.2rem 0.4rem; }
 .spares li { --ribbon-width: 1.4rem; display: flex; align-items: center; gap: 0.35rem; margin: 0; font-size: 0.8rem; }

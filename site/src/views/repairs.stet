@@ -85,6 +85,13 @@ pub view Repairs() {
           </li>
         }
       </ul>
+      <button
+        class="move-all screen-only"
+        disabled={@report.spares.is_empty()}
+        on.click={moving.ask_to_move_all()}
+      >
+        "Move all"
+      </button>
     }
     if not @report.moves.is_empty() {
       <h3 class="eyebrow">"Lines moved"</h3>
