@@ -67,5 +67,5 @@
 .inline-form > button { align-self: end; }
 .inline-form > .alert { width: 100%; }
 
-/* A question that names many moves has a line for each, and keeps its buttons in sight. */
+/* A question that names many moves sets them apart, and keeps its buttons in sight. */
 dialog.confirm p { max-height: 50dvh; overflow-y: auto; white-space: pre-line; }

@@ -18,7 +18,7 @@ pub action ask_to_move_all() {
   named = moves.map(move => line_move(shown.subscriber_on(move.from), move, shown.chart))
   if await dialog.confirm(
     "Move {moves.size.with_noun("line", "lines")}?",
-    detail: named.join("\n"),
+    detail: named.join("\n\n"),
     accept: "Yes, move",
   ) {
     session.move_lines(moves, shown)

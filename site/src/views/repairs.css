@@ -31,8 +31,8 @@ ol, .spares { padding: 0; list-style: none; outline: none; }
   .repair .row { grid-column: 2; }
 }
 
-.outages { padding: 0; }
-.outages li { display: flex; align-items: center; justify-content: space-between; gap: 0.9rem; }
+.outages { display: grid; gap: 0.5rem; padding: 0; }
+.outages li { display: flex; align-items: center; justify-content: space-between; gap: 0.9rem; margin: 0; }
 .outages :global(button) { flex: none; }
 .move-all { justify-self: end; }
 

@@ -17,7 +17,7 @@ header, .sides { display: flex; flex-wrap: wrap; justify-content: space-between;
 p, ol, li { margin: 0; padding: 0; }
 .shown-bundle { display: flex; align-items: center; gap: 0.5rem; }
 .sides, .key { color: var(--muted-foreground); font-size: 0.75rem; }
-.drawing { display: grid; grid-template-columns: auto minmax(0, 1fr) 5.3rem; gap: 0.4rem; }
+.drawing { display: grid; grid-template-columns: auto minmax(0, 1fr) 5.8rem; gap: 0.4rem; }
 
 .sender, .verdict { display: flex; align-items: center; gap: 2px; height: var(--row); }
 b { min-width: 1.6rem; color: var(--foreground); font-variant-numeric: tabular-nums; }
