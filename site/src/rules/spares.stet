@@ -103,7 +103,10 @@ pub fn transfers(job: Job) -> List<Transfer> {
 
 // Returns each moved line's way from its first pair to its latest, in order of first pair.
 pub fn moves_made(job: Job) -> List<Move> {
-  claim every move: Move { result.has(move) == (job.first_pairs.get(move.to) == move.from) }
+  claim every move: Move {
+    result.has(move) == (job.first_pairs.get(move.to) == move.from)
+  }
+
   claim result.size == job.first_pairs.size
 
   job.first_pairs

@@ -160,3 +160,14 @@ test "it all works on a phone, and on the practice cable, which leaves the real 
   expect not tab.overflows_horizontally(css("html"))
   expect saved_job(tab) == job_of(6, "1")
 }
+
+test "half of the largest cable can be written off, and its lines moved to the other half" {
+  set_time_limit(120s)
+  var job = job_of(600, "1-300>x 301-600")
+  for pair in 1..=300 { expect job.add_line(pair, "Farm {pair}") }
+  tab = open_job(job)
+  write_off(tab, "1-300", "Open")
+  tap(tab, ["Repairs", "Move all", "Yes, move"])
+  expect tab.count(css(".moves li")) == 300 and tab.count(css(".outages li, .spares li")) == 0
+  expect read_all(tab, ".repair, .write-offs li") == "Pairs 1–300: Open"
+}
