@@ -47,7 +47,8 @@ claim never uses Job.new except [session.first_job, session.clear_job, session.s
 claim never uses session.save except [session.change, session.undo_change, session.rename]
 claim never uses Storage.set except [session.save, session.start_practice, session.end_practice]
 
-// An entry is logged, or a line moved, only on a job that has passed the check for another tab's changes.
+// An entry is logged, or a line moved, only on a job that has passed the check for another tab's
+// changes.
 claim before Job.record_tone(job, _, _, _) { was_checked(job) }
 claim before Job.record_resplice(job, _, _) { was_checked(job) }
 claim before Job.write_off(job, _, _) { was_checked(job) }

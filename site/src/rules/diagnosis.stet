@@ -92,6 +92,8 @@ fn without_write_offs(findings: [Finding], chart: Chart, survey: Survey) -> List
 
   var kept = List<Finding>()
   for finding in findings {
+    invariant every done in kept { is_sound(done, chart, survey) }
+
     if finding.pattern is :dead(first, last) {
       kept += fitting(stretches_left(first, last, survey), chart, survey)
     } else {

@@ -219,7 +219,7 @@ pub fn Job.subscriber_on(self, pair: Int) -> Text {
 pub fn Job.first_pair_of(self, pair: Int) -> Int { @first_pairs.get(pair) else pair }
 
 // Each move takes a line of its own to a good spare of its own.
-spec fn are_possible(moves: [Move], job: Job) -> Bool {
+pub spec fn are_possible(moves: [Move], job: Job) -> Bool {
   (every move in moves { job.lines.has(move.from) and is_spare(job, move.to) })
     and every later in 0..moves.size {
       every earlier in 0..later {
@@ -250,7 +250,21 @@ pub fn Job.move_lines(edit self, moves: [Move]) {
   }
 
   check_moves(moves, self)
-  for move in moves {
+  for at, move in moves {
+    invariant @lines.size == old @lines.size
+    invariant every done in moves[..at] {
+      @lines.get(done.to) == (old @lines).get(done.from)
+        and not @lines.has(done.from)
+        and @first_pair_of(done.to) == (old self).first_pair_of(done.from)
+    }
+
+    invariant every pair: Int {
+      if every done in moves[..at] { done.from != pair and done.to != pair } {
+        @lines.get(pair) == (old @lines).get(pair)
+          and @first_pairs.get(pair) == (old @first_pairs).get(pair)
+      }
+    }
+
     first = @first_pair_of(move.from)
     _ = @first_pairs.swap_remove(move.from)
     @lines[move.to] = @lines.swap_remove(move.from) else panic("the moves were checked")

@@ -271,4 +271,33 @@ pub spec fn Renumbering.keeps_write_offs(self, before: [Entry], after: [Entry]) 
 proof fn same_log_keeps_write_offs(change: Renumbering, before: [Entry], after: [Entry]) {
   require change.is_same_log(before, after)
   claim change.keeps_write_offs(before, after)
+
+  prove every was: Int {
+    every now: Int {
+      if change.is_same_pair(was, now) { last_reason(before, was) == last_reason(after, now) }
+    }
+  } by {
+    reason_is_kept(change, before, after, was, now)
+  }
+
+  prove every now: Int {
+    if stands_written_off(after, now) {
+      any was: Int { change.is_same_pair(was, now) }
+    }
+  } by {
+    reason_is_kept(change, before, after, 0, now)
+  }
+}
+
+proof fn reason_is_kept(change: Renumbering, before: [Entry], after: [Entry], was: Int, now: Int) {
+  require change.is_same_log(before, after)
+  claim if change.is_same_pair(was, now) { last_reason(before, was) == last_reason(after, now) }
+  claim if stands_written_off(after, now) {
+    any one: Int { change.is_same_pair(one, now) }
+  }
+
+  if not before.is_empty() {
+    reason_is_kept(change, before[..before.size - 1], after[..after.size - 1], was, now)
+    match_is_unique(change, was, now)
+  }
 }

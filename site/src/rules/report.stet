@@ -92,6 +92,16 @@ fn write_offs(job: Job, survey: Survey) -> List<WriteOff> {
 
   var pairs_by_reason = Map<Text, List<Int>>()
   for pair in 1..=job.chart.pair_count {
+    invariant every reason, pairs in pairs_by_reason {
+      every done in pairs { survey.reason(done) == reason }
+    }
+
+    invariant every done in 1..pair {
+      if survey.reason(done) is some(reason) {
+        pairs_by_reason.get(reason) is some(pairs) and pairs.has(done)
+      }
+    }
+
     if survey.reason(pair) is some(reason) { pairs_by_reason.get_or_insert(reason, []).push(pair) }
   }
 

@@ -1,5 +1,5 @@
 // The good pairs that nobody is using, and the lines that could be moved onto them.
-import ./job { Job, Move }
+import ./job { Job, Move, are_possible }
 import ./survey { Status, Survey, has_failed, has_passed, stands_written_off }
 
 // A line whose pair is faulty or written off. `spare` is none once the spares have run out.
@@ -49,8 +49,15 @@ fn lines_out(job: Job) -> List<Int> {
   claim is_rising(result)
 
   survey = Survey.of(job.log)
+  prove every pair: Int {
+    is_out(job, pair) == (job.lines.has(pair) and survey.status(pair) is :faulty | :written_off)
+  }
+
   var pairs = List<Int>()
   for pair in 1..=job.chart.pair_count {
+    invariant every done: Int { pairs.has(done) == (done < pair and is_out(job, done)) }
+    invariant is_rising(pairs)
+
     if job.lines.has(pair) and survey.status(pair) is :faulty | :written_off { pairs.push(pair) }
   }
 
@@ -115,5 +122,7 @@ pub fn moves_made(job: Job) -> List<Move> {
 }
 
 pub fn offered_moves(job: Job) -> List<Move> {
+  claim are_possible(result, job) and every move in result { is_out(job, move.from) }
+
   transfers(job).filter_map(transfer => some(Move { from: transfer.pair, to: try transfer.spare }))
 }

@@ -178,13 +178,24 @@ pub proof fn written_off_is_shown(log: [Entry], pair: Int) {
 }
 
 // The harm to rule out is that giving up on one pair, or taking it back, passes or fails another.
-pub proof fn write_offs_leave_the_rest_alone(log: [Entry], entry: Entry, wire: Wire) {
-  require entry is :written_off(_, _) | :restored(_)
+pub proof fn write_offs_leave_the_rest_alone(
+  before: [Entry],
+  after: [Entry],
+  entry: Entry,
+  pair: Int,
+) {
+  require entry is :written_off(_, _) | :restored(_) and after == before + [entry]
 
-  spec (before, after) = (Survey.of(log), Survey.of(log + [entry]))
-  claim after.outcome(wire) == before.outcome(wire)
-  claim after.status_by_tones(wire.pair) == before.status_by_tones(wire.pair)
-  claim if not entry.names(wire.pair) { after.status(wire.pair) == before.status(wire.pair) }
+  claim every wire: Wire {
+    Survey.of(after).outcome(wire) == Survey.of(before).outcome(wire)
+  }
+
+  claim Survey.of(after).status_by_tones(pair) == Survey.of(before).status_by_tones(pair)
+  claim if not entry.names(pair) {
+    Survey.of(after).status(pair) == Survey.of(before).status(pair)
+  }
+
+  prove every wire: Wire { last_outcome(after, wire) == last_outcome(before, wire) }
 }
 
 // The claims on findings and on advice are written with these two questions.

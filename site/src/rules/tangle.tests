@@ -43,7 +43,7 @@ pub fn tangled_job(start: Start, stretches: [Stretch]) -> Job {
 // Returns some of the job's pairs. Each range is where it starts, and how far it goes on.
 pub fn pairs_in(ranges: [(u8, u8)], job: Job) -> List<Int> {
   count = job.chart.pair_count
-  List.filled_by(count, i => i + 1).filter(
-    pair => ranges.any(((start, more)) => 0 <= pair - 1 - Int(start) % count <= more % 6)
-  )
+  List
+    .filled_by(count, i => i + 1)
+    .filter(pair => ranges.any(((start, more)) => 0 <= pair - 1 - Int(start) % count <= more % 6))
 }
