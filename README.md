@@ -30,6 +30,8 @@ has no server. It keeps one cable in the browser, and opens offline after the fi
   arrived in place. It doesn't rule out a short or a ground, and the repair list says so.
 - **Binders follow the pairs' code,** and a bundle has one pair for each tip color with each ring
   color. Units of 12 or 13 pairs, and cables over 600, aren't covered.
+- **A cable with a write-off can't be read by an earlier version** of the page, such as a tab that
+  hasn't been reloaded since the update.
 - **A group is a whole bundle.** Smaller ones, such as five pairs of one tip color, are listed as single
   faults, and so is a run of rings without their tips.
 
@@ -46,8 +48,9 @@ That the pad passes on the colors that were tapped is only tested.
 
 **A pair is called good only after both wires arrive in their proper places** (survey.stet). It's
 proved that a pair is good exactly when the latest tone on each of its wires arrived in place, it
-hasn't been respliced since, and no other wire's latest tone arrived on it. It's faulty exactly when
-one of its wires was silent or went astray, or such a tone arrived on it.
+hasn't been respliced since, no other wire's latest tone arrived on it, and it isn't written off. It's
+faulty exactly when it isn't written off, and one of its wires was silent or went astray, or such a tone
+arrived on it.
 
 **A suspected pattern never marks untested wires as tested** (survey.stet, finding.stet). It's proved
 that a wire is tested only if the log has a tone on it, that a finding's evidence is all real tones,
@@ -56,10 +59,10 @@ run, that takes in every wire from the pair before it to the pair after it, wher
 That the screen and the text say Confirmed or Suspected to match is only tested.
 
 **Only a tap adds a tone to the log** (job.stet, and the top of site/src/app.stet). It's proved that
-logging a tone or a resplice adds just that entry, and that no other method of a job changes the
-log, apart from renumbering it for a new chart. The compiler checks that only the pad, its keys and
-"Tap for me" can log a tone, and that nothing saves around the session. It's proved that a resplice,
-and clearing the cable, each come after a yes.
+logging a tone, a resplice, a write-off or a restore adds just that entry, and that no other method of
+a job changes the log, apart from renumbering it for a new chart. The compiler checks that only the pad,
+its keys and "Tap for me" can log a tone, and that nothing saves around the session. It's proved that a
+resplice, and clearing the cable, each come after a yes.
 These are only tested: that a tap logs the wire that was called out, that "Tap for me" keeps to the
 practice cable, that the session's other edits save the log as it was, and that Undo, which replaces
 the whole job, puts back the right one.
@@ -72,14 +75,15 @@ one that was on the screen is only tested.
 **Marking a repair doesn't hide another fault** (job.stet, resplice.stet). It's proved that a resplice
 makes just its own pairs untested, and leaves every other pair as good or as faulty as it was. It's
 also proved that marking a repair takes in either all of another's pairs, or none. That it takes in
-only repairs that are linked by shared pairs, that the question names them, and that a yes is then
-logged, are only tested.
+only repairs that are linked by shared pairs or by written-off pairs' tones, that the question names
+them, and that a yes is then logged, are only tested.
 
 **Moving, adding or removing a color can't make an untested pair good** (renumbering.stet, job.stet).
 For one such change, or one change of size, it's proved that every entry of the log keeps the names of
 its colors and its binder, that no two pairs get one number, and that just the same wires are tested,
-and the same pairs good, as before. A valid chart is refused only if it would leave out a pair that's
-logged or in service, and then nothing changes.
+the same pairs good, and the same pairs written off for the same reasons, as before. A valid chart is
+refused only if it would leave out a pair that's logged, in service or a moved line's first, and then
+nothing changes.
 
 **Nor can it choose a binder for you** (job.stet). It's proved that one bundle with a log becomes
 several only when a binder is given, that the whole log goes under that one, and that the lines keep
@@ -94,36 +98,53 @@ Each of these proofs is about one change. Whole series of changes are tested, ag
 the pairs that were toned.
 
 **A finding is backed by a fault, and its remedy leaves good pairs alone** (diagnosis.stet). It's
-proved that every wire that was silent or went astray is in some finding, and that every finding has
-such a wire. No tone contradicts a finding, unless it's a run or a bundle, where fewer do than bear
+proved that every wire that was silent or went astray is in some finding, unless it and any wire that
+its tone arrived on are written off. Every finding has a wire that went wrong, and a pair that isn't
+written off. No tone contradicts a finding, unless it's a run or a bundle, where fewer do than bear
 it out. No good pair is at either end of a finding's joints, or among the pairs that it marks as
 respliced. Which pattern is chosen, which joints a pattern stands for, and that its remedy's words
 name just those pairs, are only tested.
 
 **The repair list accounts for every pair** (report.stet). It's proved that it has each finding once,
-with that finding's remedy, and that "Not fully tested" is exactly the pairs with an untested wire.
-Every faulty pair is in a repair, every other pair that isn't good is under "Not fully tested", and
-no good pair is in either. Turning the list into text, or into the sheet, is only tested.
+with that finding's remedy, that "Written off" is exactly the written-off pairs, each under its reason,
+and that "Not fully tested" is exactly the other pairs with an untested wire. Every faulty pair is in a
+repair, every pair that's untested or half tested is under "Not fully tested", and no good pair is in
+either. "Lines moved" has each moved line once. The order of the rows, and turning the list into text or
+into the sheet, are only tested.
 
 **A line that's out is offered a good spare while one is left** (spares.stet). It's proved that the
-spares are exactly the good pairs that aren't in service, and that each line on a faulty pair is
-listed once, and no other. It's only offered one of those spares, none is offered twice, and it goes
-without only if all have been offered to others. Which spare it gets is only tested.
+spares are exactly the good pairs that aren't in service, and that each line on a faulty or
+written-off pair is listed once, and no other. It's only offered one of those spares, none is offered
+twice, and it goes without only if all have been offered to others. Which spare it gets is only tested.
+
+**Writing off or restoring tests no wire, and changes no other pair's status** (survey.stet, job.stet).
+Both are proved. So is that a write-off takes all of its pairs or none, that it's refused just when the
+reason is blank or a pair is outside the cable or already written off, and that no tone or resplice
+restores a pair. These are only tested: reading the pairs that you type, that silent stretches are
+broken at written-off pairs, and that the other repairs stay as they were.
+
+**A line moves only onto a good spare, and none is lost** (job.stet, app.stet). It's proved that moves
+are made just when each takes a different line to a different pair that's a good spare in the job being
+changed, and that otherwise nothing changes. Each line is then on its new pair and off its old one,
+remembers its first, and no other line is touched. The page moves lines only on a job that has passed
+the check for an outdated edit. That the moves are those that you chose or were shown, and that Move all
+has every offered one, are only tested.
 
 These are proved too:
 
-- There's a suggestion as long as any wire is untested. It's always an untested wire of the cable,
-  unless it asks for a recheck (advice.stet).
+- There's a suggestion as long as any wire is untested and not written off. It's never written off, and
+  is always an untested wire of the cable, unless it asks for a recheck (advice.stet).
 - The log never names a pair outside the cable (job.stet). For a saved cable, that and the chart's
   rules are checked at run time, as it's read.
-- Adding or removing a line changes that line alone (job.stet).
-- The check for an outdated edit passes just when the chart and the lines are those that were shown,
-  and the log has only grown. Otherwise the job stays as it is (job.stet). That edits other than taps
-  and resplices go through this check is only tested.
+- Adding or removing a line changes that line alone, and removing it forgets its move (job.stet).
+- The check for an outdated edit passes just when the chart, the lines and their moves are those that
+  were shown, and the log has only grown. Otherwise the job stays as it is (job.stet). That edits other
+  than moves and the log's entries go through this check is only tested.
 
 These are only tested too:
 
 - The order of the suggestions, and that following them comes to an end.
+- Whole series of tones, write-offs and moves, against a plain table of pairs.
 - All that the page shows, such as the drawings, the counts and the lists.
 - Saving, opening a cable that an earlier version saved, and working in two tabs.
 - That every Undo says what it took back, clear of the pad, and that the print styles keep all of the
@@ -196,5 +217,7 @@ leaves these:
 
 - data_table for the color chart and the splice, which are drawings in a fixed order.
 - menus and combobox for the binder, which should be one tap with every choice in sight.
+- menus and combobox for choosing a spare, which needs no markup and no typing. A plain select opens the
+  phone's own picker, and no keyboard.
 - toasts for Undo's message on a phone's Test screen, since the pad can scroll under any corner.
 - tooltips, since the page is meant for a touch screen, and uploads, since it opens no files.
