@@ -39,21 +39,19 @@ pub spec fn is_sound(finding: Finding, chart: Chart, survey: Survey) -> Bool {
     and is_whole_if_confirmed(finding, chart, survey)
 }
 
-// A fault needs no repair if the wire, and any that its tone arrived on, are written off.
-fn needs_repair(wire: Wire, survey: Survey) -> Bool {
-  survey.is_astray(wire)
-    and not (survey.is_written_off(wire.pair)
-      and survey.is_written_off(survey.arrival(wire)?.pair else wire.pair))
+spec fn is_worth_mending(finding: Finding, survey: Survey) -> Bool {
+  any pair: Int { finding.touches(pair) and not survey.is_written_off(pair) }
 }
 
-pub spec fn is_worth_mending(finding: Finding, survey: Survey) -> Bool {
-  any pair: Int { finding.touches(pair) and not survey.is_written_off(pair) }
+spec fn is_given_up(wire: Wire, survey: Survey) -> Bool {
+  survey.is_written_off(wire.pair)
+    and if survey.outcome(wire) is some(:heard(onto)) { survey.is_written_off(onto.pair) }
 }
 
 pub spec fn explains_every_fault(findings: [Finding], chart: Chart, survey: Survey) -> Bool {
   every wire: Wire {
-    if chart.has_pair(wire.pair) and needs_repair(wire, survey) {
-      any finding in findings { finding.explains(wire) }
+    if chart.has_pair(wire.pair) and survey.is_astray(wire) {
+      is_given_up(wire, survey) or any finding in findings { finding.explains(wire) }
     }
   }
 }
@@ -81,6 +79,13 @@ pub fn diagnose(chart: Chart, survey: Survey) -> List<Finding> {
 
   findings.sort_by(finding => finding.pairs())
   findings
+}
+
+// A fault needs no repair if the wire, and any that its tone arrived on, are written off.
+fn needs_repair(wire: Wire, survey: Survey) -> Bool {
+  survey.is_astray(wire)
+    and not (survey.is_written_off(wire.pair)
+      and survey.is_written_off(survey.arrival(wire)?.pair else wire.pair))
 }
 
 // The search goes by the tones alone, so that writing off one pair can't reshape another's repair.
