@@ -8,8 +8,8 @@ repair list with the good spares.
    doesn't use the standard 25-pair code, edit the chart under **Colors**.
 2. Under **Test**, one technician sends a tone on the wire that's called out. The other taps the
    binder and the colors that it arrives on, or **Same colors**, or **Silent**.
-3. Copy or print the list under **Repairs**. Mark each fault as respliced, and its wires are called
-   out again.
+3. Copy or print the list under **Repairs**. Mark each fault as respliced, or type the pairs that
+   you've redone, and their wires are called out again.
 4. Write off the pairs that won't be mended, from their repair or under **Cable**, and **Move** their
    lines to good spares. The list then has both, for the office.
 
@@ -182,6 +182,19 @@ Opening offline and printing to a PDF were checked by hand, in Chromium.
 - Undo goes back 200 changes, but not past a reload, another tab's change, or the start or end of a
   practice. It leaves the name alone, unless it brings back the cable before this one.
 - A practice stays in its own tab, and is thrown away when it ends.
+
+### Marking typed pairs as respliced
+
+- Pairs are typed as for a write-off, and may have any status. One mistake refuses them all. The page
+  asks first, and the field is cleared only once the resplice is logged, as one entry and one step for Undo.
+- Just the typed pairs are marked, even if they're only part of a repair. None is good again until both
+  of its wires have been toned afresh, and have arrived in place. No line, move or write-off changes.
+- **They're refused if that would clear a pair that you didn't type.** Say that 3 tested in place, but
+  9 ring also arrived on it. Marking 9 alone would forget that tone, and make a spare of 3. The page names
+  such pairs, even if they're written off. Add them, or first tone the stray wires again.
+- The tones that stop counting are those sent on the typed pairs. One that arrived on them from another
+  pair still counts, so both pairs stay faulty until that wire is toned again or marked. The question
+  says so.
 
 ### Writing off
 
