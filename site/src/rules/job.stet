@@ -7,6 +7,7 @@ import ./renumbering { Renumbering, Stranded }
 import ./spares { is_spare }
 import ./survey {
   Status, Entry, Survey, has_failed, has_passed, stands_written_off, last_outcome, last_reason,
+  went_wrong,
 }
 import ./wire { Outcome, Wire, ring_of, tip_of }
 
@@ -109,10 +110,39 @@ fn is_self_contained(pairs: [Int], log: [Entry]) -> Bool {
   )
 }
 
-// Logs nothing if that would forget a tone which shows a fault on some other pair.
-pub fn Job.record_resplice(edit self, pairs: [Int], shown: Chart) {
+// What the log would say if these pairs were respliced now.
+pub fn Job.survey_after(self, pairs: [Int]) -> Survey { Survey.of(@log + [Entry.respliced(pairs)]) }
+
+// Returns the other pairs that a resplice of these would clear, though nobody has mended them.
+pub fn Job.cleared_by(self, pairs: [Int]) -> List<Int> {
+  claim every pair: Int { result.has(pair) == fails_only_by(pairs, @log, pair) }
+
+  (before, after) = (Survey.of(@log), @survey_after(pairs))
+  var cleared = List<Int>()
+  for pair in 1..=@chart.pair_count {
+    if pairs.has(pair) { continue }
+    if before.status_by_tones(pair) != after.status_by_tones(pair) { cleared.push(pair) }
+  }
+
+  cleared
+}
+
+// The pair is faulty and isn't one of `senders`, and every tone against it was sent on them.
+spec fn fails_only_by(senders: [Int], log: [Entry], pair: Int) -> Bool {
+  has_failed(log, pair) and not senders.has(pair) and every sent: Wire {
+    if went_wrong(log, sent) and not senders.has(sent.pair) {
+      sent.pair != pair and if last_outcome(log, sent) is some(:heard(onto)) { onto.pair != pair }
+    }
+  }
+}
+
+// A repair is marked whole, so nothing is logged if that would forget a tone which arrived on some
+// other pair. Typed pairs may be part of a repair, and are refused only if that pair would be
+// cleared.
+pub fn Job.record_resplice(edit self, pairs: [Int], shown: Chart, is_typed: Bool = false) {
+  spec clears_none = every pair: Int { not fails_only_by(pairs, old @log, pair) }
   spec is_accepted = shown == old @chart
-    and is_self_contained(pairs, old @log)
+    and (if is_typed { clears_none } else { is_self_contained(pairs, old @log) })
     and every pair in pairs { old @chart.has_pair(pair) }
   claim @log == if is_accepted { old @log + [Entry.respliced(pairs)] } else { old @log }
   claim every pair: Int { last_reason(@log, pair) == last_reason(old @log, pair) }
@@ -131,7 +161,8 @@ pub fn Job.record_resplice(edit self, pairs: [Int], shown: Chart) {
     }
   }
 
-  if shown == @chart and is_self_contained(pairs, @log) { _ = @record(:respliced(pairs)) }
+  is_safe = if is_typed { @cleared_by(pairs).is_empty() } else { is_self_contained(pairs, @log) }
+  if shown == @chart and is_safe { _ = @record(:respliced(pairs)) }
 }
 
 // The wire of the latest tone, unless there's been a resplice since.

@@ -1,6 +1,7 @@
 import ./chart { ChartError }
 import ./color { standard_rings }
 import ./shorthand { job_of, job_without, log_of, orange_first }
+import ./tangle { Start, Stretch, pairs_in, tangled_job }
 
 test "a tone outside the cable is refused" {
   var job = job_of(25, "")
@@ -10,8 +11,53 @@ test "a tone outside the cable is refused" {
 test "nothing is logged by the numbers of another chart" {
   var job = job_of(25, "1>x")
   job.record_tone(tip_of(2), :silent, orange_first(25))
-  job.record_resplice([1], orange_first(25))
+  job.record_resplice([1], orange_first(25), is_typed: each(false, true))
   expect job.log == log_of("1>x")
+}
+
+// Marks typed pairs, and returns whether that was logged.
+fn mark(edit job: Job, pairs: [Int]) -> Bool {
+  size = job.log.size
+  job.record_resplice(pairs, copy job.chart, is_typed: true)
+  job.log.size > size
+}
+
+test "typed pairs are refused if theirs are the only tones against another pair" {
+  var job = job_without(25, "{each("3", "3t", "")} 9r>3t 10t>3r", each([], [3]))
+  expect job.cleared_by([9, 10]) == [3] and not mark(edit job, [9, 10])
+  expect mark(edit job, [10]) and not mark(edit job, [9])
+  expect mark(edit job, [3, 9])
+}
+
+test "half of a swap can be typed, though it can't be marked as a repair" {
+  var job = job_of(25, "3>4 4>3")
+  job.record_resplice([3], copy job.chart)
+  expect job.log == log_of("3>4 4>3")
+  expect mark(edit job, [3])
+  survey = Survey.of(job.log)
+  expect survey.tested_count() == 2 and [3, 4].all(pair => survey.status(pair) == :faulty)
+}
+
+test "any pairs can be marked, along with those that they'd clear, and no other pair changes" (
+  start: Start,
+  stretches: List<Stretch>,
+  ranges: List<(u8, u8)>,
+) {
+  var job = tangled_job(start, stretches)
+  before = Survey.of(job.log)
+  typed = pairs_in(ranges, job)
+  cleared = job.cleared_by(typed)
+  expect mark(edit job, typed) == cleared.is_empty()
+  expect cleared.all(pair => before.status(pair) == :faulty)
+  expect mark(edit job, typed + cleared)
+  after = Survey.of(job.log)
+  for pair in 1..=job.chart.pair_count {
+    if (typed + cleared).has(pair) {
+      expect not after.is_tested(tip_of(pair)) and not after.is_tested(ring_of(pair))
+    } else {
+      expect after.status(pair) == before.status(pair)
+    }
+  }
 }
 
 test "a pair serves one line" {
