@@ -50,7 +50,7 @@ claim never uses Storage.set except [session.save, session.start_practice, sessi
 // An entry is logged, or a line moved, only on a job that has passed the check for another tab's
 // changes.
 claim before Job.record_tone(job, _, _, _) { was_checked(job) }
-claim before Job.record_resplice(job, _, _) { was_checked(job) }
+claim before Job.record_resplice(job, _, _, _) { was_checked(job) }
 claim before Job.write_off(job, _, _) { was_checked(job) }
 claim before Job.restore(job, _) { was_checked(job) }
 claim before Job.move_lines(job, _) { was_checked(job) }
@@ -60,7 +60,7 @@ spec fn was_checked(job: Job) -> Bool {
 }
 
 // Pairs are marked as respliced, and the job is cleared, only after a yes.
-claim before session.mark_respliced(_, _) { dialog.confirm returned true }
+claim before session.mark_respliced(_, _, _) { dialog.confirm returned true }
 claim before session.clear_job(_) { dialog.confirm returned true }
 
 table Screen | label: Str {

@@ -209,14 +209,21 @@ pub action record(outcome: Outcome) {
 
 pub fn record_same_colors() { record(:heard(@same_colors else return)) }
 
-pub fn mark_respliced(pairs: [Int], shown: Job) {
+// Returns false, and says why, if nothing is logged.
+pub fn mark_respliced(pairs: [Int], shown: Job, is_typed: Bool) -> Bool {
   entry = Entry.respliced(pairs)
-  if not change(shown, wording.entry(entry), it => it.record_resplice(pairs, shown.chart)) {
-    return
-  }
+  is_saved = change(
+    shown,
+    wording.entry(entry),
+    it => it.record_resplice(pairs, shown.chart, is_typed: is_typed),
+  )
+
+  if not is_saved { return false }
 
   // Another tab may have heard one of these wires on a further pair.
-  if @job.log.last() != entry { warn_of_other_tab() }
+  is_logged = @job.log.last() == entry
+  if not is_logged { warn_of_other_tab() }
+  is_logged
 }
 
 // Returns the reason if the write-off is refused.

@@ -220,6 +220,11 @@ pub fn typing_error(error: TypingError, chart: Chart) -> Text {
   }
 }
 
+pub fn would_clear(cleared: [Int]) -> Text {
+  "That would hide a fault on {pair_list(cleared)}, where a tone from the pairs you typed arrived. "
+    + "Add {pair_list(cleared)}, or first tone the stray wires again."
+}
+
 pub fn write_off_error(error: WriteOffError, chart: Chart) -> Text {
   match error {
     :no_reason => "Give a reason for writing off."

@@ -1,16 +1,15 @@
 // The repair list, as a sheet to work from or to print.
 import browser
 import icons { Icon }
-import widgets/dialog
 import widgets/toasts
 import ../rules/finding { Finding }
 import ../rules/report { Repair, Report, meaning_of_good }
-import ../rules/resplice { Resplice }
-import ../rules/wording { code_name, evidence, pair_list, title }
+import ../rules/wording { code_name, evidence, pair_list }
 import ../session
 import ./findings { Certainty }
 import ./insulation { Ribbon }
 import ./moving { MoveButton }
+import ./resplicing { RespliceForm }
 import ./write_offs { WriteOffDialog }
 
 action copy_text(text: Text) {
@@ -20,31 +19,6 @@ action copy_text(text: Text) {
     toasts.show("The repair list is copied.", kind: :success)
   } else {
     toasts.show("This browser wouldn't copy it. Try Download.", kind: :error)
-  }
-}
-
-action ask_if_respliced(marked: Finding) {
-  skip if running
-
-  shown = copy session.job
-  Resplice { pairs, findings } = Resplice.of(marked, session.findings, session.survey)
-  others = findings.filter(finding => finding != marked).map(finding => title(finding.pattern))
-  var detail = "The earlier tones on those wires stop counting, and each has to be tested again."
-  if not others.is_empty() {
-    detail = "Repairs that share a pair are marked together, so this also covers: {others.join("; ")}. {detail}"
-  }
-
-  written_off = pairs.filter(pair => session.survey.is_written_off(pair))
-  if not written_off.is_empty() {
-    detail += " This doesn't restore {pair_list(written_off)}, which won't be called out."
-  }
-
-  if await dialog.confirm(
-    "Have you respliced {pair_list(pairs)}?",
-    detail: detail,
-    accept: "Yes, respliced",
-  ) {
-    session.mark_respliced(pairs, shown)
   }
 }
 
@@ -64,6 +38,7 @@ pub view Repairs() {
       </div>
     </header>
     <h3 class="eyebrow">"Repairs"</h3>
+    <RespliceForm/>
     if @report.repairs.is_empty() { <p class="muted">"No faults have been found."</p> }
     <ol tabindex="-1">
       for i, repair in @report.repairs key i {
@@ -131,7 +106,7 @@ view RepairRow(repair: Repair, on.write_off) {
     <div class="row screen-only">
       <button
         aria-label="Mark respliced: {repair.title}"
-        on.click={ask_if_respliced(repair.finding)}
+        on.click={resplicing.ask_if_respliced(repair.finding)}
       >
         <Icon name={icons.wrench}/>"Mark respliced"
       </button>

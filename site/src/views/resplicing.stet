@@ -1,0 +1,69 @@
+// Marks pairs as respliced, from a repair or as they're typed.
+import widgets/dialog
+import ../rules/finding { Finding }
+import ../rules/resplice { Resplice }
+import ../rules/typed_pairs { read_pairs }
+import ../rules/wording { pair_list, title }
+import ../session
+
+pub action ask_if_respliced(marked: Finding) {
+  skip if running
+
+  Resplice { pairs, findings } = Resplice.of(marked, session.findings, session.survey)
+  others = findings.filter(finding => finding != marked).map(finding => title(finding.pattern))
+  preface = if others.is_empty() {
+    ""
+  } else {
+    "Repairs that share a pair are marked together, so this also covers: {others.join("; ")}. "
+  }
+
+  _ = await ask_and_mark(pairs, preface: preface)
+}
+
+pub view RespliceForm() {
+  var typed = ""
+  var refusal: Text? = none
+
+  action mark() {
+    skip if running
+
+    pairs = read_pairs(@typed, session.chart) catch error {
+      @refusal = wording.typing_error(error, session.chart)
+      return
+    }
+
+    cleared = session.job.cleared_by(pairs)
+    if not cleared.is_empty() {
+      @refusal = wording.would_clear(cleared)
+      return
+    }
+
+    @refusal = none
+    if await ask_and_mark(pairs, is_typed: true) { @typed = "" }
+  }
+
+  <form class="inline-form screen-only" on.submit={mark()}>
+    <label>"Pairs you respliced" <input placeholder="3, 21-25" value={edit @typed}/></label>
+    <button>"Mark these respliced"</button>
+    if @refusal is some(refusal) { <p class="alert danger" role="alert">{refusal}</p> }
+  </form>
+}
+
+// Returns whether the resplice was logged.
+fn ask_and_mark(pairs: List<Int>, preface: Text = "", is_typed: Bool = false) -> Bool {
+  shown = copy session.job
+  var detail =
+    "{preface}The earlier tones on those wires stop counting, and each has to be tested again."
+  written_off = pairs.filter(pair => session.survey.is_written_off(pair))
+  if not written_off.is_empty() {
+    detail += " This doesn't restore {pair_list(written_off)}, which won't be called out."
+  }
+
+  is_confirmed = await dialog.confirm(
+    "Have you respliced {pair_list(pairs)}?",
+    detail: detail,
+    accept: "Yes, respliced",
+  )
+
+  is_confirmed and session.mark_respliced(pairs, shown, is_typed)
+}

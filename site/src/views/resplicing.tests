@@ -1,0 +1,153 @@
+import json
+import test_tabs { BrowserTab, css, open_tab }
+import ../rules/shorthand { job_of, log_of }
+import ../rules/survey { Entry }
+import ./driver { open_job, read_all, saved_job, tap, write_off }
+
+with test_tabs
+
+const field = "Pairs you respliced"
+
+// Submits the pairs under Repairs, and returns the question or the refusal.
+fn submit(tab: BrowserTab, pairs: Str) -> ignorable Text {
+  tab.click("Repairs")
+  tab.type(field, pairs)
+  tap(tab, ["Mark these respliced"])
+  read_all(tab, "dialog h2, .alert")
+}
+
+fn mark(tab: BrowserTab, pairs: Str) {
+  submit(tab, pairs)
+  tap(tab, ["Yes, respliced"])
+}
+
+// Taps every callout as in place, and returns the wires that were called out.
+fn follow_callouts(tab: BrowserTab) -> List<Text> {
+  tab.click("Test")
+  var called = List<Text>()
+  while not tab.is_visible("See the repair list") {
+    called.push(read_all(tab, ".called-wire"))
+    tap(tab, ["Same colors"])
+  }
+
+  called
+}
+
+test "a module that's remade for one reversed pair has to pass again, all of it" {
+  set_time_limit(120s)
+  tab = open_job(job_of(25, "1-6 7t>7r 7r>7t 8-25"))
+  mark(tab, "1-25")
+  for _ in 0..2 {
+    expect read_all(tab, "hgroup p") == "0 of 25 pairs good, with 0 of 50 wires tested."
+    expect read_all(tab, ".repair, .spares li, .unfinished") == "Don't rely on pairs 1–25."
+    tab.reload()
+    tab.click("Repairs")
+  }
+
+  expect follow_callouts(tab).size == 50
+  expect read_all(tab, ".finished p") == "25 of 25 pairs good, with 50 of 50 wires tested."
+}
+
+test "a bundle that was all reversed is marked at once, and undone at once" {
+  reversed = List.filled_by(25, i => i + 26).map(pair => "{pair}t>{pair}r {pair}r>{pair}t")
+  job = job_of(50, "1-25 {reversed.join(" ")}")
+  tab = open_job(job)
+  tab.click("Repairs")
+  expect tab.count(css(".repair")) == 25
+  mark(tab, "26–50")
+  expect tab.count(css(".repair")) == 0
+  expect tab.texts(css(".spares b")) == List.filled_by(25, i => "{i + 1}")
+  expect read_all(tab, "hgroup p") == "25 of 50 pairs good, with 50 of 100 wires tested."
+  tab.click("Undo")
+  expect tab.is_visible("Undone: Respliced pairs 26–50")
+  expect tab.count(css(".repair")) == 25 and saved_job(tab) == job
+}
+
+test "Cancel keeps what was typed, and a yes clears it and calls out the line's pair first" {
+  var job = job_of(6, "1-6")
+  expect job.add_line(4, "Mill")
+  tab = open_job(job)
+  expect submit(tab, "6, 3-4, 3") == "Have you respliced pairs 3–4, 6?"
+  tap(tab, ["Cancel"])
+  expect saved_job(tab) == job and tab.value(field) == "6, 3-4, 3"
+
+  tap(tab, ["Mark these respliced", "Yes, respliced"])
+  expect tab.value(field) == "" and read_all(tab, ".spares b, .outages p") == "1 | 2 | 5"
+  expect saved_job(tab).lines == job.lines
+  tab.click("Test")
+  expect read_all(tab, ".called-wire") == "Pair 4 tip"
+  expect tab.is_visible("Last: Respliced pairs 3–4, 6")
+  tap(tab, ["Same colors"])
+  expect tab.texts(css(".verdict"))[3] == "4 half"
+}
+
+test "a mistake is refused with its reason, and no question is asked" {
+  job = job_of(6, "1-6")
+  tab = open_job(job)
+  expect submit(tab, "2, 7") == "Pair 7 is outside the cable, which has 6 pairs."
+  expect submit(tab, "two") == "Give the pairs in digits, as in 3, 21-25."
+  expect submit(tab, "5-4") == "The range 5–4 runs backward."
+  expect submit(tab, "") == "Give the pairs in digits, as in 3, 21-25."
+  expect saved_job(tab) == job
+  expect submit(tab, "2") == "Have you respliced pair 2?"
+}
+
+test "a written-off pair stays written off, and is untested once it's restored" {
+  tab = open_job(job_of(6, "1-4 5>x 6"))
+  write_off(tab, "3", "Ground")
+  mark(tab, "2-3")
+  expect read_all(tab, ".repair h4 > span:first-child, .write-offs li")
+    == "Pair 5 silent | Pair 3: Ground"
+  expect follow_callouts(tab) == ["Pair 2 tip", "Pair 2 ring"]
+  tap(tab, ["Cable", "Restore pair 3", "Test"])
+  expect tab.texts(css(".verdict"))[2] == "3 untested"
+}
+
+test "a pair can be marked before anything is tested" {
+  tab = open_job(job_of(6, ""))
+  mark(tab, "2")
+  expect saved_job(tab).log == [Entry.respliced([2])]
+  tab.click("Log")
+  expect read_all(tab, "tbody tr > :nth-child(-n+2)") == "pair 2 | Respliced"
+  tab.click("Test")
+  expect tab.texts(css(".verdict")) == List.filled_by(6, i => "{i + 1} untested")
+}
+
+test "a yes logs nothing once another tab has set the size, and the page says why" {
+  tab = open_job(job_of(6, "1-6"))
+  submit(tab, "2")
+  other = open_tab("/")
+  other.click("Cable")
+  other.type("Pairs in the cable", "12")
+  tap(other, ["Set size"])
+  tap(tab, ["Yes, respliced"])
+  expect saved_job(tab) == job_of(12, "1-6") and tab.value(field) == "2"
+  expect read_all(tab, ".spares b") == "1 | 2 | 3 | 4 | 5 | 6"
+  expect tab.has_text(css(".toast"), "That wasn't saved, since another tab has changed the cable.")
+}
+
+test "marking one pair of a cross doesn't make a spare of the other" {
+  job = job_of(6, "1-4 5t 5r>3t 6")
+  tab = open_job(job)
+  expect submit(tab, "4-6")
+    == "That would hide a fault on pair 3, where a tone from the pairs you typed arrived. "
+      + "Add pair 3, or first tone the stray wires again."
+  expect saved_job(tab) == job and tab.value(field) == "4-6"
+  if each(true, false) {
+    mark(tab, "3, 4-6")
+    expect read_all(tab, ".repair, .spares b") == "1 | 2"
+  } else {
+    tap(tab, ["Test", "Test 5 ring", "Same colors"])
+    mark(tab, "4-6")
+    expect read_all(tab, ".repair, .spares b") == "1 | 2 | 3"
+  }
+}
+
+test "nor if another tab hears the cross while the question is open" {
+  tab = open_job(job_of(6, "3 5t"))
+  submit(tab, "5")
+  tab.store(:unsent, "job", json.encode(job_of(6, "3 5t 5r>3t")), is_heard: each(true, false))
+  tap(tab, ["Yes, respliced"])
+  expect saved_job(tab).log == log_of("3 5t 5r>3t") and tab.value(field) == "5"
+  expect tab.has_text(css(".toast"), "That wasn't saved")
+}
