@@ -59,6 +59,12 @@ fn ask_and_mark(pairs: List<Int>, preface: Text = "", is_typed: Bool = false) ->
     detail += " This doesn't restore {pair_list(written_off)}, which won't be called out."
   }
 
+  after = shown.survey_after(pairs)
+  still_faulty = pairs.filter(pair => after.status(pair) == :faulty)
+  if not still_faulty.is_empty() {
+    detail += " Tones from other pairs still count, and leave {pair_list(still_faulty)} faulty."
+  }
+
   is_confirmed = await dialog.confirm(
     "Have you respliced {pair_list(pairs)}?",
     detail: detail,

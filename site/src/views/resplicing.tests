@@ -151,3 +151,17 @@ test "nor if another tab hears the cross while the question is open" {
   expect saved_job(tab).log == log_of("3 5t 5r>3t") and tab.value(field) == "5"
   expect tab.has_text(css(".toast"), "That wasn't saved")
 }
+
+test "half of a swap can be marked, and the question says that the other half's tones count" {
+  tab = open_job(job_of(6, "1-2 3>4 4>3 5-6"))
+  submit(tab, "1-3")
+  expect read_all(tab, "dialog p")
+    == "The earlier tones on those wires stop counting, and each has to be tested again. "
+      + "Tones from other pairs still count, and leave pair 3 faulty."
+  tap(tab, ["Yes, respliced"])
+  expect read_all(tab, ".repair h4 span, .spares b") == "Pairs 3 and 4 swapped | Suspected | 5 | 6"
+
+  // The swap has been mended, and the callouts find that out.
+  expect follow_callouts(tab).size == 8
+  expect read_all(tab, ".finished p") == "6 of 6 pairs good, with 12 of 12 wires tested."
+}
