@@ -148,16 +148,17 @@ test "a color isn't renamed if another tab has just logged a tone on it" {
   expect tab.has_text(css(".alert"), "Blue can't be renamed") and saved_job(tab) == job_of(25, "1")
 }
 
-table Edit  | screen: Str | typing: List<(Text, Text)>    | buttons: List<Text> {
-  tone      | "Test"      | []                            | ["Silent"]
-  resplice  | "Repairs"   | []                            | ["Mark respliced: Pair 3 silent", "Yes, respliced"]
-  name      | "Cable"     | [("Name or place", "X")]      | []
-  size      | "Cable"     | [("Pairs in the cable", "9")] | ["Set size"]
+table Edit  | screen: Str | typing: List<(Text, Text)>     | buttons: List<Text> {
+  tone      | "Test"      | []                             | ["Silent"]
+  resplice  | "Repairs"   | []                             | ["Mark respliced: Pair 3 silent", "Yes, respliced"]
+  typed     | "Repairs"   | [("Pairs you respliced", "2")] | ["Mark these respliced", "Yes, respliced"]
+  name      | "Cable"     | [("Name or place", "X")]       | []
+  size      | "Cable"     | [("Pairs in the cable", "9")]  | ["Set size"]
   new_line  | "Cable"     | [("Pair number", "5"), ("Who it serves", "X")] | ["Add line"]
-  old_line  | "Cable"     | []                            | ["Remove the line on pair 4"]
+  old_line  | "Cable"     | []                             | ["Remove the line on pair 4"]
   write_off | "Cable"     | [("Pairs to write off", "5"), ("Reason", "X")] | ["Write off"]
-  new_cable | "Cable"     | []                            | ["Start a new cable", "Clear this one"]
-  color     | "Colors"    | []                            | ["Edit Violet", "Remove"]
+  new_cable | "Cable"     | []                             | ["Start a new cable", "Clear this one"]
+  color     | "Colors"    | []                             | ["Edit Violet", "Remove"]
 }
 
 test "no edit is made to a cable that another tab has changed, other than by logging" {

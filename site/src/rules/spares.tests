@@ -32,6 +32,7 @@ type Step =
   | pass(Pair)
   | silence(Pair)
   | resplice(Pair)
+  | mark_typed(Pair, Pair)
   | write_off(Pair, Pair)
   | restore(Pair)
   | add_line(Pair)
@@ -50,6 +51,7 @@ fn take_step(step: Step, name: Str, edit job: Job) {
     :pass(pair) => for entry in log_of("{pair}") { expect job.record(entry) }
     :silence(pair) => for entry in log_of("{pair}>x") { expect job.record(entry) }
     :resplice(pair) => job.record_resplice([pair], copy job.chart)
+    :mark_typed(one, other) => job.record_resplice([one, other], copy job.chart, is_typed: true)
     :write_off(one, other) => job.write_off([one, other], "Wet") catch _ { return }
     :restore(pair) => job.restore(pair)
     :add_line(pair) => _ = job.add_line(pair, name)
@@ -65,6 +67,7 @@ fn take_plain_step(step: Step, name: Str, edit model: List<Plain>) {
     :pass(pair) => model[pair].passed = true
     :silence(pair) => model[pair].passed = false
     :resplice(pair) => model[pair].passed = none
+    :mark_typed(one, other) => for pair in [one, other] { model[pair].passed = none }
     :write_off(one, other) => if not model[one].is_off and not model[other].is_off {
       for pair in [one, other] { model[pair].is_off = true }
     }

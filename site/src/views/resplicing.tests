@@ -165,3 +165,47 @@ test "half of a swap can be marked, and the question says that the other half's 
   expect follow_callouts(tab).size == 8
   expect read_all(tab, ".finished p") == "6 of 6 pairs good, with 12 of 12 wires tested."
 }
+
+test "Enter asks too, and Escape logs nothing" {
+  tab = open_job(job_of(6, "1-6"))
+  tab.click("Repairs")
+  tab.type(field, "2")
+  tab.press_in(field, "enter")
+  expect tab.is_visible("Have you respliced pair 2?")
+  tab.press("escape")
+  expect saved_job(tab) == job_of(6, "1-6") and tab.value(field) == "2"
+}
+
+test "the field, its button and its refusal aren't printed" {
+  tab = open_job(job_of(6, ""))
+  submit(tab, "7")
+  shown = "{field} | Mark these respliced | Pair 7 is outside the cable, which has 6 pairs."
+  expect read_all(tab, "form > *") == shown
+  tab.set_printing(true)
+  expect read_all(tab, "form > *") == "" and not tab.is_visible(css("input"))
+}
+
+test "it works on a phone, and on the practice cable, which leaves the real one alone" {
+  set_time_limit(120s)
+  tab = open_job(job_of(6, "1"))
+  tab.resize(360, 740)
+  tap(tab, ["Practice", "Silent", "Silent"])
+  expect submit(tab, "101") == "Pair 101 is outside the cable, which has 100 pairs."
+  expect tab.count(css(".repair")) == 1 and not tab.overflows_horizontally(css("html"))
+  mark(tab, "1-25")
+  expect tab.count(css(".repair")) == 0 and tab.value(field) == ""
+
+  // The first line's pair was reversed, and the probe now hears its tip in place.
+  tab.click("Test")
+  expect read_all(tab, ".heard p") == "White–Blue binder | {read_all(tab, ".called-colors")}"
+  expect saved_job(tab) == job_of(6, "1")
+}
+
+test "all of the largest cable can be marked" {
+  set_time_limit(120s)
+  tab = open_job(job_of(600, "1-550 551-575>576-600 576-600>551-575"))
+  mark(tab, "1-600")
+  expect read_all(tab, "hgroup p") == "0 of 600 pairs good, with 0 of 1200 wires tested."
+  tap(tab, ["Test", "Same colors", "Same colors", "Repairs"])
+  expect read_all(tab, ".repair, .spares b, .unfinished") == "1 | Don't rely on pairs 2–600."
+}
