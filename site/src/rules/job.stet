@@ -7,7 +7,7 @@ import ./renumbering { Renumbering, Stranded }
 import ./spares { is_spare }
 import ./survey {
   Status, Entry, Survey, has_failed, has_passed, stands_written_off, last_outcome, last_reason,
-  went_wrong,
+  went_wrong, an_outcome_needs_a_tone,
 }
 import ./wire { Outcome, Wire, ring_of, tip_of }
 
@@ -111,7 +111,13 @@ fn is_self_contained(pairs: [Int], log: [Entry]) -> Bool {
 }
 
 // What the log would say if these pairs were respliced now.
-pub fn Job.survey_after(self, pairs: [Int]) -> Survey { Survey.of(@log + [Entry.respliced(pairs)]) }
+pub fn Job.survey_after(self, pairs: [Int]) -> Survey {
+  claim every wire: Wire {
+    result.outcome(wire) == if pairs.has(wire.pair) { none } else { last_outcome(@log, wire) }
+  }
+
+  Survey.of(@log + [Entry.respliced(pairs)])
+}
 
 // Returns the other pairs that a resplice of these would clear, though nobody has mended them.
 pub fn Job.cleared_by(self, pairs: [Int]) -> List<Int> {
@@ -120,8 +126,18 @@ pub fn Job.cleared_by(self, pairs: [Int]) -> List<Int> {
   (before, after) = (Survey.of(@log), @survey_after(pairs))
   var cleared = List<Int>()
   for pair in 1..=@chart.pair_count {
+    invariant every done: Int {
+      cleared.has(done) == (1 <= done < pair and fails_only_by(pairs, @log, done))
+    }
+
     if pairs.has(pair) { continue }
     if before.status_by_tones(pair) != after.status_by_tones(pair) { cleared.push(pair) }
+  }
+
+  prove every wire: Wire {
+    if last_outcome(@log, wire) is some(outcome) { is_within(:tone(wire, outcome), @chart) }
+  } by {
+    an_outcome_needs_a_tone(@log, wire)
   }
 
   cleared

@@ -198,6 +198,33 @@ pub proof fn write_offs_leave_the_rest_alone(
   prove every wire: Wire { last_outcome(after, wire) == last_outcome(before, wire) }
 }
 
+// The harm to rule out is that a new joint is passed on the tones that went through the old one.
+pub proof fn respliced_pairs_must_pass_again(log: [Entry], at: Int, pair: Int) {
+  require log.get(at) is some(:respliced(pairs)) and pairs.has(pair)
+
+  spec (tip, ring) = (Wire { pair, side: :tip }, Wire { pair, side: :ring })
+  claim if Survey.of(log).status(pair) == :good {
+    is_logged_after(log, at, :tone(tip, :heard(tip)))
+      and is_logged_after(log, at, :tone(ring, :heard(ring)))
+  }
+
+  only_later_tones_count(log, at, tip)
+  only_later_tones_count(log, at, ring)
+}
+
+spec fn is_logged_after(log: [Entry], at: Int, entry: Entry) -> Bool {
+  any later in at + 1..log.size { log[later] == entry }
+}
+
+proof fn only_later_tones_count(log: [Entry], at: Int, wire: Wire) {
+  require log.get(at) is some(:respliced(pairs)) and pairs.has(wire.pair)
+  claim if last_outcome(log, wire) is some(outcome) {
+    is_logged_after(log, at, :tone(wire, outcome))
+  }
+
+  if at < log.size - 1 { only_later_tones_count(log[..log.size - 1], at, wire) }
+}
+
 // The claims on findings and on advice are written with these two questions.
 pub proof fn wires_follow_the_log(log: [Entry], wire: Wire) {
   claim Survey.of(log).is_astray(wire) == went_wrong(log, wire)
