@@ -73,10 +73,17 @@ on a job that has passed the check for an outdated edit, below. That the job it 
 one that was on the screen is only tested.
 
 **Marking a repair doesn't hide another fault** (job.stet, resplice.stet). It's proved that a resplice
-makes just its own pairs untested, and leaves every other pair as good or as faulty as it was. It's
-also proved that marking a repair takes in either all of another's pairs, or none. That it takes in
+forgets just the tones sent on its own pairs, and leaves every other pair as good or as faulty as it was.
+It's also proved that marking a repair takes in either all of another's pairs, or none. That it takes in
 only repairs that are linked by shared pairs or by written-off pairs' tones, that the question names
 them, and that a yes is then logged, are only tested.
+
+**A pair that you've marked has to pass again** (survey.stet, job.stet). It's proved that a respliced pair
+is good only if each of its wires has since been toned, and arrived in place, and that a resplice changes
+no line, move or write-off. The rule above holds for typed pairs too. On the chart that was shown, it's
+proved that any pairs of the cable are accepted, unless theirs are the only tones against some other
+pair. These are only tested: reading what you type, that the question and the refusal name the right
+pairs, and that the page logs the pairs that it asked about.
 
 **Moving, adding or removing a color can't make an untested pair good** (renumbering.stet, job.stet).
 For one such change, or one change of size, it's proved that every entry of the log keeps the names of
@@ -181,7 +188,8 @@ Opening offline and printing to a PDF were checked by hand, in Chromium.
   pad, beside the Undo button, until the next change.
 - Undo goes back 200 changes, but not past a reload, another tab's change, or the start or end of a
   practice. It leaves the name alone, unless it brings back the cable before this one.
-- A practice stays in its own tab, and is thrown away when it ends.
+- A practice stays in its own tab, and is thrown away when it ends. Marking any pair of one of its
+  hidden faults mends that whole fault.
 
 ### Marking typed pairs as respliced
 
