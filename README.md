@@ -37,14 +37,21 @@ has no server. It keeps one cable in the browser, and opens offline after the fi
 
 ## The rules, and what's proved
 
-The rules are in site/src/rules, which has no state or views. Each proof is about calls that return,
-so none rules out a panic.
+The rules are in site/src/rules, which has no state or views. These gaps apply to all of them:
 
-**Color and bundle convert to exactly one pair number and back** (chart.stet). For every chart that
-can be made, it's proved that a number's colors give that number, that colors which give a number
-are that number's colors, and that no two pairs have the same color names. It's also proved that a
-wire's binder, body and stripe give that wire, and that colors which give a wire are that wire's.
-That the pad passes on the colors that were tapped is only tested.
+- **What the page shows is only tested.** That's its words, drawings and counts, Confirmed and Suspected,
+  the pairs that a question or a remedy names, and the repair list as text or as a sheet.
+- **What the page hands to the rules is only tested.** That's the wire that was called out, the colors
+  that you tapped, the pairs that you typed or said yes to, the binder or spare that you chose, and the
+  cable that was on the screen.
+- **Saving and Undo are only tested,** and so is opening a cable that an earlier version saved.
+- **No proof rules out a panic.**
+
+### Tones
+
+**Color and bundle convert to exactly one pair number and back** (chart.stet). This is proved for every
+chart that can be made, and so is the same for a wire's binder, body and stripe. It's also proved that no
+two pairs have the same color names.
 
 **A pair is called good only after both wires arrive in their proper places** (survey.stet). It's
 proved that a pair is good exactly when the latest tone on each of its wires arrived in place, it
@@ -56,108 +63,104 @@ arrived on it.
 that a wire is tested only if the log has a tone on it, that a finding's evidence is all real tones,
 and that a finding is confirmed exactly when every wire of its pattern has been tested. For a shifted
 run, that takes in every wire from the pair before it to the pair after it, where the cable has those.
-That the screen and the text say Confirmed or Suspected to match is only tested.
 
-**Only a tap adds a tone to the log** (job.stet, and the top of site/src/app.stet). It's proved that
-logging a tone, a resplice, a write-off or a restore adds just that entry, and that no other method of
-a job changes the log, apart from renumbering it for a new chart. The compiler checks that only the pad,
-its keys and "Tap for me" can log a tone, and that nothing saves around the session. It's proved that a
-resplice, and clearing the cable, each come after a yes.
-These are only tested: that a tap logs the wire that was called out, that "Tap for me" keeps to the
-practice cable, that the session's other edits save the log as it was, and that Undo, which replaces
-the whole job, puts back the right one.
+**Only a tap adds a tone to the log** (job.stet, and the top of site/src/app.stet). The compiler checks
+that only the pad, its keys and "Tap for me" can log a tone, and that only the session saves the cable.
+It's proved that a tone, a resplice, a write-off or a restore adds just its own entry, and that a
+resplice, and clearing the cable, each come after a yes. It's also proved that the rules change the log in
+no other way, apart from renumbering it for a new chart. That the page's other edits save the log as it
+was, and that "Tap for me" keeps to the practice cable, are only tested.
 
-**No tap or resplice is logged on a chart other than the one shown** (job.stet, app.stet). It's proved
-that each is logged only on the chart that it's given as the one shown, and that the page logs one only
-on a job that has passed the check for an outdated edit, below. That the job it gives as shown is the
-one that was on the screen is only tested.
+**There's a suggestion as long as a wire is untested and not written off** (advice.stet). This is
+proved. So is that the suggested wire is in the cable, isn't written off, and is untested unless it's a
+recheck. The order of the suggestions, and that following them comes to an end, are only tested.
 
-**Marking a repair doesn't hide another fault** (job.stet, resplice.stet). It's proved that a resplice
-forgets just the tones sent on its own pairs, and leaves every other pair as good or as faulty as it was.
-It's also proved that marking a repair takes in either all of another's pairs, or none. That it takes in
-only repairs that are linked by shared pairs or by written-off pairs' tones, that the question names
-them, and that a yes is then logged, are only tested.
-
-**A pair that you've marked has to pass again** (survey.stet, job.stet). It's proved that a respliced pair
-is good only if each of its wires has since been toned, and arrived in place, and that a resplice changes
-no line, move or write-off. The rule above holds for typed pairs too. On the chart that was shown, it's
-proved that any pairs of the cable are accepted, unless theirs are the only tones against some other
-pair. These are only tested: reading what you type, that the question and the refusal name the right
-pairs, and that the page logs the pairs that it asked about.
-
-**Moving, adding or removing a color can't make an untested pair good** (renumbering.stet, job.stet).
-For one such change, or one change of size, it's proved that every entry of the log keeps the names of
-its colors and its binder, that no two pairs get one number, and that just the same wires are tested,
-the same pairs good, and the same pairs written off for the same reasons, as before. A valid chart is
-refused only if it would leave out a pair that's logged, in service or a moved line's first, and then
-nothing changes.
-
-**Nor can it choose a binder for you** (job.stet). It's proved that one bundle with a log becomes
-several only when a binder is given, that the whole log goes under that one, and that the lines keep
-their numbers. A binder is asked for only then, and only if nothing would be left out. It's also proved
-which binders have room for the log. That the page offers just those, and gives no binder but the one
-that you chose, is only tested.
-
-**Renaming a color can't pass another pair** (job.stet). It's proved that no number changes, and that
-every pair in the log keeps the names of its colors and its binder. These are only tested: that just
-capitals and spacing are ignored in comparing names, and that the other colors can still be renamed.
-Each of these proofs is about one change. Whole series of changes are tested, against a plain list of
-the pairs that were toned.
+### Repairs
 
 **A finding is backed by a fault, and its remedy leaves good pairs alone** (diagnosis.stet). It's
 proved that every wire that was silent or went astray is in some finding, unless it and any wire that
 its tone arrived on are written off. Every finding has a wire that went wrong, and a pair that isn't
-written off. No tone contradicts a finding, unless it's a run or a bundle, where fewer do than bear
-it out. No good pair is at either end of a finding's joints, or among the pairs that it marks as
-respliced. Which pattern is chosen, which joints a pattern stands for, and that its remedy's words
-name just those pairs, are only tested.
+written off, and none of its pairs is good. No tone contradicts it, unless it's a run or a bundle, and then
+more tones bear it out than contradict it. Which pattern is chosen, and which wires a pattern stands for,
+are only tested.
 
-**The repair list accounts for every pair** (report.stet). It's proved that it has each finding once,
-with that finding's remedy, that "Written off" is exactly the written-off pairs, each under its reason,
-and that "Not fully tested" is exactly the other pairs with an untested wire. Every faulty pair is in a
-repair, every pair that's untested or half tested is under "Not fully tested", and no good pair is in
-either. "Lines moved" has each moved line once. The order of the rows, and turning the list into text or
-into the sheet, are only tested.
+**The repair list accounts for every pair** (report.stet). It's proved that the list has each finding
+once, with its remedy, and each moved line once. Every faulty pair is in a repair, and no good pair is.
+"Written off" is exactly the written-off pairs, each under its reason, and "Not fully tested" is exactly
+the other pairs with an untested wire. The order of the rows is only tested.
+
+**A pair that you've marked as respliced has to pass again** (survey.stet, job.stet). It's proved that
+it's good only once each of its wires has been toned afresh, and has arrived in place. It's also proved
+that marking changes no line, move or write-off.
+
+**Marking pairs leaves every other pair as good or as faulty as it was** (job.stet, resplice.stet). This
+is proved, and so is that only the tones sent on the marked pairs are forgotten.
+
+- For a repair's button, it's proved that the mark takes in all of another repair's pairs, or none. That
+  it takes in no more than it has to, and so no good pair, and that a yes is then logged, are only tested.
+- For typed pairs, it's proved that any pairs of the cable are accepted, unless some other pair is faulty
+  only because of their tones. They can still take a repair off the list: if 9 ring is crossed with 3 tip, and
+  3 ring is silent, marking 9 drops the cross, and 3 stays faulty only for its ring.
+
+### Lines and write-offs
 
 **A line that's out is offered a good spare while one is left** (spares.stet). It's proved that the
 spares are exactly the good pairs that aren't in service, and that each line on a faulty or
 written-off pair is listed once, and no other. It's only offered one of those spares, none is offered
 twice, and it goes without only if all have been offered to others. Which spare it gets is only tested.
 
+**A line moves only onto a good spare, and none is lost** (job.stet). It's proved that moves are made
+just when each takes a different line to a different pair that's a good spare at that moment. Otherwise
+nothing changes. Each line is then on its new pair and off its old one, remembers its first, and no other
+line is touched. That Move all has every offered move is only tested.
+
+**Adding or removing a line changes that line alone** (job.stet). This is proved, and so is that
+removing a line forgets its move.
+
 **Writing off or restoring tests no wire, and changes no other pair's status** (survey.stet, job.stet).
 Both are proved. So is that a write-off takes all of its pairs or none, that it's refused just when the
 reason is blank or a pair is outside the cable or already written off, and that no tone or resplice
-restores a pair. These are only tested: reading the pairs that you type, that silent stretches are
-broken at written-off pairs, and that the other repairs stay as they were.
+restores a pair. That silent stretches are broken at written-off pairs, and that the other repairs stay as
+they were, are only tested.
 
-**A line moves only onto a good spare, and none is lost** (job.stet, app.stet). It's proved that moves
-are made just when each takes a different line to a different pair that's a good spare in the job being
-changed, and that otherwise nothing changes. Each line is then on its new pair and off its old one,
-remembers its first, and no other line is touched. The page moves lines only on a job that has passed
-the check for an outdated edit. That the moves are those that you chose or were shown, and that Move all
-has every offered one, are only tested.
+### Changing the chart
 
-These are proved too:
+Each of these proofs is about one change. Whole series of changes are tested, against a plain list of the
+pairs that were toned.
 
-- There's a suggestion as long as any wire is untested and not written off. It's never written off, and
-  is always an untested wire of the cable, unless it asks for a recheck (advice.stet).
-- The log never names a pair outside the cable (job.stet). For a saved cable, that and the chart's
-  rules are checked at run time, as it's read.
-- Adding or removing a line changes that line alone, and removing it forgets its move (job.stet).
-- The check for an outdated edit passes just when the chart, the lines and their moves are those that
-  were shown, and the log has only grown. Otherwise the job stays as it is (job.stet). That edits other
-  than moves and the log's entries go through this check is only tested.
+**Moving, adding or removing a color, or changing the size, can't make an untested pair good**
+(renumbering.stet, job.stet). It's proved that every entry of the log keeps the names of its colors and
+its binder, and that no two pairs get one number. Going by their colors, just the same wires are tested,
+the same pairs good, and the same pairs written off for the same reasons. A valid chart is refused only if
+it would leave out a pair that's logged, in service or a moved line's first, and then nothing changes.
 
-These are only tested too:
+**Nor can it choose a binder for you** (job.stet). It's proved that one bundle with a log becomes
+several only when a binder is given, that the whole log goes under that one, and that the lines keep
+their numbers. A binder is asked for only then, and only if nothing would be left out. It's also proved
+which binders have room for the log.
 
-- The order of the suggestions, and that following them comes to an end.
-- Whole series of tones, write-offs and moves, against a plain table of pairs.
-- All that the page shows, such as the drawings, the counts and the lists.
-- Saving, opening a cable that an earlier version saved, and working in two tabs.
-- That every Undo says what it took back, clear of the pad, and that the print styles keep all of the
-  list.
+**Renaming a color can't pass another pair** (job.stet). It's proved that no number changes, and that
+every pair in the log keeps the names of its colors and its binder. That just capitals and spacing are
+ignored in comparing names, and that the other colors can still be renamed, are only tested.
 
-Opening offline and printing to a PDF were checked by hand, in Chromium.
+**The log never names a pair outside the cable** (job.stet). This is proved for every change. For a saved
+cable, it's checked as the cable is read, and so are the chart's rules.
+
+### Two tabs
+
+**No tap or resplice is logged on a chart other than the one shown** (job.stet). This is proved.
+
+**An edit isn't saved if another tab has made it out of date** (job.stet, app.stet). It's proved that a
+tap, a resplice, a write-off, a restore or a move is made only after a check for that, and that nothing
+changes if the check fails. That other edits are checked too is only tested. So is the check itself: that
+the chart, the lines and their moves are as they were shown, and the log has only grown.
+
+### Other tests
+
+- Whole series of tones, write-offs and moves are tested against a plain table of pairs.
+- It's tested that every Undo says what it took back, clear of the pad, and that the print styles keep all
+  of the list.
+- Opening offline and printing to a PDF were checked by hand, in Chromium.
 
 ## Other rules that you'd notice
 
