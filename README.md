@@ -160,6 +160,8 @@ the chart, the lines and their moves are as they were shown, and the log has onl
 - Whole series of tones, write-offs and moves are tested against a plain table of pairs.
 - It's tested that every Undo says what it took back, clear of the pad, and that the print styles keep all
   of the list.
+- Double taps are tested on the built site in Chromium, for each button and key that logs a tone, by
+  test/double_taps.mjs. slow/double_taps.mjs slows the processor too, and is run by hand.
 - Opening offline and printing to a PDF were checked by hand, in Chromium.
 
 ## Other rules that you'd notice
@@ -174,7 +176,9 @@ the chart, the lines and their moves are as they were shown, and the log has onl
   are then listed as smaller faults. Where a short bundle was joined to a full one, the remedy names
   only as many pairs as the short one has.
 - Repairs that share a pair are marked as respliced together, and the question names them all.
-- A second tap within 350 ms is ignored, so that a double tap can't pass the next wire.
+- A tap or a key logs nothing if it's made within 350 ms of the one before, or before its wire is on the
+  screen, so that a double tap can't pass the next wire. That goes by when it was made, however late a slow
+  device gets to it.
 - When colors are moved, added or removed, logged tones stay with their colors, and lines in service
   stay with their numbers. A change that would leave either outside the cable is refused.
 - A cable of one bundle has no binder. If it's to become several, and the log isn't empty, the page asks

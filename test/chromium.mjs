@@ -58,7 +58,8 @@ class Phone {
 
   // Waits until the page has nothing left to draw.
   async settle() {
-    await this.run("new Promise(done => requestAnimationFrame(() => setTimeout(done, 100)))")
+    for (let frame = 0; frame < 3; frame++) await this.run("new Promise(requestAnimationFrame)")
+    await sleep(100)
   }
 
   // Opens the page with nothing saved.

@@ -1,3 +1,4 @@
+import browser
 import icons { Icon }
 import site
 import widgets/dialog
@@ -84,7 +85,18 @@ var screen = Screen.testing
 var shows_help = false
 var listener = shortcuts.Listener()
 
+// If nothing has the focus, `press` gets a copy of the key's event, which is stamped with the time
+// that it was copied. This is the time of the original.
+var pressed_at: F64? = none
+
+// A listener that's added any later, as by `on.mount`, may hear the key only after `press` has.
+task time_keys {
+  window.on_keydown(key => if key.is_trusted { @pressed_at = key.time_stamp }, capture: true)
+}
+
 fn press(key: KeyEvent) {
+  made_at = @pressed_at.take() else key.time_stamp
+
   // A key that's held down, even Enter on a button, mustn't pass one wire after another.
   if key.repeat {
     if key.key == "Enter" { key.prevent_default() }
@@ -92,8 +104,8 @@ fn press(key: KeyEvent) {
   }
 
   match @listener.press(key, commands) else return {
-    :same_colors => if @screen == :testing { session.record_same_colors() }
-    :silent => if @screen == :testing { session.record(:silent) }
+    :same_colors => if @screen == :testing { session.record_same_colors(made_at) }
+    :silent => if @screen == :testing { session.record(:silent, made_at) }
     :undo => session.undo_change()
     :help => @shows_help = true
   }

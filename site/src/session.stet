@@ -16,7 +16,7 @@ import ./rules/wire { Outcome, Side, Wire }
 import ./rules/wording
 
 // Nobody can move a tone this fast, so a second tap within this time is a bounce of the finger.
-const bounce_time = 350ms
+const bounce_ms = 350.0
 
 fn first_job() -> Job { Job(Chart.standard(50)) }
 
@@ -46,6 +46,11 @@ var chosen: Wire? = none
 // What's been tapped so far of the wire that the tone arrived on.
 var tapped_binder: Code? = none
 pub var tapped_body: Color? = none
+
+// When the latest tap for a tone was made, and when the callout's wire got to the screen, if it has
+// yet. Both are in milliseconds, on the clock of events and frames.
+var tapped_at: F64? = none
+var shown_at: F64? = none
 
 // A pair whose bundle has been opened for a look, while the tone may be in another.
 var opened_pair: Int? = none
@@ -93,6 +98,15 @@ pub live practice_outcome: Outcome? = if @drill.value is some(made_up) and @tone
   probe(made_up.seed, @job.log, sent)
 } else {
   none
+}
+
+// The first frame paints the wire, so it's on the screen by the second.
+task note_when_shown {
+  restart on @toned
+
+  @shown_at = none
+  _ = await Window.next_frame()
+  @shown_at = await Window.next_frame()
 }
 
 pub fn start_practice() {
@@ -194,8 +208,12 @@ pub fn tap_body(color: Color) {
 }
 
 // The callout moves on at once, so a double tap would otherwise pass a wire that nobody has tested.
-pub action record(outcome: Outcome) {
-  skip if running
+// A slow device may get to a tap long after it was made, so only `made_at` says what it was for.
+pub fn record(outcome: Outcome, made_at: F64) {
+  is_bounce = @tapped_at is some(earlier) and made_at - earlier <= bounce_ms
+  was_shown = @shown_at is some(since) and since <= made_at
+  @tapped_at = made_at
+  if is_bounce or not was_shown { return }
 
   sent = copy (@toned else return)
   shown = copy @job
@@ -204,10 +222,9 @@ pub action record(outcome: Outcome) {
     wording.entry(:tone(sent, outcome)),
     it => it.record_tone(sent, outcome, shown.chart),
   )
-  await sleep(bounce_time)
 }
 
-pub fn record_same_colors() { record(:heard(@same_colors else return)) }
+pub fn record_same_colors(made_at: F64) { record(:heard(@same_colors else return), made_at) }
 
 // Returns false, and says why, if nothing is logged.
 pub fn mark_respliced(pairs: [Int], shown: Job, is_typed: Bool) -> Bool {

@@ -17,7 +17,7 @@ pub view Pad(sent: Wire) {
         class="primary"
         aria-label="Same colors"
         disabled={session.same_colors is none}
-        on.click={session.record_same_colors()}
+        on.click={session.record_same_colors(event.time_stamp)}
       >
         <span><Icon name={icons.check}/>"Same colors"</span>
         <small>
@@ -28,7 +28,7 @@ pub view Pad(sent: Wire) {
           }
         </small>
       </button>
-      <button aria-label="Silent" on.click={session.record(:silent)}>
+      <button aria-label="Silent" on.click={session.record(:silent, event.time_stamp)}>
         <span><Icon name={icons.volume_x}/>"Silent"</span>
         <small>"on every wire"</small>
       </button>
@@ -87,7 +87,7 @@ view Stripes(binder: Code, body: Color) {
       <button
         aria-label="{stripe.name} stripe"
         disabled={arrival is none}
-        on.click={session.record(:heard(arrival else return))}
+        on.click={session.record(:heard(arrival else return), event.time_stamp)}
       >
         <WirePicture insulation={insulation}/>
         <span>{stripe.name}</span>

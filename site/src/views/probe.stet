@@ -16,8 +16,12 @@ pub view Probe(outcome: Outcome) {
     run while @is_playing
 
     loop {
+      now = await Window.next_frame()
       was_all_found = @is_all_found
-      session.record(session.practice_outcome else return)
+      session.record(session.practice_outcome else return, now)
+
+      // The wait starts once the tone is drawn, so that a slow device has time to hear Pause.
+      _ = await Window.next_frame()
       await sleep(time_per_tap)
       if @is_all_found and not was_all_found { break }
     }
