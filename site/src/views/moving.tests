@@ -171,3 +171,46 @@ test "half of the largest cable can be written off, and its lines moved to the o
   expect tab.count(css(".moves li")) == 300 and tab.count(css(".outages li, .spares li")) == 0
   expect read_all(tab, ".repair, .write-offs li") == "Pairs 1–300: Open"
 }
+
+// Returns a tab on a cable whose first pair is silent, with Mill moved from there to the second.
+fn open_with_mill_moved(pair_count: Int) -> BrowserTab {
+  tab = open_with_lines(pair_count, "1>x 2-{pair_count}", [(1, "Mill")])
+  tap(tab, ["Repairs", "Move Mill from pair 1", "Move line"])
+  tab
+}
+
+const mill_moved = "Mill: from pair 1 (White–Blue) to pair 2 (White–Orange)"
+const refused_for_mill = "That would make “Lines moved” give other wires for Mill. Removing that line first allows the change."
+
+// Puts a ring color in another's place, and returns the ring colors as they then are.
+fn drag_color(tab: BrowserTab, color: Str, onto: Str) -> Text {
+  tab.click("Colors")
+  tab.drag(css(".color b", text: color), css(".color b", text: onto))
+  tab.texts(css(".color b"))[5..].join(" ")
+}
+
+test "colors can't be reordered under a move until its line is removed, but others can" {
+  set_time_limit(120s)
+  tab = open_with_mill_moved(5)
+  expect drag_color(tab, "Orange", "Blue") == "Blue Orange Green Brown Slate"
+  expect tab.has_text(css(".toast"), refused_for_mill)
+  expect listed(tab) == "{mill_moved} / 3 | 4 | 5"
+
+  expect drag_color(tab, "Slate", "Brown") == "Blue Orange Green Slate Brown"
+  expect listed(tab) == "{mill_moved} / 3 | 4 | 5"
+
+  tap(tab, ["Cable", "Remove the line on pair 2"])
+  expect drag_color(tab, "Orange", "Blue") == "Orange Blue Green Slate Brown"
+}
+
+test "a cable with a move grows only under the binder that keeps its numbers" {
+  set_time_limit(120s)
+  tab = open_with_mill_moved(25)
+  tab.click("Cable")
+  tab.type("Pairs in the cable", "50")
+  tab.click("Set size")
+  expect tab.is_disabled("White–Orange") and tab.has_text(css("dialog"), refused_for_mill)
+  tap(tab, ["White–Blue", "Use this binder", "Repairs"])
+  expect saved_job(tab).lines.keys() == [2]
+  expect tab.texts(css(".spares b")) == List.filled_by(23, i => "{i + 3}")
+}
