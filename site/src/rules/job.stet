@@ -352,6 +352,22 @@ pub fn Job.set_chart(edit self, take chart: Chart, binder: Code? = none) {
   claim if succeeds { change.keeps_results(old @log, @log) }
   claim if succeeds { change.keeps_write_offs(old @log, @log) }
 
+  // The harm to rule out is that the list misreports a move, or offers a moved line's wires as a
+  // spare.
+  claim if succeeds {
+    every pair, first in @first_pairs {
+      change.is_same_pair(pair, pair) and change.is_same_pair(first, first)
+    }
+  }
+
+  claim if succeeds {
+    every pair, _ in old @first_pairs {
+      every now: Int {
+        if change.is_same_pair(pair, now) { not is_spare(self, now) }
+      }
+    }
+  }
+
   // The harm to rule out is that tones go under a binder that nobody said they were under.
   spec needs_binder = change.to.has_binders() and not change.from.has_binders() and old @log != []
   claim if succeeds and needs_binder { binder is not none }

@@ -1,7 +1,7 @@
 // No series of changes to the colors or the size may pass a pair that wasn't tested.
 import ./chart { Code }
 import ./color { Color, standard_rings, standard_tips }
-import ./job { BinderUnknown, Job }
+import ./job { BinderUnknown, Job, Move }
 import ./shorthand { job_of, log_of }
 import ./survey { Survey }
 
@@ -91,5 +91,46 @@ test "the good pairs are always just those that were toned, under the binder see
     }
 
     expect good_pairs(job) == Set.of(toned)
+  }
+}
+
+// Returns whether the chart is set. If the page would ask for a binder, it's given this one.
+fn accepts(edit job: Job, chart: Chart, binder: Code) -> Bool {
+  job.set_chart(chart) catch error {
+    if error is not BinderUnknown(_) { return false }
+    job.set_chart(chart, binder: binder) catch _ { return false }
+  }
+
+  true
+}
+
+type Pair = Int where 1 <= it <= 25
+
+test "a move stands in the way of just those changes that give either of its numbers other wires" (
+  starts_large: Bool,
+  from: Pair,
+  to: Pair,
+  changes: List<(Change, u8)>,
+) {
+  if from == to { return }
+  var job = job_of(if starts_large { 50 } else { 25 }, "{to}")
+  expect job.add_line(from, "Mill")
+  job.move_lines([Move { from, to }])
+  for (change, answer) in changes {
+    chart = proposal(change, job.chart) else continue
+    binder = chart.bundles()[answer % chart.bundles().size].binder
+    keeps_wires = [from, to].all(pair => {
+      was = seen(pair, job.chart)
+      under =
+        was.binder else said(if chart.has_binders() { binder } else { chart.bundles()[0].binder })
+      chart.has_pair(pair)
+        and said(chart.marking_of(pair).pair) == was.colors
+        and said(chart.marking_of(pair).binder) == under
+    })
+
+    var unmoved = copy job
+    unmoved.remove_line(to)
+    expect accepts(edit job, chart, binder)
+      == (accepts(edit unmoved, chart, binder) and keeps_wires)
   }
 }
