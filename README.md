@@ -32,6 +32,9 @@ has no server. It keeps one cable in the browser, and opens offline after the fi
   color. Units of 12 or 13 pairs, and cables over 600, aren't covered.
 - **A cable with a write-off can't be read by an earlier version** of the page, such as a tab that
   hasn't been reloaded since the update.
+- **A move holds its two pairs' numbers.** While a line is under "Lines moved", no change of colors or
+  size, and no choice of binder, may make either number in its row stand for other wires. The page names
+  the line, and removing it first allows the change.
 - **A group is a whole bundle.** Smaller ones, such as five pairs of one tip color, are listed as single
   faults, and so is a run of rings without their tips.
 
@@ -132,7 +135,12 @@ pairs that were toned.
 (renumbering.stet, job.stet). It's proved that every entry of the log keeps the names of its colors and
 its binder, and that no two pairs get one number. Going by their colors, just the same wires are tested,
 the same pairs good, and the same pairs written off for the same reasons. A valid chart is refused only if
-it would leave out a pair that's logged, in service or a moved line's first, and then nothing changes.
+it would leave out a pair that's logged, in service or a moved line's first, or give a move's numbers other
+wires, and then nothing changes.
+
+**Nor can it misreport a move, or make a spare of the wires that a line was moved to** (job.stet). It's
+proved that both numbers of each move keep the names of their colors and their binder, and that those wires
+aren't a spare afterward. Which lines a refusal names is only tested.
 
 **Nor can it choose a binder for you** (job.stet). It's proved that one bundle with a log becomes
 several only when a binder is given, that the whole log goes under that one, and that the lines keep
@@ -183,7 +191,8 @@ the chart, the lines and their moves are as they were shown, and the log has onl
   stay with their numbers. A change that would leave either outside the cable is refused.
 - A cable of one bundle has no binder. If it's to become several, and the log isn't empty, the page asks
   which binder the tested pairs were under, and puts the whole log there. A bundle that's too short
-  for the log can't be chosen. The change and its answer are one step for Undo.
+  for the log can't be chosen, nor can one that would renumber a move. If every binder would, the change is
+  refused with no question. The change and its answer are one step for Undo.
 - A color can't be renamed while it's on a pair that the log names, or on that pair's binder if there
   are several bundles. Its shade, capitals and spacing can change, but joining or splitting its words
   makes a new name. Any other color can be renamed, and keeps its wires.
@@ -236,6 +245,9 @@ the chart, the lines and their moves are as they were shown, and the log has onl
   same first pair are in order of their latest.
 - Moves keep their numbers when the chart changes, and a size that would leave out a moved line's first
   pair is refused. Removing a line forgets its move.
+- A change that would give a move's numbers other wires names the first five such lines, and counts the
+  rest. If it would also leave a pair outside the cable, that's the reason given. Renaming a color keeps
+  its wires, so a move doesn't prevent that.
 - Each write-off, restore, move and Move all is one step for Undo. A new cable starts with none.
 
 ## Stet's parts

@@ -7,7 +7,7 @@ import ./rules/advice { advise }
 import ./rules/chart { Bundle, Chart, ChartError, Code }
 import ./rules/color { Color }
 import ./rules/diagnosis { diagnose }
-import ./rules/job { BinderUnknown, Job, Move, NameInLog, change_unless_outdated }
+import ./rules/job { BinderUnknown, Job, Move, MovesUpset, NameInLog, change_unless_outdated }
 import ./rules/practice { Practice, new_job, probe }
 import ./rules/renumbering { Stranded }
 import ./rules/survey { Entry, Survey }
@@ -293,6 +293,7 @@ pub fn set_chart(tips: [Color], rings: [Color], pair_count: Int, words: Str) -> 
   change(@job, words, it => it.set_chart(proposed)) catch error {
     match error {
       Stranded(stranded) => return wording.stranded(stranded)
+      MovesUpset(upset) => return wording.moves_upset(upset)
       BinderUnknown(_) => @binder_question = BinderQuestion { shown: @job, chart: proposed, words }
     }
 
@@ -309,6 +310,7 @@ pub fn put_log_under(code: Code) -> Text? {
   change(question.shown, words, it => it.set_chart(question.chart, binder: code)) catch error {
     return match error {
       Stranded(stranded) => wording.stranded(stranded)
+      MovesUpset(upset) => wording.moves_upset(upset)
       BinderUnknown(_) => panic("a binder was given")
     }
   }

@@ -3,7 +3,7 @@ import json { Json }
 import unicode
 import ./chart { Chart, Code }
 import ./color { Color }
-import ./renumbering { Renumbering, Stranded }
+import ./renumbering { Renumbering, Stranded, is_one_to_one }
 import ./spares { is_spare }
 import ./survey {
   Status, Entry, Survey, has_failed, has_passed, stands_written_off, last_outcome, last_reason,
@@ -338,6 +338,9 @@ fn check_moves(moves: [Move], job: Job) {
 // One bundle would become several, and only the technicians know which of them they tested.
 pub data BinderUnknown {}
 
+// "Lines moved" would give other wires for these lines than it does now.
+pub data MovesUpset { subscribers: List<Text> }
+
 // The log stays with its colors, and lines and their moves stay with their numbers. If the cable
 // was one bundle, `binder` is the one that its log goes under.
 pub fn Job.set_chart(edit self, take chart: Chart, binder: Code? = none) {
@@ -375,10 +378,14 @@ pub fn Job.set_chart(edit self, take chart: Chart, binder: Code? = none) {
   spec is_stranded = (any pair, _ in old @lines { not change.to.has_pair(pair) })
     or (any _, first in old @first_pairs { not change.to.has_pair(first) })
     or any entry in old @log { change.strands(entry) }
+  spec upsets_a_move = any pair, first in old @first_pairs {
+    not (change.is_same_pair(pair, pair) and change.is_same_pair(first, first))
+  }
+
   claim if fails BinderUnknown {} {
     needs_binder and binder is none and not is_stranded
   } else {
-    fails == is_stranded
+    fails == (is_stranded or upsets_a_move)
   }
 
   for pair, _ in @lines {
@@ -392,8 +399,25 @@ pub fn Job.set_chart(edit self, take chart: Chart, binder: Code? = none) {
   // No bundle is longer than the first, so there's nothing to ask if the log doesn't fit there.
   tried = binder else chart.marking_of(1).binder
   renumbered = Renumbering { from: copy @chart, to: chart, binder: tried }.log(@log)
+  prove every entry in renumbered { is_within(entry, chart) }
   is_split = chart.has_binders() and not @chart.has_binders()
-  if is_split and binder is none and not @log.is_empty() { fail BinderUnknown {} }
+  is_open = is_split and binder is none and not @log.is_empty()
+  if @moves_upset_under(tried, chart) is some(upset) {
+    // Nor is there if every answer would upset a move.
+    has_answer =
+      is_open and chart.bundles().any(bundle => @moves_upset_under(bundle.binder, chart) is none)
+    if not has_answer { fail upset }
+  }
+
+  if is_open { fail BinderUnknown {} }
+
+  prove every pair, _ in @first_pairs {
+    every now: Int {
+      if change.is_same_pair(pair, now) { now == pair }
+    }
+  } by {
+    is_one_to_one(change, pair, now, pair, pair)
+  }
 
   @log = renumbered
   @chart = chart
@@ -406,6 +430,25 @@ pub fn Job.fits_under(self, binder: Code, chart: Chart) -> Bool {
 
   _ = Renumbering { from: @chart, to: chart, binder }.log(@log) catch _ { return false }
   true
+}
+
+// Returns none if both numbers of every move stand for the same wires under that binder, in another
+// chart.
+pub fn Job.moves_upset_under(self, binder: Code, chart: Chart) -> MovesUpset? {
+  spec change = Renumbering { from: @chart, to: chart, binder }
+  claim (result is none) == every pair, first in @first_pairs {
+    change.is_same_pair(pair, pair) and change.is_same_pair(first, first)
+  }
+
+  renumbering = Renumbering { from: @chart, to: chart, binder }
+  var subscribers = List<Text>()
+  for pair, first in @first_pairs {
+    if not (renumbering.keeps_number(pair) and renumbering.keeps_number(first)) {
+      subscribers.push(@subscriber_on(pair))
+    }
+  }
+
+  if subscribers.is_empty() { none } else { MovesUpset { subscribers } }
 }
 
 // A color can't be given a new name, since this pair or its binder was logged under the old one.

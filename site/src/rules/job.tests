@@ -1,5 +1,5 @@
 import ./chart { ChartError }
-import ./color { standard_rings }
+import ./color { standard_rings, standard_tips }
 import ./shorthand { job_of, job_without, log_of, orange_first }
 import ./tangle { Start, Stretch, pairs_in, tangled_job }
 
@@ -217,12 +217,39 @@ test "lines move together or not at all, and each only to a good spare of its ow
 test "a move keeps its numbers, and holds the cable's size until its line is removed" {
   var job = job_of(25, "1 3")
   expect job.add_line(20, "Mill")
-  job.move_lines([Move { from: 20, to: 1 }])
+  job.move_lines([Move { from: 20, to: 3 }])
   job.set_chart(orange_first(25))
-  expect job.lines.keys() == [1] and job.first_pair_of(1) == 20
+  expect job.lines.keys() == [3] and job.first_pair_of(3) == 20
   expect json.try_decode<Job>(json.encode(job)) == job
   expect job.set_chart(Chart.standard(12)) fails Stranded.moved_from(20)
-  job.remove_line(1)
+  job.remove_line(3)
   job.set_chart(Chart.standard(12))
-  expect job.add_line(1, "School") and job.first_pair_of(1) == 1
+  expect job.add_line(3, "School") and job.first_pair_of(3) == 3
+}
+
+test "a refusal names every line whose move is upset, by either of its numbers, and no other" {
+  var job = job_of(25, "1-10")
+  for (line, from, to) in [("Ash", 3, 1), ("Birch", 4, 5), ("Cedar", 7, 8)] {
+    expect job.add_line(from, line)
+    job.move_lines([Move { from, to }])
+  }
+
+  expect job.set_chart(orange_first(25)) fails MovesUpset { subscribers: ["Ash", "Cedar"] }
+
+  // There's no binder to ask for when none would do, and the log's own refusal comes first.
+  expect job.set_chart(orange_first(50)) fails MovesUpset { .. }
+  expect job.set_chart(orange_first(9)) fails Stranded.logged(10)
+}
+
+test "the binder that keeps a move's numbers needn't be the first" {
+  pink = Color { ..standard_tips[0], name: "Pink" }
+  var job = Job(Chart([pink] + standard_tips[1..] + [standard_tips[0]], standard_rings, 30))
+  for entry in log_of("27") { expect job.record(entry) }
+  expect job.add_line(26, "Mill")
+  job.move_lines([Move { from: 26, to: 27 }])
+  standard = Chart.standard(30)
+  expect job.set_chart(standard) fails BinderUnknown {}
+  expect job.set_chart(standard, binder: standard.bundle_of(1).binder) fails MovesUpset { .. }
+  job.set_chart(standard, binder: standard.bundle_of(26).binder)
+  expect job.log == log_of("27")
 }

@@ -59,6 +59,15 @@ fn Renumbering.pair(self, pair: Int) -> Int {
   @to.number_named(Marking { ..marking, binder }) else fail Stranded.logged(pair)
 }
 
+// Whether the number stands for the same wires in both charts.
+pub fn Renumbering.keeps_number(self, pair: Int) -> Bool {
+  claim result == @is_same_pair(pair, pair)
+
+  now = @pair(pair) catch _ { return false }
+  proof is_one_to_one(self, pair, now, pair, pair)
+  now == pair
+}
+
 // The two numbers stand for the same colors under the same binder, however they're drawn.
 pub spec fn Renumbering.is_same_pair(self, was: Int, now: Int) -> Bool {
   opaque

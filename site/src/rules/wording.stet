@@ -3,13 +3,15 @@ import ./advice { Reason }
 import ./chart { Bundle, Chart, ChartError, Code, max_colors }
 import ./color { Color }
 import ./finding { Finding }
-import ./job { Job, Move, MoveError, NameInLog, WriteOffError }
+import ./job { Job, Move, MoveError, MovesUpset, NameInLog, WriteOffError }
 import ./pattern { Displaced, Pattern }
 import ./renumbering { Stranded }
 import ./run { Run }
 import ./survey { Entry }
 import ./typed_pairs { TypingError }
 import ./wire { Wire }
+
+const most_lines_named = 5
 
 pub fn code_name(code: Code) -> Text { "{code.tip.name}–{code.ring.name}" }
 
@@ -205,6 +207,16 @@ pub fn stranded(error: Stranded) -> Text {
     :in_service(pair) => "Pair {pair} is in service, and would no longer be in the cable."
     :moved_from(pair) => "A line was moved from pair {pair}, which would no longer be in the cable."
   }
+}
+
+// Move all may have moved hundreds of lines, so only the first few are named.
+pub fn moves_upset(error: MovesUpset) -> Text {
+  named = error.subscribers[..min(error.subscribers.size, most_lines_named)]
+  unnamed = error.subscribers.size - named.size
+  others = if unnamed == 0 { "" } else { " and {unnamed} more" }
+  lines = if named.size == 1 { "that line" } else { "those lines" }
+  "That would make “Lines moved” give other wires for {named.join(", ")}{others}. "
+    + "Removing {lines} first allows the change."
 }
 
 pub fn name_in_log(error: NameInLog, color: Color) -> Text {

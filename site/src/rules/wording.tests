@@ -19,6 +19,13 @@ test "a color that's given both a name and a shade is said to have had both" {
   expect redefinition(standard_tips[1], gray) == "Renamed Red to Gray, and changed its shade"
 }
 
+test "a refusal names five of the lines that are in its way, and counts the rest" {
+  subscribers = List.filled_by(7, i => "Farm {i + 1}")
+  expect moves_upset(MovesUpset { subscribers })
+    == "That would make “Lines moved” give other wires for Farm 1, Farm 2, Farm 3, Farm 4, Farm 5 "
+      + "and 2 more. Removing those lines first allows the change."
+}
+
 test "a split names the two wires to exchange" {
   expect words_for(25, "3t 3r>4t") == [
     "Pairs 3 and 4 split",

@@ -1,13 +1,19 @@
 // Asks where the tested pairs were, when a cable of one bundle is about to become several.
 import widgets/dialog
 import ../rules/chart { Bundle, Code }
-import ../rules/wording { code_name }
+import ../rules/wording { code_name, moves_upset }
 import ../session { BinderQuestion }
 import ./insulation { Ribbon }
 
 pub view BinderDialog(question: BinderQuestion) {
   var chosen: Code? = none
   var refusal: Text? = none
+
+  // A bundle that's too short couldn't be chosen even without the lines.
+  live upset = question.chart.bundles()
+    .filter(bundle => question.shown.fits_under(bundle.binder, question.chart))
+    .filter_map(bundle => question.shown.moves_upset_under(bundle.binder, question.chart))
+    .max_by(it => it.subscribers.size)
 
   <dialog.AlertDialog aria-label="Binder" on.close={session.cancel_binder_question()}>
     <form on.submit={@refusal = session.put_log_under(@chosen else return)}>
@@ -22,11 +28,15 @@ pub view BinderDialog(question: BinderQuestion) {
           <Choice
             bundle={bundle}
             has_room={question.shown.fits_under(bundle.binder, question.chart)}
+            keeps_moves={question.shown.moves_upset_under(bundle.binder, question.chart) is none}
             is_chosen={@chosen == bundle.binder}
             on.choose={@chosen = bundle.binder}
           />
         }
       </div>
+      if @upset is some(upset) {
+        <p class="muted">"A binder that renumbers a move can't be chosen. {moves_upset(upset)}"</p>
+      }
       if @refusal is some(refusal) { <p class="alert danger" role="alert">{refusal}</p> }
       <footer>
         <button type="button" on.click={session.cancel_binder_question()}>"Cancel"</button>
@@ -36,13 +46,13 @@ pub view BinderDialog(question: BinderQuestion) {
   </dialog.AlertDialog>
 }
 
-view Choice(bundle: Bundle, has_room: Bool, is_chosen: Bool, on.choose) {
+view Choice(bundle: Bundle, has_room: Bool, keeps_moves: Bool, is_chosen: Bool, on.choose) {
   <label>
     <input
       type="radio"
       name="binder"
       aria-label={code_name(bundle.binder)}
-      disabled={not has_room}
+      disabled={not (has_room and keeps_moves)}
       checked={is_chosen}
       on.change={on.choose()}
     />
@@ -51,7 +61,11 @@ view Choice(bundle: Bundle, has_room: Bool, is_chosen: Bool, on.choose) {
       <b>{code_name(bundle.binder)}</b>
       <small>
         "Bundle {bundle.number}"
-        if not has_room { " is too short to hold them all" }
+        if not has_room {
+          " is too short to hold them all"
+        } else if not keeps_moves {
+          " would renumber a move"
+        }
       </small>
     </span>
   </label>
