@@ -209,3 +209,49 @@ test "all of the largest cable can be marked" {
   tap(tab, ["Test", "Same colors", "Same colors", "Repairs"])
   expect read_all(tab, ".repair, .spares b, .unfinished") == "1 | Don't rely on pairs 2–600."
 }
+
+// Follows the callouts with each tone in place, apart from those that `taps_for` gives other taps.
+// Returns the wires that were called out, without repeats and in order of name.
+fn follow_with(tab: BrowserTab, taps_for: [(Str, [Str])]) -> Text {
+  tab.click("Test")
+  var called = Set<Text>()
+  while not tab.is_visible("See the repair list") {
+    wire = read_all(tab, ".called-wire").replace("Pair ", "")
+    called.add(wire)
+    tap(tab, taps_for.first_where(it => it.0 == wire)?.1 else ["Same colors"])
+  }
+
+  called.keys().sorted().join(", ")
+}
+
+test "once one pair of a cross is marked, the other's wire is called out too" {
+  set_time_limit(120s)
+  crossed: List<(Str, [Str])> = [("4 tip", ["White", "Green stripe"])]
+  tab = open_job(job_of(6, ""))
+  _ = follow_with(tab, crossed)
+  mark(tab, "3")
+  tab.reload()
+  if each(true, false) {
+    expect follow_callouts(tab).sorted() == ["Pair 3 ring", "Pair 3 tip", "Pair 4 tip"]
+    tab.click("Repairs")
+    expect read_all(tab, ".repair, .spares b") == "1 | 2 | 3 | 4 | 5 | 6"
+  } else {
+    expect follow_with(tab, crossed) == "3 ring, 3 tip, 4 tip"
+    tab.click("Repairs")
+    expect read_all(tab, ".repair h4 span") == "Tones crossed on 3 tip | Confirmed"
+  }
+}
+
+test "so is a written-off pair's, which says why and stays written off" {
+  set_time_limit(120s)
+  tab = open_job(job_of(6, "1-2 3>4 4>3 5-6"))
+  write_off(tab, "3", "Wet")
+  mark(tab, "4")
+  tab.click("Test")
+  expect read_all(tab, ".called-wire, .reason")
+    == "Pair 3 tip | Its tone arrived on 4 tip before pair 4 was respliced. Send it again."
+  expect follow_with(tab, [("3 tip", ["Silent"]), ("3 ring", ["Silent"])])
+    == "3 ring, 3 tip, 4 ring, 4 tip"
+  tab.click("Repairs")
+  expect read_all(tab, ".repair, .write-offs li, .spares b") == "Pair 3: Wet | 1 | 2 | 4 | 5 | 6"
+}
