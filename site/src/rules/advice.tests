@@ -160,3 +160,66 @@ test "following the advice tests just the pairs that aren't written off" (
     expect wires_of(pair, pair).all(wire => called.has(wire) != written_off.has(pair))
   }
 }
+
+// A plain account of one wire: where it last arrived, and whether that pair's been marked since.
+data Heard { onto: Wire?, is_old: Bool = false }
+
+type Small = Int where 1 <= it <= 4
+
+type Work =
+  | mark(Small, Small)
+  | write_off(Small)
+  | restore(Small)
+  | tone(wire: u8, onto: u8)
+  | follow
+
+fn small_wire(number: u8) -> Wire { wire_in(number % 8) }
+
+test "the callouts end just when no tone is left from before a mark on the pair that it reached" (
+  first: List<(u8, u8)>,
+  work: List<Work>,
+  wiring: Map<Slot, Slot?>,
+) {
+  var job = job_of(4, "1-4")
+  var heard = Map.of(wires_of(1, 4), wire => (wire, Heard { onto: wire })), off = Set<Int>()
+  steps = first.map(((wire, onto)) => Work.tone(wire, onto)) + work + List.filled(17, Work.follow)
+  for step in steps {
+    owed = wires_of(1, 4).filter(wire => match heard.get(wire) {
+      none => not off.has(wire.pair)
+      some(Heard { onto: some(onto), is_old: true }) =>
+        not (off.has(wire.pair) and off.has(onto.pair))
+      some(_) => false
+    })
+
+    match step {
+      :mark(one, other) => {
+        expect job.record(:respliced([one, other]))
+        heard.retain((wire, _) => wire.pair != one and wire.pair != other)
+        for _, edit tone in heard {
+          if tone.onto is some(onto) and (onto.pair == one or onto.pair == other) {
+            tone.is_old = true
+          }
+        }
+      }
+      :write_off(pair) => if off.add(pair) { job.write_off([pair], "Wet") }
+      :restore(pair) => if off.swap_remove(pair) { job.restore(pair) }
+      :tone(wire, onto) => {
+        expect job.record(:tone(small_wire(wire), :heard(small_wire(onto))))
+        heard[small_wire(wire)] = Heard { onto: small_wire(onto) }
+      }
+      :follow => {
+        (sent, reason) = next(job) else {
+          expect owed == []
+          continue
+        }
+
+        expect owed.has(sent) or (reason is :recheck(_) and not off.has(sent.pair))
+        onto = (wiring.get(sent.slot()) else some(sent.slot())).map(slot => wire_in(slot % 8))
+        expect job.record(:tone(sent, if onto is some(wire) { :heard(wire) } else { :silent }))
+        heard[sent] = Heard { onto }
+      }
+    }
+  }
+
+  expect next(job) is none
+}
