@@ -75,8 +75,9 @@ no other way, apart from renumbering it for a new chart. That the page's other e
 was, and that "Tap for me" keeps to the practice cable, are only tested.
 
 **There's a suggestion as long as a wire is untested and not written off** (advice.stet). This is
-proved. So is that the suggested wire is in the cable, isn't written off, and is untested unless it's a
-recheck. The order of the suggestions, and that following them comes to an end, are only tested.
+proved. So is that there's one as long as a wire's latest tone arrived on a pair that's been marked as
+respliced since, unless both pairs are written off (outdated.stet). It's also proved that the suggested wire is
+in the cable. Unless it's one of those, it isn't written off, and it's untested or a recheck. The order of the suggestions, and that following them comes to an end, are only tested.
 
 ### Repairs
 
@@ -219,6 +220,7 @@ the chart, the lines and their moves are as they were shown, and the log has onl
 - The tones that stop counting are those sent on the typed pairs. One that arrived on them from another
   pair still counts, so both pairs stay faulty until that wire is toned again or marked. The question
   says so.
+- **After any mark, those wires are called out again,** before all others, and the callout says why.
 
 ### Writing off
 
@@ -226,7 +228,8 @@ the chart, the lines and their moves are as they were shown, and the log has onl
   them all. A pair that's typed twice counts once. Reasons share a row if only their spacing differs.
 - A written-off pair isn't good, a spare or "Not fully tested", and its line is out. Only **Restore**, or
   Undo, brings it back, with the status that its tones give.
-- It's never called out, but its wires can be picked by hand. Spot checks and the search for a run's end
+- It's called out only if a tone of its own arrived on a pair that's since been marked as respliced, and
+  isn't written off too. It stays written off. Its wires can always be picked by hand. Spot checks and the search for a run's end
   go to other pairs. Its tones still count against other pairs, and a finding that needs its untested
   wires stays Suspected.
 - It's left out of a stretch of silent pairs. Any other repair stays as it is until all of its pairs are

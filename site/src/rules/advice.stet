@@ -2,6 +2,7 @@
 import ./chart { Bundle, Chart }
 import ./finding { Finding }
 import ./job { Job }
+import ./outdated { due_again, is_due_again }
 import ./pattern { Pattern }
 import ./run { Shift }
 import ./survey { Entry, Survey }
@@ -9,6 +10,7 @@ import ./wire { Wire, tip_of, wire_in, wires_of }
 
 // The reasons are in order of urgency.
 pub type Reason =
+  | outdated(onto: Wire)
   | recheck(onto: Wire)
   | finish_pair
   | confirm(pattern: Pattern)
@@ -27,8 +29,9 @@ pub data Advice { wire: Wire, reason: Reason }
 pub fn advise(job: Job, survey: Survey, findings: [Finding], stay_in: Bundle? = none) -> Advice? {
   claim if result is some(advice) {
     job.chart.has_pair(advice.wire.pair)
-      and not survey.is_written_off(advice.wire.pair)
-      and (advice.reason is :recheck(_) or not survey.is_tested(advice.wire))
+      and (is_due_again(advice.wire, job.log, survey)
+        or (not survey.is_written_off(advice.wire.pair)
+          and (advice.reason is :recheck(_) or not survey.is_tested(advice.wire))))
   }
 
   claim if result is none {
@@ -39,10 +42,22 @@ pub fn advise(job: Job, survey: Survey, findings: [Finding], stay_in: Bundle? = 
     }
   }
 
+  // The harm to rule out is that the testing ends on a fault that has since been mended.
+  claim if result is none {
+    every wire: Wire {
+      if job.chart.has_pair(wire.pair) { not is_due_again(wire, job.log, survey) }
+    }
+  }
+
+  outdated = due_again(job.chart, job.log, survey).map(wire => Advice {
+    wire,
+    reason: :outdated(survey.arrival(wire) else panic("an outdated tone was heard")),
+  })
+
   untested =
     in_play(wires_of(1, job.chart.pair_count), survey).filter(wire => not survey.is_tested(wire))
   useful = proposals(job, survey, findings).filter(advice => is_useful(advice, job.chart, survey))
-  choices = useful + for_each(untested, :only_suspected)
+  choices = outdated + useful + for_each(untested, :only_suspected)
   nearby =
     choices.find_where(advice => stay_in is some(bundle) and bundle.has_pair(advice.wire.pair))
   choices.get(nearby else 0)

@@ -148,6 +148,14 @@ test "a write-off or a restore doesn't break off the pair that's being tested" {
   expect next(job) == (ring_of(9), :finish_pair)
 }
 
+test "a tone that arrived on a marked pair goes first, unless both pairs are written off" {
+  var job = job_without(25, "3 9t 9r>3t", each([3], [9], []))
+  expect job.record(:respliced([3])) and next(job) == (ring_of(9), :outdated(tip_of(3)))
+
+  job = job_without(25, "3 9t 9r>3t", [3, 9])
+  expect job.record(:respliced([3])) and next(job) == (tip_of(1), :next_in_order)
+}
+
 type Pair = Int where 1 <= it <= 30
 
 test "following the advice tests just the pairs that aren't written off" (

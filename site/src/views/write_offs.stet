@@ -26,7 +26,10 @@ pub view WriteOffs() {
   <section class="panel sheet write-offs">
     <hgroup>
       <h2>"Written-off pairs"</h2>
-      <p>"These pairs aren't called out or offered as spares, and need no repair."</p>
+      <p>
+        "These pairs aren't offered as spares, and need no repair. "
+        "They're called out only if their tone arrived on a pair that's since been respliced."
+      </p>
     </hgroup>
     <WriteOffForm/>
     <data_table.Table
