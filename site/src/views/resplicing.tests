@@ -255,3 +255,31 @@ test "so is a written-off pair's, which says why and stays written off" {
   tab.click("Repairs")
   expect read_all(tab, ".repair, .write-offs li, .spares b") == "Pair 3: Wet | 1 | 2 | 4 | 5 | 6"
 }
+
+test "swapped bundles can be marked one after the other" {
+  set_time_limit(120s)
+  tab = open_job(job_of(50, "1-25>26-50 26-50>1-25"))
+  for (typed, asked) in [("1-25", "1–25"), ("26-50", "26–50")] {
+    expect submit(tab, typed) == "Have you respliced pairs {asked}?"
+    tap(tab, ["Yes, respliced"])
+  }
+
+  expect read_all(tab, "hgroup p, .repair") == "0 of 50 pairs good, with 0 of 100 wires tested."
+}
+
+test "a run can be marked without the untested pair that it ran onto" {
+  tab = open_job(job_of(25, "1-7 8-12>9-13 14-25"))
+  mark(tab, "8-12")
+  expect read_all(tab, ".repair, .unfinished") == "Don't rely on pairs 8–13."
+  expect read_all(tab, "hgroup p") == "19 of 25 pairs good, with 38 of 50 wires tested."
+}
+
+test "a stray tone's pair is refused if the pair that it reached has a wire in place, and only then" {
+  tab = open_job(job_of(6, "1-2 {each("3", "3t")} 4 5t 5r>3t 6"))
+  expect submit(tab, "5").starts_with("That would hide a fault on pair 3,")
+
+  tab.store(:unsent, "job", json.encode(job_of(6, "1-2 4 5t 5r>3t 6")))
+  mark(tab, "5")
+  expect read_all(tab, ".repair, .unfinished") == "Don't rely on pairs 3, 5."
+  expect read_all(tab, "hgroup p") == "4 of 6 pairs good, with 8 of 12 wires tested."
+}
