@@ -123,6 +123,9 @@ pub fn Job.survey_after(self, pairs: [Int]) -> Survey {
 pub fn Job.cleared_by(self, pairs: [Int]) -> List<Int> {
   claim every pair: Int { result.has(pair) == fails_only_by(pairs, @log, pair) }
 
+  // The harm to rule out is that a splicer is refused for a pair that would have to pass anyway.
+  claim every pair in result { @survey_after(pairs).status_by_tones(pair) is :good | :half }
+
   (before, after) = (Survey.of(@log), @survey_after(pairs))
   var cleared = List<Int>()
   for pair in 1..=@chart.pair_count {
