@@ -97,13 +97,14 @@ the other pairs with an untested wire. The order of the rows is only tested.
 it's good only once each of its wires has been toned afresh, and has arrived in place. It's also proved
 that marking changes no line, move or write-off.
 
-**Marking pairs leaves every other pair as good or as faulty as it was** (job.stet, resplice.stet). This
-is proved, and so is that only the tones sent on the marked pairs are forgotten.
+**Marking pairs makes no other pair good** (job.stet, resplice.stet). It's proved that every other pair
+stays as good or as faulty as it was, except that typed pairs may leave a faulty one with both wires untested.
+It's also proved that only the tones sent on the marked pairs are forgotten.
 
 - For a repair's button, it's proved that the mark takes in all of another repair's pairs, or none. That
   it takes in no more than it has to, and so no good pair, and that a yes is then logged, are only tested.
-- For typed pairs, it's proved that any pairs of the cable are accepted, unless some other pair is faulty
-  only because of their tones. They can still take a repair off the list: if 9 ring is crossed with 3 tip, and
+- For typed pairs, it's proved that any pairs of the cable are accepted, unless some other pair would go
+  from faulty to good or half tested, and that just those are found. They can still take a repair off the list: if 9 ring is crossed with 3 tip, and
   3 ring is silent, marking 9 drops the cross, and 3 stays faulty only for its ring.
 
 ### Lines and write-offs
@@ -216,7 +217,8 @@ the chart, the lines and their moves are as they were shown, and the log has onl
   of its wires have been toned afresh, and have arrived in place. No line, move or write-off changes.
 - **They're refused if that would clear a pair that you didn't type.** Say that 3 tested in place, but
   9 ring also arrived on it. Marking 9 alone would forget that tone, and make a spare of 3. The page names
-  such pairs, even if they're written off. Add them, or first tone the stray wires again.
+  each pair that would become good or half tested, even if it's written off. Add them, or first tone the stray
+  wires again. One that would be left with both wires untested is no reason to refuse.
 - The tones that stop counting are those sent on the typed pairs. One that arrived on them from another
   pair still counts, so both pairs stay faulty until that wire is toned again or marked. The question
   says so.

@@ -121,7 +121,7 @@ pub fn Job.survey_after(self, pairs: [Int]) -> Survey {
 
 // Returns the other pairs that a resplice of these would clear, though nobody has mended them.
 pub fn Job.cleared_by(self, pairs: [Int]) -> List<Int> {
-  claim every pair: Int { result.has(pair) == fails_only_by(pairs, @log, pair) }
+  claim every pair: Int { result.has(pair) == is_cleared_by(pairs, @log, pair) }
 
   // The harm to rule out is that a splicer is refused for a pair that would have to pass anyway.
   claim every pair in result { @survey_after(pairs).status_by_tones(pair) is :good | :half }
@@ -130,11 +130,13 @@ pub fn Job.cleared_by(self, pairs: [Int]) -> List<Int> {
   var cleared = List<Int>()
   for pair in 1..=@chart.pair_count {
     invariant every done: Int {
-      cleared.has(done) == (1 <= done < pair and fails_only_by(pairs, @log, done))
+      cleared.has(done) == (1 <= done < pair and is_cleared_by(pairs, @log, done))
     }
 
     if pairs.has(pair) { continue }
-    if before.status_by_tones(pair) != after.status_by_tones(pair) { cleared.push(pair) }
+    (was, now) = (before.status_by_tones(pair), after.status_by_tones(pair))
+    prove (was != now) == fails_only_by(pairs, @log, pair)
+    if was != now and now != :untested { cleared.push(pair) }
   }
 
   prove every wire: Wire {
@@ -144,6 +146,15 @@ pub fn Job.cleared_by(self, pairs: [Int]) -> List<Int> {
   }
 
   cleared
+}
+
+// A pair with no tone of its own isn't cleared by ceasing to be faulty, since it still has to pass.
+spec fn is_cleared_by(senders: [Int], log: [Entry], pair: Int) -> Bool {
+  fails_only_by(senders, log, pair) and not has_no_tone(log, pair)
+}
+
+spec fn has_no_tone(log: [Entry], pair: Int) -> Bool {
+  last_outcome(log, tip_of(pair)) is none and last_outcome(log, ring_of(pair)) is none
 }
 
 // The pair is faulty and isn't one of `senders`, and every tone against it was sent on them.
@@ -159,7 +170,7 @@ spec fn fails_only_by(senders: [Int], log: [Entry], pair: Int) -> Bool {
 // other pair. Typed pairs may be part of a repair, and are refused only if that pair would be
 // cleared.
 pub fn Job.record_resplice(edit self, pairs: [Int], shown: Chart, is_typed: Bool = false) {
-  spec clears_none = every pair: Int { not fails_only_by(pairs, old @log, pair) }
+  spec clears_none = every pair: Int { not is_cleared_by(pairs, old @log, pair) }
   spec is_accepted = shown == old @chart
     and (if is_typed { clears_none } else { is_self_contained(pairs, old @log) })
     and every pair in pairs { old @chart.has_pair(pair) }
@@ -176,7 +187,8 @@ pub fn Job.record_resplice(edit self, pairs: [Int], shown: Chart, is_typed: Bool
   claim every pair: Int {
     if not pairs.has(pair) {
       has_passed(@log, pair) == has_passed(old @log, pair)
-        and has_failed(@log, pair) == has_failed(old @log, pair)
+        and (has_failed(@log, pair) == has_failed(old @log, pair)
+          or (is_typed and has_failed(old @log, pair) and has_no_tone(@log, pair)))
     }
   }
 

@@ -22,11 +22,17 @@ fn mark(edit job: Job, pairs: [Int]) -> Bool {
   job.log.size > size
 }
 
-test "typed pairs are refused if theirs are the only tones against another pair" {
-  var job = job_without(25, "{each("3", "3t", "")} 9r>3t 10t>3r", each([], [3]))
+test "typed pairs are refused if theirs are the only tones against another pair that's been toned" {
+  var job = job_without(25, "{each("3", "3t", "3r")} 9r>3t 10t>3r", each([], [3]))
   expect job.cleared_by([9, 10]) == [3] and not mark(edit job, [9, 10])
   expect mark(edit job, [10]) and not mark(edit job, [9])
   expect mark(edit job, [3, 9])
+}
+
+test "a pair that would be left untested is no reason to refuse, and isn't named in a refusal" {
+  var job = job_without(25, "4t 9r>3t 10t>3r 11t>4r", each([], [3]))
+  expect job.cleared_by([9, 10, 11]) == [4] and not mark(edit job, [9, 10, 11])
+  expect mark(edit job, [9, 10]) and Survey.of(job.log).status_by_tones(3) == :untested
 }
 
 test "half of a swap can be typed, though it can't be marked as a repair" {
@@ -38,7 +44,7 @@ test "half of a swap can be typed, though it can't be marked as a repair" {
   expect survey.tested_count() == 2 and [3, 4].all(pair => survey.status(pair) == :faulty)
 }
 
-test "any pairs can be marked, along with those that they'd clear, and no other pair changes" (
+test "any pairs can be marked, along with those that they'd clear, and no other pair gains" (
   start: Start,
   stretches: List<Stretch>,
   ranges: List<(u8, u8)>,
@@ -54,8 +60,8 @@ test "any pairs can be marked, along with those that they'd clear, and no other 
   for pair in 1..=job.chart.pair_count {
     if (typed + cleared).has(pair) {
       expect not after.is_tested(tip_of(pair)) and not after.is_tested(ring_of(pair))
-    } else {
-      expect after.status(pair) == before.status(pair)
+    } else if after.status(pair) != before.status(pair) {
+      expect (before.status(pair), after.status(pair)) == (:faulty, :untested)
     }
   }
 }
