@@ -73,6 +73,23 @@ test "a run of single wires waits for the whole of each pair, and of the pairs b
     == "Pairs 3–4: Suspected. Shown by 4 wires; its ends aren't found yet."
 }
 
+fn titles(pair_count: Int, taps: Str) -> List<Text> {
+  diagnose(Chart.standard(pair_count), Survey.of(log_of(taps))).map(it => title(it.pattern))
+}
+
+test "a run is named though a long silence and another run follow it" {
+  expect titles(25, "1-5>2-6 6-18>x 19-22>20-23 23>x 24-25") == [
+    "Pairs 1–5 shifted up by one pair",
+    "Pairs 7–18 silent",
+    "Pairs 19–22 shifted up by one pair",
+  ]
+}
+
+test "two splits that share a pair are both named" {
+  expect titles(6, "1-2 3t 3r>4t 4t>3r 4r>5t 5t>4r 5r 6")
+    == ["Pairs 3 and 4 split", "Pairs 4 and 5 split"]
+}
+
 test "a wide pattern names the pairs that it doesn't hold for" {
   expect words_for(50, "1-9>26-34 4r>x") == [
     "Bundles 1 and 2 swapped",
