@@ -1,6 +1,7 @@
 import ./chart { Bundle }
 import ./shorthand { log_of }
-import ./wire { ring_of, tip_of }
+import ./survey { Entry }
+import ./wire { Outcome, ring_of, tip_of, wire_in }
 
 // Returns each pattern that's found in a 100-pair cable, and how many of its wires are untested.
 fn found(taps: Str) -> List<(Pattern, Int)> {
@@ -97,4 +98,74 @@ test "bundles aren't exchanged whole if a pair in either is good" {
 
 test "one wire that's logged in place, perhaps by a slip, doesn't break up swapped bundles" {
   expect found("1-24>26-49 26-49>1-24 25t") == [(:bundles_swapped(bundle(1), bundle(2)), 3)]
+}
+
+type RunLength = Int where 3 <= it <= 8
+type Silence = Int where 1 <= it <= 20
+type SplitCount = Int where 1 <= it <= 4
+
+// A stretch of a cable. In `splits`, each pair has exchanged a wire with the next. The bits of
+// `sides` say which, and the first pair's other wire may be silent.
+type Stretch =
+  | sound
+  | silent(pairs: Silence)
+  | run(pairs: RunLength, shift: Shift, then_silent: Silence)
+  | splits(count: SplitCount, sides: u8, starts_silent: Bool)
+
+// A cable that's laid out a stretch at a time. `joints` has the outcome of each wire, by its slot.
+data Laid { joints: List<Outcome> = [], runs: List<Run> = [], splits: List<(Wire, Wire)> = [] }
+
+fn Laid.add_silence(edit self, pairs: Int) { @joints.grow_by(pairs * 2, :silent) }
+
+fn Laid.add_sound(edit self, pairs: Int) {
+  for _ in 0..pairs * 2 { @joints.push(:heard(wire_in(@joints.size))) }
+}
+
+fn Laid.add(edit self, stretch: Stretch) {
+  start = Int(@joints.size)
+  match stretch {
+    :sound => @add_sound(1)
+    :silent(pairs) => @add_silence(pairs)
+    :run(pairs, shift, then_silent) => {
+      @add_silence(pairs + then_silent)
+      (first, last) = (start + max(0, -shift.slots), start + pairs * 2 - 1 - max(0, shift.slots))
+      for slot in first..=last { @joints[slot] = :heard(wire_in(slot + shift.slots)) }
+      @runs.push(Run { first: wire_in(first), last: wire_in(last), shift })
+    }
+    :splits(count, sides, starts_silent) => {
+      @add_sound(count + 1)
+      var free = wire_in(start + sides % 2)
+      if starts_silent { @joints[free.mate().slot()] = :silent }
+      for i in 1..=count {
+        taken = wire_in(start + i * 2 + (sides >> i) % 2)
+        @joints[free.slot()] = :heard(taken)
+        @joints[taken.slot()] = :heard(free)
+        @splits.push((free, taken))
+        free = taken.mate()
+      }
+    }
+  }
+}
+
+test "every run and every split is named, whatever lies beside it" (stretches: List<Stretch>) {
+  var laid = Laid {}
+  for stretch in [Stretch.sound] + stretches[..min(stretches.size, 8)] { laid.add(stretch) }
+  log = List.filled_by(laid.joints.size, slot => Entry.tone(wire_in(slot), laid.joints[slot]))
+  patterns =
+    diagnose(Chart.standard(laid.joints.size / 2), Survey.of(log)).map(finding => finding.pattern)
+
+  // Two runs with little between them may be named as one.
+  for run in laid.runs {
+    expect patterns.count(
+      pattern => pattern is :shifted(named, _)
+        and named.shift == run.shift
+        and named.has(run.first)
+        and named.has(run.last)
+    ) == 1
+  }
+
+  splits =
+    patterns.filter_map(pattern => if pattern is :split(one, other) { (one, other) } else { none })
+  expect splits == laid.splits
+  expect not patterns.any(pattern => pattern is :stray(_, _) | :misplaced(_, _, _) | :swapped(_, _))
 }
