@@ -180,6 +180,10 @@ the chart, the lines and their moves are as they were shown, and the log has onl
   tones arrive on one wire, each is called out once more, in case of a slip.
 - A run may be shifted by a pair or by a single wire. Its ends are found by halving, and a misjoined
   bundle is spot checked. Their other wires stay suspected, and are called out last.
+- A run goes on over silent pairs if more tones bear it out than not. Otherwise it ends at its longest
+  break, and what follows is weighed by itself.
+- Two wires that were each heard on the other are a split even if a mate is in another fault, such as a second
+  split. For that, one of the mates has to have been heard, and neither where a swap would put it.
 - A run stays Suspected until the pair on each side of it is tested too. If only the wires outside
   the run are left, its evidence says that its ends aren't found yet.
 - Two bundles aren't called misjoined if any of the pairs involved is good. The pairs that went astray

@@ -2,7 +2,7 @@
 import ./chart { Chart }
 import ./finding { Finding, has_known_ends }
 import ./pattern { Displaced, Pattern, Prediction }
-import ./run { Run, Shift }
+import ./run { Run, Shift, runs_from }
 import ./survey { Survey }
 import ./wire { Wire, wires_of }
 
@@ -156,10 +156,12 @@ fn find_patterns(astray: [Wire], chart: Chart, survey: Survey) -> List<Finding> 
   findings
 }
 
-// The winner explains the most wires, and then has the fewest objections, and then comes first.
+// The winner is the longest run, and then explains the most wires, and then has the fewest
+// objections, and then comes first.
 fn best_fit(patterns: [Pattern], unexplained: Set<Wire>, chart: Chart, survey: Survey) -> Finding? {
   fitting(patterns, chart, survey).min_by(
     finding => (
+      -finding.pattern.run_length(),
       -finding.seen.count(seen => unexplained.has(seen.sent)),
       objections(finding, survey),
     )
@@ -203,7 +205,7 @@ fn candidates(scale: Scale, sent: Wire, chart: Chart, survey: Survey) -> List<Pa
   match (scale, survey.arrival(sent)) {
     (:bundle, some(onto)) => bundle_patterns(sent, onto, chart)
     (:run, some(onto)) => run_patterns(sent, onto, chart, survey)
-    (:pair, some(onto)) => pair_patterns(sent, onto)
+    (:pair, some(onto)) => pair_patterns(sent, onto, survey)
     (:pair, none) => dead_runs(sent.pair, survey)
     (_, none) => []
   }
@@ -220,8 +222,8 @@ fn bundle_patterns(sent: Wire, onto: Wire, chart: Chart) -> List<Pattern> {
 
 fn run_patterns(sent: Wire, onto: Wire, chart: Chart, survey: Survey) -> List<Pattern> {
   shift = Shift.between(sent, onto) else return []
-  run = Run.starting_at(sent, shift, chart, survey) else return []
-  Displaced.all.map(displaced => Pattern.shifted(run, displaced))
+  runs_from(sent, shift, chart, survey)
+    .flat_map(run => Displaced.all.map(displaced => Pattern.shifted(run, displaced)))
 }
 
 fn crosses(chart: Chart, survey: Survey) -> List<Pattern> {
@@ -237,15 +239,30 @@ fn crosses(chart: Chart, survey: Survey) -> List<Pattern> {
   found
 }
 
-fn pair_patterns(sent: Wire, onto: Wire) -> List<Pattern> {
+fn pair_patterns(sent: Wire, onto: Wire, survey: Survey) -> List<Pattern> {
   if sent.pair == onto.pair { return [:reversed(sent.pair)] }
 
   (low, high) = if sent.pair < onto.pair { (sent, onto) } else { (onto, sent) }
   [
     :swapped(low.pair, high.pair),
-    :split(low, high),
+    :split(low, high, faulty_mates(low, high, survey)),
     :misplaced(sent.pair, onto.pair, sent.side != onto.side),
   ]
+}
+
+// Two wires that were each heard on the other are a split even if their mates have faults of their
+// own, so long as the mates show that it isn't a swap: one was heard, and neither went along.
+fn faulty_mates(one: Wire, other: Wire, survey: Survey) -> List<Wire> {
+  mates = [one.mate(), other.mate()]
+  is_exchange = survey.arrival(one) == other and survey.arrival(other) == one
+  is_no_swap = mates.any(mate => survey.arrival(mate) is not none)
+    and survey.arrival(mates[0]) != mates[1]
+    and survey.arrival(mates[1]) != mates[0]
+  if not (is_exchange and is_no_swap) { return [] }
+
+  mates.filter(
+    mate => not survey.is_in_place(mate) and (survey.is_tested(mate) or survey.is_reached(mate))
+  )
 }
 
 fn dead_runs(first: Int, survey: Survey) -> List<Pattern> {

@@ -19,8 +19,8 @@ test "a reversal is suspected after one wire, and confirmed by the other" {
 test "a wire on a neighbor is a swap, until its mate shows that it's a split" {
   expect found("4r>3r") == [(:swapped(3, 4), 3)]
   expect found("3>4 4>3") == [(:swapped(3, 4), 0)]
-  expect found("4r>3r 4t") == [(:split(ring_of(3), ring_of(4)), 2)]
-  expect found("3t 3r>4t 4t>3r 4r") == [(:split(ring_of(3), tip_of(4)), 0)]
+  expect found("4r>3r 4t") == [(:split(ring_of(3), ring_of(4), []), 2)]
+  expect found("3t 3r>4t 4t>3r 4r") == [(:split(ring_of(3), tip_of(4), []), 0)]
 }
 
 test "a suspicion is dropped when a tone disproves it" {
@@ -100,6 +100,24 @@ test "one wire that's logged in place, perhaps by a slip, doesn't break up swapp
   expect found("1-24>26-49 26-49>1-24 25t") == [(:bundles_swapped(bundle(1), bundle(2)), 3)]
 }
 
+test "a run keeps its own small faults when a longer break parts it from the next" {
+  expect found("1>2 2>x 3-5>4-6 6-18>x 19-22>20-23")[0]
+    == (:shifted(pairs_run(1, 5, :pair_up), :silent), 0)
+  expect found("1-5>2-6 6-8>x 9-12>10-13")[0] == (:shifted(pairs_run(1, 12, :pair_up), :unknown), 0)
+}
+
+test "a split beside another waits for its own sound wire" {
+  expect found("3r>4t 4t>3r 4r>5t 5t>4r 5r") == [
+    (:split(ring_of(3), tip_of(4), [ring_of(4)]), 1),
+    (:split(ring_of(4), tip_of(5), [tip_of(4)]), 0),
+  ]
+}
+
+test "wires that may be part of a swap aren't called a split" {
+  taps = each("3>4 4>3", "3t>4r 3r>4t 4t>3r 4r>3t", "3>4 4t>3t 4r>x", "3t>4t 4t>3t 3r>x 4r>x")
+  expect not found(taps).any(((pattern, _)) => pattern is :split(_, _, _))
+}
+
 type RunLength = Int where 3 <= it <= 8
 type Silence = Int where 1 <= it <= 20
 type SplitCount = Int where 1 <= it <= 4
@@ -155,17 +173,21 @@ test "every run and every split is named, whatever lies beside it" (stretches: L
     diagnose(Chart.standard(laid.joints.size / 2), Survey.of(log)).map(finding => finding.pattern)
 
   // Two runs with little between them may be named as one.
+  named = patterns.filter_map(pattern => if pattern is :shifted(run, _) { run } else { none })
   for run in laid.runs {
-    expect patterns.count(
-      pattern => pattern is :shifted(named, _)
-        and named.shift == run.shift
-        and named.has(run.first)
-        and named.has(run.last)
-    ) == 1
+    expect named.count(it => it.shift == run.shift and it.has(run.first) and it.has(run.last)) == 1
   }
 
-  splits =
-    patterns.filter_map(pattern => if pattern is :split(one, other) { (one, other) } else { none })
+  for run in named {
+    expect laid.runs.any(it => it.first == run.first) and laid.runs.any(it => it.last == run.last)
+  }
+
+  splits = patterns.filter_map(pattern => if pattern is :split(one, other, _) {
+    (one, other)
+  } else {
+    none
+  })
+
   expect splits == laid.splits
   expect not patterns.any(pattern => pattern is :stray(_, _) | :misplaced(_, _, _) | :swapped(_, _))
 }

@@ -3,10 +3,11 @@ import ./chart { Bundle }
 import ./run { Run }
 import ./wire { Outcome, Wire, ring_of, tip_of, wires_of }
 
+// A split's `faulty_mates` are in some other fault, so it says nothing of them.
 pub type Pattern =
   | reversed(pair: Int)
   | swapped(one: Int, other: Int)
-  | split(one: Wire, other: Wire)
+  | split(one: Wire, other: Wire, faulty_mates: List<Wire>)
   | misplaced(pair: Int, onto: Int, is_reversed: Bool)
   | stray(sent: Wire, onto: Wire)
   | crossed(senders: List<Wire>, onto: Wire)
@@ -59,16 +60,18 @@ pub fn Pattern.is_wide(self) -> Bool {
   self is :shifted(_, _) | :bundles_swapped(_, _) | :bundle_misplaced(_, _)
 }
 
+pub fn Pattern.run_length(self) -> Int {
+  if self is :shifted(run, _) { run.last.slot() - run.first.slot() + 1 } else { 0 }
+}
+
 pub fn Pattern.predictions(self) -> List<Prediction> {
   match self {
     :reversed(pair) => turned_over(pair, pair)
     :swapped(one, other) => moved(one, one, other) + moved(other, other, one)
-    :split(one, other) => [
-      lands(one, other),
-      lands(other, one),
-      lands(one.mate(), one.mate()),
-      lands(other.mate(), other.mate()),
-    ]
+    :split(one, other, faulty_mates) => {
+      mates = [one.mate(), other.mate()].filter(mate => not faulty_mates.has(mate))
+      [lands(one, other), lands(other, one)] + mates.map(mate => lands(mate, mate))
+    }
     :misplaced(pair, onto, true) => turned_over(pair, onto)
     :misplaced(pair, onto, false) => moved(pair, pair, onto)
     :stray(sent, onto) => [lands(sent, onto)]

@@ -31,7 +31,7 @@ pub fn hidden_faults(seed: u32) -> List<Pattern> {
 
   [
     :reversed(2 + rng.below(4)),
-    :split(ring_of(split), ring_of(split + 1)),
+    :split(ring_of(split), ring_of(split + 1), []),
     :open(ring_of(14 + rng.below(4))),
     :swapped(swap, swap + 2),
     :shifted(run, if rng.below(2) == 0 { :wrapped } else { :silent }),

@@ -43,16 +43,33 @@ pub fn Run.vacated(self) -> List<Wire> {
 
 // Follows a shift from a wire that shows it to the last one that does. The run passes over silent
 // and untested wires, but not over a whole bundle of them, since that's likelier to be two faults.
-pub fn Run.starting_at(start: Wire, shift: Shift, chart: Chart, survey: Survey) -> Run? {
-  var shifted: List<Wire> = [start], last = start
+//
+// A long enough break may lie between two runs. So this also returns the part before each break
+// that has more tones against the run than any earlier one.
+pub fn runs_from(start: Wire, shift: Shift, chart: Chart, survey: Survey) -> List<Run> {
+  var runs = List<Run>(), shifted: List<Wire> = [start], last = start
+  var against = 0, most_against = 0
   for slot in start.slot() + 1..tip_of(chart.pair_count + 1).slot() {
     wire = wire_in(slot)
     if wire.pair - last.pair > chart.bundle_size() or ends_run(wire, shift, survey) { break }
-    if survey.outcome(wire) == :heard(shift.target(wire)) {
-      shifted.push(wire)
-      last = wire
+    if survey.outcome(wire) != :heard(shift.target(wire)) {
+      if survey.is_tested(wire) { against += 1 }
+      continue
     }
+
+    if against > most_against and Run.of(shifted, shift) is some(run) { runs.push(run) }
+    (against, most_against) = (0, max(against, most_against))
+    shifted.push(wire)
+    last = wire
   }
+
+  if Run.of(shifted, shift) is some(run) { runs.push(run) }
+  runs
+}
+
+// Returns none unless these wires, which all show the shift, are enough for a run.
+fn Run.of(shifted: [Wire], shift: Shift) -> Run? {
+  (start, last) = (try shifted.first(), try shifted.last())
 
   // One pair that has moved is a swap, and tips that have moved without any ring are reversals.
   is_run = if shift.is_by_pairs() {

@@ -35,7 +35,7 @@ pub fn title(pattern: Pattern) -> Text {
   match pattern {
     :reversed(pair) => "Pair {pair} reversed"
     :swapped(one, other) => "Pairs {one} and {other} swapped"
-    :split(one, other) => "Pairs {one.pair} and {other.pair} split"
+    :split(one, other, _) => "Pairs {one.pair} and {other.pair} split"
     :misplaced(pair, onto, false) => "Pair {pair} joined to pair {onto}"
     :misplaced(pair, onto, true) => "Pair {pair} joined to pair {onto}, reversed"
     :stray(sent, onto) => "Wire {sent.label()} joined to {onto.label()}"
@@ -62,7 +62,7 @@ pub fn remedy(pattern: Pattern, chart: Chart) -> Text {
       "Exchange the tip and ring of {pair_name(pair, chart)} on one side of the splice."
     :swapped(one, other) =>
       "Exchange {pair_name(one, chart)} with {pair_name(other, chart)} on one side of the splice."
-    :split(one, other) =>
+    :split(one, other, _) =>
       "Exchange {wire_name(one, chart)} with {wire_name(other, chart)} on one side of the splice."
     :misplaced(pair, onto, _) => rejoin(pair_name(pair, chart), pair_name(onto, chart))
     :stray(sent, onto) => rejoin(wire_name(sent, chart), wire_name(onto, chart))
