@@ -28,6 +28,12 @@ has no server. It keeps one cable in the browser, and opens offline after the fi
 - **A tone has one arrival.** If it's heard on several wires, tap the lowest-numbered, tip before ring,
   as the pad says. A short then shows as a cross once both wires are toned. Good means that both wires
   arrived in place. It doesn't rule out a short or a ground, and the repair list says so.
+- **A short to a written-off pair can go unseen.** If 3 tip touches 4 tip, only the tone on 4 tip shows it.
+  With 4 written off, that isn't called out, and 3 can be listed as a spare.
+- **A tone that's past Undo keeps the cable from shrinking below its pair.** After a tap on 26 tip and a
+  reload, only a new cable can have 25 pairs.
+- **A practice ends Undo, and prints like a real list.** Once one starts, nothing from before it can be
+  undone, not even "Start a new cable". Its list's heading doesn't say that it's a practice.
 - **Binders follow the pairs' code,** and a bundle has one pair for each tip color with each ring
   color. Units of 12 or 13 pairs, and cables over 600, aren't covered.
 - **A cable with a write-off can't be read by an earlier version** of the page, such as a tab that
