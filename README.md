@@ -19,7 +19,7 @@ The page is written in Stet, whose pages are experimental, and has been tried on
 has no server. It keeps one cable in the browser, and opens offline after the first visit.
 
     stet run --watch    # serves it, with Node 22.15 or later
-    stet test           # runs the tests
+    stet test           # runs the tests, and with --scripts, those of double taps too
     stet prove          # proves the claims
     stet release        # writes the site to site/dist
 
@@ -83,7 +83,8 @@ was, and that "Tap for me" keeps to the practice cable, are only tested.
 **There's a suggestion as long as a wire is untested and not written off** (advice.stet). This is
 proved. So is that there's one as long as a wire's latest tone arrived on a pair that's been marked as
 respliced since, unless both pairs are written off (outdated.stet). It's also proved that the suggested wire is
-in the cable. Unless it's one of those, it isn't written off, and it's untested or a recheck. The order of the suggestions, and that following them comes to an end, are only tested.
+in the cable. Unless it's one of those, it isn't written off, and it's untested or a recheck. The order of
+the suggestions, and that following them comes to an end, are only tested.
 
 ### Repairs
 
@@ -110,8 +111,9 @@ It's also proved that only the tones sent on the marked pairs are forgotten.
 - For a repair's button, it's proved that the mark takes in all of another repair's pairs, or none. That
   it takes in no more than it has to, and so no good pair, and that a yes is then logged, are only tested.
 - For typed pairs, it's proved that any pairs of the cable are accepted, unless some other pair would go
-  from faulty to good or half tested, and that just those are found. They can still take a repair off the list: if 9 ring is crossed with 3 tip, and
-  3 ring is silent, marking 9 drops the cross, and 3 stays faulty only for its ring.
+  from faulty to good or half tested, and that the refusal is for just those. They can still take a repair
+  off the list: if 9 ring is crossed with 3 tip, and 3 ring is silent, marking 9 drops the cross, and 3 stays
+  faulty only for its ring.
 
 ### Lines and write-offs
 
@@ -232,7 +234,9 @@ the chart, the lines and their moves are as they were shown, and the log has onl
 - The tones that stop counting are those sent on the typed pairs. One that arrived on them from another
   pair still counts, so both pairs stay faulty until that wire is toned again or marked. The question
   says so.
-- **After any mark, those wires are called out again,** before all others, and the callout says why.
+- **After any mark, those wires are called out again,** and the callout says why. They go first, unless
+  you're keeping to another bundle. One isn't called out while its own pair and the marked pair are both
+  written off.
 
 ### Writing off
 
@@ -240,10 +244,10 @@ the chart, the lines and their moves are as they were shown, and the log has onl
   them all. A pair that's typed twice counts once. Reasons share a row if only their spacing differs.
 - A written-off pair isn't good, a spare or "Not fully tested", and its line is out. Only **Restore**, or
   Undo, brings it back, with the status that its tones give.
-- It's called out only if a tone of its own arrived on a pair that's since been marked as respliced, and
-  isn't written off too. It stays written off. Its wires can always be picked by hand. Spot checks and the search for a run's end
-  go to other pairs. Its tones still count against other pairs, and a finding that needs its untested
-  wires stays Suspected.
+- One of its wires is called out only if its tone arrived on a pair that's since been marked as respliced,
+  and that pair isn't written off too. It stays written off. Its wires can always be picked by hand. Spot
+  checks and the search for a run's end go to other pairs. Its tones still count against other pairs, and a
+  finding that needs its untested wires stays Suspected.
 - It's left out of a stretch of silent pairs. Any other repair stays as it is until all of its pairs are
   written off, and then goes. A repair's **Write off** fills in those that aren't written off yet.
 - Marking a repair as respliced also takes in a written-off pair on which one of its tones arrived,

@@ -356,8 +356,8 @@ pub data BinderUnknown {}
 // "Lines moved" would give other wires for these lines than it does now.
 pub data MovesUpset { subscribers: List<Text> }
 
-// The log stays with its colors, and lines and their moves stay with their numbers. If the cable
-// was one bundle, `binder` is the one that its log goes under.
+// The log stays with its colors, and lines stay with their numbers. A move has to keep both. If the
+// cable was one bundle, `binder` is the one that its log goes under.
 pub fn Job.set_chart(edit self, take chart: Chart, binder: Code? = none) {
   spec change = Renumbering {
     from: old @chart,
@@ -416,15 +416,15 @@ pub fn Job.set_chart(edit self, take chart: Chart, binder: Code? = none) {
   renumbered = Renumbering { from: copy @chart, to: chart, binder: tried }.log(@log)
   prove every entry in renumbered { is_within(entry, chart) }
   is_split = chart.has_binders() and not @chart.has_binders()
-  is_open = is_split and binder is none and not @log.is_empty()
+  lacks_binder = is_split and binder is none and not @log.is_empty()
   if @moves_upset_under(tried, chart) is some(upset) {
-    // Nor is there if every answer would upset a move.
-    has_answer =
-      is_open and chart.bundles().any(bundle => @moves_upset_under(bundle.binder, chart) is none)
+    // Another binder may keep the moves as they are. If none would, there's nothing to ask.
+    has_answer = lacks_binder
+      and chart.bundles().any(bundle => @moves_upset_under(bundle.binder, chart) is none)
     if not has_answer { fail upset }
   }
 
-  if is_open { fail BinderUnknown {} }
+  if lacks_binder { fail BinderUnknown {} }
 
   prove every pair, _ in @first_pairs {
     every now: Int {
