@@ -1,8 +1,7 @@
-import json
 import test_tabs { BrowserTab, css, open_tab }
 import ./rules/shorthand { job_of, log_of, orange_first }
 import ./rules/survey { Entry }
-import ./views/driver { open_job, saved_job, tap }
+import ./views/driver { open_job, save_elsewhere, saved_job, set_size, tap }
 
 with test_tabs
 
@@ -52,7 +51,7 @@ test "Undo brings back the very log that was there before each step" {
 
 fn reorder_in_another_tab(tab: BrowserTab, take theirs: Job, is_heard: Bool) {
   theirs.set_chart(orange_first(25))
-  tab.store(:unsent, "job", json.encode(theirs), is_heard: is_heard)
+  save_elsewhere(tab, theirs, is_heard: is_heard)
 }
 
 test "a tap isn't logged by a number that another tab has just given to other colors" {
@@ -76,7 +75,7 @@ test "nor is a resplice, if the chart changes while its question is open" {
 test "nor if another tab has just heard one of its wires on a further pair" {
   tab = open_job(job_of(25, "3 9t>x"))
   tap(tab, ["Repairs", "Mark respliced: Wire 9 tip silent"])
-  tab.store(:unsent, "job", json.encode(job_of(25, "3 9t>x 9r>3t")), is_heard: each(true, false))
+  save_elsewhere(tab, job_of(25, "3 9t>x 9r>3t"), is_heard: each(true, false))
   tap(tab, ["Yes, respliced"])
   expect saved_log(tab) == log_of("3 9t>x 9r>3t")
   expect tab.has_text(css(".toast"), "That wasn't saved")
@@ -84,7 +83,7 @@ test "nor if another tab has just heard one of its wires on a further pair" {
 
 test "Undo doesn't erase a tap that another tab saved just before this one's" {
   tab = open_job(job_of(25, "5 1t"))
-  tab.store(:unsent, "job", json.encode(job_of(25, "5 1t 5t>x")), is_heard: false)
+  save_elsewhere(tab, job_of(25, "5 1t 5t>x"), is_heard: false)
   tap(tab, ["Same colors"])
   expect saved_log(tab) == log_of("5 1t 5t>x 1r")
   tab.press("ctrl+z")
@@ -94,7 +93,7 @@ test "Undo doesn't erase a tap that another tab saved just before this one's" {
 test "nor one that another tab saved just before the Undo" {
   tab = open_job(job_of(25, "5 1t"))
   tap(tab, ["Same colors"])
-  tab.store(:unsent, "job", json.encode(job_of(25, "5 1 5t>x")), is_heard: false)
+  save_elsewhere(tab, job_of(25, "5 1 5t>x"), is_heard: false)
   tap(tab, ["Undo"])
   expect saved_log(tab) == log_of("5 1 5t>x")
 }
@@ -103,8 +102,7 @@ test "setting the size doesn't put back the colors that another tab has just reo
   tab = open_job(job_of(25, "1"))
   tab.click("Cable")
   reorder_in_another_tab(tab, job_of(25, "1"), false)
-  tab.type("Pairs in the cable", "20")
-  tab.click("Set size")
+  set_size(tab, "20")
   expect saved_job(tab).chart == orange_first(25)
 }
 
@@ -113,7 +111,7 @@ test "a line stays in the form if another tab has just given its pair to someone
   tab = open_job(theirs)
   tab.click("Cable")
   expect theirs.add_line(4, "School")
-  tab.store(:unsent, "job", json.encode(theirs), is_heard: false)
+  save_elsewhere(tab, theirs, is_heard: false)
   tab.type("Pair number", "4")
   tab.type("Who it serves", "Mill")
   tab.click("Add line")
@@ -122,7 +120,7 @@ test "a line stays in the form if another tab has just given its pair to someone
 
 test "a tap isn't logged on the new cable that another tab has just started" {
   tab = open_job(job_of(25, "1-7"))
-  tab.store(:unsent, "job", json.encode(job_of(25, "8r")), is_heard: false)
+  save_elsewhere(tab, job_of(25, "8r"), is_heard: false)
   tap(tab, ["Same colors"])
   expect saved_log(tab) == log_of("8r")
 }
@@ -143,7 +141,7 @@ test "a color isn't renamed if another tab has just logged a tone on it" {
   tab = open_job(job_of(25, ""))
   tap(tab, ["Colors", "Edit Blue"])
   tab.type("Name", "Navy")
-  tab.store(:unsent, "job", json.encode(job_of(25, "1")), is_heard: false)
+  save_elsewhere(tab, job_of(25, "1"), is_heard: false)
   tap(tab, ["Save"])
   expect tab.has_text(css(".alert"), "Blue can't be renamed") and saved_job(tab) == job_of(25, "1")
 }
@@ -169,10 +167,10 @@ test "no edit is made to a cable that another tab has changed, other than by log
   theirs = each(reordered, cleared, job_of(25, "3>x"))
   tab = open_job(ours)
   for attempt in Edit.all {
-    tab.store(:unsent, "job", json.encode(ours))
+    save_elsewhere(tab, ours)
     tab.reload()
     tab.click(attempt.screen)
-    tab.store(:unsent, "job", json.encode(theirs), is_heard: false)
+    save_elsewhere(tab, theirs, is_heard: false)
     for (field, text) in attempt.typing { tab.type(field, text) }
     for button in attempt.buttons { tab.click(button) }
     expect (attempt, saved_job(tab)) == (attempt, theirs)

@@ -1,17 +1,10 @@
-import json
 import test_tabs { BrowserTab, css }
 import ../rules/chart { Chart }
 import ../rules/color { Color, standard_rings, standard_tips }
 import ../rules/shorthand { job_of, log_of, orange_first }
-import ./driver { open_job, read_all, saved_job, tap }
+import ./driver { open_job, read_all, save_elsewhere, saved_job, set_size, tap }
 
 with test_tabs
-
-fn set_size(tab: BrowserTab, pairs: Str) {
-  tab.click("Cable")
-  tab.type("Pairs in the cable", pairs)
-  tab.click("Set size")
-}
 
 fn offered(tab: BrowserTab) -> Text { read_all(tab, ".choices b") }
 
@@ -52,7 +45,7 @@ test "there's no question if the log is empty, or the change is refused" {
   set_size(tab, "30")
   expect offered(tab) == "" and saved_job(tab) == job_of(30, "")
 
-  tab.store(:unsent, "job", json.encode(job_of(25, "21")))
+  save_elsewhere(tab, job_of(25, "21"))
   set_size(tab, "601")
   expect offered(tab) == "" and read_all(tab, ".alert").starts_with("Those colors can number")
   tap(tab, ["Colors", "Edit Violet", "Remove"])
@@ -83,7 +76,7 @@ test "so does going back to the standard colors" {
 
 test "the question is about the log as another tab has just left it" {
   tab = open_job(job_of(25, ""))
-  tab.store(:unsent, "job", json.encode(job_of(25, "9")), is_heard: false)
+  save_elsewhere(tab, job_of(25, "9"), is_heard: false)
   set_size(tab, "30")
   expect tab.is_disabled("White–Orange") and saved_job(tab) == job_of(25, "9")
 }
@@ -94,7 +87,7 @@ test "an answer is refused if another tab has meanwhile changed the cable, or ou
   tab = open_job(job_of(25, "3"))
   set_size(tab, "30")
   tab.click("White–Orange")
-  tab.store(:unsent, "job", json.encode(theirs), is_heard: each(true, false))
+  save_elsewhere(tab, theirs, is_heard: each(true, false))
   tap(tab, ["Use this binder"])
   expect saved_job(tab) == theirs and tab.has_text(css(".toast, .alert"), told)
 }

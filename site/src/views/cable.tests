@@ -1,6 +1,6 @@
 import test_tabs { BrowserTab }
 import ../rules/shorthand { job_of, orange_first }
-import ./driver { open_job, read_all, saved_job, tap }
+import ./driver { open_job, read_all, saved_job, set_size, tap }
 
 with test_tabs
 
@@ -14,12 +14,6 @@ fn add_line(tab: BrowserTab, pair: Str, subscriber: Str) {
   tab.type("Pair number", pair)
   tab.type("Who it serves", subscriber)
   tab.click("Add line")
-}
-
-fn set_size(tab: BrowserTab, pairs: Str) -> Text {
-  tab.type("Pairs in the cable", pairs)
-  tab.click("Set size")
-  read_all(tab, ".alert")
 }
 
 test "the size can change, so long as the log still fits" {
@@ -110,9 +104,8 @@ test "a good pair doesn't change its binder by way of a cable of one bundle" {
   var job = job_of(50, "28")
   job.set_chart(orange_first(50))
   tab = open_job(job)
-  tab.click("Cable")
   expect set_size(tab, "25") == ""
-  tap(tab, ["Colors", "Use the standard colors", "Cable"])
+  tap(tab, ["Colors", "Use the standard colors"])
   expect set_size(tab, "50") == ""
   tab.reload()
   tab.click("Repairs")

@@ -1,6 +1,6 @@
 import test_tabs { BrowserTab, css }
 import ../rules/shorthand { job_of }
-import ./driver { open_job, read_all, saved_job, tap }
+import ./driver { drag_color, open_job, read_all, saved_job, tap }
 
 with test_tabs
 
@@ -45,8 +45,7 @@ test "a good pair keeps its colors when another color is added or moved" {
   save_color(tab, "Add a ring color", "Rose")
   tab.click("Repairs")
   expect read_all(tab, ".spares li") == "7 Red–Blue"
-  tab.click("Colors")
-  tab.drag(css(".color b", text: "Blue"), css(".color b", text: "Green"))
+  drag_color(tab, "Blue", "Green")
   tab.click("Repairs")
   expect read_all(tab, ".spares li") == "9 Red–Blue"
   tab.click("Undo")

@@ -6,8 +6,13 @@ import ../rules/job { Job }
 pub fn open_job(job: Job) -> BrowserTab {
   tab = open_blank_tab()
   tab.visit("/")
-  tab.store(:unsent, "job", json.encode(job))
+  save_elsewhere(tab, job)
   tab
+}
+
+// Saves a job as another tab would. Unless `is_heard`, this tab misses it, as a frozen one does.
+pub fn save_elsewhere(tab: BrowserTab, job: Job, is_heard: Bool = true) {
+  tab.store(:unsent, "job", json.encode(job), is_heard: is_heard)
 }
 
 pub fn saved_job(tab: BrowserTab) -> Job {
@@ -32,4 +37,46 @@ pub fn write_off(tab: BrowserTab, pairs: Str, reason: Str) -> ignorable Text {
   tab.type("Reason", reason)
   tab.click("Write off")
   read_all(tab, ".alert")
+}
+
+// Sets the size under Cable, and returns the refusal if there is one.
+pub fn set_size(tab: BrowserTab, pairs: Str) -> ignorable Text {
+  tab.click("Cable")
+  tab.type("Pairs in the cable", pairs)
+  tab.click("Set size")
+  read_all(tab, ".alert")
+}
+
+// Types pairs under Repairs and submits them. Returns the question or the refusal.
+pub fn submit_respliced(tab: BrowserTab, pairs: Str) -> ignorable Text {
+  tab.click("Repairs")
+  tab.type("Pairs you respliced", pairs)
+  tap(tab, ["Mark these respliced"])
+  read_all(tab, "dialog h2, .alert")
+}
+
+pub fn mark(tab: BrowserTab, pairs: Str) {
+  submit_respliced(tab, pairs)
+  tap(tab, ["Yes, respliced"])
+}
+
+// Follows the callouts to the end, and returns the wires that were called out, in order. Each tone
+// arrives in place, unless `taps_for` gives its wire other taps.
+pub fn follow_callouts(tab: BrowserTab, taps_for: [(Str, [Str])] = []) -> ignorable List<Text> {
+  tab.click("Test")
+  var called = List<Text>()
+  while not tab.is_visible("See the repair list") {
+    wire = read_all(tab, ".called-wire").replace("Pair ", "")
+    tap(tab, taps_for.first_where(it => it.0 == wire)?.1 else ["Same colors"])
+    called.push(wire)
+  }
+
+  called
+}
+
+// Puts a ring color in another's place, and returns the ring colors as they then are.
+pub fn drag_color(tab: BrowserTab, color: Str, onto: Str) -> ignorable Text {
+  tab.click("Colors")
+  tab.drag(css(".color b", text: color), css(".color b", text: onto))
+  tab.texts(css(".color b"))[5..].join(" ")
 }

@@ -1,7 +1,8 @@
-import json
 import test_tabs { BrowserTab, css, open_tab }
 import ../rules/shorthand { job_of }
-import ./driver { open_job, read_all, saved_job, tap, write_off }
+import ./driver {
+  drag_color, open_job, read_all, save_elsewhere, saved_job, set_size, tap, write_off,
+}
 
 with test_tabs
 
@@ -79,7 +80,7 @@ test "nor if another tab has just put a line on it" {
   tap(tab, ["Repairs", "Move Mill from pair 3"])
   var theirs = saved_job(tab)
   expect theirs.add_line(2, "School")
-  tab.store(:unsent, "job", json.encode(theirs), is_heard: each(true, false))
+  save_elsewhere(tab, theirs, is_heard: each(true, false))
   tab.click("Move line")
   expect saved_job(tab) == theirs and tab.has_text(css(".toast"), "another tab has changed")
 }
@@ -87,9 +88,7 @@ test "nor if another tab has just put a line on it" {
 test "a size that leaves out a moved line's first pair is refused until the line is removed" {
   tab = open_with_lines(25, "3", [(20, "Mill")])
   move_under_cable(tab, "Mill from pair 20", "pair 3 (White–Green)")
-  tab.type("Pairs in the cable", "12")
-  tab.click("Set size")
-  expect read_all(tab, ".alert")
+  expect set_size(tab, "12")
     == "A line was moved from pair 20, which would no longer be in the cable."
   tap(tab, ["Remove the line on pair 3", "Set size"])
   expect saved_job(tab) == job_of(12, "3")
@@ -125,7 +124,7 @@ test "Move all moves nothing if one of its spares has gone" {
   tap(tab, ["Repairs", "Move all"])
   var theirs = saved_job(tab)
   theirs.record_resplice([6], copy theirs.chart)
-  tab.store(:unsent, "job", json.encode(theirs), is_heard: each(true, false))
+  save_elsewhere(tab, theirs, is_heard: each(true, false))
   tap(tab, ["Yes, move"])
   expect saved_job(tab) == theirs
   expect tab.has_text(css(".toast"), "Nothing was moved, since pair 6 is now untested")
@@ -182,13 +181,6 @@ fn open_with_mill_moved(pair_count: Int) -> BrowserTab {
 const mill_moved = "Mill: from pair 1 (White–Blue) to pair 2 (White–Orange)"
 const refused_for_mill = "That would make “Lines moved” give other wires for Mill. Removing that line first allows the change."
 
-// Puts a ring color in another's place, and returns the ring colors as they then are.
-fn drag_color(tab: BrowserTab, color: Str, onto: Str) -> Text {
-  tab.click("Colors")
-  tab.drag(css(".color b", text: color), css(".color b", text: onto))
-  tab.texts(css(".color b"))[5..].join(" ")
-}
-
 test "colors can't be reordered under a move until its line is removed, but others can" {
   set_time_limit(120s)
   tab = open_with_mill_moved(5)
@@ -206,9 +198,7 @@ test "colors can't be reordered under a move until its line is removed, but othe
 test "a cable with a move grows only under the binder that keeps its numbers" {
   set_time_limit(120s)
   tab = open_with_mill_moved(25)
-  tab.click("Cable")
-  tab.type("Pairs in the cable", "50")
-  tab.click("Set size")
+  set_size(tab, "50")
   expect tab.is_disabled("White–Orange") and tab.has_text(css("dialog"), refused_for_mill)
   tap(tab, ["White–Blue", "Use this binder", "Repairs"])
   expect saved_job(tab).lines.keys() == [2]

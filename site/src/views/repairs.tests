@@ -1,6 +1,6 @@
 import test_tabs { BrowserTab, css }
 import ../rules/shorthand { job_of, job_without }
-import ./driver { open_job, read_all, tap }
+import ./driver { follow_callouts, open_job, read_all, tap }
 
 with test_tabs
 
@@ -110,11 +110,8 @@ test "a run whose ends aren't found is suspected on the sheet and in the text" {
 test "a short that's tapped as the pad says is a cross, and the list says what good means" {
   tab = open_job(job_of(6, ""))
   expect tab.is_visible("On several wires? Tap the lowest-numbered, tip before ring.")
-  while not tab.is_visible("See the repair list") {
-    is_shorted = ["Pair 3 tip", "Pair 4 tip"].has(read_all(tab, ".called-wire"))
-    if is_shorted { tap(tab, ["White", "Green stripe"]) } else { tap(tab, ["Same colors"]) }
-  }
-
+  on_3_tip: [Str] = ["White", "Green stripe"]
+  follow_callouts(tab, taps_for: [("3 tip", on_3_tip), ("4 tip", on_3_tip)])
   tap(tab, ["See the repair list", "Copy"])
   expect read_all(tab, ".repair h4 span") == "Tones crossed on 3 tip | Confirmed"
   expect read_all(tab, ".spares b") == "1 | 2 | 5 | 6"

@@ -1,37 +1,14 @@
-import json
 import test_tabs { BrowserTab, css, open_tab }
 import ../rules/shorthand { job_of, log_of }
 import ../rules/survey { Entry }
-import ./driver { open_job, read_all, saved_job, tap, write_off }
+import ./driver {
+  follow_callouts, mark, open_job, read_all, save_elsewhere, saved_job, set_size, submit_respliced,
+  tap, write_off,
+}
 
 with test_tabs
 
 const field = "Pairs you respliced"
-
-// Submits the pairs under Repairs, and returns the question or the refusal.
-fn submit(tab: BrowserTab, pairs: Str) -> ignorable Text {
-  tab.click("Repairs")
-  tab.type(field, pairs)
-  tap(tab, ["Mark these respliced"])
-  read_all(tab, "dialog h2, .alert")
-}
-
-fn mark(tab: BrowserTab, pairs: Str) {
-  submit(tab, pairs)
-  tap(tab, ["Yes, respliced"])
-}
-
-// Taps every callout as in place, and returns the wires that were called out.
-fn follow_callouts(tab: BrowserTab) -> List<Text> {
-  tab.click("Test")
-  var called = List<Text>()
-  while not tab.is_visible("See the repair list") {
-    called.push(read_all(tab, ".called-wire"))
-    tap(tab, ["Same colors"])
-  }
-
-  called
-}
 
 test "a module that's remade for one reversed pair has to pass again, all of it" {
   set_time_limit(120s)
@@ -67,7 +44,7 @@ test "Cancel keeps what was typed, and a yes clears it and calls out the line's 
   var job = job_of(6, "1-6")
   expect job.add_line(4, "Mill")
   tab = open_job(job)
-  expect submit(tab, "6, 3-4, 3") == "Have you respliced pairs 3–4, 6?"
+  expect submit_respliced(tab, "6, 3-4, 3") == "Have you respliced pairs 3–4, 6?"
   tap(tab, ["Cancel"])
   expect saved_job(tab) == job and tab.value(field) == "6, 3-4, 3"
 
@@ -84,12 +61,12 @@ test "Cancel keeps what was typed, and a yes clears it and calls out the line's 
 test "a mistake is refused with its reason, and no question is asked" {
   job = job_of(6, "1-6")
   tab = open_job(job)
-  expect submit(tab, "2, 7") == "Pair 7 is outside the cable, which has 6 pairs."
-  expect submit(tab, "two") == "Give the pairs in digits, as in 3, 21-25."
-  expect submit(tab, "5-4") == "The range 5–4 runs backward."
-  expect submit(tab, "") == "Give the pairs in digits, as in 3, 21-25."
+  expect submit_respliced(tab, "2, 7") == "Pair 7 is outside the cable, which has 6 pairs."
+  expect submit_respliced(tab, "two") == "Give the pairs in digits, as in 3, 21-25."
+  expect submit_respliced(tab, "5-4") == "The range 5–4 runs backward."
+  expect submit_respliced(tab, "") == "Give the pairs in digits, as in 3, 21-25."
   expect saved_job(tab) == job
-  expect submit(tab, "2") == "Have you respliced pair 2?"
+  expect submit_respliced(tab, "2") == "Have you respliced pair 2?"
 }
 
 test "a written-off pair stays written off, and is untested once it's restored" {
@@ -98,7 +75,7 @@ test "a written-off pair stays written off, and is untested once it's restored" 
   mark(tab, "2-3")
   expect read_all(tab, ".repair h4 > span:first-child, .write-offs li")
     == "Pair 5 silent | Pair 3: Ground"
-  expect follow_callouts(tab) == ["Pair 2 tip", "Pair 2 ring"]
+  expect follow_callouts(tab) == ["2 tip", "2 ring"]
   tap(tab, ["Cable", "Restore pair 3", "Test"])
   expect tab.texts(css(".verdict"))[2] == "3 untested"
 }
@@ -115,11 +92,8 @@ test "a pair can be marked before anything is tested" {
 
 test "a yes logs nothing once another tab has set the size, and the page says why" {
   tab = open_job(job_of(6, "1-6"))
-  submit(tab, "2")
-  other = open_tab("/")
-  other.click("Cable")
-  other.type("Pairs in the cable", "12")
-  tap(other, ["Set size"])
+  submit_respliced(tab, "2")
+  set_size(open_tab("/"), "12")
   tap(tab, ["Yes, respliced"])
   expect saved_job(tab) == job_of(12, "1-6") and tab.value(field) == "2"
   expect read_all(tab, ".spares b") == "1 | 2 | 3 | 4 | 5 | 6"
@@ -129,7 +103,7 @@ test "a yes logs nothing once another tab has set the size, and the page says wh
 test "marking one pair of a cross doesn't make a spare of the other" {
   job = job_of(6, "1-4 5t 5r>3t 6")
   tab = open_job(job)
-  expect submit(tab, "4-6")
+  expect submit_respliced(tab, "4-6")
     == "That would hide a fault on pair 3, where a tone from the pairs you typed arrived. "
       + "Add pair 3, or first tone the stray wires again."
   expect saved_job(tab) == job and tab.value(field) == "4-6"
@@ -145,8 +119,8 @@ test "marking one pair of a cross doesn't make a spare of the other" {
 
 test "nor if another tab hears the cross while the question is open" {
   tab = open_job(job_of(6, "3 5t"))
-  submit(tab, "5")
-  tab.store(:unsent, "job", json.encode(job_of(6, "3 5t 5r>3t")), is_heard: each(true, false))
+  submit_respliced(tab, "5")
+  save_elsewhere(tab, job_of(6, "3 5t 5r>3t"), is_heard: each(true, false))
   tap(tab, ["Yes, respliced"])
   expect saved_job(tab).log == log_of("3 5t 5r>3t") and tab.value(field) == "5"
   expect tab.has_text(css(".toast"), "That wasn't saved")
@@ -154,7 +128,7 @@ test "nor if another tab hears the cross while the question is open" {
 
 test "half of a swap can be marked, and the question says that the other half's tones count" {
   tab = open_job(job_of(6, "1-2 3>4 4>3 5-6"))
-  submit(tab, "1-3")
+  submit_respliced(tab, "1-3")
   expect read_all(tab, "dialog p")
     == "The earlier tones on those wires stop counting, and each has to be tested again. "
       + "Tones from other pairs still count, and leave pair 3 faulty."
@@ -178,7 +152,7 @@ test "Enter asks too, and Escape logs nothing" {
 
 test "the field, its button and its refusal aren't printed" {
   tab = open_job(job_of(6, ""))
-  submit(tab, "7")
+  submit_respliced(tab, "7")
   shown = "{field} | Mark these respliced | Pair 7 is outside the cable, which has 6 pairs."
   expect read_all(tab, "form > *") == shown
   tab.set_printing(true)
@@ -190,7 +164,7 @@ test "it works on a phone, and on the practice cable, which leaves the real one 
   tab = open_job(job_of(6, "1"))
   tab.resize(360, 740)
   tap(tab, ["Practice", "Silent", "Silent"])
-  expect submit(tab, "101") == "Pair 101 is outside the cable, which has 100 pairs."
+  expect submit_respliced(tab, "101") == "Pair 101 is outside the cable, which has 100 pairs."
   expect tab.count(css(".repair")) == 1 and not tab.overflows_horizontally(css("html"))
   mark(tab, "1-25")
   expect tab.count(css(".repair")) == 0 and tab.value(field) == ""
@@ -210,33 +184,20 @@ test "all of the largest cable can be marked" {
   expect read_all(tab, ".repair, .spares b, .unfinished") == "1 | Don't rely on pairs 2–600."
 }
 
-// Follows the callouts with each tone in place, apart from those that `taps_for` gives other taps.
-// Returns the wires that were called out, without repeats and in order of name.
-fn follow_with(tab: BrowserTab, taps_for: [(Str, [Str])]) -> Text {
-  tab.click("Test")
-  var called = Set<Text>()
-  while not tab.is_visible("See the repair list") {
-    wire = read_all(tab, ".called-wire").replace("Pair ", "")
-    called.add(wire)
-    tap(tab, taps_for.first_where(it => it.0 == wire)?.1 else ["Same colors"])
-  }
-
-  called.keys().sorted().join(", ")
-}
-
 test "once one pair of a cross is marked, the other's wire is called out too" {
   set_time_limit(120s)
   crossed: List<(Str, [Str])> = [("4 tip", ["White", "Green stripe"])]
   tab = open_job(job_of(6, ""))
-  _ = follow_with(tab, crossed)
+  follow_callouts(tab, taps_for: crossed)
   mark(tab, "3")
   tab.reload()
   if each(true, false) {
-    expect follow_callouts(tab).sorted() == ["Pair 3 ring", "Pair 3 tip", "Pair 4 tip"]
+    expect follow_callouts(tab).sorted() == ["3 ring", "3 tip", "4 tip"]
     tab.click("Repairs")
     expect read_all(tab, ".repair, .spares b") == "1 | 2 | 3 | 4 | 5 | 6"
   } else {
-    expect follow_with(tab, crossed) == "3 ring, 3 tip, 4 tip"
+    expect Set.of(follow_callouts(tab, taps_for: crossed)).keys().sorted()
+      == ["3 ring", "3 tip", "4 tip"]
     tab.click("Repairs")
     expect read_all(tab, ".repair h4 span") == "Tones crossed on 3 tip | Confirmed"
   }
@@ -250,8 +211,8 @@ test "so is a written-off pair's, which says why and stays written off" {
   tab.click("Test")
   expect read_all(tab, ".called-wire, .reason")
     == "Pair 3 tip | Its tone arrived on 4 tip before pair 4 was respliced. Send it again."
-  expect follow_with(tab, [("3 tip", ["Silent"]), ("3 ring", ["Silent"])])
-    == "3 ring, 3 tip, 4 ring, 4 tip"
+  expect follow_callouts(tab, taps_for: [("3 tip", ["Silent"]), ("3 ring", ["Silent"])]).sorted()
+    == ["3 ring", "3 tip", "4 ring", "4 tip"]
   tab.click("Repairs")
   expect read_all(tab, ".repair, .write-offs li, .spares b") == "Pair 3: Wet | 1 | 2 | 4 | 5 | 6"
 }
@@ -260,7 +221,7 @@ test "swapped bundles can be marked one after the other" {
   set_time_limit(120s)
   tab = open_job(job_of(50, "1-25>26-50 26-50>1-25"))
   for (typed, asked) in [("1-25", "1–25"), ("26-50", "26–50")] {
-    expect submit(tab, typed) == "Have you respliced pairs {asked}?"
+    expect submit_respliced(tab, typed) == "Have you respliced pairs {asked}?"
     tap(tab, ["Yes, respliced"])
   }
 
@@ -276,9 +237,9 @@ test "a run can be marked without the untested pair that it ran onto" {
 
 test "a stray tone's pair is refused if the pair that it reached has a wire in place, and only then" {
   tab = open_job(job_of(6, "1-2 {each("3", "3t")} 4 5t 5r>3t 6"))
-  expect submit(tab, "5").starts_with("That would hide a fault on pair 3,")
+  expect submit_respliced(tab, "5").starts_with("That would hide a fault on pair 3,")
 
-  tab.store(:unsent, "job", json.encode(job_of(6, "1-2 4 5t 5r>3t 6")))
+  save_elsewhere(tab, job_of(6, "1-2 4 5t 5r>3t 6"))
   mark(tab, "5")
   expect read_all(tab, ".repair, .unfinished") == "Don't rely on pairs 3, 5."
   expect read_all(tab, "hgroup p") == "4 of 6 pairs good, with 8 of 12 wires tested."

@@ -1,7 +1,6 @@
-import json
 import test_tabs { BrowserTab, css }
 import ../rules/shorthand { job_of, job_without, orange_first }
-import ./driver { open_job, read_all, saved_job, tap, write_off }
+import ./driver { open_job, read_all, save_elsewhere, saved_job, set_size, tap, write_off }
 
 with test_tabs
 
@@ -78,12 +77,10 @@ test "a write-off holds its color's name, follows its colors and needs a binder"
 
   var job = saved_job(tab)
   job.set_chart(orange_first(25))
-  tab.store(:unsent, "job", json.encode(job))
+  save_elsewhere(tab, job)
   tab.reload()
   expect tab.texts(css(".verdict"))[..2] == ["1 untested", "2 written off"]
-  tab.click("Cable")
-  tab.type("Pairs in the cable", "50")
-  tab.click("Set size")
+  set_size(tab, "50")
   expect tab.is_visible("Use this binder") and saved_job(tab) == job
 }
 
@@ -91,12 +88,12 @@ test "a pair isn't written off twice, or restored twice, from two tabs" {
   var theirs = job_without(6, "", [3])
   tab = open_job(job_of(6, ""))
   tab.click("Cable")
-  tab.store(:unsent, "job", json.encode(theirs), is_heard: false)
+  save_elsewhere(tab, theirs, is_heard: false)
   expect write_off(tab, "2-3", "Wet") == "Pair 3 is already written off."
   expect saved_job(tab) == theirs
 
   theirs.restore(3)
-  tab.store(:unsent, "job", json.encode(theirs), is_heard: false)
+  save_elsewhere(tab, theirs, is_heard: false)
   tab.click("Restore pair 3")
   expect saved_job(tab) == theirs
 }
@@ -140,7 +137,7 @@ test "a repair's write-off needs a reason, and the chart that it was opened on" 
   expect read_all(tab, ".alert") == "Give a reason for writing off."
 
   theirs.set_chart(orange_first(25))
-  tab.store(:unsent, "job", json.encode(theirs), is_heard: each(true, false))
+  save_elsewhere(tab, theirs, is_heard: each(true, false))
   tab.type("Reason", "Open")
   tab.click("Write off")
   expect read_all(tab, ".alert").starts_with("Nothing was written off") and saved_job(tab) == theirs
