@@ -63,7 +63,7 @@ test "a tap isn't logged by a number that another tab has just given to other co
   expect tab.has_text(css(".toast"), "That wasn't saved")
 }
 
-test "nor is a resplice, if the chart changes while its question is open" {
+test "a resplice isn't logged if another tab changes the chart while its question is open" {
   tab = open_job(job_of(25, "1>x 2"))
   tap(tab, ["Repairs", "Mark respliced: Pair 1 silent"])
   reorder_in_another_tab(tab, job_of(25, "1>x 2"), each(true, false))
@@ -72,7 +72,7 @@ test "nor is a resplice, if the chart changes while its question is open" {
   expect tab.has_text(css(".toast"), "That wasn't saved")
 }
 
-test "nor if another tab has just heard one of its wires on a further pair" {
+test "a repair isn't marked if another tab has just heard one of its wires on a further pair" {
   tab = open_job(job_of(25, "3 9t>x"))
   tap(tab, ["Repairs", "Mark respliced: Wire 9 tip silent"])
   save_elsewhere(tab, job_of(25, "3 9t>x 9r>3t"), is_heard: each(true, false))
@@ -90,7 +90,7 @@ test "Undo doesn't erase a tap that another tab saved just before this one's" {
   expect saved_log(tab) == log_of("5 1t 5t>x")
 }
 
-test "nor one that another tab saved just before the Undo" {
+test "Undo doesn't erase a tap that another tab saved just before the Undo" {
   tab = open_job(job_of(25, "5 1t"))
   tap(tab, ["Same colors"])
   save_elsewhere(tab, job_of(25, "5 1 5t>x"), is_heard: false)
@@ -208,7 +208,7 @@ test "a cable that an earlier version saved opens with the same pairs good" {
   expect saved_job(tab).chart.rings[0].name == "Sky Blue"
 }
 
-test "and with the list that it had before pairs could be written off" {
+test "a cable that was saved before pairs could be written off opens with the same list" {
   tab = open_tab("/")
   tab.store(:unsent, "job", saved_earlier.join("").replace(`[1,"Mill"]`, `[1,"Mill"],[3,"Farm"]`))
   tab.reload()

@@ -1,10 +1,8 @@
-import ./diagnosis { diagnose }
-import ./shorthand { job_of, job_without, log_of }
+import ./shorthand { findings_of, job_of, job_without, log_of }
 import ./wire { Outcome, ring_of }
 
 fn next(job: Job, stay_in: Bundle? = none) -> (Wire, Reason)? {
-  survey = Survey.of(job.log)
-  advice = try advise(job, survey, diagnose(job.chart, survey), stay_in: stay_in)
+  advice = try advise(job, Survey.of(job.log), findings_of(job), stay_in: stay_in)
   (advice.wire, advice.reason)
 }
 
@@ -50,7 +48,7 @@ test "following the advice, a run is never confirmed at less than its whole leng
   var job = job_of(25, ""), confirmed = Set<(Int, Int)>()
   while next(job) is some((sent, _)) {
     job.record_tone(sent, wiring.outcome(sent) else panic("every wire is wired"), copy job.chart)
-    for finding in diagnose(job.chart, Survey.of(job.log)) {
+    for finding in findings_of(job) {
       if finding.pattern is :shifted(run, _) and finding.is_confirmed() {
         confirmed.add((run.first.pair, run.last.pair))
       }

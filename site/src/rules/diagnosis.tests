@@ -1,12 +1,10 @@
 import ./chart { Bundle }
-import ./shorthand { log_of }
-import ./survey { Entry }
+import ./shorthand { findings_of, job_of }
 import ./wire { Outcome, ring_of, tip_of, wire_in }
 
 // Returns each pattern that's found in a 100-pair cable, and how many of its wires are untested.
 fn found(taps: Str) -> List<(Pattern, Int)> {
-  findings = diagnose(Chart.standard(100), Survey.of(log_of(taps)))
-  findings.map(finding => (finding.pattern, Int(finding.unchecked.size)))
+  findings_of(job_of(100, taps)).map(finding => (finding.pattern, Int(finding.unchecked.size)))
 }
 
 test "a sound cable has no findings" { expect found(each("", "1-100")) == [] }
@@ -122,15 +120,15 @@ type RunLength = Int where 3 <= it <= 8
 type Silence = Int where 1 <= it <= 20
 type SplitCount = Int where 1 <= it <= 4
 
-// A stretch of a cable. In `splits`, each pair has exchanged a wire with the next. The bits of
+// A section of a cable. In `splits`, each pair has exchanged a wire with the next. The bits of
 // `sides` say which, and the first pair's other wire may be silent.
-type Stretch =
+type Section =
   | sound
   | silent(pairs: Silence)
   | run(pairs: RunLength, shift: Shift, then_silent: Silence)
   | splits(count: SplitCount, sides: u8, starts_silent: Bool)
 
-// A cable that's laid out a stretch at a time. `joints` has the outcome of each wire, by its slot.
+// A cable that's laid out a section at a time. `joints` has the outcome of each wire, by its slot.
 data Laid { joints: List<Outcome> = [], runs: List<Run> = [], splits: List<(Wire, Wire)> = [] }
 
 fn Laid.add_silence(edit self, pairs: Int) { @joints.grow_by(pairs * 2, :silent) }
@@ -139,9 +137,9 @@ fn Laid.add_sound(edit self, pairs: Int) {
   for _ in 0..pairs * 2 { @joints.push(:heard(wire_in(@joints.size))) }
 }
 
-fn Laid.add(edit self, stretch: Stretch) {
+fn Laid.add(edit self, section: Section) {
   start = Int(@joints.size)
-  match stretch {
+  match section {
     :sound => @add_sound(1)
     :silent(pairs) => @add_silence(pairs)
     :run(pairs, shift, then_silent) => {
@@ -165,12 +163,12 @@ fn Laid.add(edit self, stretch: Stretch) {
   }
 }
 
-test "every run and every split is named, whatever lies beside it" (stretches: List<Stretch>) {
+test "every run and every split is named, whatever lies beside it" (sections: List<Section>) {
   var laid = Laid {}
-  for stretch in [Stretch.sound] + stretches[..min(stretches.size, 8)] { laid.add(stretch) }
-  log = List.filled_by(laid.joints.size, slot => Entry.tone(wire_in(slot), laid.joints[slot]))
-  patterns =
-    diagnose(Chart.standard(laid.joints.size / 2), Survey.of(log)).map(finding => finding.pattern)
+  for section in [Section.sound] + sections[..min(sections.size, 8)] { laid.add(section) }
+  var job = job_of(laid.joints.size / 2, "")
+  for slot, outcome in laid.joints { expect job.record(:tone(wire_in(slot), outcome)) }
+  patterns = findings_of(job).map(finding => finding.pattern)
 
   // Two runs with little between them may be named as one.
   named = patterns.filter_map(pattern => if pattern is :shifted(run, _) { run } else { none })

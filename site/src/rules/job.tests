@@ -1,7 +1,7 @@
 import ./chart { ChartError }
 import ./color { standard_rings, standard_tips }
 import ./shorthand { job_of, job_without, log_of, orange_first }
-import ./tangle { Start, Stretch, pairs_in, tangled_job }
+import ./tangle { Drift, Start, pairs_in, tangled_job }
 
 test "a tone outside the cable is refused" {
   var job = job_of(25, "")
@@ -46,10 +46,10 @@ test "half of a swap can be typed, though it can't be marked as a repair" {
 
 test "any pairs can be marked, along with those that they'd clear, and no other pair gains" (
   start: Start,
-  stretches: List<Stretch>,
+  drifts: List<Drift>,
   ranges: List<(u8, u8)>,
 ) {
-  var job = tangled_job(start, stretches)
+  var job = tangled_job(start, drifts)
   before = Survey.of(job.log)
   typed = pairs_in(ranges, job)
   cleared = job.cleared_by(typed)

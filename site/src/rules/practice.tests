@@ -1,12 +1,11 @@
 import ./advice { advise }
-import ./diagnosis { diagnose }
+import ./shorthand { findings_of }
 import ./survey { Survey }
 
 // Follows the advice until only the wires of suspected patterns are left.
 fn test_cable(edit job: Job, seed: u32) {
   loop {
-    survey = Survey.of(job.log)
-    next = advise(job, survey, diagnose(job.chart, survey)) else return
+    next = advise(job, Survey.of(job.log), findings_of(job)) else return
     if next.reason == :only_suspected { return }
     _ = job.record(:tone(next.wire, probe(seed, job.log, next.wire)))
   }
@@ -16,7 +15,7 @@ test "the advice uncovers just the hidden faults, and resplicing them makes ever
   seed = u32(each(0..12))
   var job = new_job(seed)
   test_cable(edit job, seed)
-  findings = diagnose(job.chart, Survey.of(job.log))
+  findings = findings_of(job)
   expect findings.map(finding => finding.pattern) == hidden_faults(seed)
   expect job.log.size < 110
 

@@ -1,12 +1,13 @@
-import ./diagnosis { diagnose }
-import ./shorthand { job_of, job_without }
-import ./tangle { Start, Stretch, pairs_in, tangled_job }
+import ./shorthand { findings_of, job_of, job_without }
+import ./tangle { Drift, Start, pairs_in, tangled_job }
+
+fn report_on(job: Job) -> Report { Report.of(job, findings_of(job)) }
 
 test "the list puts people's lines first, and keeps untested pairs out of the spares" {
   var job = job_of(12, "1-3 4t>4r 6 8t 8r>x 9t 12")
   job.name = "Creek Road"
   expect job.add_line(2, "School") and job.add_line(8, "Mill")
-  expect Report.of(job, diagnose(job.chart, Survey.of(job.log))).text() == """
+  expect report_on(job).text() == """
     Repair list: Creek Road
     5 of 12 pairs good, with 14 of 24 wires tested.
 
@@ -31,10 +32,10 @@ test "the list puts people's lines first, and keeps untested pairs out of the sp
 
 test "any mix of overlapping faults gives repairs that can be logged" (
   start: Start,
-  stretches: List<Stretch>,
+  drifts: List<Drift>,
 ) {
-  var job = tangled_job(start, stretches)
-  for item in Report.of(job, diagnose(job.chart, Survey.of(job.log))).repairs {
+  var job = tangled_job(start, drifts)
+  for item in report_on(job).repairs {
     expect not item.finding.seen.is_empty() and job.record(:respliced(item.finding.pairs()))
   }
 
@@ -63,10 +64,10 @@ fn pairs_under(heading: Str, text: Str) -> List<Int> {
   pairs
 }
 
-test "the text has all that the list has" (start: Start, stretches: List<Stretch>) {
-  var job = tangled_job(start, stretches)
+test "the text has all that the list has" (start: Start, drifts: List<Drift>) {
+  var job = tangled_job(start, drifts)
   for pair in [1, 7, 26] { expect job.add_line(pair, "Farm") }
-  report = Report.of(job, diagnose(job.chart, Survey.of(job.log)))
+  report = report_on(job)
   text = report.text()
   for i, item in report.repairs {
     expect text.contains("\n{i + 1}. {item.title} (") and text.contains(item.remedy)
@@ -78,7 +79,6 @@ test "the text has all that the list has" (start: Start, stretches: List<Stretch
   expect pairs_under("NOT FULLY TESTED", text) == report.unfinished
 }
 
-fn report_on(job: Job) -> Report { Report.of(job, diagnose(job.chart, Survey.of(job.log))) }
 fn titles(job: Job) -> List<Text> { report_on(job).repairs.map(item => item.title) }
 fn written_off(job: Job) -> List<Text> { report_on(job).write_offs.map(row => row.text()) }
 
@@ -123,10 +123,10 @@ fn apart(job: Job) -> (List<Repair>, List<Int>) {
 
 test "write-offs take repairs away and shorten silent stretches, and change nothing else" (
   start: Start,
-  stretches: List<Stretch>,
+  drifts: List<Drift>,
   ranges: List<(u8, u8)>,
 ) {
-  var job = tangled_job(start, stretches)
+  var job = tangled_job(start, drifts)
   (others, silent) = apart(job)
   gone = pairs_in(ranges, job)
   job.write_off(gone, "Open")
@@ -137,7 +137,7 @@ test "write-offs take repairs away and shorten silent stretches, and change noth
     )
 
   for pair in gone { job.restore(pair) }
-  expect report_on(job) == report_on(tangled_job(start, stretches))
+  expect report_on(job) == report_on(tangled_job(start, drifts))
 }
 
 test "moved lines are listed by their first pairs, between the lines out and the write-offs" {

@@ -1,14 +1,12 @@
-import ./diagnosis { diagnose }
-import ./shorthand { job_without }
+import ./shorthand { findings_of, job_without }
 import ./survey { Entry, Survey }
-import ./tangle { Start, Stretch, pairs_in, tangled_job }
+import ./tangle { Drift, Start, pairs_in, tangled_job }
 import ./wording
 
 // Returns the pairs that marking each repair would take in.
 fn taken_in(taps: Str, written_off: [Int] = []) -> List<Text> {
   job = job_without(25, taps, written_off)
-  survey = Survey.of(job.log)
-  findings = diagnose(job.chart, survey)
+  (findings, survey) = (findings_of(job), Survey.of(job.log))
   findings.map(finding => wording.ranges(Resplice.of(finding, findings, survey).pairs))
 }
 
@@ -19,11 +17,11 @@ test "repairs go together if a chain of shared pairs links them, and otherwise a
 
 test "a resplice forgets the tones of just the repairs that it takes in" (
   start: Start,
-  stretches: List<Stretch>,
+  drifts: List<Drift>,
   choice: u8,
 ) {
-  var job = tangled_job(start, stretches)
-  findings = diagnose(job.chart, Survey.of(job.log))
+  var job = tangled_job(start, drifts)
+  findings = findings_of(job)
   if findings.is_empty() { return }
   marked = findings[choice % findings.size]
   asked = Resplice.of(marked, findings, Survey.of(job.log))
@@ -44,14 +42,13 @@ test "a written-off pair is taken in only if a tone that would be forgotten arri
 
 test "any repair can be marked, whatever is written off" (
   start: Start,
-  stretches: List<Stretch>,
+  drifts: List<Drift>,
   ranges: List<(u8, u8)>,
   choice: u8,
 ) {
-  var job = tangled_job(start, stretches)
+  var job = tangled_job(start, drifts)
   job.write_off(pairs_in(ranges, job), "Open")
-  survey = Survey.of(job.log)
-  findings = diagnose(job.chart, survey)
+  (findings, survey) = (findings_of(job), Survey.of(job.log))
   if findings.is_empty() { return }
   pairs = Resplice.of(findings[choice % findings.size], findings, survey).pairs
   job.record_resplice(pairs, copy job.chart)

@@ -1,8 +1,10 @@
-// A short way to write wires and tap logs in tests.
+// Short ways to write wires, tap logs and jobs in tests, and to get their findings.
 import ./chart { Chart }
 import ./color { standard_rings, standard_tips }
+import ./diagnosis { diagnose }
+import ./finding { Finding }
 import ./job { Job }
-import ./survey { Entry }
+import ./survey { Entry, Survey }
 import ./wire { Wire, ring_of, tip_of, wires_of }
 
 fn number(text: Str) -> Int { text.to_int() else panic("not a pair number") }
@@ -45,6 +47,8 @@ pub fn job_without(pair_count: Int, taps: Str, written_off: [Int]) -> Job {
   job.write_off(written_off, "Open") catch _ { panic("those pairs can't be written off") }
   job
 }
+
+pub fn findings_of(job: Job) -> List<Finding> { diagnose(job.chart, Survey.of(job.log)) }
 
 // The standard chart, with its first two ring colors exchanged.
 pub fn orange_first(pair_count: Int) -> Chart {

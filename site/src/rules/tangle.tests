@@ -5,10 +5,10 @@ import ./wire { ring_of, wire_in }
 
 // Some wires in a row, which all arrive the same distance from home. Past either end, they're
 // silent.
-pub data Stretch { first: u8, length: u8, distance: i8 }
+pub data Drift { first: u8, length: u8, distance: i8 }
   where first < 60 and length < 20 and -3 <= distance <= 3
 
-// Generated stretches seldom add up to a misjoined bundle, so they're laid over one of these.
+// Generated drifts seldom add up to a misjoined bundle, so they're laid over one of these.
 pub table Start        | pair_count: Int | taps: Str {
   untested             | 30              | ""
   sound                | 30              | "1-30"
@@ -18,18 +18,18 @@ pub table Start        | pair_count: Int | taps: Str {
   bundles_in_a_circle  | 55              | "1-25>26-50 26-30>51-55 51-55>1-5"
 }
 
-pub fn tangled_job(start: Start, stretches: [Stretch]) -> Job {
+pub fn tangled_job(start: Start, drifts: [Drift]) -> Job {
   var job = job_of(start.pair_count, start.taps)
   last_slot = ring_of(start.pair_count).slot()
-  for stretch in stretches {
+  for drift in drifts {
     // The longest distance stands for a whole bundle.
-    distance = if stretch.distance.abs() == 3 {
-      Int(stretch.distance) / 3 * 50
+    distance = if drift.distance.abs() == 3 {
+      Int(drift.distance) / 3 * 50
     } else {
-      Int(stretch.distance)
+      Int(drift.distance)
     }
 
-    for slot in Int(stretch.first)..=min(Int(stretch.first) + stretch.length, last_slot) {
+    for slot in Int(drift.first)..=min(Int(drift.first) + drift.length, last_slot) {
       onto = wire_in(slot + distance)
       expect job.record(
         :tone(wire_in(slot), if job.chart.has_pair(onto.pair) { :heard(onto) } else { :silent })

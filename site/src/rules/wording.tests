@@ -1,14 +1,12 @@
 import ./color { standard_tips }
-import ./diagnosis { diagnose }
-import ./shorthand { log_of }
-import ./survey { Survey }
-import ./tangle { Start, Stretch, tangled_job }
+import ./shorthand { findings_of, job_of }
+import ./tangle { Drift, Start, tangled_job }
 
 // Returns the title, the remedy and the evidence of the first finding.
 fn words_for(pair_count: Int, taps: Str) -> List<Text> {
-  chart = Chart.standard(pair_count)
-  finding = diagnose(chart, Survey.of(log_of(taps)))[0]
-  [title(finding.pattern), remedy(finding.pattern, chart), evidence(finding)]
+  job = job_of(pair_count, taps)
+  finding = findings_of(job)[0]
+  [title(finding.pattern), remedy(finding.pattern, job.chart), evidence(finding)]
 }
 
 expect ranges([]) == ""
@@ -45,7 +43,7 @@ test "a run says what became of the pair that it displaced" {
 
 // Returns what the list says of the first finding on 25 pairs, apart from its remedy.
 fn verdict(taps: Str) -> Text {
-  finding = diagnose(Chart.standard(25), Survey.of(log_of(taps)))[0]
+  finding = findings_of(job_of(25, taps))[0]
   certainty = if finding.is_confirmed() { "Confirmed" } else { "Suspected" }
   "{title(finding.pattern).cut_text(" shifted").0}: {certainty}. {evidence(finding)}"
 }
@@ -74,7 +72,7 @@ test "a run of single wires waits for the whole of each pair, and of the pairs b
 }
 
 fn titles(pair_count: Int, taps: Str) -> List<Text> {
-  diagnose(Chart.standard(pair_count), Survey.of(log_of(taps))).map(it => title(it.pattern))
+  findings_of(job_of(pair_count, taps)).map(it => title(it.pattern))
 }
 
 test "a run is named though a long silence and another run follow it" {
@@ -173,10 +171,10 @@ expect pairs_named("Move each joint from 3 tip (bundle 1) to 5 ring. Then join 9
 
 test "a remedy's words name just the pairs that get marked as respliced" (
   start: Start,
-  stretches: List<Stretch>,
+  drifts: List<Drift>,
 ) {
-  job = tangled_job(start, stretches)
-  for finding in diagnose(job.chart, Survey.of(job.log)) {
+  job = tangled_job(start, drifts)
+  for finding in findings_of(job) {
     expect pairs_named(remedy(finding.pattern, job.chart), start.pair_count) == finding.pairs()
   }
 }

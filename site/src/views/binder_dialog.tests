@@ -52,7 +52,7 @@ test "there's no question if the log is empty, or the change is refused" {
   expect offered(tab) == "" and read_all(tab, ".alert").starts_with("Pair 21 is in the tap log")
 }
 
-test "removing a color asks too, and a line keeps its number" {
+test "removing a color asks for a binder, and a line keeps its number" {
   var job = job_of(25, "3")
   expect job.add_line(3, "Mill")
   tab = open_job(job)
@@ -64,7 +64,7 @@ test "removing a color asks too, and a line keeps its number" {
   expect read_all(tab, "td .badge") == "untested" and saved_job(tab).lines == job.lines
 }
 
-test "so does going back to the standard colors" {
+test "going back to the standard colors asks for a binder if it makes several bundles of one" {
   var job = job_of(30, "")
   rose = Color { ..standard_rings[0], name: "Rose" }
   job.set_chart(Chart(standard_tips, standard_rings + [rose], 30))

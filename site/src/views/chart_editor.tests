@@ -120,7 +120,7 @@ test "a logged color can't be renamed, but its capitals and its shade can change
   expect read_all(tab, ".spares li") == "1 White–BLUE"
 }
 
-test "nor can the colors of a logged pair's binder, until a new cable is started" {
+test "the colors of a logged pair's binder can't be renamed until a new cable is started" {
   tab = open_job(job_of(50, "7t>13t"))
   tab.click("Colors")
   for name in ["Red", "Orange", "Black", "Green", "White", "Blue"] {

@@ -75,7 +75,7 @@ test "nothing moves if another tab spoils the spare while the question is open" 
   expect tab.has_text(css(".toast"), "Nothing was moved, since pair 2 is now {status}")
 }
 
-test "nor if another tab has just put a line on it" {
+test "nothing moves if another tab has just put a line on the spare" {
   tab = open_with_lines(6, "1-2 3>x", [(3, "Mill")])
   tap(tab, ["Repairs", "Move Mill from pair 3"])
   var theirs = saved_job(tab)

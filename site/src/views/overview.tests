@@ -37,7 +37,7 @@ test "the suggestions can keep to the bundle that was last tested" {
   expect read_all(tab, ".called-wire") == "Pair 26 tip"
 }
 
-test "and keep to it after a write-off" {
+test "the suggestions keep to the last bundle after a write-off in another" {
   tab = open_job(job_without(75, "30", [26, 60]))
   tap(tab, ["Finish one bundle at a time"])
   expect read_all(tab, ".called-wire") == "Pair 27 tip"

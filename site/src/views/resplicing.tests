@@ -117,7 +117,7 @@ test "marking one pair of a cross doesn't make a spare of the other" {
   }
 }
 
-test "nor if another tab hears the cross while the question is open" {
+test "one pair of a cross isn't marked if another tab hears the cross while the question is open" {
   tab = open_job(job_of(6, "3 5t"))
   submit_respliced(tab, "5")
   save_elsewhere(tab, job_of(6, "3 5t 5r>3t"), is_heard: each(true, false))
@@ -203,7 +203,7 @@ test "once one pair of a cross is marked, the other's wire is called out too" {
   }
 }
 
-test "so is a written-off pair's, which says why and stays written off" {
+test "a written-off wire whose tone reached a marked pair is called out, and stays written off" {
   set_time_limit(120s)
   tab = open_job(job_of(6, "1-2 3>4 4>3 5-6"))
   write_off(tab, "3", "Wet")
