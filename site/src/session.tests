@@ -116,6 +116,7 @@ test "a line stays in the form if another tab has just given its pair to someone
   tab.type("Who it serves", "Mill")
   tab.click("Add line")
   expect tab.value("Who it serves") == "Mill" and saved_job(tab) == theirs
+  expect tab.texts(css(".alert")) == ["That line wasn't added."]
 }
 
 test "a tap isn't logged on the new cable that another tab has just started" {

@@ -36,6 +36,7 @@ test "a bundle that's too short for the log can't be chosen" {
   tab = open_job(job_of(25, "9"))
   set_size(tab, "30")
   expect tab.is_disabled("White–Orange")
+  expect read_all(tab, ".choices small") == "Bundle 1 | Bundle 2 is too short to hold them all"
   tap(tab, ["White–Blue", "Use this binder"])
   expect saved_job(tab) == job_of(30, "9")
 }

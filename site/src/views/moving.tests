@@ -200,7 +200,17 @@ test "a cable with a move grows only under the binder that keeps its numbers" {
   tab = open_with_mill_moved(25)
   set_size(tab, "50")
   expect tab.is_disabled("White–Orange") and tab.has_text(css("dialog"), refused_for_mill)
+  expect read_all(tab, ".choices small") == "Bundle 1 | Bundle 2 would renumber a move"
   tap(tab, ["White–Blue", "Use this binder", "Repairs"])
   expect saved_job(tab).lines.keys() == [2]
   expect tab.texts(css(".spares b")) == List.filled_by(23, i => "{i + 3}")
+}
+
+test "no binder is asked for if every one would renumber a move" {
+  tab = open_with_lines(25, "6", [(1, "Mill")])
+  move_under_cable(tab, "Mill from pair 1", "pair 6 (Red–Blue)")
+  before = saved_job(tab)
+  tap(tab, ["Colors", "Edit Slate", "Remove"])
+  expect read_all(tab, "dialog :is(h2, .alert)") == "Edit Slate | {refused_for_mill}"
+  expect saved_job(tab) == before
 }

@@ -2,13 +2,14 @@ import test_tabs { BrowserTab, css, open_tab }
 import ../rules/shorthand { job_of, log_of }
 import ../rules/survey { Entry }
 import ./driver {
-  follow_callouts, mark, open_job, read_all, save_elsewhere, saved_job, set_size, submit_respliced,
-  tap, write_off,
+  drag_color, follow_callouts, mark, open_job, read_all, save_elsewhere, saved_job, set_size,
+  submit_respliced, tap, write_off,
 }
 
 with test_tabs
 
 const field = "Pairs you respliced"
+const swapped_3_and_4 = "1-2 3>4 4>3 5-6"
 
 test "a module that's remade for one reversed pair has to pass again, all of it" {
   set_time_limit(120s)
@@ -127,7 +128,7 @@ test "one pair of a cross isn't marked if another tab hears the cross while the 
 }
 
 test "half of a swap can be marked, and the question says that the other half's tones count" {
-  tab = open_job(job_of(6, "1-2 3>4 4>3 5-6"))
+  tab = open_job(job_of(6, swapped_3_and_4))
   submit_respliced(tab, "1-3")
   expect read_all(tab, "dialog p")
     == "The earlier tones on those wires stop counting, and each has to be tested again. "
@@ -205,7 +206,7 @@ test "once one pair of a cross is marked, the other's wire is called out too" {
 
 test "a written-off wire whose tone reached a marked pair is called out, and stays written off" {
   set_time_limit(120s)
-  tab = open_job(job_of(6, "1-2 3>4 4>3 5-6"))
+  tab = open_job(job_of(6, swapped_3_and_4))
   write_off(tab, "3", "Wet")
   mark(tab, "4")
   tab.click("Test")
@@ -243,4 +244,53 @@ test "a stray tone's pair is refused if the pair that it reached has a wire in p
   mark(tab, "5")
   expect read_all(tab, ".repair, .unfinished") == "Don't rely on pairs 3, 5."
   expect read_all(tab, "hgroup p") == "4 of 6 pairs good, with 8 of 12 wires tested."
+}
+
+test "marking a silent wire takes in the split that shares its pair" {
+  tab = open_job(job_of(6, "1-2 3t>x 3r>4t 4t>3r 4r 5-6"))
+  tab.click("Repairs")
+  expect read_all(tab, ".repair h4 span")
+    == "Wire 3 tip silent | Confirmed | Pairs 3 and 4 split | Confirmed"
+  tap(tab, ["Mark respliced: Wire 3 tip silent"])
+  expect read_all(tab, "dialog h2") == "Have you respliced pairs 3–4?"
+  expect read_all(tab, "dialog p").contains("this also covers: Pairs 3 and 4 split.")
+  tap(tab, ["Yes, respliced"])
+  expect read_all(tab, ".repair, .spares b, .unfinished")
+    == "1 | 2 | 5 | 6 | Don't rely on pairs 3–4."
+}
+
+test "a tone between two written-off pairs is due again once the marked one is restored" {
+  set_time_limit(120s)
+  tab = open_job(job_of(6, swapped_3_and_4))
+  write_off(tab, "3-4", "Wet")
+  mark(tab, "4")
+  tab.click("Test")
+  expect read_all(tab, ".finished h2") == "Only written-off pairs are left"
+  tap(tab, ["Cable", "Restore pair 4"])
+  expect follow_callouts(tab) == ["3 tip", "3 ring", "4 tip", "4 ring"]
+  tab.click("Repairs")
+  expect read_all(tab, ".repair, .write-offs li, .spares b") == "Pair 3: Wet | 1 | 2 | 4 | 5 | 6"
+}
+
+test "undoing a mark leaves no wire due again" {
+  tab = open_job(job_of(6, swapped_3_and_4))
+  mark(tab, "4")
+  tab.click("Test")
+  expect read_all(tab, ".called-wire") == "Pair 3 tip"
+  tab.click("Undo")
+  expect tab.is_visible("Undone: Respliced pair 4")
+  expect read_all(tab, ".finished h2") == "Every wire has been tested"
+  tab.click("Repairs")
+  expect read_all(tab, ".repair h4 span") == "Pairs 3 and 4 swapped | Confirmed"
+}
+
+test "a wire that's due again follows its colors" {
+  set_time_limit(120s)
+  tab = open_job(job_of(6, swapped_3_and_4))
+  mark(tab, "4")
+  expect drag_color(tab, "Brown", "Green") == "Blue Orange Brown Green Slate"
+  tab.click("Test")
+  expect read_all(tab, ".called > *") == "Pair 4 tip | White, Green stripe"
+  expect read_all(tab, ".reason")
+    == "Its tone arrived on 3 tip before pair 3 was respliced. Send it again."
 }

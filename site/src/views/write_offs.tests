@@ -142,3 +142,10 @@ test "a repair's write-off needs a reason, and the chart that it was opened on" 
   tab.click("Write off")
   expect read_all(tab, ".alert").starts_with("Nothing was written off") and saved_job(tab) == theirs
 }
+
+test "a mistake in the pairs is given before a blank reason" {
+  tab = open_job(job_without(6, "", [3]))
+  expect write_off(tab, "3-4", "") == "Pair 3 is already written off."
+  expect write_off(tab, "3, 7", "") == "Pair 7 is outside the cable, which has 6 pairs."
+  expect write_off(tab, "4", "") == "Give a reason for writing off."
+}
