@@ -1,7 +1,7 @@
 // Marks pairs as respliced, from a repair or as they're typed.
 import widgets/dialog
 import ../rules/finding { Finding }
-import ../rules/resplice { Resplice }
+import ../rules/job { Resplice }
 import ../rules/typed_pairs { read_pairs }
 import ../rules/wording { pair_list, title }
 import ../session
