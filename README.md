@@ -82,7 +82,7 @@ was, and that "Tap for me" keeps to the practice cable, are only tested.
 
 **There's a suggestion as long as a wire is untested and not written off** (advice.stet). This is
 proved. So is that there's one as long as a wire's latest tone arrived on a pair that's been marked as
-respliced since, unless both pairs are written off (outdated.stet). It's also proved that the suggested wire is
+respliced since, unless both pairs are written off (due_again.stet). It's also proved that the suggested wire is
 in the cable. Unless it's one of those, it isn't written off, and it's untested or a recheck. The order of
 the suggestions, and that following them comes to an end, are only tested.
 

@@ -7,7 +7,7 @@ import ./rules/advice { advise }
 import ./rules/chart { Bundle, Chart, ChartError, Code }
 import ./rules/color { Color }
 import ./rules/diagnosis { diagnose }
-import ./rules/job { BinderUnknown, Job, Move, MovesUpset, NameInLog, change_unless_outdated }
+import ./rules/job { BinderUnknown, Job, Move, MovesUpset, NameInLog, change_unless_stale }
 import ./rules/practice { Practice, new_job, probe }
 import ./rules/renumbering { Stranded }
 import ./rules/survey { Entry, Survey }
@@ -120,18 +120,18 @@ pub fn end_practice() {
   start_afresh()
 }
 
-// Returns false, and says why, if another tab has left `shown` out of date.
+// Returns false, and says why, if another tab has left `shown` stale.
 fn save<E>(take shown: Job, make_change: pure fn(edit Job) fails E) -> ignorable Bool fails E {
   is_saved = if @is_practice {
     @drill.change(it => {
       if edit it is some(made_up) {
-        change_unless_outdated(edit made_up.job, shown, make_change)
+        change_unless_stale(edit made_up.job, shown, make_change)
       } else {
         false
       }
     })
   } else {
-    @saved.change(it => change_unless_outdated(edit it, shown, make_change))
+    @saved.change(it => change_unless_stale(edit it, shown, make_change))
   }
 
   if not is_saved { warn_of_other_tab() }

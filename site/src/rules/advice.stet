@@ -2,15 +2,15 @@
 import ./chart { Bundle, Chart }
 import ./finding { Finding }
 import ./job { Job }
-import ./outdated { due_again, is_due_again }
+import ./due_again { due_again, is_due_again }
 import ./pattern { Pattern }
 import ./run { Shift }
 import ./survey { Entry, Survey }
 import ./wire { Wire, tip_of, wire_in, wires_of }
 
-// The reasons are in order of urgency.
+// Why a wire is called out. The order of these cases decides nothing.
 pub type Reason =
-  | outdated(onto: Wire)
+  | due_again(onto: Wire)
   | recheck(onto: Wire)
   | finish_pair
   | confirm(pattern: Pattern)
@@ -25,7 +25,8 @@ pub type Reason =
 
 pub data Advice { wire: Wire, reason: Reason }
 
-// The advice keeps to the bundle `stay_in` for as long as that has something to test.
+// Wires that are due again go first, then the proposals, and then whatever is left untested. The
+// advice keeps to the bundle `stay_in` for as long as that has something to test.
 pub fn advise(job: Job, survey: Survey, findings: [Finding], stay_in: Bundle? = none) -> Advice? {
   claim if result is some(advice) {
     job.chart.has_pair(advice.wire.pair)
@@ -49,15 +50,15 @@ pub fn advise(job: Job, survey: Survey, findings: [Finding], stay_in: Bundle? = 
     }
   }
 
-  outdated = due_again(job.chart, job.log, survey).map(wire => Advice {
+  due = due_again(job.chart, job.log, survey).map(wire => Advice {
     wire,
-    reason: :outdated(survey.arrival(wire) else panic("an outdated tone was heard")),
+    reason: :due_again(survey.arrival(wire) else panic("a wire that's due again was heard")),
   })
 
   untested =
     in_play(wires_of(1, job.chart.pair_count), survey).filter(wire => not survey.is_tested(wire))
   useful = proposals(job, survey, findings).filter(advice => is_useful(advice, job.chart, survey))
-  choices = outdated + useful + for_each(untested, :only_suspected)
+  choices = due + useful + for_each(untested, :only_suspected)
   nearby =
     choices.find_where(advice => stay_in is some(bundle) and bundle.has_pair(advice.wire.pair))
   choices.get(nearby else 0)
@@ -78,6 +79,7 @@ fn for_each(wires: [Wire], reason: Reason) -> List<Advice> {
   wires.map(wire => Advice { wire, reason })
 }
 
+// The most urgent come first. Follow-ups go in the order of their findings, whatever their reasons.
 fn proposals(job: Job, survey: Survey, findings: [Finding]) -> List<Advice> {
   var proposed = findings.flat_map(finding => rechecks(finding, job))
   if job.last_toned() is some(sent) { proposed += for_each([sent.mate()], :finish_pair) }

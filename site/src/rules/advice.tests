@@ -148,7 +148,7 @@ test "a write-off or a restore doesn't break off the pair that's being tested" {
 
 test "a tone that arrived on a marked pair goes first, unless both pairs are written off" {
   var job = job_without(25, "3 9t 9r>3t", each([3], [9], []))
-  expect job.record(:respliced([3])) and next(job) == (ring_of(9), :outdated(tip_of(3)))
+  expect job.record(:respliced([3])) and next(job) == (ring_of(9), :due_again(tip_of(3)))
 
   job = job_without(25, "3 9t 9r>3t", [3, 9])
   expect job.record(:respliced([3])) and next(job) == (tip_of(1), :next_in_order)

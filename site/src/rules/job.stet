@@ -9,7 +9,7 @@ import ./renumbering { Renumbering, Stranded, is_one_to_one }
 import ./spares { is_spare }
 import ./survey {
   Status, Entry, Survey, has_failed, has_passed, stands_written_off, last_outcome, last_reason,
-  went_wrong, an_outcome_needs_a_tone,
+  went_wrong, only_a_tone_tests_a_wire,
 }
 import ./wire { Outcome, Wire, ring_of, tip_of, wires_of }
 

@@ -3,9 +3,7 @@
 // The technicians saw colors and not numbers, so the log is renumbered to follow its colors.
 // Otherwise, putting the chart in another order would pass wires that nobody has tested.
 import ./chart { Chart, Code, Marking, no_two_pairs_sound_alike, sound_alike }
-import ./survey {
-  Entry, an_outcome_needs_a_tone, has_passed, stands_written_off, last_outcome, last_reason,
-}
+import ./survey { Entry, has_passed, stands_written_off, last_outcome, last_reason }
 import ./wire { Outcome, Wire, ring_of, tip_of }
 
 // A change of chart would have left this pair outside the cable.

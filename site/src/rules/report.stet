@@ -2,9 +2,10 @@
 import ./diagnosis { diagnose, explains_every_fault, is_sound }
 import ./finding { Finding }
 import ./job { Job, Move }
-import ./spares { Transfer, good_spares, is_rising, moves_made, pairs_with, transfers }
+import ./order { is_rising }
+import ./spares { Transfer, good_spares, moves_made, pairs_with, transfers }
 import ./survey {
-  Survey, an_outcome_needs_a_tone, has_failed, has_passed, stands_written_off, last_outcome,
+  Survey, only_a_tone_tests_a_wire, has_failed, has_passed, stands_written_off, last_outcome,
   last_reason,
 }
 import ./wire { Wire, ring_of, tip_of }
@@ -236,6 +237,6 @@ proof fn findings_touch_the_failed_pairs(job: Job, survey: Survey, findings: [Fi
   prove every wire: Wire {
     if survey.is_tested(wire) { job.chart.has_pair(wire.pair) }
   } by {
-    an_outcome_needs_a_tone(job.log, wire)
+    only_a_tone_tests_a_wire(job.log, wire)
   }
 }

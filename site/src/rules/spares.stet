@@ -1,15 +1,10 @@
 // The good pairs that nobody is using, and the lines that could be moved onto them.
 import ./job { Job, Move, are_possible }
+import ./order { is_rising }
 import ./survey { Status, Survey, has_failed, has_passed, stands_written_off }
 
 // A line whose pair is faulty or written off. `spare` is none once the spares have run out.
 pub data Transfer { key pair: Int, spare: Int? }
-
-pub spec fn is_rising(pairs: [Int]) -> Bool {
-  every later in 0..pairs.size {
-    every earlier in 0..later { pairs[earlier] < pairs[later] }
-  }
-}
 
 pub spec fn is_spare(job: Job, pair: Int) -> Bool {
   job.chart.has_pair(pair)

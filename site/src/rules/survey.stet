@@ -232,15 +232,10 @@ pub proof fn wires_follow_the_log(log: [Entry], wire: Wire) {
 }
 
 pub proof fn only_a_tone_tests_a_wire(log: [Entry], wire: Wire) {
+  claim if last_outcome(log, wire) is some(outcome) { log.has(:tone(wire, outcome)) }
   claim if Survey.of(log).is_tested(wire) {
     any entry in log { entry is :tone(sent, _) and sent == wire }
   }
 
   if not log.is_empty() { only_a_tone_tests_a_wire(log[..log.size - 1], wire) }
-}
-
-pub proof fn an_outcome_needs_a_tone(log: [Entry], wire: Wire) {
-  claim if last_outcome(log, wire) is some(outcome) { log.has(:tone(wire, outcome)) }
-
-  if not log.is_empty() { an_outcome_needs_a_tone(log[..log.size - 1], wire) }
 }

@@ -1,7 +1,7 @@
 // Reads pairs as they're typed, such as "3, 21-25".
 import unicode
 import ./chart { Chart }
-import ./spares { is_rising }
+import ./order { is_rising }
 
 pub type TypingError = unreadable | backward(first: Int, last: Int) | outside(pair: Int)
 

@@ -148,7 +148,7 @@ pub fn evidence(finding: Finding) -> Text {
 
 pub fn reason(why: Reason) -> Text {
   match why {
-    :outdated(onto) =>
+    :due_again(onto) =>
       "Its tone arrived on {onto.label()} before pair {onto.pair} was respliced. Send it again."
     :recheck(onto) =>
       "More than one tone arrived on {onto.label()}. Send this one again, in case of a slip."

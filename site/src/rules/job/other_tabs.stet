@@ -1,10 +1,10 @@
 // The check that another tab hasn't changed the job under an edit.
 part of job
 
-// `shown` is the job that the technician was looking at. If another tab has since done more than
-// add to its log, the numbers may stand for other colors, or for another cable. This then returns
-// false.
-pub fn change_unless_outdated<E>(
+// `shown` is the job that the technician was looking at. It's stale if another tab has since done
+// more than add to its log, since its numbers may then stand for other colors, or for another
+// cable. This returns whether it made the change.
+pub fn change_unless_stale<E>(
   edit job: Job,
   shown: Job,
   make_change: pure fn(edit Job) fails E,

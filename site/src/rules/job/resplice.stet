@@ -105,7 +105,7 @@ pub fn Job.cleared_by(self, pairs: [Int]) -> List<Int> {
   prove every wire: Wire {
     if last_outcome(@log, wire) is some(outcome) { is_within(:tone(wire, outcome), @chart) }
   } by {
-    an_outcome_needs_a_tone(@log, wire)
+    only_a_tone_tests_a_wire(@log, wire)
   }
 
   cleared

@@ -1,5 +1,6 @@
-// Tones that arrived on a pair before it was respliced. They still count, since nobody said that
-// their own pair was mended, but only a new tone shows whether the fault is still there.
+// A wire is due again if its tone arrived on a pair that's since been respliced. That tone still
+// counts, since nobody said that the wire's own pair was mended, but only a new one shows whether
+// the fault is still there.
 import ./chart { Chart }
 import ./survey { Entry, Survey }
 import ./wire { Wire, wires_of }
