@@ -141,27 +141,27 @@ fn find_patterns(astray: [Wire], chart: Chart, survey: Survey) -> List<Finding> 
   for scale in Scale.all {
     for wire in astray {
       if not unexplained.has(wire) { continue }
-      proposed =
-        candidates(scale, wire, chart, survey).filter(pattern => not ruled_out.has(pattern))
-      best = best_fit(proposed, unexplained, chart, survey) else {
-        for pattern in proposed { ruled_out.add(pattern) }
-        continue
-      }
+      for rivals in candidates(scale, wire, chart, survey) {
+        proposed = rivals.filter(pattern => not ruled_out.has(pattern))
+        best = best_fit(proposed, unexplained, chart, survey) else {
+          for pattern in proposed { ruled_out.add(pattern) }
+          continue
+        }
 
-      for seen in best.seen { unexplained.swap_remove(seen.sent) }
-      findings.push(best)
+        for seen in best.seen { unexplained.swap_remove(seen.sent) }
+        findings.push(best)
+        break
+      }
     }
   }
 
   findings
 }
 
-// The winner is the longest run, and then explains the most wires, and then has the fewest
-// objections, and then comes first.
+// The winner explains the most wires, and then has the fewest objections, and then comes first.
 fn best_fit(patterns: [Pattern], unexplained: Set<Wire>, chart: Chart, survey: Survey) -> Finding? {
   fitting(patterns, chart, survey).min_by(
     finding => (
-      -finding.pattern.run_length(),
       -finding.seen.count(seen => unexplained.has(seen.sent)),
       objections(finding, survey),
     )
@@ -200,13 +200,14 @@ fn weight_against(guess: Prediction, survey: Survey) -> Int {
   }
 }
 
-// Returns the patterns that could explain a wire, with the likeliest first.
-fn candidates(scale: Scale, sent: Wire, chart: Chart, survey: Survey) -> List<Pattern> {
+// Returns the patterns that could explain a wire, in groups of rivals with the likeliest first. A
+// group is weighed only if nothing in an earlier one fits.
+fn candidates(scale: Scale, sent: Wire, chart: Chart, survey: Survey) -> List<List<Pattern>> {
   match (scale, survey.arrival(sent)) {
-    (:bundle, some(onto)) => bundle_patterns(sent, onto, chart)
+    (:bundle, some(onto)) => [bundle_patterns(sent, onto, chart)]
     (:run, some(onto)) => run_patterns(sent, onto, chart, survey)
-    (:pair, some(onto)) => pair_patterns(sent, onto, survey)
-    (:pair, none) => dead_runs(sent.pair, survey)
+    (:pair, some(onto)) => [pair_patterns(sent, onto, survey)]
+    (:pair, none) => [dead_runs(sent.pair, survey)]
     (_, none) => []
   }
 }
@@ -220,10 +221,14 @@ fn bundle_patterns(sent: Wire, onto: Wire, chart: Chart) -> List<Pattern> {
   [:bundles_swapped(low, high), :bundle_misplaced(from, to)]
 }
 
-fn run_patterns(sent: Wire, onto: Wire, chart: Chart, survey: Survey) -> List<Pattern> {
+// Each run is a group of its own, and the longest goes first. A shorter one may explain more wires,
+// by taking the silence after it for the wires that it displaced. But it would leave the rest of
+// the shift to be listed as other faults, and a splicer would mend only part of the run.
+fn run_patterns(sent: Wire, onto: Wire, chart: Chart, survey: Survey) -> List<List<Pattern>> {
   shift = Shift.between(sent, onto) else return []
   runs_from(sent, shift, chart, survey)
-    .flat_map(run => Displaced.all.map(displaced => Pattern.shifted(run, displaced)))
+    .reversed()
+    .map(run => Displaced.all.map(displaced => Pattern.shifted(run, displaced)))
 }
 
 fn crosses(chart: Chart, survey: Survey) -> List<Pattern> {

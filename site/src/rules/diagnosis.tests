@@ -104,6 +104,11 @@ test "a run keeps its own small faults when a longer break parts it from the nex
   expect found("1-5>2-6 6-8>x 9-12>10-13")[0] == (:shifted(pairs_run(1, 12, :pair_up), :unknown), 0)
 }
 
+test "the longest run that fits is named, though a shorter one would explain more wires" {
+  expect found("1-5>2-6 6>x 7t>8t")
+    == [(:shifted(pairs_run(1, 7, :pair_up), :unknown), 1), (:dead(6, 6), 0)]
+}
+
 test "a split beside another waits for its own sound wire" {
   expect found("3r>4t 4t>3r 4r>5t 5t>4r 5r") == [
     (:split(ring_of(3), tip_of(4), [ring_of(4)]), 1),

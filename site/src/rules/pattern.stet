@@ -60,10 +60,6 @@ pub fn Pattern.is_wide(self) -> Bool {
   self is :shifted(_, _) | :bundles_swapped(_, _) | :bundle_misplaced(_, _)
 }
 
-pub fn Pattern.run_length(self) -> Int {
-  if self is :shifted(run, _) { run.last.slot() - run.first.slot() + 1 } else { 0 }
-}
-
 pub fn Pattern.predictions(self) -> List<Prediction> {
   match self {
     :reversed(pair) => turned_over(pair, pair)

@@ -45,7 +45,7 @@ pub fn Run.vacated(self) -> List<Wire> {
 // and untested wires, but not over a whole bundle of them, since that's likelier to be two faults.
 //
 // A long enough break may lie between two runs. So this also returns the part before each break
-// that has more tones against the run than any earlier one.
+// that has more tones against the run than any earlier one. The shortest comes first.
 pub fn runs_from(start: Wire, shift: Shift, chart: Chart, survey: Survey) -> List<Run> {
   var runs = List<Run>(), shifted: List<Wire> = [start], last = start
   var against = 0, most_against = 0
