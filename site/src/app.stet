@@ -26,7 +26,8 @@ const config = site.Config { offline: site.Offline { files: ["icon.svg"] } }
 // Only a tap adds a tone: on the pad, by its keys, or by "Tap for me" on the practice cable.
 claim never uses Job.record except [
   Job.record_tone,
-  Job.record_resplice,
+  Job.mark_repair,
+  Job.mark_typed,
   Job.write_off,
   Job.restore,
 ]
@@ -35,7 +36,8 @@ claim never uses Job.record_tone except [session.record]
 claim never uses session.record except [pad.Pad, press, probe.Probe]
 
 // Job's claims say that no other method changes the log.
-claim never uses Job.record_resplice except [session.mark_respliced]
+claim never uses Job.mark_repair except [session.mark_repair]
+claim never uses Job.mark_typed except [session.mark_typed]
 claim never uses Job.write_off except [session.write_off]
 claim never uses Job.restore except [session.restore]
 claim never uses Job.set_chart except [session.set_chart, session.put_log_under]
@@ -49,19 +51,23 @@ claim never uses session.save except [session.change, session.undo_change, sessi
 claim never uses Storage.set except [session.save, session.start_practice, session.end_practice]
 
 // An entry is logged, or a line moved, only on a job that has passed the check for another tab's
-// changes.
-claim before Job.record_tone(job, _, _, _) { was_checked(job) }
-claim before Job.record_resplice(job, _, _, _) { was_checked(job) }
+// changes, and so only on the chart that was shown.
+claim before Job.record_tone(job, _, _) { was_checked(job) }
+claim before Job.mark_repair(job, _) { was_checked(job) }
+claim before Job.mark_typed(job, _) { was_checked(job) }
 claim before Job.write_off(job, _, _) { was_checked(job) }
 claim before Job.restore(job, _) { was_checked(job) }
 claim before Job.move_lines(job, _) { was_checked(job) }
 
 spec fn was_checked(job: Job) -> Bool {
-  any Job.continues(checked, _) returned true { identical(checked, job) }
+  any Job.continues(checked, shown) returned true {
+    identical(checked, job) and job.chart == shown.chart
+  }
 }
 
 // Pairs are marked as respliced, and the job is cleared, only after a yes.
-claim before session.mark_respliced(_, _, _) { dialog.confirm returned true }
+claim before session.mark_repair(_, _) { dialog.confirm returned true }
+claim before session.mark_typed(_, _) { dialog.confirm returned true }
 claim before session.clear_job(_) { dialog.confirm returned true }
 
 table Screen | label: Str {

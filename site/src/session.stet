@@ -7,10 +7,12 @@ import ./rules/advice { advise }
 import ./rules/chart { Bundle, Chart, ChartError, Code }
 import ./rules/color { Color }
 import ./rules/diagnosis { diagnose }
-import ./rules/job { BinderUnknown, Job, Move, MovesUpset, NameInLog, change_unless_stale }
+import ./rules/job {
+  BinderUnknown, Job, MarkRefused, Move, MovesUpset, NameInLog, change_unless_stale,
+}
 import ./rules/practice { Practice, new_job, probe }
 import ./rules/renumbering { Stranded }
-import ./rules/survey { Entry, Survey }
+import ./rules/survey { Survey }
 import ./rules/typed_pairs { read_pairs }
 import ./rules/wire { Outcome, Side, Wire }
 import ./rules/wording
@@ -216,31 +218,26 @@ pub fn record(outcome: Outcome, made_at: F64) {
   if is_bounce or not was_shown { return }
 
   sent = copy (@toned else return)
-  shown = copy @job
-  change(
-    shown,
-    wording.entry(:tone(sent, outcome)),
-    it => it.record_tone(sent, outcome, shown.chart),
-  )
+  change(@job, wording.entry(:tone(sent, outcome)), it => it.record_tone(sent, outcome))
 }
 
 pub fn record_same_colors(made_at: F64) { record(:heard(@same_colors else return), made_at) }
 
-// Returns false, and says why, if nothing is logged.
-pub fn mark_respliced(pairs: [Int], shown: Job, is_typed: Bool) -> Bool {
-  entry = Entry.respliced(pairs)
-  is_saved = change(
-    shown,
-    wording.entry(entry),
-    it => it.record_resplice(pairs, shown.chart, is_typed: is_typed),
-  )
+// This and `mark_typed` return false, and say why, if nothing is logged.
+pub fn mark_repair(pairs: [Int], shown: Job) -> ignorable Bool {
+  mark(pairs, shown, it => it.mark_repair(pairs))
+}
 
-  if not is_saved { return false }
+pub fn mark_typed(pairs: [Int], shown: Job) -> Bool {
+  mark(pairs, shown, it => it.mark_typed(pairs))
+}
 
-  // Another tab may have heard one of these wires on a further pair.
-  is_logged = @job.log.last() == entry
-  if not is_logged { warn_of_other_tab() }
-  is_logged
+// The pairs suited `shown`, so they're refused only if another tab has since logged a tone.
+fn mark(pairs: [Int], shown: Job, by_rule: pure fn(edit Job) fails MarkRefused) -> Bool {
+  change(shown, wording.entry(:respliced(pairs)), by_rule) catch _ {
+    warn_of_other_tab()
+    return false
+  }
 }
 
 // Returns the reason if the write-off is refused.

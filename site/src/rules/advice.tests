@@ -47,7 +47,7 @@ test "following the advice, a run is never confirmed at less than its whole leng
   wiring = Survey.of(log_of("1-7 8-19>9-20 {each("20>8", "20>x")} 21-25"))
   var job = job_of(25, ""), confirmed = Set<(Int, Int)>()
   while next(job) is some((sent, _)) {
-    job.record_tone(sent, wiring.outcome(sent) else panic("every wire is wired"), copy job.chart)
+    job.record_tone(sent, wiring.outcome(sent) else panic("every wire is wired"))
     for finding in findings_of(job) {
       if finding.pattern is :shifted(run, _) and finding.is_confirmed() {
         confirmed.add((run.first.pair, run.last.pair))

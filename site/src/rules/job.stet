@@ -29,9 +29,15 @@ pub type Job {
   claim every pair, first in @first_pairs {
     @lines.has(pair) and @chart.has_pair(first) and first != pair
   }
-  claim every method except [record, record_tone, record_resplice, write_off, restore, set_chart] {
-    @log == old @log
-  }
+  claim every method except [
+    record,
+    record_tone,
+    mark_repair,
+    mark_typed,
+    write_off,
+    restore,
+    set_chart,
+  ] { @log == old @log }
   claim every method except [set_chart, redefine_color] { @chart == old @chart }
   claim every method except [add_line, remove_line, move_lines] { identical(@lines, old @lines) }
   claim every method except [remove_line, move_lines] { identical(@first_pairs, old @first_pairs) }
@@ -63,15 +69,12 @@ pub fn Job.record(edit self, take entry: Entry) -> Bool {
   true
 }
 
-// `shown` is the chart that the technician was looking at. On another, the numbers may stand for
-// other colors, so this and `record_resplice` log nothing.
-pub fn Job.record_tone(edit self, sent: Wire, outcome: Outcome, shown: Chart) {
+pub fn Job.record_tone(edit self, sent: Wire, outcome: Outcome) {
   spec entry = Entry.tone(sent, outcome)
-  claim @log
-    == if shown == @chart and is_within(entry, @chart) { old @log + [entry] } else { old @log }
+  claim @log == if is_within(entry, @chart) { old @log + [entry] } else { old @log }
   claim every pair: Int { last_reason(@log, pair) == last_reason(old @log, pair) }
 
-  if shown == @chart { _ = @record(:tone(sent, outcome)) }
+  _ = @record(:tone(sent, outcome))
 }
 
 // The wire of the latest tone, unless there's been a resplice since.

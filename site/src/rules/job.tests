@@ -1,15 +1,8 @@
-import ./shorthand { job_of, log_of, orange_first }
+import ./shorthand { job_of, log_of }
 
 test "a tone outside the cable is refused" {
   var job = job_of(25, "")
   expect not job.record(log_of(each("26t", "25t>26t", "0r>x"))[0])
-}
-
-test "nothing is logged by the numbers of another chart" {
-  var job = job_of(25, "1>x")
-  job.record_tone(tip_of(2), :silent, orange_first(25))
-  job.record_resplice([1], orange_first(25), is_typed: each(false, true))
-  expect job.log == log_of("1>x")
 }
 
 test "a job reads back as it was saved, unless it's been damaged" {

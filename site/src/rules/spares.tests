@@ -50,8 +50,8 @@ fn take_step(step: Step, name: Str, edit job: Job) {
   match step {
     :pass(pair) => for entry in log_of("{pair}") { expect job.record(entry) }
     :silence(pair) => for entry in log_of("{pair}>x") { expect job.record(entry) }
-    :resplice(pair) => job.record_resplice([pair], copy job.chart)
-    :mark_typed(one, other) => job.record_resplice([one, other], copy job.chart, is_typed: true)
+    :resplice(pair) => job.mark_repair([pair])
+    :mark_typed(one, other) => job.mark_typed([one, other])
     :write_off(one, other) => job.write_off([one, other], "Wet") catch _ { return }
     :restore(pair) => job.restore(pair)
     :add_line(pair) => _ = job.add_line(pair, name)

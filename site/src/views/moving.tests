@@ -123,7 +123,7 @@ test "Move all moves nothing if one of its spares has gone" {
   tab = open_with_lines(6, "1 2-5>x 6", three_lines)
   tap(tab, ["Repairs", "Move all"])
   var theirs = saved_job(tab)
-  theirs.record_resplice([6], copy theirs.chart)
+  theirs.mark_repair([6])
   save_elsewhere(tab, theirs, is_heard: each(true, false))
   tap(tab, ["Yes, move"])
   expect saved_job(tab) == theirs

@@ -1,7 +1,7 @@
 // Marks pairs as respliced, from a repair or as they're typed.
 import widgets/dialog
 import ../rules/finding { Finding }
-import ../rules/job { Resplice }
+import ../rules/job { Job, Resplice }
 import ../rules/typed_pairs { read_pairs }
 import ../rules/wording { pair_list, title }
 import ../session
@@ -17,7 +17,8 @@ pub action ask_if_respliced(marked: Finding) {
     "Repairs that share a pair are marked together, so this also covers: {others.join("; ")}. "
   }
 
-  _ = await ask_and_mark(pairs, preface: preface)
+  shown = copy session.job
+  if await confirm_resplice(pairs, shown, preface: preface) { session.mark_repair(pairs, shown) }
 }
 
 pub view RespliceForm() {
@@ -39,7 +40,9 @@ pub view RespliceForm() {
     }
 
     @refusal = none
-    if await ask_and_mark(pairs, is_typed: true) { @typed = "" }
+    shown = copy session.job
+    is_confirmed = await confirm_resplice(pairs, shown)
+    if is_confirmed and session.mark_typed(pairs, shown) { @typed = "" }
   }
 
   <form class="inline-form screen-only" on.submit={mark()}>
@@ -49,9 +52,8 @@ pub view RespliceForm() {
   </form>
 }
 
-// Returns whether the resplice was logged.
-fn ask_and_mark(pairs: List<Int>, preface: Text = "", is_typed: Bool = false) -> Bool {
-  shown = copy session.job
+// Says what marking these pairs would do, and returns whether the answer is yes.
+fn confirm_resplice(pairs: List<Int>, shown: Job, preface: Text = "") -> Bool {
   var detail =
     "{preface}The earlier tones on those wires stop counting, and each has to be tested again."
   written_off = pairs.filter(pair => session.survey.is_written_off(pair))
@@ -65,11 +67,9 @@ fn ask_and_mark(pairs: List<Int>, preface: Text = "", is_typed: Bool = false) ->
     detail += " Tones from other pairs still count, and leave {pair_list(still_faulty)} faulty."
   }
 
-  is_confirmed = await dialog.confirm(
+  await dialog.confirm(
     "Have you respliced {pair_list(pairs)}?",
     detail: detail,
     accept: "Yes, respliced",
   )
-
-  is_confirmed and session.mark_respliced(pairs, shown, is_typed)
 }

@@ -12,6 +12,9 @@ pub fn change_unless_stale<E>(
   claim if succeeds { result == (old job).continues(shown) }
   claim if not (old job).continues(shown) { identical(job, old job) }
 
+  // The harm to rule out is that something is logged by numbers that now stand for other colors.
+  claim if (old job).chart != shown.chart { identical(job, old job) }
+
   if not job.continues(shown) { return false }
   make_change(edit job)
   true

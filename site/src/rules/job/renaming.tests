@@ -25,7 +25,7 @@ test "a logged color's capitals and spacing can change" {
   var job = job_of(25, "")
   saved_before = Color { ..standard_rings[0], name: "Sky  Blue" }
   job.redefine_color(standard_rings[0], saved_before)
-  job.record_tone(tip_of(1), :silent, copy job.chart)
+  job.record_tone(tip_of(1), :silent)
   name = each("Sky Blue", "SKY BLUE", " sky   blue")
   job.redefine_color(saved_before, Color { ..saved_before, name })
   expect job.chart.rings[0].name == name
@@ -37,7 +37,7 @@ test "a logged color can't take a name that another could have beside it" {
   other = Color { ..standard_rings[1], name: "Sky Blue" }
   job.redefine_color(standard_rings[0], logged)
   job.redefine_color(standard_rings[1], other)
-  job.record_tone(tip_of(1), :silent, copy job.chart)
+  job.record_tone(tip_of(1), :silent)
   job.redefine_color(other, Color { ..other, name: "Pink" })
   expect job.redefine_color(logged, Color { ..logged, name: other.name }) fails NameInLog {
     pair: 1,

@@ -1,60 +1,57 @@
-// Marking pairs as respliced, which forgets the tones that were sent on them.
+// Marking pairs as respliced, which forgets the tones that were sent on them. That mustn't clear
+// some other pair, which nobody has mended. `mark_repair` and `mark_typed` each have a rule for
+// that.
 part of job
 
-// The repairs that have to be marked together. A resplice forgets every tone of its pairs, so it
-// would also lose any other fault that one of those pairs is in. A fault among written-off pairs
-// has no repair, so its tones are followed too.
-pub data Resplice { pairs: List<Int>, findings: List<Finding> }
+pub data MarkRefused {}
 
-// Starts from one repair, and takes in each that shares a pair with those so far.
-pub fn Resplice.of(marked: Finding, findings: [Finding], survey: Survey) -> Resplice {
+// A repair is marked whole, so this is refused if it would forget a tone that arrived on some other
+// pair. `Resplice.of` gives the pairs to mark.
+pub fn Job.mark_repair(edit self, pairs: [Int]) {
+  claim succeeds
+    == (is_self_contained(pairs, old @log) and every pair in pairs { @chart.has_pair(pair) })
+  claim if fails { @log == old @log } else { is_marked(pairs, old @log, @log) }
+
+  // The harm to rule out is that work on these pairs clears another, which nobody has mended.
   claim every pair: Int {
-    if marked.touches(pair) { result.pairs.has(pair) }
-  }
-
-  // A repair is taken in with all of its pairs, or left with none of them touched.
-  claim every finding in result.findings {
-    every pair: Int {
-      if finding.touches(pair) { result.pairs.has(pair) }
+    if not pairs.has(pair) {
+      has_passed(@log, pair) == has_passed(old @log, pair)
+        and has_failed(@log, pair) == has_failed(old @log, pair)
     }
   }
 
-  claim every finding in findings {
-    result.findings.has(finding) or every pair in result.pairs { not finding.touches(pair) }
-  }
-
-  var pairs = Set.of(marked.pairs())
-  loop {
-    linked = findings.filter(finding => touches_any(finding, pairs))
-    next = linked.first_where(finding => not touches_only(finding, pairs))?.pairs()
-      else arrivals_beyond(pairs, survey)
-      else return Resplice { pairs: pairs.keys().sorted(), findings: linked }
-
-    for pair in next { pairs.add(pair) }
-  }
+  if not is_self_contained(pairs, @log) { fail MarkRefused {} }
+  if not @record(:respliced(pairs)) { fail MarkRefused {} }
 }
 
-// Returns the other pairs on which these pairs' tones arrived, if there are any.
-fn arrivals_beyond(pairs: Set<Int>, survey: Survey) -> List<Int>? {
-  beyond = pairs.keys()
-    .flat_map(pair => wires_of(pair, pair))
-    .filter_map(sent => survey.arrival(sent)?.pair)
-    .filter(pair => not pairs.has(pair))
-  if beyond.is_empty() { none } else { beyond }
-}
+// Typed pairs may be part of a repair, so this is refused only if another pair would be cleared.
+pub fn Job.mark_typed(edit self, pairs: [Int]) {
+  spec clears_none = every pair: Int { not is_cleared_by(pairs, old @log, pair) }
+  claim succeeds == (clears_none and every pair in pairs { @chart.has_pair(pair) })
+  claim if fails { @log == old @log } else { is_marked(pairs, old @log, @log) }
 
-fn touches_any(finding: Finding, pairs: Set<Int>) -> Bool {
-  claim result == any pair: Int { finding.touches(pair) and pairs.has(pair) }
-
-  finding.pairs().any(pair => pairs.has(pair))
-}
-
-fn touches_only(finding: Finding, pairs: Set<Int>) -> Bool {
-  claim result == every pair: Int {
-    if finding.touches(pair) { pairs.has(pair) }
+  // The harm to rule out is the same, but a faulty pair may be left with both wires untested.
+  claim every pair: Int {
+    if not pairs.has(pair) {
+      has_passed(@log, pair) == has_passed(old @log, pair)
+        and (has_failed(@log, pair) == has_failed(old @log, pair)
+          or (has_failed(old @log, pair) and has_no_tone(@log, pair)))
+    }
   }
 
-  finding.pairs().all(pair => pairs.has(pair))
+  if not @cleared_by(pairs).is_empty() { fail MarkRefused {} }
+  if not @record(:respliced(pairs)) { fail MarkRefused {} }
+}
+
+// The log has gained just the resplice. None of those pairs stays good on its old tones, no other
+// wire's tone is lost, and no write-off changes.
+spec fn is_marked(pairs: [Int], before: [Entry], after: [Entry]) -> Bool {
+  after == before + [Entry.respliced(pairs)]
+    and (every wire: Wire {
+      last_outcome(after, wire)
+        == if pairs.has(wire.pair) { none } else { last_outcome(before, wire) }
+    })
+    and every pair: Int { last_reason(after, pair) == last_reason(before, pair) }
 }
 
 // Whether every tone that was sent on these pairs, and heard, arrived on one of them.
@@ -129,32 +126,58 @@ spec fn fails_only_by(senders: [Int], log: [Entry], pair: Int) -> Bool {
   }
 }
 
-// A repair is marked whole, so nothing is logged if that would forget a tone which arrived on some
-// other pair. Typed pairs may be part of a repair, and are refused only if that pair would be
-// cleared.
-pub fn Job.record_resplice(edit self, pairs: [Int], shown: Chart, is_typed: Bool = false) {
-  spec clears_none = every pair: Int { not is_cleared_by(pairs, old @log, pair) }
-  spec is_accepted = shown == old @chart
-    and (if is_typed { clears_none } else { is_self_contained(pairs, old @log) })
-    and every pair in pairs { old @chart.has_pair(pair) }
-  claim @log == if is_accepted { old @log + [Entry.respliced(pairs)] } else { old @log }
-  claim every pair: Int { last_reason(@log, pair) == last_reason(old @log, pair) }
+// The repairs that have to be marked together. A resplice forgets every tone of its pairs, so it
+// would also lose any other fault that one of those pairs is in. A fault among written-off pairs
+// has no repair, so its tones are followed too.
+pub data Resplice { pairs: List<Int>, findings: List<Finding> }
 
-  // None of those pairs stays good on its old tones, and no other wire's tone is lost.
-  claim every wire: Wire {
-    last_outcome(@log, wire)
-      == if is_accepted and pairs.has(wire.pair) { none } else { last_outcome(old @log, wire) }
+// Starts from one repair, and takes in each that shares a pair with those so far.
+pub fn Resplice.of(marked: Finding, findings: [Finding], survey: Survey) -> Resplice {
+  claim every pair: Int {
+    if marked.touches(pair) { result.pairs.has(pair) }
   }
 
-  // The harm to rule out is that work on these pairs clears another, which nobody has mended.
-  claim every pair: Int {
-    if not pairs.has(pair) {
-      has_passed(@log, pair) == has_passed(old @log, pair)
-        and (has_failed(@log, pair) == has_failed(old @log, pair)
-          or (is_typed and has_failed(old @log, pair) and has_no_tone(@log, pair)))
+  // A repair is taken in with all of its pairs, or left with none of them touched.
+  claim every finding in result.findings {
+    every pair: Int {
+      if finding.touches(pair) { result.pairs.has(pair) }
     }
   }
 
-  is_safe = if is_typed { @cleared_by(pairs).is_empty() } else { is_self_contained(pairs, @log) }
-  if shown == @chart and is_safe { _ = @record(:respliced(pairs)) }
+  claim every finding in findings {
+    result.findings.has(finding) or every pair in result.pairs { not finding.touches(pair) }
+  }
+
+  var pairs = Set.of(marked.pairs())
+  loop {
+    linked = findings.filter(finding => touches_any(finding, pairs))
+    next = linked.first_where(finding => not touches_only(finding, pairs))?.pairs()
+      else arrivals_beyond(pairs, survey)
+      else return Resplice { pairs: pairs.keys().sorted(), findings: linked }
+
+    for pair in next { pairs.add(pair) }
+  }
+}
+
+// Returns the other pairs on which these pairs' tones arrived, if there are any.
+fn arrivals_beyond(pairs: Set<Int>, survey: Survey) -> List<Int>? {
+  beyond = pairs.keys()
+    .flat_map(pair => wires_of(pair, pair))
+    .filter_map(sent => survey.arrival(sent)?.pair)
+    .filter(pair => not pairs.has(pair))
+  if beyond.is_empty() { none } else { beyond }
+}
+
+fn touches_any(finding: Finding, pairs: Set<Int>) -> Bool {
+  claim result == any pair: Int { finding.touches(pair) and pairs.has(pair) }
+
+  finding.pairs().any(pair => pairs.has(pair))
+}
+
+fn touches_only(finding: Finding, pairs: Set<Int>) -> Bool {
+  claim result == every pair: Int {
+    if finding.touches(pair) { pairs.has(pair) }
+  }
+
+  finding.pairs().all(pair => pairs.has(pair))
 }

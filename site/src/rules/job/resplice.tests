@@ -24,7 +24,7 @@ test "a resplice forgets the tones of just the repairs that it takes in" (
   if findings.is_empty() { return }
   marked = findings[choice % findings.size]
   asked = Resplice.of(marked, findings, Survey.of(job.log))
-  job.record_resplice(asked.pairs, copy job.chart)
+  job.mark_repair(asked.pairs)
   survey = Survey.of(job.log)
   for finding in findings {
     was_asked = finding == marked or asked.findings.has(finding)
@@ -50,15 +50,14 @@ test "any repair can be marked, whatever is written off" (
   (findings, survey) = (findings_of(job), Survey.of(job.log))
   if findings.is_empty() { return }
   pairs = Resplice.of(findings[choice % findings.size], findings, survey).pairs
-  job.record_resplice(pairs, copy job.chart)
+  job.mark_repair(pairs)
   expect job.log.last() == Entry.respliced(pairs)
 }
 
 // Marks typed pairs, and returns whether that was logged.
 fn mark(edit job: Job, pairs: [Int]) -> Bool {
-  size = job.log.size
-  job.record_resplice(pairs, copy job.chart, is_typed: true)
-  job.log.size > size
+  job.mark_typed(pairs) catch _ { return false }
+  true
 }
 
 test "typed pairs are refused if theirs are the only tones against another pair that's been toned" {
@@ -76,7 +75,7 @@ test "a pair that would be left untested is no reason to refuse, and isn't named
 
 test "half of a swap can be typed, though it can't be marked as a repair" {
   var job = job_of(25, "3>4 4>3")
-  job.record_resplice([3], copy job.chart)
+  expect job.mark_repair([3]) fails MarkRefused {}
   expect job.log == log_of("3>4 4>3")
   expect mark(edit job, [3])
   survey = Survey.of(job.log)
