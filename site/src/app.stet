@@ -40,9 +40,10 @@ claim never uses Job.mark_repair except [session.mark_repair]
 claim never uses Job.mark_typed except [session.mark_typed]
 claim never uses Job.write_off except [session.write_off]
 claim never uses Job.restore except [session.restore]
-claim never uses Job.set_chart except [session.set_chart, session.put_log_under]
+claim never uses Job.set_chart except [session.set_chart]
 
 // Only the technicians' answer puts the log under a binder.
+claim never uses Job.set_chart_under except [Job.set_chart, session.put_log_under]
 claim never uses session.put_log_under except [BinderDialog]
 
 // Nothing goes around those methods, to replace the job or to save another.

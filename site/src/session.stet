@@ -8,10 +8,9 @@ import ./rules/chart { Bundle, Chart, ChartError, Code }
 import ./rules/color { Color }
 import ./rules/diagnosis { diagnose }
 import ./rules/job {
-  BinderUnknown, Job, MarkRefused, Move, MovesUpset, NameInLog, change_unless_stale,
+  BinderChoice, BinderUnknown, ChartRefusal, Job, MarkRefused, Move, NameInLog, change_unless_stale,
 }
 import ./rules/practice { Practice, new_job, probe }
-import ./rules/renumbering { Stranded }
 import ./rules/survey { Survey }
 import ./rules/typed_pairs { read_pairs }
 import ./rules/wire { Outcome, Side, Wire }
@@ -38,7 +37,7 @@ var history = undo.History<Step>.new(max_steps: 200)
 pub var undone: Text? = none
 
 // A change to `chart`, which waits to be told the binder that the tested pairs were under.
-pub data BinderQuestion { shown: Job, chart: Chart, words: Text }
+pub data BinderQuestion { shown: Job, chart: Chart, words: Text, choices: List<BinderChoice> }
 
 pub var binder_question: BinderQuestion? = none
 
@@ -289,9 +288,13 @@ pub fn set_chart(tips: [Color], rings: [Color], pair_count: Int, words: Str) -> 
   proposed = Chart(tips, rings, pair_count) catch error { return wording.chart_error(error) }
   change(@job, words, it => it.set_chart(proposed)) catch error {
     match error {
-      Stranded(stranded) => return wording.stranded(stranded)
-      MovesUpset(upset) => return wording.moves_upset(upset)
-      BinderUnknown(_) => @binder_question = BinderQuestion { shown: @job, chart: proposed, words }
+      ChartRefusal(refusal) => return wording.chart_refusal(refusal)
+      BinderUnknown(unknown) => @binder_question = BinderQuestion {
+        shown: @job,
+        chart: proposed,
+        words,
+        choices: unknown.choices,
+      }
     }
 
     return none
@@ -304,12 +307,8 @@ pub fn set_chart(tips: [Color], rings: [Color], pair_count: Int, words: Str) -> 
 pub fn put_log_under(code: Code) -> Text? {
   question = copy (@binder_question else return none)
   words = "{question.words}, with the log under the {wording.code_name(code)} binder"
-  change(question.shown, words, it => it.set_chart(question.chart, binder: code)) catch error {
-    return match error {
-      Stranded(stranded) => wording.stranded(stranded)
-      MovesUpset(upset) => wording.moves_upset(upset)
-      BinderUnknown(_) => panic("a binder was given")
-    }
+  change(question.shown, words, it => it.set_chart_under(code, question.chart)) catch refusal {
+    return wording.chart_refusal(refusal)
   }
 
   @binder_question = none

@@ -2,10 +2,10 @@
 // kind of change.
 import json { Json }
 import unicode
-import ./chart { Chart, Code }
+import ./chart { Bundle, Chart, Code }
 import ./color { Color }
 import ./finding { Finding }
-import ./renumbering { Renumbering, Stranded, is_one_to_one }
+import ./renumbering { Renumbering, is_one_to_one }
 import ./spares { is_spare }
 import ./survey {
   Status, Entry, Survey, has_failed, has_passed, stands_written_off, last_outcome, last_reason,
@@ -37,8 +37,9 @@ pub type Job {
     write_off,
     restore,
     set_chart,
+    set_chart_under,
   ] { @log == old @log }
-  claim every method except [set_chart, redefine_color] { @chart == old @chart }
+  claim every method except [set_chart, set_chart_under, redefine_color] { @chart == old @chart }
   claim every method except [add_line, remove_line, move_lines] { identical(@lines, old @lines) }
   claim every method except [remove_line, move_lines] { identical(@first_pairs, old @first_pairs) }
 

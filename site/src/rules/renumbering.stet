@@ -6,8 +6,8 @@ import ./chart { Chart, Code, Marking, no_two_pairs_sound_alike, sound_alike }
 import ./survey { Entry, has_passed, stands_written_off, last_outcome, last_reason }
 import ./wire { Outcome, Wire, ring_of, tip_of }
 
-// A change of chart would have left this pair outside the cable.
-pub type Stranded = logged(pair: Int) | in_service(pair: Int) | moved_from(pair: Int)
+// The other chart has no pair with this one's colors.
+pub data Stranded { pair: Int }
 
 // A cable of one bundle has no binder to go by, so if `from` is one, its pairs go under `binder`.
 pub data Renumbering { from: Chart, to: Chart, binder: Code }
@@ -54,7 +54,7 @@ fn Renumbering.pair(self, pair: Int) -> Int {
 
   marking = @from.marking_of(pair)
   binder = if @from.has_binders() { marking.binder } else { @binder }
-  @to.number_named(Marking { ..marking, binder }) else fail Stranded.logged(pair)
+  @to.number_named(Marking { ..marking, binder }) else fail Stranded { pair }
 }
 
 // Whether the number stands for the same wires in both charts.

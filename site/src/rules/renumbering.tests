@@ -77,10 +77,10 @@ test "the good pairs are always just those that were toned, under the binder see
       else => {
         chart = proposal(change, job.chart) else continue
         job.set_chart(chart) catch error {
-          if error is not BinderUnknown(_) { continue }
-          offered = chart.bundles().filter(bundle => job.fits_under(bundle.binder, chart))
-          binder = offered[answer % offered.size].binder
-          job.set_chart(chart, binder: binder)
+          BinderUnknown(unknown) = error else continue
+          offered = unknown.choices.filter(choice => choice.has_room)
+          binder = offered[answer % offered.size].bundle.binder
+          job.set_chart_under(binder, chart)
           for edit pair in toned { pair.binder = said(binder) }
         }
 
@@ -98,7 +98,7 @@ test "the good pairs are always just those that were toned, under the binder see
 fn accepts(edit job: Job, chart: Chart, binder: Code) -> Bool {
   job.set_chart(chart) catch error {
     if error is not BinderUnknown(_) { return false }
-    job.set_chart(chart, binder: binder) catch _ { return false }
+    job.set_chart_under(binder, chart) catch _ { return false }
   }
 
   true

@@ -3,9 +3,8 @@ import ./advice { Reason }
 import ./chart { Bundle, Chart, ChartError, Code, max_colors }
 import ./color { Color }
 import ./finding { Finding }
-import ./job { Job, Move, MoveError, MovesUpset, NameInLog, WriteOffError }
+import ./job { ChartRefusal, Job, Move, MoveError, NameInLog, WriteOffError }
 import ./pattern { Displaced, Pattern }
-import ./renumbering { Stranded }
 import ./run { Run }
 import ./survey { Entry }
 import ./typed_pairs { TypingError }
@@ -202,19 +201,20 @@ pub fn chart_error(error: ChartError) -> Text {
   }
 }
 
-pub fn stranded(error: Stranded) -> Text {
-  match error {
+pub fn chart_refusal(refusal: ChartRefusal) -> Text {
+  match refusal {
     :logged(pair) =>
       "Pair {pair} is in the tap log, and its colors would no longer be in the cable."
     :in_service(pair) => "Pair {pair} is in service, and would no longer be in the cable."
     :moved_from(pair) => "A line was moved from pair {pair}, which would no longer be in the cable."
+    :upsets_moves(subscribers) => moves_upset(subscribers)
   }
 }
 
 // Move all may have moved hundreds of lines, so only the first few are named.
-pub fn moves_upset(error: MovesUpset) -> Text {
-  named = error.subscribers[..min(error.subscribers.size, most_lines_named)]
-  unnamed = error.subscribers.size - named.size
+pub fn moves_upset(subscribers: [Text]) -> Text {
+  named = subscribers[..min(subscribers.size, most_lines_named)]
+  unnamed = subscribers.size - named.size
   others = if unnamed == 0 { "" } else { " and {unnamed} more" }
   lines = if named.size == 1 { "that line" } else { "those lines" }
   "That would make “Lines moved” give other wires for {named.join(", ")}{others}. "

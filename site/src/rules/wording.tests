@@ -19,7 +19,7 @@ test "a color that's given both a name and a shade is said to have had both" {
 
 test "a refusal names five of the lines that are in its way, and counts the rest" {
   subscribers = List.filled_by(7, i => "Farm {i + 1}")
-  expect moves_upset(MovesUpset { subscribers })
+  expect moves_upset(subscribers)
     == "That would make “Lines moved” give other wires for Farm 1, Farm 2, Farm 3, Farm 4, Farm 5 "
       + "and 2 more. Removing those lines first allows the change."
 }

@@ -1,6 +1,7 @@
 // Asks where the tested pairs were, when a cable of one bundle is about to become several.
 import widgets/dialog
-import ../rules/chart { Bundle, Code }
+import ../rules/chart { Code }
+import ../rules/job { BinderChoice }
 import ../rules/wording { code_name, moves_upset }
 import ../session { BinderQuestion }
 import ./insulation { Ribbon }
@@ -10,27 +11,24 @@ pub view BinderDialog(question: BinderQuestion) {
   var refusal: Text? = none
 
   // A bundle that's too short couldn't be chosen even without the lines.
-  live upset = question.chart.bundles()
-    .filter(bundle => question.shown.fits_under(bundle.binder, question.chart))
-    .filter_map(bundle => question.shown.moves_upset_under(bundle.binder, question.chart))
-    .max_by(it => it.subscribers.size)
+  live upset = question.choices
+    .filter(choice => choice.has_room and not choice.upset.is_empty())
+    .max_by(choice => choice.upset.size)?.upset
 
   <dialog.AlertDialog aria-label="Binder" on.close={session.cancel_binder_question()}>
     <form on.submit={@refusal = session.put_log_under(@chosen else return)}>
       <h2>"Which binder were the tested pairs under?"</h2>
       <p>
-        "The cable will have {question.chart.bundles().size} bundles. "
+        "The cable will have {question.choices.size} bundles. "
         "The whole tap log goes under the binder that you choose, and keeps its colors. "
         "Lines in service keep their numbers."
       </p>
       <div class="choices" role="radiogroup" aria-label="Binders">
-        for bundle in question.chart.bundles() {
+        for choice in question.choices key choice.bundle.number {
           <Choice
-            bundle={bundle}
-            has_room={question.shown.fits_under(bundle.binder, question.chart)}
-            keeps_moves={question.shown.moves_upset_under(bundle.binder, question.chart) is none}
-            is_chosen={@chosen == bundle.binder}
-            on.choose={@chosen = bundle.binder}
+            choice={choice}
+            is_chosen={@chosen == choice.bundle.binder}
+            on.choose={@chosen = choice.bundle.binder}
           />
         }
       </div>
@@ -46,13 +44,15 @@ pub view BinderDialog(question: BinderQuestion) {
   </dialog.AlertDialog>
 }
 
-view Choice(bundle: Bundle, has_room: Bool, keeps_moves: Bool, is_chosen: Bool, on.choose) {
+view Choice(choice: BinderChoice, is_chosen: Bool, on.choose) {
+  BinderChoice { bundle, has_room, upset } = choice
+
   <label>
     <input
       type="radio"
       name="binder"
       aria-label={code_name(bundle.binder)}
-      disabled={not (has_room and keeps_moves)}
+      disabled={not (has_room and upset.is_empty())}
       checked={is_chosen}
       on.change={on.choose()}
     />
@@ -63,7 +63,7 @@ view Choice(bundle: Bundle, has_room: Bool, keeps_moves: Bool, is_chosen: Bool, 
         "Bundle {bundle.number}"
         if not has_room {
           " is too short to hold them all"
-        } else if not keeps_moves {
+        } else if not upset.is_empty() {
           " would renumber a move"
         }
       </small>

@@ -32,7 +32,7 @@ test "a move keeps its numbers, and holds the cable's size until its line is rem
   job.set_chart(orange_first(25))
   expect job.lines.keys() == [3] and job.first_pair_of(3) == 20
   expect json.try_decode<Job>(json.encode(job)) == job
-  expect job.set_chart(Chart.standard(12)) fails Stranded.moved_from(20)
+  expect job.set_chart(Chart.standard(12)) fails ChartRefusal.moved_from(20)
   job.remove_line(3)
   job.set_chart(Chart.standard(12))
   expect job.add_line(3, "School") and job.first_pair_of(3) == 3
