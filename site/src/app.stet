@@ -1,13 +1,12 @@
-import browser
 import icons { Icon }
 import site
 import widgets/dialog
 import widgets/shortcuts { Command }
 import widgets/tabs
 import widgets/toasts
+import ./bench
+import ./double_taps
 import ./rules/job { Job }
-import ./views/pad
-import ./views/probe
 import ./session
 import ./views/binder_dialog { BinderDialog }
 import ./views/cable { Cable }
@@ -15,6 +14,8 @@ import ./views/chart_editor { ChartEditor }
 import ./views/help { Steps }
 import ./views/lookup { Lookup }
 import ./views/moving { MoveDialog }
+import ./views/pad
+import ./views/probe
 import ./views/repairs { Repairs }
 import ./views/tap_log { TapLog }
 import ./views/testing { Testing }
@@ -32,8 +33,9 @@ claim never uses Job.record except [
   Job.restore,
 ]
 
-claim never uses Job.record_tone except [session.record]
-claim never uses session.record except [pad.Pad, press, probe.Probe]
+claim never uses Job.record_tone except [session.record_tone]
+claim never uses session.record_tone except [bench.record]
+claim never uses bench.record except [pad.Pad, press, probe.Probe]
 
 // Job's claims say that no other method changes the log.
 claim never uses Job.mark_repair except [session.mark_repair]
@@ -92,17 +94,8 @@ var screen = Screen.testing
 var shows_help = false
 var listener = shortcuts.Listener()
 
-// If nothing has the focus, `press` gets a copy of the key's event, which is stamped with the time
-// that it was copied. This is the time of the original.
-var pressed_at: F64? = none
-
-// A listener that's added any later, as by `on.mount`, may hear the key only after `press` has.
-task time_keys {
-  window.on_keydown(key => if key.is_trusted { @pressed_at = key.time_stamp }, capture: true)
-}
-
 fn press(key: KeyEvent) {
-  made_at = @pressed_at.take() else key.time_stamp
+  made_at = double_taps.time_of(key)
 
   // A key that's held down, even Enter on a button, mustn't pass one wire after another.
   if key.repeat {
@@ -111,8 +104,8 @@ fn press(key: KeyEvent) {
   }
 
   match @listener.press(key, commands) else return {
-    :same_colors => if @screen == :testing { session.record_same_colors(made_at) }
-    :silent => if @screen == :testing { session.record(:silent, made_at) }
+    :same_colors => if @screen == :testing { bench.record_same_colors(made_at) }
+    :silent => if @screen == :testing { bench.record(:silent, made_at) }
     :undo => session.undo_change()
     :help => @shows_help = true
   }

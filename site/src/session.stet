@@ -3,21 +3,18 @@ import storage
 import unicode
 import extra/undo
 import widgets/toasts
-import ./rules/advice { advise }
-import ./rules/chart { Bundle, Chart, ChartError, Code }
+import ./bench
+import ./rules/chart { Chart, ChartError, Code }
 import ./rules/color { Color }
 import ./rules/diagnosis { diagnose }
 import ./rules/job {
   BinderChoice, BinderUnknown, ChartRefusal, Job, MarkRefused, Move, NameInLog, change_unless_stale,
 }
-import ./rules/practice { Practice, new_job, probe }
+import ./rules/practice { Practice, new_job }
 import ./rules/survey { Survey }
 import ./rules/typed_pairs { read_pairs }
 import ./rules/wire { Outcome, Side, Wire }
 import ./rules/wording
-
-// Nobody can move a tone this fast, so a second tap within this time is a bounce of the finger.
-const bounce_ms = 350.0
 
 fn first_job() -> Job { Job(Chart.standard(50)) }
 
@@ -41,74 +38,14 @@ pub data BinderQuestion { shown: Job, chart: Chart, words: Text, choices: List<B
 
 pub var binder_question: BinderQuestion? = none
 
-// A wire that was picked by hand, in place of the suggested one.
-var chosen: Wire? = none
-
-// What's been tapped so far of the wire that the tone arrived on.
-var tapped_binder: Code? = none
-pub var tapped_body: Color? = none
-
-// When the latest tap for a tone was made, and when the callout's wire got to the screen, if it has
-// yet. Both are in milliseconds, on the clock of events and frames.
-var tapped_at: F64? = none
-var shown_at: F64? = none
-
-// A pair whose bundle has been opened for a look, while the tone may be in another.
-var opened_pair: Int? = none
-pub var stays_in_bundle = false
-
 pub live is_unreadable = @saved.is_unreadable
 pub live is_practice = @drill.value is not none
+pub live practice_seed = @drill.value?.seed
 pub live job = @drill.value?.job else @saved.value
 pub live chart = @job.chart
 pub live survey = Survey.of(@job.log)
 pub live findings = diagnose(@chart, @survey)
-
-live last_bundle: Bundle? = if @job.last_toned() is some(sent) {
-  @chart.bundle_of(sent.pair)
-} else {
-  none
-}
-
-pub live advice =
-  advise(@job, @survey, @findings, stay_in: if @stays_in_bundle { @last_bundle } else { none })
-
 pub live can_undo = @history.can_undo()
-
-// The wire that the tone is on. It's none once there's nothing left to test.
-pub live toned: Wire? = if @chosen is some(wire) and @chart.has_pair(wire.pair) {
-  wire
-} else {
-  @advice?.wire
-}
-
-// The binder that the listening technician is under, and the wire there that looks like the toned
-// one.
-pub live binder = @tapped_binder else @chart.bundle_of(@toned?.pair else 1).binder
-
-pub live same_colors: Wire? = if @toned is some(sent) {
-  @chart.wire_with(@binder, @chart.insulation_of(sent))
-} else {
-  none
-}
-
-pub live shown_bundle =
-  @chart.bundle_of(@opened_pair else @toned?.pair else @last_bundle?.first else 1)
-
-pub live practice_outcome: Outcome? = if @drill.value is some(made_up) and @toned is some(sent) {
-  probe(made_up.seed, @job.log, sent)
-} else {
-  none
-}
-
-// The first frame paints the wire, so it's on the screen by the second.
-task note_when_shown {
-  restart on @toned
-
-  @shown_at = none
-  _ = await Window.next_frame()
-  @shown_at = await Window.next_frame()
-}
 
 pub fn start_practice() {
   seed = u32(Random.below(1_000_000))
@@ -146,7 +83,7 @@ fn warn_of_other_tab() {
 fn start_afresh() {
   @history.clear()
   @undone = none
-  choose(none)
+  bench.choose(none)
 }
 
 // Makes a change as one step that can be undone. Undo says what it was with `words`.
@@ -163,7 +100,7 @@ fn change<E>(
   if @job != before {
     @history.record(Step { before, words, is_new_cable })
     @undone = none
-    choose(none)
+    bench.choose(none)
   }
 
   true
@@ -175,7 +112,7 @@ pub fn undo_change() {
   var step = Step { before: @job, words: "" }
   if not @history.undo(edit step) { return }
   var earlier = copy step.before
-  choose(if @job.log.get(earlier.log.size) is some(:tone(sent, _)) { sent } else { none })
+  bench.choose(if @job.log.get(earlier.log.size) is some(:tone(sent, _)) { sent } else { none })
 
   // Typing the name isn't one of the steps, so the same cable keeps its latest name.
   if not step.is_new_cable { earlier.name = @job.name }
@@ -188,39 +125,9 @@ pub fn undo_change() {
   Window.scroll_into_view("undone")
 }
 
-// Calls out a wire, or with none the suggested one, and clears the pad for it.
-pub fn choose(wire: Wire?) {
-  @chosen = wire
-  @opened_pair = none
-  @tapped_binder = none
-  @tapped_body = none
-}
-
-pub fn open_bundle_of(pair: Int) {
-  @opened_pair = pair
-  Window.scroll_into_view("splice")
-}
-
-pub fn stay_in_bundle(stays: Bool) { @stays_in_bundle = stays }
-pub fn tap_binder(code: Code) { @tapped_binder = code }
-
-pub fn tap_body(color: Color) {
-  @tapped_body = if @tapped_body == color { none } else { color }
-}
-
-// The callout moves on at once, so a double tap would otherwise pass a wire that nobody has tested.
-// A slow device may get to a tap long after it was made, so only `made_at` says what it was for.
-pub fn record(outcome: Outcome, made_at: F64) {
-  is_bounce = @tapped_at is some(earlier) and made_at - earlier <= bounce_ms
-  was_shown = @shown_at is some(since) and since <= made_at
-  @tapped_at = made_at
-  if is_bounce or not was_shown { return }
-
-  sent = copy (@toned else return)
+pub fn record_tone(sent: Wire, outcome: Outcome) {
   change(@job, wording.entry(:tone(sent, outcome)), it => it.record_tone(sent, outcome))
 }
-
-pub fn record_same_colors(made_at: F64) { record(:heard(@same_colors else return), made_at) }
 
 // This and `mark_typed` return false, and say why, if nothing is logged.
 pub fn mark_repair(pairs: [Int], shown: Job) -> ignorable Bool {

@@ -1,5 +1,6 @@
 // Tells the sending technician which wire to put the tone on, and why.
 import icons { Icon }
+import ../bench
 import ../rules/wire { Wire }
 import ../rules/wording
 import ../session
@@ -24,17 +25,17 @@ pub view Callout(sent: Wire) {
       </div>
     </div>
     <p class="reason">
-      match session.advice {
+      match bench.advice {
         some(advice) if advice.wire == sent => "{wording.reason(advice.reason)}"
         some(advice) => {
           "Your choice. "
-          <button class="link" on.click={session.choose(none)}>
+          <button class="link" on.click={bench.choose(none)}>
             "Go to the suggested {advice.wire.label()}"
           </button>
         }
         none => {
           "Your choice. "
-          <button class="link" on.click={session.choose(none)}>"Leave it as it is"</button>
+          <button class="link" on.click={bench.choose(none)}>"Leave it as it is"</button>
         }
       }
     </p>

@@ -1,5 +1,6 @@
 // The faults that have turned up so far, in brief.
 import icons { Icon }
+import ../bench
 import ../rules/finding { Finding }
 import ../rules/wording
 import ../session
@@ -13,7 +14,7 @@ pub view Findings() {
       </p>
     }
     for i, finding in session.findings key i {
-      <button class="plain finding" on.click={session.open_bundle_of(finding.pairs()[0])}>
+      <button class="plain finding" on.click={bench.open_bundle_of(finding.pairs()[0])}>
         <strong>{wording.title(finding.pattern)}</strong>
         <Certainty finding={finding}/>
         <small>{wording.evidence(finding)}</small>

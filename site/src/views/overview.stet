@@ -1,5 +1,6 @@
 // The whole cable at a glance. Each bundle is a button that opens it in the splice.
 import icons { Icon }
+import ../bench
 import ../rules/chart { Bundle }
 import ../rules/spares { pairs_with }
 import ../rules/survey { Status }
@@ -30,8 +31,8 @@ pub view Overview() {
         <input
           type="checkbox"
           role="switch"
-          checked={session.stays_in_bundle}
-          on.change={session.stay_in_bundle(checked)}
+          checked={bench.stays_in_bundle}
+          on.change={bench.stay_in_bundle(checked)}
         />
         "Finish one bundle at a time"
       </label>
@@ -43,8 +44,8 @@ view BundleTile(bundle: Bundle) {
   <button
     class="plain tile"
     aria-label="Open bundle {bundle.number}"
-    aria-pressed={bundle.number == session.shown_bundle.number}
-    on.click={session.open_bundle_of(bundle.first)}
+    aria-pressed={bundle.number == bench.shown_bundle.number}
+    on.click={bench.open_bundle_of(bundle.first)}
   >
     <span class="caption"><Ribbon code={bundle.binder}/>"{bundle.number}"</span>
     <span class="dots" style.grid-template-columns="repeat({session.chart.rings.size}, 1fr)">

@@ -1,5 +1,6 @@
 // Where the listening technician taps the colors of the wire that the tone arrived on.
 import icons { Icon }
+import ../bench
 import ../rules/chart { Code, Insulation }
 import ../rules/color { Color }
 import ../rules/wire { Wire }
@@ -11,24 +12,24 @@ pub view Pad(sent: Wire) {
   <section class="pad panel">
     <h2 class="eyebrow"><Icon name={icons.ear}/>"Where did it arrive?"</h2>
     <p class="hint">"On several wires? Tap the lowest-numbered, tip before ring."</p>
-    if session.chart.has_binders() { <Binders binder={session.binder}/> }
+    if session.chart.has_binders() { <Binders binder={bench.binder}/> }
     <div class="quick">
       <button
         class="primary"
         aria-label="Same colors"
-        disabled={session.same_colors is none}
-        on.click={session.record_same_colors(event.time_stamp)}
+        disabled={bench.same_colors is none}
+        on.click={bench.record_same_colors(event.time_stamp)}
       >
         <span><Icon name={icons.check}/>"Same colors"</span>
         <small>
-          match session.same_colors {
+          match bench.same_colors {
             some(wire) if wire == sent => "in its proper place"
             some(wire) => "but on {wire.label()}"
             none => "aren't in that bundle"
           }
         </small>
       </button>
-      <button aria-label="Silent" on.click={session.record(:silent, event.time_stamp)}>
+      <button aria-label="Silent" on.click={bench.record(:silent, event.time_stamp)}>
         <span><Icon name={icons.volume_x}/>"Silent"</span>
         <small>"on every wire"</small>
       </button>
@@ -39,8 +40,8 @@ pub view Pad(sent: Wire) {
       <Bodies colors={session.chart.rings}/>
     </div>
     <div class="stripes" role="group" aria-label="Stripe color" tabindex="-1">
-      if session.tapped_body is some(body) {
-        <Stripes binder={session.binder} body={body}/>
+      if bench.tapped_body is some(body) {
+        <Stripes binder={bench.binder} body={body}/>
       } else {
         <p>"…and then its stripe, which is its mate's color."</p>
       }
@@ -56,7 +57,7 @@ view Binders(binder: Code) {
         <button
           aria-label="Bundle {bundle.number}, {code_name(bundle.binder)}"
           aria-pressed={bundle.binder == binder}
-          on.click={session.tap_binder(bundle.binder)}
+          on.click={bench.tap_binder(bundle.binder)}
         >
           <Ribbon code={bundle.binder}/>
           "{bundle.number}"
@@ -69,7 +70,7 @@ view Binders(binder: Code) {
 view Bodies(colors: [Color]) {
   <div class="keys">
     for color in colors key color.name {
-      <button aria-pressed={session.tapped_body == color} on.click={session.tap_body(color)}>
+      <button aria-pressed={bench.tapped_body == color} on.click={bench.tap_body(color)}>
         <Swatch color={color}/>
         <span>{color.name}</span>
       </button>
@@ -87,7 +88,7 @@ view Stripes(binder: Code, body: Color) {
       <button
         aria-label="{stripe.name} stripe"
         disabled={arrival is none}
-        on.click={session.record(:heard(arrival else return), event.time_stamp)}
+        on.click={bench.record(:heard(arrival else return), event.time_stamp)}
       >
         <WirePicture insulation={insulation}/>
         <span>{stripe.name}</span>

@@ -1,5 +1,6 @@
 // On the practice cable, this stands in for the listening technician's probe.
 import icons { Icon }
+import ../bench
 import ../rules/wire { Outcome }
 import ../rules/wording { code_name, wire_colors }
 import ../session
@@ -9,7 +10,7 @@ const time_per_tap = 500ms
 
 pub view Probe(outcome: Outcome) {
   var is_playing = false
-  live is_all_found = session.advice?.reason == :only_suspected
+  live is_all_found = bench.advice?.reason == :only_suspected
 
   // It pauses once every fault has been found, which is when a splicer would turn to the repairs.
   task play {
@@ -18,7 +19,7 @@ pub view Probe(outcome: Outcome) {
     loop {
       now = await Window.next_frame()
       was_all_found = @is_all_found
-      session.record(session.practice_outcome else return, now)
+      bench.record(bench.practice_outcome else return, now)
 
       // The wait starts once the tone is drawn, so that a slow device has time to hear Pause.
       _ = await Window.next_frame()

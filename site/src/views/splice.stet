@@ -1,5 +1,6 @@
 // The splice of one bundle, opened up, with the sending side on the left.
 import icons { Icon }
+import ../bench
 import ../rules/chart { Bundle }
 import ../rules/wire { wires_of }
 import ../rules/wording { code_name }
@@ -47,9 +48,9 @@ view Sender(pair: Int) {
         class="plain"
         class.tested={session.survey.is_tested(wire)}
         aria-label="Test {wire.label()}"
-        aria-pressed={session.toned == wire}
+        aria-pressed={bench.toned == wire}
         on.click={
-          session.choose(wire)
+          bench.choose(wire)
           Window.scroll_into_view("callout")
         }
       >

@@ -1,5 +1,6 @@
 // Draws the wires of a bundle and the joints between them. Across the drawing, a position is a
 // percentage of its width, and down it each wire has `pitch` units.
+import ../bench
 import ../rules/chart { Bundle }
 import ../rules/joint { Joint, joints }
 import ../rules/wire { Wire, wires_of }
@@ -29,12 +30,12 @@ pub view Strands(bundle: Bundle) {
         if not session.survey.is_tested(wire) and not session.survey.is_reached(wire) {
           <path class="guide" d="M 18 {y} H 82"/>
         }
-        if session.toned == wire { <path class="tone" d="M 0 {y} H 40"/> }
+        if bench.toned == wire { <path class="tone" d="M 0 {y} H 40"/> }
         <Strand
           wire={wire}
           from={(0, y)}
           to={(18, y)}
-          class.dim={not session.survey.is_tested(wire) and session.toned != wire}
+          class.dim={not session.survey.is_tested(wire) and bench.toned != wire}
         />
         <Strand
           wire={wire}

@@ -1,5 +1,6 @@
 // The screen that the technicians work from.
 import icons { Icon }
+import ../bench
 import ../rules/report { summary }
 import ../rules/wording
 import ../session
@@ -15,9 +16,9 @@ import ./undo_button { UndoButton }
 pub view Testing(on.show_repairs) {
   <div class="bench">
     <div class="controls">
-      if session.toned is some(sent) {
+      if bench.toned is some(sent) {
         <Callout sent={sent}/>
-        if session.practice_outcome is some(outcome) { <Probe outcome={outcome}/> }
+        if bench.practice_outcome is some(outcome) { <Probe outcome={outcome}/> }
         <Pad sent={sent}/>
       } else {
         <section class="panel finished">
@@ -35,7 +36,7 @@ pub view Testing(on.show_repairs) {
       }
       <LastTap/>
     </div>
-    <Splice bundle={session.shown_bundle}/>
+    <Splice bundle={bench.shown_bundle}/>
     <div class="summary">
       is_fresh = session.job.log.is_empty() and not session.is_practice
       if is_fresh { <Welcome/> }
