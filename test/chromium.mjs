@@ -140,8 +140,12 @@ export async function withPhone(timeLimit, use) {
   const server = await serve(SITE ?? "site/tmp/site")
   const profile = mkdtempSync(join(tmpdir(), "callout-"))
   const flags = ["--headless", "--no-sandbox", "--remote-debugging-pipe", `--user-data-dir=${profile}`]
-  const browser = spawn(program, flags, { stdio: ["ignore", "ignore", "ignore", "pipe", "pipe"] })
-  const hasEnded = new Promise(resolve => browser.on("exit", resolve))
+  const browser = spawn(program, flags, { stdio: ["ignore", "ignore", "pipe", "pipe", "pipe"] })
+
+  // Its helper processes may write to the profile after it has exited. They share its standard
+  // error, so that closes only once they've all gone.
+  browser.stderr.resume()
+  const hasEnded = new Promise(resolve => browser.on("close", resolve))
   const command = connect(browser)
 
   async function start() {
