@@ -8,7 +8,6 @@ import ./bench
 import ./double_taps
 import ./rules/job { Job }
 import ./session
-import ./views/binder_dialog { BinderDialog }
 import ./views/cable { Cable }
 import ./views/chart_editor { ChartEditor }
 import ./views/help { Steps }
@@ -16,6 +15,7 @@ import ./views/lookup { Lookup }
 import ./views/moving { MoveDialog }
 import ./views/pad
 import ./views/probe
+import ./views/recharting { BinderDialog }
 import ./views/repairs { Repairs }
 import ./views/tap_log { TapLog }
 import ./views/testing { Testing }
@@ -139,7 +139,7 @@ view Page() {
       </tabs.Panel>
     </main>
     if @shows_help { <Help/> }
-    if session.binder_question is some(question) { <BinderDialog question={question}/> }
+    if recharting.question is some(question) { <BinderDialog question={question}/> }
     if moving.question is some(question) { <MoveDialog question={question}/> }
     <dialog.ConfirmDialog/>
     <toasts.ToastList/>

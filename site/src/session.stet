@@ -8,12 +8,12 @@ import ./rules/chart { Chart, ChartError, Code }
 import ./rules/color { Color }
 import ./rules/diagnosis { diagnose }
 import ./rules/job {
-  BinderChoice, BinderUnknown, ChartRefusal, Job, MarkRefused, Move, NameInLog, change_unless_stale,
+  ChartRefusal, Job, MarkRefused, Move, NameInLog, change_unless_stale,
 }
 import ./rules/practice { Practice, new_job }
 import ./rules/survey { Survey }
 import ./rules/typed_pairs { read_pairs }
-import ./rules/wire { Outcome, Side, Wire }
+import ./rules/wire { Outcome, Wire }
 import ./rules/wording
 
 fn first_job() -> Job { Job(Chart.standard(50)) }
@@ -32,11 +32,6 @@ var history = undo.History<Step>.new(max_steps: 200)
 
 // What the latest Undo said, until there's another change.
 pub var undone: Text? = none
-
-// A change to `chart`, which waits to be told the binder that the tested pairs were under.
-pub data BinderQuestion { shown: Job, chart: Chart, words: Text, choices: List<BinderChoice> }
-
-pub var binder_question: BinderQuestion? = none
 
 pub live is_unreadable = @saved.is_unreadable
 pub live is_practice = @drill.value is not none
@@ -190,45 +185,23 @@ pub fn clear_job(shown: Job) {
 // Typing the name isn't a step for Undo, or each letter would be one.
 pub fn rename(name: Str) { save(@job, it => it.name = name) }
 
-// This and the other changes to the chart return the reason if they're refused.
-pub fn set_chart(tips: [Color], rings: [Color], pair_count: Int, words: Str) -> Text? {
-  proposed = Chart(tips, rings, pair_count) catch error { return wording.chart_error(error) }
-  change(@job, words, it => it.set_chart(proposed)) catch error {
-    match error {
-      ChartRefusal(refusal) => return wording.chart_refusal(refusal)
-      BinderUnknown(unknown) => @binder_question = BinderQuestion {
-        shown: @job,
-        chart: proposed,
-        words,
-        choices: unknown.choices,
-      }
-    }
-
-    return none
-  }
-
-  none
-}
-
-// Answers the question, and makes the change that was waiting for it.
-pub fn put_log_under(code: Code) -> Text? {
-  question = copy (@binder_question else return none)
-  words = "{question.words}, with the log under the {wording.code_name(code)} binder"
-  change(question.shown, words, it => it.set_chart_under(code, question.chart)) catch refusal {
+// This and the other changes to the chart return the reason if they're refused. If there's a binder
+// to ask for, this fails with BinderUnknown, and `put_log_under` takes the answer.
+pub fn set_chart(proposed: Chart, words: Str) -> Text? {
+  change(@job, words, it => it.set_chart(proposed)) catch ChartRefusal(refusal) {
     return wording.chart_refusal(refusal)
   }
 
-  @binder_question = none
   none
 }
 
-pub fn cancel_binder_question() { @binder_question = none }
-
-pub fn set_colors(side: Side, colors: [Color], words: Str) -> Text? {
-  match side {
-    :tip => set_chart(colors, @chart.rings, @chart.pair_count, words)
-    :ring => set_chart(@chart.tips, colors, @chart.pair_count, words)
+pub fn put_log_under(binder: Code, proposed: Chart, words: Str, shown: Job) -> Text? {
+  answered = "{words}, with the log under the {wording.code_name(binder)} binder"
+  change(shown, answered, it => it.set_chart_under(binder, proposed)) catch refusal {
+    return wording.chart_refusal(refusal)
   }
+
+  none
 }
 
 pub fn redefine_color(before: Color, after: Color) -> Text? {

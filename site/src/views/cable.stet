@@ -2,6 +2,7 @@
 import widgets/dialog
 import ../session
 import ./lines { Lines }
+import ./recharting
 import ./write_offs { WriteOffs }
 
 action start_new_cable() {
@@ -62,10 +63,10 @@ view SizeForm() {
   fn resize() -> Text? {
     count = @typed.trim().to_int() else return "Give the number of pairs in digits."
     words = "Set the size to {count.with_noun("pair", "pairs")}"
-    reason = session.set_chart(session.chart.tips, session.chart.rings, count, words)
+    reason = recharting.set_chart(session.chart.tips, session.chart.rings, count, words)
 
     // The question may be canceled, and the field mustn't then show a size that wasn't set.
-    if session.binder_question is not none { @typed = "{session.chart.pair_count}" }
+    if recharting.question is not none { @typed = "{session.chart.pair_count}" }
     reason
   }
 

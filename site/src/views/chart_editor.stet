@@ -7,6 +7,7 @@ import ../rules/wire { Side }
 import ../session
 import ./color_dialog { ColorDialog }
 import ./insulation { Swatch }
+import ./recharting
 
 fn tell(refusal: Text?) {
   toasts.show(refusal else return, kind: :error, duration: 10s)
@@ -14,7 +15,7 @@ fn tell(refusal: Text?) {
 
 fn use_standard() {
   words = "Used the standard colors"
-  tell(session.set_chart(standard_tips, standard_rings, session.chart.pair_count, words))
+  tell(recharting.set_chart(standard_tips, standard_rings, session.chart.pair_count, words))
 }
 
 pub view ChartEditor() {
@@ -46,7 +47,7 @@ view ColorRow(side: Side, title: Str) {
   fn reorder(move: sortable.Move<Text>) {
     var reordered = copy @colors
     move.apply(edit reordered, color => color.name)
-    tell(session.set_colors(side, reordered, "Reordered the {side.name} colors"))
+    tell(recharting.set_colors(side, reordered, "Reordered the {side.name} colors"))
   }
 
   <div class="color-row">

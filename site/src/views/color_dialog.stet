@@ -4,6 +4,7 @@ import widgets/dialog
 import ../rules/color { Color, Shade }
 import ../rules/wire { Side }
 import ../session
+import ./recharting
 
 const changed_elsewhere = "Another tab has changed this color. Cancel, and edit it again."
 
@@ -23,13 +24,13 @@ pub view ColorDialog(side: Side, original: Color?, on.close) {
 
     if color.name.is_empty() { return "Give the color a name to call out." }
     if original is some(before) { return session.redefine_color(before, color) }
-    session.set_colors(side, session.chart.colors(side) + [color], "Added the color {color.name}")
+    recharting.set_colors(side, session.chart.colors(side) + [color], "Added the color {color.name}")
   }
 
   fn remove(removed: Color) -> Text? {
     if @is_gone { return changed_elsewhere }
     kept = session.chart.colors(side).filter(color => color != removed)
-    session.set_colors(side, kept, "Removed the color {removed.name}")
+    recharting.set_colors(side, kept, "Removed the color {removed.name}")
   }
 
   fn close_unless(reason: Text?) {

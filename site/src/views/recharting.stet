@@ -1,10 +1,34 @@
-// Asks where the tested pairs were, when a cable of one bundle is about to become several.
+// Changes the cable's colors or its size. If one bundle is to become several, this first asks where
+// the tested pairs were.
 import widgets/dialog
-import ../rules/chart { Code }
-import ../rules/job { BinderChoice }
-import ../rules/wording { code_name, moves_upset }
-import ../session { BinderQuestion }
+import ../rules/chart { Chart, Code }
+import ../rules/color { Color }
+import ../rules/job { BinderChoice, Job }
+import ../rules/wire { Side }
+import ../rules/wording { chart_error, code_name, moves_upset }
+import ../session
 import ./insulation { Ribbon }
+
+// A change to `chart`, which waits to be told the binder that the tested pairs were under.
+pub data BinderQuestion { shown: Job, chart: Chart, words: Text, choices: List<BinderChoice> }
+
+pub var question: BinderQuestion? = none
+
+// This and `set_colors` return the reason if the change is refused. Undo calls it by `words`.
+pub fn set_chart(tips: [Color], rings: [Color], pair_count: Int, words: Str) -> Text? {
+  chart = Chart(tips, rings, pair_count) catch error { return chart_error(error) }
+  session.set_chart(chart, words) catch unknown {
+    @question = BinderQuestion { shown: session.job, chart, words, choices: unknown.choices }
+    return none
+  }
+}
+
+pub fn set_colors(side: Side, colors: [Color], words: Str) -> Text? {
+  match side {
+    :tip => set_chart(colors, session.chart.rings, session.chart.pair_count, words)
+    :ring => set_chart(session.chart.tips, colors, session.chart.pair_count, words)
+  }
+}
 
 pub view BinderDialog(question: BinderQuestion) {
   var chosen: Code? = none
@@ -15,8 +39,13 @@ pub view BinderDialog(question: BinderQuestion) {
     .filter(choice => choice.has_room and not choice.upset.is_empty())
     .max_by(choice => choice.upset.size)?.upset
 
-  <dialog.AlertDialog aria-label="Binder" on.close={session.cancel_binder_question()}>
-    <form on.submit={@refusal = session.put_log_under(@chosen else return)}>
+  fn answer(binder: Code) {
+    @refusal = session.put_log_under(binder, question.chart, question.words, question.shown)
+    if @refusal is none { close() }
+  }
+
+  <dialog.AlertDialog aria-label="Binder" on.close={close()}>
+    <form on.submit={answer(@chosen else return)}>
       <h2>"Which binder were the tested pairs under?"</h2>
       <p>
         "The cable will have {question.choices.size} bundles. "
@@ -37,7 +66,7 @@ pub view BinderDialog(question: BinderQuestion) {
       }
       if @refusal is some(refusal) { <p class="alert danger" role="alert">{refusal}</p> }
       <footer>
-        <button type="button" on.click={session.cancel_binder_question()}>"Cancel"</button>
+        <button type="button" on.click={close()}>"Cancel"</button>
         <button class="primary" disabled={@chosen is none}>"Use this binder"</button>
       </footer>
     </form>
@@ -70,3 +99,5 @@ view Choice(choice: BinderChoice, is_chosen: Bool, on.choose) {
     </span>
   </label>
 }
+
+fn close() { @question = none }
