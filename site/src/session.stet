@@ -1,4 +1,4 @@
-// The job that's open, all that follows from it, and the ways to change it.
+// The job that's open, what follows from it, and its saving and Undo.
 import storage
 import unicode
 import extra/undo
@@ -7,14 +7,21 @@ import ./bench
 import ./rules/chart { Chart, ChartError, Code }
 import ./rules/color { Color }
 import ./rules/diagnosis { diagnose }
-import ./rules/job {
-  ChartRefusal, Job, MarkRefused, Move, NameInLog, change_unless_stale,
-}
+import ./rules/job { ChartRefusal, Job, MarkRefused, Move, NameInLog, change_unless_stale }
 import ./rules/practice { Practice, new_job }
 import ./rules/survey { Survey }
 import ./rules/typed_pairs { read_pairs }
 import ./rules/wire { Outcome, Wire }
 import ./rules/wording
+
+part session/edits
+
+// What became of an edit. It's stale if another tab got there first, and a toast has then said so.
+pub type EditResult = saved | stale | refused(reason: Text)
+
+pub fn EditResult.refusal(self) -> Text? {
+  if self is :refused(reason) { reason } else { none }
+}
 
 fn first_job() -> Job { Job(Chart.standard(50)) }
 
@@ -87,18 +94,18 @@ fn change<E>(
   words: Str,
   make_change: pure fn(edit Job) fails E,
   is_new_cable: Bool = false,
-) -> ignorable Bool fails E {
+) -> ignorable EditResult fails E {
   // Another tab may have saved a moment ago, and Undo mustn't go back past that.
   @saved.read_again()
   before = copy @job
-  if not save(shown, make_change) { return false }
+  if not save(shown, make_change) { return :stale }
   if @job != before {
     @history.record(Step { before, words, is_new_cable })
     @undone = none
     bench.choose(none)
   }
 
-  true
+  :saved
 }
 
 // Undoing a tap calls its wire out again.
@@ -118,103 +125,4 @@ pub fn undo_change() {
   toasts.show(message)
   @undone = message
   Window.scroll_into_view("undone")
-}
-
-pub fn record_tone(sent: Wire, outcome: Outcome) {
-  change(@job, wording.entry(:tone(sent, outcome)), it => it.record_tone(sent, outcome))
-}
-
-// This and `mark_typed` return false, and say why, if nothing is logged.
-pub fn mark_repair(pairs: [Int], shown: Job) -> ignorable Bool {
-  mark(pairs, shown, it => it.mark_repair(pairs))
-}
-
-pub fn mark_typed(pairs: [Int], shown: Job) -> Bool {
-  mark(pairs, shown, it => it.mark_typed(pairs))
-}
-
-// The pairs suited `shown`, so they're refused only if another tab has since logged a tone.
-fn mark(pairs: [Int], shown: Job, by_rule: pure fn(edit Job) fails MarkRefused) -> Bool {
-  change(shown, wording.entry(:respliced(pairs)), by_rule) catch _ {
-    warn_of_other_tab()
-    return false
-  }
-}
-
-// Returns the reason if the write-off is refused.
-pub fn write_off(typed_pairs: Str, typed_reason: Str, shown: Job) -> Text? {
-  pairs = read_pairs(typed_pairs, shown.chart) catch error {
-    return wording.typing_error(error, shown.chart)
-  }
-
-  reason = unicode.words(typed_reason).join(" ")
-  words = wording.entry(:written_off(pairs, reason))
-  is_saved = change(shown, words, it => it.write_off(pairs, reason)) catch error {
-    return wording.write_off_error(error, shown.chart)
-  }
-
-  if is_saved {
-    none
-  } else {
-    "Nothing was written off, since another tab has changed the cable."
-  }
-}
-
-pub fn restore(pair: Int) {
-  change(@job, wording.entry(:restored(pair)), it => it.restore(pair))
-}
-
-pub fn add_line(pair: Int, subscriber: Str) -> Bool {
-  change(@job, "Added the line on pair {pair}", it => _ = it.add_line(pair, subscriber))
-}
-
-pub fn remove_line(pair: Int) {
-  change(@job, "Removed the line on pair {pair}", it => it.remove_line(pair))
-}
-
-pub fn move_lines(moves: [Move], shown: Job) {
-  change(shown, wording.moved(moves, shown), it => it.move_lines(moves)) catch error {
-    toasts.show(wording.move_error(error), kind: :error, duration: 10s)
-  }
-}
-
-pub fn clear_job(shown: Job) {
-  change(shown, "Started a new cable", it => it = Job(it.chart), is_new_cable: true)
-}
-
-// Typing the name isn't a step for Undo, or each letter would be one.
-pub fn rename(name: Str) { save(@job, it => it.name = name) }
-
-// This and the other changes to the chart return the reason if they're refused. If there's a binder
-// to ask for, this fails with BinderUnknown, and `put_log_under` takes the answer.
-pub fn set_chart(proposed: Chart, words: Str) -> Text? {
-  change(@job, words, it => it.set_chart(proposed)) catch ChartRefusal(refusal) {
-    return wording.chart_refusal(refusal)
-  }
-
-  none
-}
-
-pub fn put_log_under(binder: Code, proposed: Chart, words: Str, shown: Job) -> Text? {
-  answered = "{words}, with the log under the {wording.code_name(binder)} binder"
-  change(shown, answered, it => it.set_chart_under(binder, proposed)) catch refusal {
-    return wording.chart_refusal(refusal)
-  }
-
-  none
-}
-
-pub fn redefine_color(before: Color, after: Color) -> Text? {
-  change(
-    @job,
-    wording.redefinition(before, after),
-    it => it.redefine_color(before, after),
-  ) catch error {
-    return match error {
-      ChartError(invalid) => wording.chart_error(invalid)
-      NameInLog(logged) => wording.name_in_log(logged, before)
-    }
-  }
-
-  none
 }

@@ -1,21 +1,19 @@
 // The chart's two rows of colors, to put in order, add to and edit.
 import icons { Icon }
 import extra/sortable { Sortable }
-import widgets/toasts
 import ../rules/color { Color, standard_rings, standard_tips }
 import ../rules/wire { Side }
 import ../session
 import ./color_dialog { ColorDialog }
 import ./insulation { Swatch }
 import ./recharting
-
-fn tell(refusal: Text?) {
-  toasts.show(refusal else return, kind: :error, duration: 10s)
-}
+import ./refusal { toast_refusal }
 
 fn use_standard() {
   words = "Used the standard colors"
-  tell(recharting.set_chart(standard_tips, standard_rings, session.chart.pair_count, words))
+  toast_refusal(
+    recharting.set_chart(standard_tips, standard_rings, session.chart.pair_count, words)
+  )
 }
 
 pub view ChartEditor() {
@@ -47,7 +45,7 @@ view ColorRow(side: Side, title: Str) {
   fn reorder(move: sortable.Move<Text>) {
     var reordered = copy @colors
     move.apply(edit reordered, color => color.name)
-    tell(recharting.set_colors(side, reordered, "Reordered the {side.name} colors"))
+    toast_refusal(recharting.set_colors(side, reordered, "Reordered the {side.name} colors"))
   }
 
   <div class="color-row">

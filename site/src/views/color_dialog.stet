@@ -23,8 +23,12 @@ pub view ColorDialog(side: Side, original: Color?, on.close) {
     }
 
     if color.name.is_empty() { return "Give the color a name to call out." }
-    if original is some(before) { return session.redefine_color(before, color) }
-    recharting.set_colors(side, session.chart.colors(side) + [color], "Added the color {color.name}")
+    if original is some(before) { return session.redefine_color(before, color).refusal() }
+    recharting.set_colors(
+      side,
+      session.chart.colors(side) + [color],
+      "Added the color {color.name}",
+    )
   }
 
   fn remove(removed: Color) -> Text? {

@@ -79,16 +79,15 @@ view LineForm() {
 
   // Returns the reason if the line is refused.
   fn add_line() -> Text? {
-    out_of_range = "Give a pair from 1 to {session.chart.pair_count}."
-    pair = @typed_pair.trim().to_int() else return out_of_range
-    if not session.chart.has_pair(pair) { return out_of_range }
-    if session.job.lines.get(pair) is some(other) { return "Pair {pair} already serves {other}." }
-
-    name: Text = @subscriber.trim()
-    if not session.add_line(pair, name) { return "That line wasn't added." }
-    (@typed_pair, @subscriber) = ("", "")
-    Window.focus("line-pair")
-    none
+    match session.add_line(@typed_pair, @subscriber) {
+      :refused(reason) => reason
+      :stale => "That line wasn't added."
+      :saved => {
+        (@typed_pair, @subscriber) = ("", "")
+        Window.focus("line-pair")
+        none
+      }
+    }
   }
 
   <form class="inline-form" on.submit={@refusal = add_line()}>

@@ -4,6 +4,7 @@ import ../rules/job { Job, Move }
 import ../rules/spares { good_spares, offered_moves }
 import ../rules/wording { line_move, pair_name }
 import ../session
+import ./refusal { toast_refusal }
 
 // The question stays as it was asked, so that another tab can't change the spare under a finger.
 pub data MoveQuestion { shown: Job, from: Int }
@@ -21,7 +22,7 @@ pub action ask_to_move_all() {
     detail: named.join("\n\n"),
     accept: "Yes, move",
   ) {
-    session.move_lines(moves, shown)
+    toast_refusal(session.move_lines(moves, shown).refusal())
   }
 }
 
@@ -41,7 +42,8 @@ pub view MoveDialog(question: MoveQuestion) {
     offered_moves(question.shown).first_where(move => move.from == question.from)?.to
 
   fn move_line() {
-    session.move_lines([Move { from: question.from, to: @chosen else return }], question.shown)
+    move = Move { from: question.from, to: @chosen else return }
+    toast_refusal(session.move_lines([move], question.shown).refusal())
     close()
   }
 

@@ -17,7 +17,7 @@ pub var question: BinderQuestion? = none
 // This and `set_colors` return the reason if the change is refused. Undo calls it by `words`.
 pub fn set_chart(tips: [Color], rings: [Color], pair_count: Int, words: Str) -> Text? {
   chart = Chart(tips, rings, pair_count) catch error { return chart_error(error) }
-  session.set_chart(chart, words) catch unknown {
+  session.set_chart(chart, words).refusal() catch unknown {
     @question = BinderQuestion { shown: session.job, chart, words, choices: unknown.choices }
     return none
   }
@@ -40,7 +40,8 @@ pub view BinderDialog(question: BinderQuestion) {
     .max_by(choice => choice.upset.size)?.upset
 
   fn answer(binder: Code) {
-    @refusal = session.put_log_under(binder, question.chart, question.words, question.shown)
+    @refusal =
+      session.put_log_under(binder, question.chart, question.words, question.shown).refusal()
     if @refusal is none { close() }
   }
 

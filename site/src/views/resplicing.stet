@@ -42,7 +42,7 @@ pub view RespliceForm() {
     @refusal = none
     shown = copy session.job
     is_confirmed = await confirm_resplice(pairs, shown)
-    if is_confirmed and session.mark_typed(pairs, shown) { @typed = "" }
+    if is_confirmed and session.mark_typed(pairs, shown) == :saved { @typed = "" }
   }
 
   <form class="inline-form screen-only" on.submit={mark()}>

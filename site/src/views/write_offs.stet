@@ -3,6 +3,7 @@ import fields
 import extra/data_table
 import widgets/dialog
 import ../rules/finding { Finding }
+import ../rules/job { Job }
 import ../rules/spares { pairs_with }
 import ../rules/wording
 import ../session
@@ -56,13 +57,22 @@ view WriteOffCell(row: WriteOffRow, field: Text) {
   }
 }
 
+// Returns the reason if nothing is written off.
+fn submit(pairs: Str, reason: Str, shown: Job) -> Text? {
+  match session.write_off(pairs, reason, shown) {
+    :refused(why) => why
+    :stale => "Nothing was written off, since another tab has changed the cable."
+    :saved => none
+  }
+}
+
 view WriteOffForm() {
   var pairs = ""
   var reason = ""
   var refusal: Text? = none
 
   fn write_off() {
-    @refusal = session.write_off(@pairs, @reason, copy session.job)
+    @refusal = submit(@pairs, @reason, copy session.job)
     if @refusal is none { (@pairs, @reason) = ("", "") }
   }
 
@@ -83,7 +93,7 @@ pub view WriteOffDialog(finding: Finding, on.close) {
   var refusal: Text? = none
 
   fn write_off() {
-    @refusal = session.write_off(@pairs, @reason, @shown)
+    @refusal = submit(@pairs, @reason, @shown)
     if @refusal is none { on.close() }
   }
 
