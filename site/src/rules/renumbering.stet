@@ -57,8 +57,19 @@ fn Renumbering.pair(self, pair: Int) -> Int {
   @to.number_named(Marking { ..marking, binder }) else fail Stranded { pair }
 }
 
-// Whether the number stands for the same wires in both charts.
-pub fn Renumbering.keeps_number(self, pair: Int) -> Bool {
+// Whether both numbers of a move stand for the same wires in both charts.
+pub fn Renumbering.keeps_move(self, from: Int, to: Int) -> Bool {
+  claim result == @is_same_move(from, to)
+
+  @keeps_number(to) and @keeps_number(from)
+}
+
+pub spec fn Renumbering.is_same_move(self, from: Int, to: Int) -> Bool {
+  opaque
+  @is_same_pair(from, from) and @is_same_pair(to, to)
+}
+
+fn Renumbering.keeps_number(self, pair: Int) -> Bool {
   claim result == @is_same_pair(pair, pair)
 
   now = @pair(pair) catch _ { return false }

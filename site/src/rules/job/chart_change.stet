@@ -39,6 +39,7 @@ pub fn Job.set_chart(edit self, take chart: Chart) {
   // first, so a log that doesn't fit there fits nowhere.
   first = chart.marking_of(1).binder
   prove identical(change, Renumbering { from: @chart, to: chart, binder: first })
+  prove identical(chart.bundles()[0].binder, first)
   if @needs_binder(chart) and @can_keep_moves(chart) {
     _ = @log_under(first, chart)
     fail BinderUnknown { choices: @binder_choices(chart) }
@@ -98,9 +99,7 @@ spec fn is_stranded(job: Job, change: Renumbering) -> Bool {
 
 // Both numbers of every move stand for the same wires as before.
 spec fn keeps_moves(job: Job, change: Renumbering) -> Bool {
-  every pair, first in job.first_pairs {
-    change.is_same_pair(pair, pair) and change.is_same_pair(first, first)
-  }
+  every pair, first in job.first_pairs { change.is_same_move(first, pair) }
 }
 
 // Returns the log as another chart would number it, unless that would strand any pair.
@@ -136,13 +135,10 @@ fn Job.moves_upset_under(self, binder: Code, chart: Chart) -> List<Text> {
   renumbering = Renumbering { from: @chart, to: chart, binder }
   var subscribers = List<Text>()
   for pair, first in @first_pairs {
-    invariant subscribers.is_empty() == every done, start in @first_pairs {
-      _rest.has(done) or (change.is_same_pair(done, done) and change.is_same_pair(start, start))
-    }
+    invariant subscribers.is_empty()
+      == every done, start in @first_pairs { _rest.has(done) or change.is_same_move(start, done) }
 
-    if not (renumbering.keeps_number(pair) and renumbering.keeps_number(first)) {
-      subscribers.push(@subscriber_on(pair))
-    }
+    if not renumbering.keeps_move(first, pair) { subscribers.push(@subscriber_on(pair)) }
   }
 
   subscribers
@@ -156,10 +152,6 @@ fn Job.needs_binder(self, chart: Chart) -> Bool {
 
 // Whether some binder would leave every move as it is.
 fn Job.can_keep_moves(self, chart: Chart) -> Bool {
-  spec under_first = Renumbering { from: @chart, to: chart, binder: chart.marking_of(1).binder }
-  claim if keeps_moves(self, under_first) { result }
-
-  prove identical(chart.bundles()[0].binder, under_first.binder)
   chart.bundles().any(bundle => @moves_upset_under(bundle.binder, chart).is_empty())
 }
 
