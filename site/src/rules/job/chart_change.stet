@@ -46,6 +46,8 @@ pub fn Job.set_chart(edit self, take chart: Chart) {
   }
 
   @set_chart_under(first, chart)
+
+  // These only carry that method's claims over to this one's.
   prove identical(@chart, change.to)
   prove change.is_same_log(old @log, @log)
   prove keeps_moves(self, change)
