@@ -154,6 +154,12 @@ test "a tone that arrived on a marked pair goes first, unless both pairs are wri
   expect job.record(:respliced([3])) and next(job) == (tip_of(1), :next_in_order)
 }
 
+test "a wire that's due again waits while the advice keeps to another bundle" {
+  var job = job_of(50, "3 9t 9r>3t")
+  expect job.record(:respliced([3]))
+  expect next(job, stay_in: job.chart.bundle_of(26)) == (tip_of(26), :new_bundle)
+}
+
 type Pair = Int where 1 <= it <= 30
 
 test "following the advice tests just the pairs that aren't written off" (

@@ -24,3 +24,8 @@ test "the advice uncovers just the hidden faults, and resplicing them makes ever
   survey = Survey.of(job.log)
   for pair in 1..=100 { expect survey.status(pair) == :good }
 }
+
+test "marking one pair of a hidden fault mends all of it" {
+  expect probe(0, [], tip_of(90)) == :heard(tip_of(65))
+  expect probe(0, [Entry.respliced([51])], tip_of(90)) == :heard(tip_of(90))
+}

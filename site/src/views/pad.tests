@@ -1,6 +1,6 @@
 import test_tabs { css, open_tab, role }
 import ../rules/shorthand { job_of }
-import ./driver { open_job, read_all, tap }
+import ./driver { open_job, read_all, save_elsewhere, tap }
 
 with test_tabs
 
@@ -67,4 +67,12 @@ test "two tabs share the log, and neither can undo the other's taps" {
   sender.click("Same colors")
   listener.click("Silent")
   expect sender.is_visible("Last: 1 ring was silent") and sender.is_disabled("Undo")
+}
+
+test "another tab's change clears the pad, and goes back to the suggested wire" {
+  tab = open_job(job_of(25, ""))
+  tap(tab, ["Test 9 tip", "Red"])
+  expect tab.is_visible("Pair 9 tip") and tab.is_visible(role(:button, "Blue stripe"))
+  save_elsewhere(tab, job_of(25, "1"))
+  expect tab.is_visible("Pair 2 tip") and not tab.is_visible(role(:button, "Blue stripe"))
 }

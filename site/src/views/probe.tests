@@ -1,4 +1,4 @@
-import test_tabs { css, wait }
+import test_tabs { css, open_tab, wait }
 import ../rules/shorthand { job_of }
 import ./driver { open_job, read_all, tap }
 
@@ -29,4 +29,10 @@ test "the page can tap by itself, and pauses when it has found all six faults" {
   wait(2m)
   expect tab.count(css(".finding")) == 6 and tab.is_visible("Tap for me")
   expect read_all(tab, ".reason").starts_with("Only the wires of suspected faults are left here.")
+}
+
+test "a practice stays in its own tab" {
+  tab = open_job(job_of(25, "1"))
+  tap(tab, ["Practice", "Silent"])
+  expect read_all(open_tab("/"), ".progress") == "2 of 50 wires tested"
 }

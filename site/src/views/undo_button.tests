@@ -1,6 +1,6 @@
 import test_tabs { BrowserTab, css, wait }
 import ../rules/shorthand { job_of }
-import ./driver { open_job, read_all, tap }
+import ./driver { open_job, read_all, saved_job, tap }
 
 with test_tabs
 
@@ -83,4 +83,19 @@ test "on a phone, the message is in sight and doesn't cover the pad" {
   expect messages(tab) == [] or is_clear_of_the_pad(tab, "Undone: 1 ring was silent", height)
   tab.click("Silent")
   expect read_all(tab, ".last-tap p") == "Last: 1 ring was silent"
+}
+
+test "Undo goes back 200 steps, and not past a reload" {
+  set_time_limit(120s)
+  tab = open_job(job_of(1, ""))
+  for _ in 0..201 { tap(tab, ["Test 1 tip", "Silent"]) }
+  for _ in 0..200 {
+    tab.press("ctrl+z")
+    wait(10s)
+  }
+
+  expect tab.is_disabled("Undo") and saved_job(tab) == job_of(1, "1t>x")
+  tap(tab, ["Silent"])
+  tab.reload()
+  expect tab.is_disabled("Undo")
 }
