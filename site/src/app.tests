@@ -1,8 +1,26 @@
 import test_tabs { css, open_tab, wait }
 import ./rules/shorthand { job_of }
-import ./views/driver { open_job, read_all, tap }
+import ./views/driver { add_line, open_job, read_all, set_size, tap }
 
 with test_tabs
+
+const readme: Str = embed "../../README.md"
+
+test "the example in README.md runs as it's shown" {
+  set_time_limit(120s)
+  tab = open_tab("/")
+  set_size(tab, "3")
+  add_line(tab, "2", "Mill")
+  tab.click("Test")
+  for row in readme.lines().filter(line => line.trim().starts_with("| Pair ")) {
+    cells = row.split('|').list()
+    expect read_all(tab, ".called-wire") == cells[1].trim()
+    tap(tab, cells[2].split(',').list().map(label => label.trim()))
+  }
+
+  tap(tab, ["See the repair list", "Copy"])
+  expect tab.copied() == readme.split_text("```text\n").list()[1].cut_text("```").0
+}
 
 test "the keys log a tone and undo it" {
   tab = open_tab("/")

@@ -1,6 +1,6 @@
 import test_tabs { BrowserTab }
 import ../rules/shorthand { job_of, orange_first }
-import ./driver { open_job, read_all, saved_job, set_size, tap }
+import ./driver { add_line, open_job, read_all, saved_job, set_size, tap }
 
 with test_tabs
 
@@ -8,12 +8,6 @@ fn open_cable(taps: Str) -> BrowserTab {
   tab = open_job(job_of(50, taps))
   tab.click("Cable")
   tab
-}
-
-fn add_line(tab: BrowserTab, pair: Str, subscriber: Str) {
-  tab.type("Pair number", pair)
-  tab.type("Who it serves", subscriber)
-  tab.click("Add line")
 }
 
 test "the size can change, so long as the log still fits" {

@@ -47,6 +47,13 @@ pub fn set_size(tab: BrowserTab, pairs: Str) -> ignorable Text {
   read_all(tab, ".alert")
 }
 
+// Adds a line under Cable, which has to be open.
+pub fn add_line(tab: BrowserTab, pair: Str, subscriber: Str) {
+  tab.type("Pair number", pair)
+  tab.type("Who it serves", subscriber)
+  tab.click("Add line")
+}
+
 // Types pairs under Repairs and submits them. Returns the question or the refusal.
 pub fn submit_respliced(tab: BrowserTab, pairs: Str) -> ignorable Text {
   tab.click("Repairs")
